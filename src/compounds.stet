@@ -1,0 +1,56 @@
+// The compounds that the table has columns for, and when each is expected to arrive.
+import unicode
+import ./quantities { Area, Time }
+import ./sheets { InvalidSheet, Row }
+
+// A reference is in every sample, and shows how far a run has drifted. A peak that's smaller than
+// its `min_area` is never taken for it.
+pub type Role = reference(min_area: Area?) | analyte
+
+pub data Compound { name: Text, time: Time, role: Role }
+
+pub fn Compound.is_reference(self) -> Bool { @role is :reference(_) }
+
+pub type Catalog { pub readonly compounds: List<Compound> }
+  claim every i in 0..@compounds.size {
+    every j in i..@compounds.size { @compounds[i].time <= @compounds[j].time }
+  }
+
+pub fn Catalog.new(compounds: [Compound]) -> Catalog {
+  claim is_permutation(result.compounds, compounds)
+
+  Catalog { compounds: compounds.sorted_by(compound => compound.time) }
+}
+
+pub fn Catalog.references(self) -> List<Compound> {
+  @compounds.filter(compound => compound.is_reference())
+}
+
+fn parse_role(row: Row) -> Role {
+  has_min_area = not row.text("min_area").is_empty()
+  match row.text("reference").lower_ascii() {
+    "yes" => :reference(if has_min_area { row.area("min_area") } else { none })
+    "no" | "" if has_min_area => fail row.invalid_cell("min_area", "empty, except for a reference")
+    "no" | "" => :analyte
+    else => fail row.invalid_cell("reference", "yes, no or empty")
+  }
+}
+
+pub fn parse(text: Str) -> Catalog {
+  var names = Set<Text>()
+  compounds = sheets.read_rows(text, ["name", "time", "reference"]).map(row => {
+    name = row.text("name")
+    if name.is_empty() { fail row.invalid_cell("name", "filled in") }
+    if not names.add(unicode.name_key(name)) {
+      fail InvalidSheet { line: row.line, message: "there's already a column called \"{name}\"" }
+    }
+
+    Compound { name, time: row.time("time"), role: parse_role(row) }
+  })
+
+  if not compounds.any(compound => compound.is_reference()) {
+    fail InvalidSheet { line: 1, message: "no compound has \"yes\" in the reference column" }
+  }
+
+  Catalog(compounds)
+}

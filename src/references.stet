@@ -1,0 +1,91 @@
+// Finds the reference peaks in a run.
+//
+// A wrong choice here would shift every other peak, so nothing is picked for being the nearest or
+// the largest. A chain is a choice of peaks for some of the references that one smooth drift could
+// explain. A reference is found only if all the longest chains give it the same peak.
+import ./compounds { Compound }
+import ./quantities { Time }
+import ./runs { Peak }
+
+// At most 50, so that references which fit together are always in their expected order.
+pub type StretchPercent = Int where 0 <= it <= 50
+
+pub data Limits {
+  drift: Time,              // how far a reference may be from its expected time
+  stretch: StretchPercent,  // how much the time between two references may change
+}
+
+// Each time is a peak's, as the instrument reported it.
+pub type Sighting = found(Time) | missing | uncertain(List<Time>)
+
+pub data Search { reference: Compound, sighting: Sighting }
+
+data Candidate { reference: Size, expected: Time, observed: Time }
+
+fn could_be(peak: Peak, reference: Compound, limits: Limits) -> Bool {
+  if reference.role is :reference(some(least)) and peak.area.value < least.value { return false }
+  not peak.area.is_zero() and (peak.time - reference.time).abs() <= limits.drift
+}
+
+fn fit_together(a: Candidate, b: Candidate, limits: Limits) -> Bool {
+  expected_gap = (b.expected - a.expected).abs()
+  change = ((b.observed - b.expected) - (a.observed - a.expected)).abs()
+  expected_gap > 0 and change * 100 <= expected_gap * limits.stretch
+}
+
+// Returns the length of the longest chain that ends at each candidate.
+fn chain_lengths(candidates: [Candidate], limits: Limits) -> List<Int> {
+  var lengths = List<Int>()
+  for at, candidate in candidates {
+    var longest = 0
+    for earlier in 0..at {
+      if fit_together(candidates[earlier], candidate, limits) {
+        longest = max(longest, lengths[earlier])
+      }
+    }
+
+    lengths.push(longest + 1)
+  }
+
+  lengths
+}
+
+// Returns the candidates that are in every longest chain. Each such chain has one candidate at each
+// position, so those are the ones that have a position to themselves.
+fn agreed_candidates(candidates: [Candidate], limits: Limits) -> List<Candidate> {
+  ending_at = chain_lengths(candidates, limits)
+  starting_at = chain_lengths(candidates.reversed(), limits).reversed()
+  longest = ending_at.max() else return []
+  var at_position = List.filled(longest, List<Candidate>())
+  for at, candidate in candidates {
+    if ending_at[at] + starting_at[at] - 1 == longest {
+      at_position[ending_at[at] - 1].push(candidate)
+    }
+  }
+
+  at_position.filter(rivals => rivals.size == 1).map(rivals => rivals[0])
+}
+
+// Returns a search for each reference. They have to be in order of time.
+pub fn locate(references: [Compound], peaks: [Peak], limits: Limits) -> List<Search> {
+  var candidates = List<Candidate>()
+  for at, reference in references {
+    for peak in peaks {
+      if could_be(peak, reference, limits) {
+        candidates.push(Candidate { reference: at, expected: reference.time, observed: peak.time })
+      }
+    }
+  }
+
+  agreed = agreed_candidates(candidates, limits)
+  List.filled_by(references.size, at => {
+    nearby = candidates.filter(each => each.reference == at).map(each => each.observed)
+    sighting: Sighting = match agreed.first_where(each => each.reference == at) {
+      some(chosen) => :found(chosen.observed)
+      none if nearby.is_empty() => :missing
+      none => :uncertain(nearby)
+    }
+
+    Search { reference: references[at], sighting }
+  })
+}

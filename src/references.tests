@@ -1,0 +1,65 @@
+const usual = Limits { drift: 0.5, stretch: 10 }
+
+// The references are written as "time,min_area" and the peaks as "time,area".
+fn sightings(listed: Str, peaks: Str) -> List<Sighting> {
+  rows = listed.words().list()
+  catalog = compounds.parse(
+    "name,reference,time,min_area\n"
+      + List.filled_by(rows.size, at => "R{at},yes,{rows[at]}\n").join("")
+  )
+  run = runs.parse("a", "time,area\n{peaks.replace(" ", "\n")}")
+  locate(catalog.references(), run.peaks, usual).map(search => search.sighting)
+}
+
+expect sightings("2, 8,", "2.1,9 5,9 8.5,9") == [:found(2.1), :found(8.5)]
+expect sightings("2, 8,", "2.1,9 8.500001,9") == [:found(2.1), :missing]
+expect sightings("2,", each("", "2,0")) == [:missing]
+
+test "neither the nearer nor the larger of two peaks is guessed" {
+  expect sightings("2, 8,", "2,9000 2.3,1 8.1,9") == [:uncertain([2, 2.3]), :found(8.1)]
+}
+
+test "min_area rules out a small peak" {
+  expect sightings("2,500", "2,499 2.3,500") == [:found(2.3)]
+  expect sightings("2,500", "2,499") == [:missing]
+}
+
+test "a neighboring reference rules out a peak that drifted differently" {
+  expect sightings("2, 3,", "1.9,9 2.3,9 3.3,9") == [:found(2.3), :found(3.3)]
+}
+
+test "references that contradict each other aren't used, unless others settle it" {
+  expect sightings("2, 3,", "1.7,9 3.3,9") == [:uncertain([1.7]), :uncertain([3.3])]
+  expect sightings("2, 3, 4,", "1.7,9 3.3,9 4.3,9") == [:uncertain([1.7]), :found(3.3), :found(4.3)]
+}
+
+test "one peak is never two references" {
+  expect sightings("2, {each("2", "2.2")},", "2.1,9") == [:uncertain([2.1]), :uncertain([2.1])]
+}
+
+type Tenths = Int where 0 <= it <= 20
+
+test "agrees with trying every subset" (points: List<(Tenths, Tenths)>) {
+  sorted = points.first_items(8).sorted()
+  candidates = sorted.map(((place, shift)) => Candidate {
+    reference: place,
+    expected: Time(place),
+    observed: Time(place) + Time.units(shift * 100_000),
+  })
+
+  var chains = List<List<Int>>()
+  for mask in 0..(1 << sorted.size) {
+    chosen = List.filled_by(sorted.size, at => at).filter(at => ((mask >> at) & 1) == 1)
+    is_chain = chosen.all(i => chosen.all(j => {
+      gap = sorted[j].0 - sorted[i].0
+      i >= j or (gap > 0 and (sorted[j].1 - sorted[i].1).abs() <= gap)
+    }))
+
+    if is_chain { chains.push(chosen) }
+  }
+
+  longest = chains.map(chain => chain.size).max()
+  chains.retain(chain => chain.size == longest)
+  expect agreed_candidates(candidates, usual)
+    == chains[0].filter(at => chains.all(chain => chain.has(at))).map(at => candidates[at])
+}
