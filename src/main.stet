@@ -1,10 +1,14 @@
-// peaktable --out FOLDER RUN...
+// peaktable --compounds FILE --out FOLDER RUN...
 //
 // Reads the peak lists and saves the results. No other module touches a file.
 import cli
 import file_trees
 import io
 import system
+import ./batch
+import ./compounds
+import ./quantities { Time }
+import ./references
 import ./runs { Run }
 import ./sheets { InvalidSheet }
 import ./tables
@@ -12,11 +16,21 @@ import ./tables
 // Turns an instrument's peak lists into one table of compounds by sample.
 data Options {
   runs: RunFiles,  // a CSV file for each sample, with the columns time and area
-  out: cli.File,   // a new or empty folder for the results
+  compounds: cli.File,  // a CSV file of known compounds, with the columns name, time and reference
+  out: cli.File,  // a new or empty folder for the results
+  drift: Window = 0.5,  // how far a reference may be from its listed time
+  stretch: references.StretchPercent = 10,  // how much the time between references may change
 }
 
-Options is cli.Cli { runs as "RUN", out as "-o --out FOLDER" }
+Options is cli.Cli {
+  runs as "RUN",
+  compounds as "-c --compounds FILE",
+  out as "-o --out FOLDER",
+  drift as "--drift TIME",
+  stretch as "--stretch PERCENT"
+}
 
+type Window = Time where 0 < it <= quantities.max_time
 type RunFiles = List<cli.File> where it.size > 0, "name at least one peak list"
 
 type Failure = bad_input(Text) | write_failed(Text)
@@ -56,8 +70,12 @@ fn save_results(folder: cli.File, files: [(Text, Text)]) {
 }
 
 fn run(options: Options) {
-  all_runs = read_runs(options.runs)
-  save_results(options.out, [("peaks.csv", tables.peak_ledger(all_runs))])
+  listed = read_sheet(options.compounds, compounds.parse)
+  results = batch.process(read_runs(options.runs), listed, batch.Settings {
+    limits: references.Limits { drift: options.drift, stretch: options.stretch },
+  })
+
+  save_results(options.out, [("peaks.csv", tables.peak_ledger(results))])
 }
 
 fn report_error(exit_code: u8, message: Str) -> u8 {

@@ -20,6 +20,8 @@ pub type Sighting = found(Time) | missing | uncertain(List<Time>)
 
 pub data Search { reference: Compound, sighting: Sighting }
 
+pub fn Search.is_found(self) -> Bool { @sighting is :found(_) }
+
 data Candidate { reference: Size, expected: Time, observed: Time }
 
 fn could_be(peak: Peak, reference: Compound, limits: Limits) -> Bool {

@@ -18,13 +18,14 @@ expect_text() {
   grep -qF -- "$2" "$1" || { echo "expected '$2' in $1, but got: $(cat "$1")"; exit 1; }
 }
 
+printf 'name,time,reference\nIS,2,yes\n' > known.csv
 printf 'time,area\n2.0,1000\n' > a.csv
-expect_exit 0 "$PROGRAM" -o results a.csv
+expect_exit 0 "$PROGRAM" -c known.csv -o results a.csv
 expect_text results/peaks.csv 'a,2,2.0,1000'
 
-expect_exit 3 "$PROGRAM" -o results a.csv
+expect_exit 3 "$PROGRAM" -c known.csv -o results a.csv
 
-expect_exit 2 "$PROGRAM" -o other missing
+expect_exit 2 "$PROGRAM" -c known.csv -o other missing
 expect_text err 'no such file or folder'
 
 expect_exit 0 "$PROGRAM" --help

@@ -1,0 +1,59 @@
+// Maps the times in one run to the times in the list of compounds.
+import ./quantities { Time }
+import ./references { Search }
+
+// A reference that was found.
+data Anchor { observed: Time, expected: Time }
+
+pub type Correction { anchors: List<Anchor>, has_first_reference: Bool, has_last_reference: Bool }
+  where every i in 1..anchors.size {
+    anchors[i - 1].observed < anchors[i].observed and anchors[i - 1].expected < anchors[i].expected
+  }
+
+pub fn Correction.new(searches: [Search]) -> Correction {
+  Correction {
+    anchors: searches.filter_map(search => match search.sighting {
+      :found(observed) => some(Anchor { observed, expected: search.reference.time })
+      :missing | :uncertain(_) => none
+    }),
+    has_first_reference: searches.first()?.is_found() == true,
+    has_last_reference: searches.last()?.is_found() == true,
+  }
+}
+
+// Whether this run can say anything about a compound that's expected at `time`. It can't where a
+// lacking reference leaves the drift unbounded.
+pub fn Correction.covers(self, time: Time) -> Bool {
+  first = @anchors.first() else return false
+  last = @anchors.last() else return false
+  (@has_first_reference or time >= first.expected)
+    and (@has_last_reference or time <= last.expected)
+}
+
+// Returns none for a peak in a part of the run that isn't covered.
+pub fn Correction.correct(self, observed: Time) -> Time? {
+  claim if result is some(time) { @covers(time) }
+
+  first = try @anchors.first()
+  last = try @anchors.last()
+  next = @anchors.partition_point(anchor => anchor.observed <= observed)
+  time = if @anchors.size == 1 {
+    observed + (first.expected - first.observed)
+  } else if 0 < next < @anchors.size {
+    along_line(@anchors[next - 1], @anchors[next], observed)
+  } else {
+    // The longest baseline gives the steadiest slope to extend.
+    along_line(first, last, observed)
+  }
+
+  if @covers(time) { time } else { none }
+}
+
+fn along_line(a: Anchor, b: Anchor, observed: Time) -> Time {
+  offset = (observed - a.observed).mul_div(
+    (b.expected - a.expected).units,
+    (b.observed - a.observed).units,
+    :half_up,
+  ) else panic("the stretch limit keeps the slope between 2/3 and 2")
+  a.expected + offset
+}

@@ -1,0 +1,96 @@
+// Lines up one run's peaks with compounds, in order.
+import ./quantities { Time }
+
+// Where a peak or a compound is, on the corrected scale. The references that were found cut a run
+// into sections, and each is a section by itself, so nothing is ever paired across a reference.
+pub data Spot { section: Int, time: Time }
+
+// For each peak, the position of its compound.
+pub type Partners = List<Int?>
+
+pub spec fn keeps_order(partners: [Int?]) -> Bool {
+  every i in 0..partners.size {
+    every j in i + 1..partners.size {
+      if partners[i] is some(a) and partners[j] is some(b) { a < b }
+    }
+  }
+}
+
+// Each partner is a compound within the tolerance of its peak.
+pub spec fn all_fit(partners: [Int?], peaks: [Spot?], compounds: [Spot?], tolerance: Time) -> Bool {
+  partners.size == peaks.size and every at in 0..peaks.size {
+    if partners[at] is some(partner) {
+      0 <= partner < compounds.size
+        and peaks[at] is some(peak)
+        and compounds[partner] is some(compound)
+        and -tolerance <= peak.time - compound.time <= tolerance
+    }
+  }
+}
+
+pub fn fits(peak: Spot, compound: Spot, tolerance: Time) -> Bool {
+  peak.section == compound.section and (peak.time - compound.time).abs() <= tolerance
+}
+
+// Makes as many pairs as order allows, each as early as it can be.
+fn earliest_partners(peaks: [Spot?], compounds: [Spot?], tolerance: Time) -> Partners {
+  claim keeps_order(result) and all_fit(result, peaks, compounds, tolerance)
+
+  var partners: Partners = List.filled(peaks.size, none)
+  var at = 0, next = 0
+  while at < peaks.size and next < compounds.size {
+    invariant keeps_order(partners) and all_fit(partners, peaks, compounds, tolerance)
+    invariant every i in 0..partners.size {
+      if partners[i] is some(used) { i < at and used < next }
+    }
+
+    match (peaks[at], compounds[next]) {
+      (none, _) => at += 1
+      (_, none) => next += 1
+      (some(peak), some(compound)) => if fits(peak, compound, tolerance) {
+        partners[at] = next
+        at += 1
+        next += 1
+      } else if peak.time < compound.time {
+        at += 1
+      } else {
+        next += 1
+      }
+    }
+  }
+
+  partners
+}
+
+fn mirrored(spots: [Spot?]) -> List<Spot?> {
+  spots.reversed().map(each => each.map(spot => Spot { ..spot, time: -spot.time }))
+}
+
+// Things that arrive at the same time have no order, so order can't tell them apart.
+fn tied_times(spots: [Spot?]) -> Set<Time> {
+  times = spots.filter_map(spot => spot?.time)
+  var tied = Set<Time>()
+  for at in 1..times.size {
+    if times[at - 1] == times[at] { tied.add(times[at]) }
+  }
+
+  tied
+}
+
+// Returns only the pairs that every fullest in-order pairing has, so that none is a guess. Those
+// are the ones that the earliest such pairing shares with the latest. Both lists have to be in
+// order of time, and a none in either takes no part.
+pub fn certain_partners(peaks: [Spot?], compounds: [Spot?], tolerance: Time) -> Partners {
+  claim keeps_order(result) and all_fit(result, peaks, compounds, tolerance)
+
+  earliest = earliest_partners(peaks, compounds, tolerance)
+  latest = earliest_partners(mirrored(peaks), mirrored(compounds), tolerance).reversed()
+  tied_peaks = tied_times(peaks)
+  tied_compounds = tied_times(compounds)
+  List.filled_by(peaks.size, at => {
+    partner = try earliest[at]
+    is_tied =
+      tied_peaks.has((try peaks[at]).time) or tied_compounds.has((try compounds[partner]).time)
+    if latest[at] == compounds.size - 1 - partner and not is_tied { some(partner) } else { none }
+  })
+}
