@@ -26,6 +26,29 @@ pub fn Catalog.references(self) -> List<Compound> {
   @compounds.filter(compound => compound.is_reference())
 }
 
+// Returns the positions of the compounds that are expected within `reach` of `time`.
+pub fn Catalog.near(self, time: Time, reach: Time) -> List<Int> {
+  claim every at in result { 0 <= at < @compounds.size }
+  claim every at, compound in @compounds {
+    result.has(at) == (time - reach <= compound.time <= time + reach)
+  }
+
+  first = @compounds.partition_point(compound => compound.time < time - reach)
+  end = @compounds.partition_point(compound => compound.time <= time + reach)
+  prove if first < @compounds.size { @compounds[first].time >= time - reach }
+  prove if end < @compounds.size { @compounds[end].time > time + reach }
+  prove every at, compound in @compounds { (at < first) == (compound.time < time - reach) }
+  prove every at, compound in @compounds { (at < end) == (compound.time <= time + reach) }
+  var positions = List<Int>()
+  for at in first..end {
+    invariant every other: Int { positions.has(other) == (first <= other < at) }
+
+    positions.push(at)
+  }
+
+  positions
+}
+
 fn parse_role(row: Row) -> Role {
   has_min_area = not row.text("min_area").is_empty()
   match row.text("reference").lower_ascii() {

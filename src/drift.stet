@@ -1,4 +1,5 @@
 // Maps the times in one run to the times in the list of compounds.
+import ./pairing { Spot }
 import ./quantities { Time }
 import ./references { Search }
 
@@ -47,6 +48,17 @@ pub fn Correction.correct(self, observed: Time) -> Time? {
   }
 
   if @covers(time) { time } else { none }
+}
+
+// Places a listed or corrected time among the references. Returns none if it isn't covered.
+pub fn Correction.spot(self, time: Time) -> Spot? {
+  claim (result is not none) == @covers(time)
+  claim if result is some(spot) { spot.time == time }
+
+  if not @covers(time) { return none }
+  before = @anchors.partition_point(anchor => anchor.expected < time)
+  is_reference = @anchors.get(before)?.expected == time
+  Spot { section: 2 * before + if is_reference { 1 } else { 0 }, time }
 }
 
 fn along_line(a: Anchor, b: Anchor, observed: Time) -> Time {

@@ -51,3 +51,9 @@ test "correction keeps peaks in order" (a: u16, b: u16) {
   late = bent.correct(Time.units(1000 * Int(max(a, b)))) else panic("every time is covered")
   expect (early < late) == (a != b)
 }
+
+test "each reference is a section between two others" {
+  both = correction([(2, 2.1), (6, 6.1)])
+  times: List<Time> = [1, 2, 2.01, 5.99, 6, 7]
+  expect times.filter_map(time => both.spot(time)?.section) == [0, 1, 2, 2, 3, 4]
+}

@@ -1,0 +1,133 @@
+// Decides what each peak in a run is.
+import ./compounds { Catalog }
+import ./drift { Correction }
+import ./pairing { Partners, Spot }
+import ./quantities { Time }
+import ./runs { Peak }
+
+// Each Int is a compound's position in the catalog.
+pub type Outcome =
+  | measured(Int)
+  | unresolved(List<Int>)  // It could be, or could cover, any of these.
+  | doubtful(Int)          // It's a little too far away, or another peak has as good a claim.
+  | unassigned             // It can't be any compound in the catalog.
+  | uncorrected
+  | zero_area
+
+pub spec fn names(outcome: Outcome, compound: Int) -> Bool {
+  match outcome {
+    :measured(only) | :doubtful(only) => only == compound
+    :unresolved(several) => several.has(compound)
+    :unassigned | :uncorrected | :zero_area => false
+  }
+}
+
+// How far from a peak a compound can be and still be hidden in it. The compound may arrive a
+// tolerance away from its listed time, and two arrivals a tolerance apart can't be told apart.
+pub fn reach(tolerance: Time) -> Time { tolerance * 2 }
+
+// Returns none for a peak that can't be matched.
+pub fn peak_spot(peak: Peak, correction: Correction) -> Spot? {
+  if peak.area.is_zero() { none } else { correction.spot(try correction.correct(peak.time)) }
+}
+
+pub fn find_partners(
+  spots: [Spot?],
+  correction: Correction,
+  catalog: Catalog,
+  tolerance: Time,
+) -> Partners {
+  expected = catalog.compounds.map(compound => correction.spot(compound.time))
+  pairing.certain_partners(spots, expected, tolerance)
+}
+
+// `spare` holds the compounds within the peak's reach that have no peak of their own.
+fn judge(partner: Int?, spare: [Int]) -> Outcome {
+  claim every compound: Int {
+    names(result, compound) == (partner == compound or spare.has(compound))
+  }
+
+  match (partner, spare) {
+    (some(own), []) => :measured(own)
+    (some(own), _) => :unresolved((spare + [own]).sorted())
+    (none, []) => :unassigned
+    (none, [only]) => :doubtful(only)
+    (none, _) => :unresolved(spare)
+  }
+}
+
+pub spec fn is_within(peak: Peak, correction: Correction, expected: Time, distance: Time) -> Bool {
+  peak_spot(peak, correction) is some(spot) and -distance <= spot.time - expected <= distance
+}
+
+// Returns an outcome for each peak. They have to be in order of time.
+pub fn match_peaks(
+  peaks: [Peak],
+  correction: Correction,
+  catalog: Catalog,
+  tolerance: Time,
+) -> List<Outcome> {
+  claim result.size == peaks.size
+
+  // Order is never reversed, and no compound is measured twice.
+  claim every i in 0..peaks.size {
+    every j in i + 1..peaks.size {
+      if result[i] is :measured(a) and result[j] is :measured(b) { a < b }
+    }
+  }
+
+  // A measured peak is within the tolerance of its compound, and no other peak is offered for it.
+  claim every i in 0..peaks.size {
+    if result[i] is :measured(own) {
+      0 <= own < catalog.compounds.size
+        and is_within(peaks[i], correction, catalog.compounds[own].time, tolerance)
+        and every j in 0..peaks.size { j == i or not names(result[j], own) }
+    }
+  }
+
+  // A peak names each compound that could hide in it, unless another peak accounts for that one. So
+  // a peak that could cover two compounds is unresolved, since no other outcome names two.
+  claim every i in 0..peaks.size {
+    every at, compound in catalog.compounds {
+      if is_within(peaks[i], correction, compound.time, tolerance * 2) {
+        names(result[i], at) or any j in 0..peaks.size {
+          j != i
+            and names(result[j], at)
+            and is_within(peaks[j], correction, compound.time, tolerance)
+        }
+      }
+    }
+  }
+
+  spots = peaks.map(peak => peak_spot(peak, correction))
+  partners = find_partners(spots, correction, catalog, tolerance)
+  paired = Set.of(partners.filter_map(partner => partner))
+  outcomes: List<Outcome> = List.filled_by(peaks.size, at => match spots[at] {
+    some(spot) => judge(
+      partners[at],
+      catalog.near(spot.time, reach(tolerance)).filter(compound => not paired.has(compound)),
+    )
+    none if peaks[at].area.is_zero() => :zero_area
+    none => :uncorrected
+  })
+
+  prove every j in 0..peaks.size {
+    if partners[j] is some(own) {
+      names(outcomes[j], own) and is_within(peaks[j], correction, catalog.compounds[own].time, tolerance)
+    }
+  }
+
+  prove every at in 0..catalog.compounds.size {
+    if paired.has(at) { any j in 0..peaks.size { partners[j] == at } }
+  }
+
+  prove every i in 0..peaks.size {
+    every at, compound in catalog.compounds {
+      if is_within(peaks[i], correction, compound.time, tolerance * 2) and not paired.has(at) {
+        names(outcomes[i], at)
+      }
+    }
+  }
+
+  outcomes
+}

@@ -1,0 +1,46 @@
+import ./references
+
+// The run has references at 1 and 9, which haven't drifted. The compounds are "name,time", and the
+// peaks are times. The references' outcomes are left out unless they're in doubt.
+fn outcomes(listed: Str, times: Str) -> Text {
+  catalog = compounds.parse(
+    "name,time,reference,min_area\nIS1,1,yes,900\nIS2,9,yes,900\n"
+      + listed.words().map(row => "{row},no,\n").join("")
+  )
+  run = runs.parse("a", "time,area\n1,900\n9,900\n" + times.words().map(t => "{t},5\n").join(""))
+  limits = references.Limits { drift: 0.5, stretch: 10 }
+  correction = Correction(references.locate(catalog.references(), run.peaks, limits))
+  words = match_peaks(run.peaks, correction, catalog, 0.05).map(outcome => match outcome {
+    :measured(at) => "{catalog.compounds[at].name}"
+    :doubtful(at) => "{catalog.compounds[at].name}?"
+    :unresolved(several) => several.map(at => catalog.compounds[at].name).join("+")
+    else => "{outcome}"
+  })
+
+  words.filter(word => word != "IS1" and word != "IS2").join(" ")
+}
+
+expect outcomes("A,5", each("4.95", "5", "5.05")) == "A"
+expect outcomes("A,5", each("4.9", "4.949999", "5.050001", "5.1")) == "A?"
+expect outcomes("A,5", each("4.899999", "5.100001")) == "unassigned"
+
+test "one peak for two close compounds is unresolved, even on top of one of them" {
+  expect outcomes("A,5 B,5.08", each("5", "5.04", "5.08")) == "A+B"
+  expect outcomes("A,5 B,5.16", "5.08") == "A+B"
+  expect outcomes("A,5 B,5.11", "5") == "A"
+}
+
+expect outcomes("A,5 B,5.04", "5.03 5.05") == "A B"
+expect outcomes("A,5 B,5", "4.98 5.02") == "A+B A+B"
+expect outcomes("A,5 B,5.08 C,5.16", "5 5.16") == "A+B B+C"
+
+test "a split peak is neither added up nor chosen from" {
+  expect outcomes("A,5", "5 5.04") == "A? A?"
+}
+
+expect outcomes("A,5", "5 5.07") == "A unassigned"
+
+test "a reference keeps the peak that it was found by" {
+  expect outcomes("", "0.98") == "unassigned"
+  expect outcomes("A,1.03", "0.99") == "A? IS1+A"
+}
