@@ -1,20 +1,33 @@
 // Takes a batch of runs through each stage of the work.
 import ./compounds { Catalog }
 import ./drift { Correction }
+import ./matching { Outcome }
+import ./quantities { Time }
 import ./references { Search }
 import ./runs { Run }
 
-pub data Settings { limits: references.Limits }
+pub data Settings { limits: references.Limits, tolerance: Time }
 
-pub data CorrectedRun { source: Run, searches: List<Search>, correction: Correction }
+pub data MatchedRun {
+  source: Run,
+  searches: List<Search>,
+  correction: Correction,
+  outcomes: List<Outcome>,
+} where outcomes.size == source.peaks.size
 
-pub data Batch { runs: List<CorrectedRun> }
+pub data Batch { catalog: Catalog, runs: List<MatchedRun> }
 
-fn correct(source: Run, listed: Catalog, limits: references.Limits) -> CorrectedRun {
-  searches = references.locate(listed.references(), source.peaks, limits)
-  CorrectedRun { source, correction: Correction(searches), searches }
-}
+pub fn process(sources: [Run], catalog: Catalog, settings: Settings) -> Batch {
+  // No run is lost, and no peak is changed.
+  claim result.runs.size == sources.size
+  claim every at, source in sources { identical(result.runs[at].source, source) }
 
-pub fn process(sources: [Run], listed: Catalog, settings: Settings) -> Batch {
-  Batch { runs: sources.map(source => correct(source, listed, settings.limits)) }
+  matched = sources.map(source => {
+    searches = references.locate(catalog.references(), source.peaks, settings.limits)
+    correction = Correction(searches)
+    outcomes = matching.match_peaks(source.peaks, correction, catalog, settings.tolerance)
+    MatchedRun { source, searches, correction, outcomes }
+  })
+
+  Batch { catalog, runs: matched }
 }

@@ -3,6 +3,9 @@ import unicode
 import ./quantities { Area, Time }
 import ./sheets { InvalidSheet, Row }
 
+// The table's first columns, which no compound can share a name with.
+pub const reserved_names: List<Text> = ["sample", "references_lacking"]
+
 // A reference is in every sample, and shows how far a run has drifted. A peak that's smaller than
 // its `min_area` is never taken for it.
 pub type Role = reference(min_area: Area?) | analyte
@@ -60,7 +63,7 @@ fn parse_role(row: Row) -> Role {
 }
 
 pub fn parse(text: Str) -> Catalog {
-  var names = Set<Text>()
+  var names = Set.of(reserved_names)
   compounds = sheets.read_rows(text, ["name", "time", "reference"]).map(row => {
     name = row.text("name")
     if name.is_empty() { fail row.invalid_cell("name", "filled in") }

@@ -11,7 +11,15 @@ test "compounds are put in order of time" {
 expect parse("name,time,reference\nIS,2,yes").references().size == 1
 
 test "a mistake is refused, with its line" {
-  row = each(",3,no,", "is,3,no,", "A,,no,", "A,3,maybe,", "A,3,no,5", "A,3,yes,big")
+  row = each(
+    ",3,no,",
+    "is,3,no,",
+    "Sample,3,no,",
+    "A,,no,",
+    "A,3,maybe,",
+    "A,3,no,5",
+    "A,3,yes,big",
+  )
   expect parse_rows("IS,2,yes,\n{row}") fails InvalidSheet { line: 3, .. }
 }
 

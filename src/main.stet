@@ -18,6 +18,7 @@ data Options {
   runs: RunFiles,  // a CSV file for each sample, with the columns time and area
   compounds: cli.File,  // a CSV file of known compounds, with the columns name, time and reference
   out: cli.File,  // a new or empty folder for the results
+  tolerance: Window = 0.05,  // how far a corrected peak may be from its compound
   drift: Window = 0.5,  // how far a reference may be from its listed time
   stretch: references.StretchPercent = 10,  // how much the time between references may change
 }
@@ -26,6 +27,7 @@ Options is cli.Cli {
   runs as "RUN",
   compounds as "-c --compounds FILE",
   out as "-o --out FOLDER",
+  tolerance as "-t --tolerance TIME",
   drift as "--drift TIME",
   stretch as "--stretch PERCENT"
 }
@@ -73,9 +75,13 @@ fn run(options: Options) {
   listed = read_sheet(options.compounds, compounds.parse)
   results = batch.process(read_runs(options.runs), listed, batch.Settings {
     limits: references.Limits { drift: options.drift, stretch: options.stretch },
+    tolerance: options.tolerance,
   })
 
-  save_results(options.out, [("peaks.csv", tables.peak_ledger(results))])
+  save_results(options.out, [
+    ("table.csv", tables.compound_table(results)),
+    ("peaks.csv", tables.peak_ledger(results)),
+  ])
 }
 
 fn report_error(exit_code: u8, message: Str) -> u8 {

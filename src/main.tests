@@ -3,30 +3,71 @@ import server/scenarios {
   CommandResult, check_all_or_nothing, check_concurrent, read_file, run_command, write_file,
 }
 
+// Run a is clean. Run b is late, and has B and C merged. Run c has A split and lacks IS3.
+const inputs: List<(Text, Text)> = [
+  (
+    "known.csv",
+    "name,time,reference\nIS1,2,yes\nA,3,\nB,5,\nC,5.08,\nIS2,6,yes\nD,9,\nIS3,12,yes\n",
+  ),
+  ("a.csv", "time,area\n12,800\n2.0,1000.0\n3.01,1.50e1\n5,20\n5.08,30\n6,900\n9,0\n"),
+  ("b.csv", "time,area\n2.2,1001\n5.24,55\n6.2,901\n7.7,3\n9.2,40\n12.2,801\n"),
+  ("c.csv", "time,area\n1.9,1002\n2.88,7\n2.93,8\n5.9,902\n8.9,41\n"),
+]
+
 fn with_tool(scene: fn()) {
-  scenarios.run(
-    main,
-    autostart: false,
-    files: [
-      ("known.csv", "name,time,reference\nIS1,2,yes\nA,5,\nIS2,8,yes\n"),
-      ("a.csv", "time,area\n8.0,900\n2.0,1000.0\n"),
-      ("b.csv", "time,area\n2.1,1.1e3\n5.2,7\n"),
-    ],
-    scene,
-  )
+  scenarios.run(main, autostart: false, () => {
+    for (name, text) in inputs { write_file(name, text) }
+    scene()
+  })
 }
 
-test "every peak is listed, with its corrected time if it has one" with scenarios {
+test "the table has only measurements, and the ledger has every peak" with scenarios {
   with_tool(() => {
-    expect run_command("-c known.csv -o out a.csv b.csv").exit_code == 0
-    expect read_file("out/peaks.csv") == """
-      sample,line,time,area,corrected_time
-      a,3,2.0,1000.0,2
-      a,2,8.0,900,8
-      b,2,2.1,1.1e3,2
-      b,3,5.2,7,
+    expect run_command("-c known.csv -o out a.csv b.csv c.csv").exit_code == 0
+    expect read_file("out/table.csv") == """
+      sample,references_lacking,IS1,A,B,C,IS2,D,IS3
+      a,0,1000.0,1.50e1,20,30,900,ND,800
+      b,0,1001,ND,UNRESOLVED,UNRESOLVED,901,40,801
+      c,1,1002,DOUBTFUL,ND,ND,902,UNCORRECTED,UNCORRECTED
 
       """
+
+    expect read_file("out/peaks.csv") == """
+      sample,line,time,area,corrected_time,status,compound,candidates
+      a,3,2.0,1000.0,2,measured,IS1,
+      a,4,3.01,1.50e1,3.01,measured,A,
+      a,5,5,20,5,measured,B,
+      a,6,5.08,30,5.08,measured,C,
+      a,7,6,900,6,measured,IS2,
+      a,8,9,0,9,zero_area,,
+      a,2,12,800,12,measured,IS3,
+      b,2,2.2,1001,2,measured,IS1,
+      b,3,5.24,55,5.04,unresolved,,B | C
+      b,4,6.2,901,6,measured,IS2,
+      b,5,7.7,3,7.5,unassigned,,
+      b,6,9.2,40,9,measured,D,
+      b,7,12.2,801,12,measured,IS3,
+      c,2,1.9,1002,2,measured,IS1,
+      c,3,2.88,7,2.98,doubtful,,A
+      c,4,2.93,8,3.03,doubtful,,A
+      c,5,5.9,902,6,measured,IS2,
+      c,6,8.9,41,,uncorrected,,
+
+      """
+  })
+}
+
+test "the options change the windows" with scenarios {
+  with_tool(() => {
+    expect run_command("-c known.csv -o out --drift 0.15 -t 0.01 b.csv c.csv").exit_code == 0
+    expect read_file("out/table.csv")?.lines().last_items(2).join("\n") == """
+      b,3,UNCORRECTED,UNCORRECTED,UNCORRECTED,UNCORRECTED,UNCORRECTED,UNCORRECTED,UNCORRECTED
+      c,1,1002,DOUBTFUL,ND,ND,902,UNCORRECTED,UNCORRECTED
+      """
+
+    expect read_file("out/peaks.csv")?.contains("c,4,2.93,8,3.03,unassigned,,") == true
+    option = each("-t 0", "--drift -1", "--stretch 51")
+    expect run_command("-c known.csv -o other {option} a.csv").exit_code == 2
   })
 }
 

@@ -14,6 +14,15 @@ pub type Outcome =
   | uncorrected
   | zero_area
 
+// The compounds that a peak might be, if it isn't settled.
+pub fn Outcome.candidates(self) -> List<Int> {
+  match self {
+    :unresolved(several) => several
+    :doubtful(only) => [only]
+    :measured(_) | :unassigned | :uncorrected | :zero_area => []
+  }
+}
+
 pub spec fn names(outcome: Outcome, compound: Int) -> Bool {
   match outcome {
     :measured(only) | :doubtful(only) => only == compound
@@ -113,12 +122,15 @@ pub fn match_peaks(
 
   prove every j in 0..peaks.size {
     if partners[j] is some(own) {
-      names(outcomes[j], own) and is_within(peaks[j], correction, catalog.compounds[own].time, tolerance)
+      names(outcomes[j], own)
+        and is_within(peaks[j], correction, catalog.compounds[own].time, tolerance)
     }
   }
 
   prove every at in 0..catalog.compounds.size {
-    if paired.has(at) { any j in 0..peaks.size { partners[j] == at } }
+    if paired.has(at) {
+      any j in 0..peaks.size { partners[j] == at }
+    }
   }
 
   prove every i in 0..peaks.size {

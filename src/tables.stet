@@ -1,22 +1,80 @@
-// The CSV files that the program writes.
+// The CSV files that the program writes. They're for a database, so no cell is altered for the sake
+// of a spreadsheet.
 import csv
-import ./batch { Batch }
+import ./batch { Batch, MatchedRun }
+import ./cells
+import ./compounds { Catalog }
+import ./matching { Outcome }
 import ./quantities { format_time }
+
+// Has a row for each sample and a column for each compound.
+pub fn compound_table(results: Batch) -> Text {
+  var writer = csv.Writer.for_programs(',', line_ending: :lf)
+  writer.write_row(compounds.reserved_names + results.catalog.compounds.map(each => each.name))
+  for run in results.runs {
+    writer.write_cell(run.source.sample)
+    writer.write_cell("{run.searches.count(search => not search.is_found())}")
+    row = cells.from_outcomes(run.source.peaks, run.outcomes, run.correction, results.catalog)
+    for cell in row { writer.write_cell(cell.text()) }
+    writer.end_row()
+  }
+
+  writer.take_text()
+}
+
+fn status(outcome: Outcome) -> Str {
+  match outcome {
+    :measured(_) => "measured"
+    :unresolved(_) => "unresolved"
+    :doubtful(_) => "doubtful"
+    :unassigned => "unassigned"
+    :uncorrected => "uncorrected"
+    :zero_area => "zero_area"
+  }
+}
+
+data LedgerRow {
+  sample: Text,
+  line: Int,
+  time: Text,
+  area: Text,
+  corrected_time: Text,
+  status: Text,
+  compound: Text,  // Only a measured peak has one, so a query by compound finds no guesses.
+  candidates: Text,
+}
+
+LedgerRow is csv.Csv
+
+fn ledger_rows(run: MatchedRun, catalog: Catalog) -> List<LedgerRow> {
+  claim result.size == run.source.peaks.size
+  claim every at, peak in run.source.peaks {
+    result[at].line == peak.line and result[at].area == peak.area.text
+  }
+
+  List.filled_by(run.source.peaks.size, at => {
+    peak = run.source.peaks[at]
+    outcome = run.outcomes[at]
+    LedgerRow {
+      sample: run.source.sample,
+      line: peak.line,
+      time: peak.time_text,
+      area: peak.area.text,
+      corrected_time: run.correction.correct(peak.time).map(time => format_time(time)) else "",
+      status: status(outcome),
+      compound: if outcome is :measured(own) { catalog.compounds[own].name } else { "" },
+      candidates: outcome.candidates().map(each => catalog.compounds[each].name).join(" | "),
+    }
+  })
+}
 
 // Accounts for every source peak, with one row each.
 pub fn peak_ledger(results: Batch) -> Text {
   var writer = csv.Writer.for_programs(',', line_ending: :lf)
-  writer.write_row(["sample", "line", "time", "area", "corrected_time"])
+  writer.write_header<LedgerRow>()
   for run in results.runs {
-    for peak in run.source.peaks {
-      corrected = run.correction.correct(peak.time).map(time => format_time(time)) else ""
-      writer.write_row([
-        run.source.sample,
-        "{peak.line}",
-        peak.time_text,
-        peak.area.text,
-        corrected,
-      ])
+    for row in ledger_rows(run, results.catalog) {
+      writer.write_record(row) catch _ { panic("each field of a row fits in one cell") }
     }
   }
 
