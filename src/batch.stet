@@ -5,8 +5,9 @@ import ./matching { Outcome }
 import ./quantities { Time }
 import ./references { Search }
 import ./runs { Run }
+import ./unknowns
 
-pub data Settings { limits: references.Limits, tolerance: Time }
+pub data Settings { limits: references.Limits, tolerance: Time, min_runs: unknowns.RunCount }
 
 pub data MatchedRun {
   source: Run,
@@ -17,16 +18,26 @@ pub data MatchedRun {
 
 pub data Batch { catalog: Catalog, runs: List<MatchedRun> }
 
-pub fn process(sources: [Run], catalog: Catalog, settings: Settings) -> Batch {
+pub fn process(sources: [Run], listed: Catalog, settings: Settings) -> Batch {
   // No run is lost, and no peak is changed.
   claim result.runs.size == sources.size
   claim every at, source in sources { identical(result.runs[at].source, source) }
 
-  matched = sources.map(source => {
-    searches = references.locate(catalog.references(), source.peaks, settings.limits)
-    correction = Correction(searches)
-    outcomes = matching.match_peaks(source.peaks, correction, catalog, settings.tolerance)
-    MatchedRun { source, searches, correction, outcomes }
+  searches = sources.map(run => references.locate(listed.references(), run.peaks, settings.limits))
+  corrections = searches.map(each => Correction(each))
+  strays = List.filled_by(sources.size, at => {
+    unknowns.Strays(sources[at].peaks, corrections[at], listed, settings.tolerance)
+  })
+
+  // The unknowns join the catalog before any outcome is decided, since one of them can hide in a
+  // listed compound's peak.
+  discovered = unknowns.discover(strays, listed, settings.tolerance, settings.min_runs)
+  catalog = Catalog(listed.compounds + discovered)
+  matched = List.filled_by(sources.size, at => MatchedRun {
+    source: sources[at],
+    searches: searches[at],
+    correction: corrections[at],
+    outcomes: matching.match_peaks(sources[at].peaks, corrections[at], catalog, settings.tolerance),
   })
 
   Batch { catalog, runs: matched }

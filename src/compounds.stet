@@ -6,9 +6,12 @@ import ./sheets { InvalidSheet, Row }
 // The table's first columns, which no compound can share a name with.
 pub const reserved_names: List<Text> = ["sample", "references_lacking"]
 
+// A listed compound is still an unknown until someone gives it a name that doesn't start with this.
+pub const unknown_prefix = "unknown_"
+
 // A reference is in every sample, and shows how far a run has drifted. A peak that's smaller than
 // its `min_area` is never taken for it.
-pub type Role = reference(min_area: Area?) | analyte
+pub type Role = reference(min_area: Area?) | analyte | unknown
 
 pub data Compound { name: Text, time: Time, role: Role }
 
@@ -57,7 +60,7 @@ fn parse_role(row: Row) -> Role {
   match row.text("reference").lower_ascii() {
     "yes" => :reference(if has_min_area { row.area("min_area") } else { none })
     "no" | "" if has_min_area => fail row.invalid_cell("min_area", "empty, except for a reference")
-    "no" | "" => :analyte
+    "no" | "" => if row.text("name").starts_with(unknown_prefix) { :unknown } else { :analyte }
     else => fail row.invalid_cell("reference", "yes, no or empty")
   }
 }

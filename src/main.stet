@@ -12,6 +12,7 @@ import ./references
 import ./runs { Run }
 import ./sheets { InvalidSheet }
 import ./tables
+import ./unknowns
 
 // Turns an instrument's peak lists into one table of compounds by sample.
 data Options {
@@ -21,6 +22,7 @@ data Options {
   tolerance: Window = 0.05,  // how far a corrected peak may be from its compound
   drift: Window = 0.5,  // how far a reference may be from its listed time
   stretch: references.StretchPercent = 10,  // how much the time between references may change
+  min_runs: unknowns.RunCount = 2,  // how many runs an unknown has to be in to get a column
 }
 
 Options is cli.Cli {
@@ -76,11 +78,13 @@ fn run(options: Options) {
   results = batch.process(read_runs(options.runs), listed, batch.Settings {
     limits: references.Limits { drift: options.drift, stretch: options.stretch },
     tolerance: options.tolerance,
+    min_runs: options.min_runs,
   })
 
   save_results(options.out, [
     ("table.csv", tables.compound_table(results)),
     ("peaks.csv", tables.peak_ledger(results)),
+    ("compounds.csv", tables.compound_list(results.catalog)),
   ])
 }
 

@@ -66,8 +66,30 @@ test "the options change the windows" with scenarios {
       """
 
     expect read_file("out/peaks.csv")?.contains("c,4,2.93,8,3.03,unassigned,,") == true
-    option = each("-t 0", "--drift -1", "--stretch 51")
+    option = each("-t 0", "--drift -1", "--stretch 51", "--min-runs 0")
     expect run_command("-c known.csv -o other {option} a.csv").exit_code == 2
+  })
+}
+
+test "a recurring unknown gets a column, which the next batch keeps" with scenarios {
+  with_tool(() => {
+    write_file("one.csv", "name,time,reference,min_area\n\"IS, d8\",2,yes,5e2\n")
+    write_file("x.csv", "time,area\n2,900\n4.5,11\n")
+    write_file("y.csv", "time,area\n2.3,901\n4.81,12\n6,1\n")
+    write_file("z.csv", "time,area\n1.8,902\n4.33,13\n")
+    header = `sample,references_lacking,"IS, d8",unknown_4.5`
+
+    expect run_command("-c one.csv -o first x.csv y.csv").exit_code == 0
+    expect read_file("first/table.csv") == "{header}\nx,0,900,11\ny,0,901,12\n"
+    expect read_file("first/compounds.csv")
+      == "name,time,reference,min_area\n\"IS, d8\",2,yes,5e2\nunknown_4.5,4.5,no,\n"
+
+    expect run_command("-c first/compounds.csv -o second z.csv").exit_code == 0
+    expect read_file("second/table.csv") == "{header}\nz,0,902,13\n"
+    expect read_file("second/compounds.csv") == read_file("first/compounds.csv")
+
+    expect run_command("-c one.csv -o third --min-runs 3 x.csv y.csv").exit_code == 0
+    expect read_file("third/table.csv")?.contains("unknown") == false
   })
 }
 

@@ -80,3 +80,19 @@ pub fn peak_ledger(results: Batch) -> Text {
 
   writer.take_text()
 }
+
+// Has the form that `compounds.parse` reads, so that the next batch can keep the same identities.
+pub fn compound_list(catalog: Catalog) -> Text {
+  var writer = csv.Writer.for_programs(',', line_ending: :lf)
+  writer.write_row(["name", "time", "reference", "min_area"])
+  for compound in catalog.compounds {
+    writer.write_row([
+      compound.name,
+      format_time(compound.time),
+      if compound.is_reference() { "yes" } else { "no" },
+      if compound.role is :reference(some(least)) { least.text } else { "" },
+    ])
+  }
+
+  writer.take_text()
+}

@@ -1,0 +1,121 @@
+// Gives an identity to each peak that recurs across runs and isn't a listed compound.
+import unicode
+import ./compounds { Catalog, Compound }
+import ./drift { Correction }
+import ./matching
+import ./quantities { Time, format_time }
+import ./runs { Peak }
+
+pub type RunCount = Int where it >= 1
+
+// The corrected times of one run's peaks that no compound accounts for, in order.
+pub type Strays { times: List<Time> }
+
+// Each listed compound accounts for at most one peak. So if a second peak keeps turning up beside
+// it, that gets an identity, and a run that shows only one of the two is then unresolved.
+pub fn Strays.new(
+  peaks: [Peak],
+  correction: Correction,
+  listed: Catalog,
+  tolerance: Time,
+) -> Strays {
+  spots = peaks.map(peak => matching.peak_spot(peak, correction))
+  partners = matching.find_partners(spots, correction, listed, tolerance)
+  var strays = Strays { times: [] }
+  for at, spot in spots {
+    if spot is some(unpaired) and partners[at] is none { strays.times.push(unpaired.time) }
+  }
+
+  paired = Set.of(partners.filter_map(partner => partner))
+  for at, compound in listed.compounds {
+    if not paired.has(at) {
+      _ = strays.remove_nearest(compound.time, matching.reach(tolerance))
+    }
+  }
+
+  strays
+}
+
+fn Strays.first_between(self, low: Time, high: Time) -> Time? {
+  time = try @times.get(@times.partition_point(each => each < low))
+  if time <= high { time } else { none }
+}
+
+fn Strays.remove_nearest(edit self, target: Time, reach: Time) -> Time? {
+  next = @times.partition_point(time => time < target)
+  neighbors = [next - 1, next].filter(at => 0 <= at < @times.size)
+  nearest = try neighbors.min_by(at => (@times[at] - target).abs())
+  if (@times[nearest] - target).abs() <= reach { @times.remove(nearest) } else { none }
+}
+
+// Of two middle values this takes the lower, since their mean may be where no peak has ever been.
+fn median(times: [Time]) -> Time { times.sorted()[(times.size - 1) / 2] }
+
+// Returns a (run, time) for each stray that starts a window with `min_runs` strays or more. The
+// fullest windows come first, so that an outlier can't pull an identity away from its cluster.
+fn window_starts(all_strays: [Strays], tolerance: Time, min_runs: RunCount) -> List<(Int, Time)> {
+  pooled = all_strays.flat_map(strays => strays.times).sorted()
+  var starts = List<(Int, Time, Int)>()
+  for run, strays in all_strays {
+    for start in strays.times {
+      count = pooled.partition_point(time => time <= start + tolerance)
+        - pooled.partition_point(time => time < start)
+      if count >= min_runs { starts.push((-count, start, run)) }
+    }
+  }
+
+  starts.sorted().map(((_, start, run)) => (run, start))
+}
+
+// Returns the time of each recurring unknown, in order.
+fn recurring_times(
+  take all_strays: List<Strays>,
+  tolerance: Time,
+  min_runs: RunCount,
+) -> List<Time> {
+  var found = List<Time>()
+  for (run, start) in window_starts(all_strays, tolerance, min_runs) {
+    // Each turn removes at least the stray at the center, so this ends.
+    while all_strays[run].first_between(start, start) is not none {
+      agreeing = all_strays.filter_map(strays => strays.first_between(start, start + tolerance))
+      if agreeing.size < min_runs { break }
+      center = median(agreeing)
+      var members = List<Time>()
+      for edit strays in all_strays {
+        if strays.remove_nearest(center, matching.reach(tolerance)) is some(time) {
+          members.push(time)
+        }
+      }
+
+      found.push(median(members))
+    }
+  }
+
+  found.sorted()
+}
+
+// An unknown is named for its time. With a counter, separate batches would give one name, and so
+// one column of the database, to unrelated compounds.
+fn free_name(time: Time, edit used: Set<Text>) -> Text {
+  rounded = time.round(3, :half_up) else panic("a corrected time is far from overflowing")
+  plain = "{compounds.unknown_prefix}{format_time(rounded)}"
+  var name = plain, number = 1
+  while not used.add(unicode.name_key(name)) {
+    number += 1
+    name = "{plain}_{number}"
+  }
+
+  name
+}
+
+// Returns the new compounds, given each run's strays.
+pub fn discover(
+  take all_strays: List<Strays>,
+  listed: Catalog,
+  tolerance: Time,
+  min_runs: RunCount,
+) -> List<Compound> {
+  var used = Set.of(listed.compounds.map(compound => unicode.name_key(compound.name)))
+  recurring_times(all_strays, tolerance, min_runs)
+    .map(time => Compound { name: free_name(time, edit used), time, role: :unknown })
+}
