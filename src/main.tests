@@ -93,6 +93,28 @@ test "a recurring unknown gets a column, which the next batch keeps" with scenar
   })
 }
 
+test "an unknown that other runs show beside a compound isn't measured as part of it"
+    with scenarios {
+  with_tool(() => {
+    write_file("one.csv", "name,time,reference\nIS,2,yes\nA,5,\n")
+    write_file("x.csv", "time,area\n2,900\n5,10\n5.08,1\n")
+    write_file("y.csv", "time,area\n2,901\n5,20\n5.08,2\n")
+    write_file("z.csv", "time,area\n2,902\n5.01,33\n")
+    expect run_command("-c one.csv -o apart x.csv y.csv z.csv").exit_code == 0
+    expect read_file("apart/table.csv") == """
+      sample,references_lacking,IS,A,unknown_5.08
+      x,0,900,10,1
+      y,0,901,20,2
+      z,0,902,UNRESOLVED,UNRESOLVED
+
+      """
+
+    // With a wider tolerance, either peak could be A.
+    expect run_command("-c one.csv -o close -t 0.1 x.csv y.csv z.csv").exit_code == 0
+    expect read_file("close/table.csv")?.count("UNRESOLVED") == 6
+  })
+}
+
 fn expect_refusal(arguments: Str, message: Str) {
   expect run_command("-c known.csv -o out {arguments}")
     == CommandResult { exit_code: 2, stderr: "peaktable: {message}\n" }

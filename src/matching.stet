@@ -40,14 +40,37 @@ pub fn peak_spot(peak: Peak, correction: Correction) -> Spot? {
   if peak.area.is_zero() { none } else { correction.spot(try correction.correct(peak.time)) }
 }
 
+fn compound_spots(catalog: Catalog, correction: Correction) -> List<Spot?> {
+  catalog.compounds.map(compound => correction.spot(compound.time))
+}
+
+// Order can't choose between a named compound and an unknown beside it. The unknown's place was
+// worked out from the same peaks, so that would only be the nearest-peak guess in disguise.
 pub fn find_partners(
   spots: [Spot?],
   correction: Correction,
   catalog: Catalog,
   tolerance: Time,
 ) -> Partners {
-  expected = catalog.compounds.map(compound => correction.spot(compound.time))
-  pairing.certain_partners(spots, expected, tolerance)
+  claim pairing.keeps_order(result)
+  claim pairing.all_fit(result, spots, compound_spots(catalog, correction), tolerance)
+
+  expected = compound_spots(catalog, correction)
+  named = List.filled_by(expected.size, at => {
+    if catalog.compounds[at].role is :unknown { none } else { expected[at] }
+  })
+
+  among_all = pairing.certain_partners(spots, expected, tolerance)
+  among_named = pairing.certain_partners(spots, named, tolerance)
+  List.filled_by(spots.size, at => {
+    partner = try among_all[at]
+    spot = try spots[at]
+    fits_a_named_one = catalog.near(spot.time, tolerance).any(other => {
+      named[other] is some(place) and pairing.fits(spot, place, tolerance)
+    })
+
+    if among_named[at] == partner or not fits_a_named_one { some(partner) } else { none }
+  })
 }
 
 // `spare` holds the compounds within the peak's reach that have no peak of their own.

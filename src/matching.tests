@@ -44,3 +44,9 @@ test "a reference keeps the peak that it was found by" {
   expect outcomes("", "0.98") == "unassigned"
   expect outcomes("A,1.03", "0.99") == "A? IS1+A"
 }
+
+test "an unknown doesn't settle which of two peaks is a named compound" {
+  expect outcomes("A,5 unknown_x,5.04", "4.99 5.04") == "A+unknown_x A+unknown_x"
+  expect outcomes("A,5 unknown_x,5.08", "5 5.08") == "A unknown_x"
+  expect outcomes("unknown_x,5 unknown_y,5.04", "5 5.04") == "unknown_x unknown_y"
+}
