@@ -1,5 +1,5 @@
 // Takes a batch of runs through each stage of the work.
-import ./compounds { Catalog }
+import ./compounds { Catalog, Compound }
 import ./drift { Correction }
 import ./matching { Outcome }
 import ./quantities { Time }
@@ -16,7 +16,8 @@ pub data MatchedRun {
   outcomes: List<Outcome>,
 } where outcomes.size == source.peaks.size
 
-pub data Batch { catalog: Catalog, runs: List<MatchedRun> }
+// `catalog` has the listed compounds and the `discovered` ones.
+pub data Batch { catalog: Catalog, discovered: List<Compound>, runs: List<MatchedRun> }
 
 pub fn process(sources: [Run], listed: Catalog, settings: Settings) -> Batch {
   // No run is lost, and no peak is changed.
@@ -40,5 +41,5 @@ pub fn process(sources: [Run], listed: Catalog, settings: Settings) -> Batch {
     outcomes: matching.match_peaks(sources[at].peaks, corrections[at], catalog, settings.tolerance),
   })
 
-  Batch { catalog, runs: matched }
+  Batch { catalog, discovered, runs: matched }
 }

@@ -9,6 +9,7 @@ import ./batch
 import ./compounds
 import ./quantities { Time }
 import ./references
+import ./report { Report }
 import ./runs { Run }
 import ./sheets { InvalidSheet }
 import ./tables
@@ -81,11 +82,15 @@ fn run(options: Options) {
     min_runs: options.min_runs,
   })
 
+  findings = Report(results)
   save_results(options.out, [
     ("table.csv", tables.compound_table(results)),
     ("peaks.csv", tables.peak_ledger(results)),
     ("compounds.csv", tables.compound_list(results.catalog)),
+    ("report.txt", findings.full_text()),
   ])
+
+  for line in findings.summary().lines() { Console.print(line) }
 }
 
 fn report_error(exit_code: u8, message: Str) -> u8 {

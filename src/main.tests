@@ -57,6 +57,40 @@ test "the table has only measurements, and the ledger has every peak" with scena
   })
 }
 
+test "merged peaks, doubtful matches and lacking references are reported" with scenarios {
+  with_tool(() => {
+    write_file("d.csv", "time,area\n2,1003\n6,903\n7.52,4\n12,803\n")
+    expect run_command("-c known.csv -o out a.csv b.csv c.csv d.csv") == CommandResult {
+      stdout: """
+        4 runs, 22 peaks: 17 measured, 0 not assigned to any compound
+        Runs lacking references: 1
+        Merged peaks, left unresolved: 1
+        Doubtful matches: 2
+        New unknowns: 1
+
+        """,
+    }
+
+    expect read_file("out/report.txt") == """
+      4 runs, 22 peaks: 17 measured, 0 not assigned to any compound
+
+      Runs lacking references: 1
+        c: IS3 (12) is missing. The other references were used, which left 1 peak uncorrected.
+
+      Merged peaks, left unresolved: 1
+        b, line 3: the peak at 5.24 (corrected to 5.04) could cover B (5) and C (5.08).
+
+      Doubtful matches: 2
+        c, line 3: the peak at 2.88 (corrected to 2.98) could be A (3).
+        c, line 4: the peak at 2.93 (corrected to 3.03) could be A (3).
+
+      New unknowns: 1
+        unknown_7.5 (7.5)
+
+      """
+  })
+}
+
 test "the options change the windows" with scenarios {
   with_tool(() => {
     expect run_command("-c known.csv -o out --drift 0.15 -t 0.01 b.csv c.csv").exit_code == 0

@@ -1,0 +1,107 @@
+// Tells the analyst what needs a second look.
+import ./batch { Batch, MatchedRun }
+import ./compounds { Catalog, Compound }
+import ./matching { Outcome }
+import ./quantities { format_time }
+import ./references { Search }
+
+data Section { title: Text, findings: List<Text> }
+
+pub type Report { totals: Text, sections: List<Section> }
+
+fn describe(compound: Compound) -> Text { "{compound.name} ({format_time(compound.time)})" }
+
+fn reference_problem(search: Search) -> Text? {
+  reference = describe(search.reference)
+  match search.sighting {
+    :found(_) => none
+    :missing => "{reference} is missing"
+    :uncertain([only]) => "{reference} at {format_time(only)} doesn't fit with the other references"
+    :uncertain(times) =>
+      "{reference} could be at {times.map(time => format_time(time)).join(" or ")}"
+  }
+}
+
+fn lacking_references(run: MatchedRun) -> Text? {
+  problems = run.searches.filter_map(search => reference_problem(search))
+  if problems.is_empty() { return none }
+  uncorrected = run.outcomes.count(outcome => outcome is :uncorrected)
+  effect = if problems.size == run.searches.size {
+    "Nothing was matched"
+  } else {
+    "The other references were used, which left {uncorrected.with_noun("peak", "peaks")} uncorrected"
+  }
+
+  "{run.source.sample}: {problems.join("; ")}. {effect}."
+}
+
+// Returns a line for each peak whose outcome is selected.
+fn peak_findings(results: Batch, is_selected: fn(Outcome) -> Bool) -> List<Text> {
+  var findings = List<Text>()
+  for run in results.runs {
+    for at, outcome in run.outcomes {
+      if is_selected(outcome) { findings.push(describe_peak(run, at, results.catalog)) }
+    }
+  }
+
+  findings
+}
+
+fn describe_peak(run: MatchedRun, at: Size, catalog: Catalog) -> Text {
+  peak = run.source.peaks[at]
+  corrected = run.correction.correct(peak.time) else panic("a peak with candidates was corrected")
+  candidates = run.outcomes[at].candidates().map(each => describe(catalog.compounds[each]))
+  verdict = match candidates {
+    [only] => "could be {only}"
+    else => "could cover {candidates.join(" and ")}"
+  }
+
+  place = "{run.source.sample}, line {peak.line}"
+  "{place}: the peak at {peak.time_text} (corrected to {format_time(corrected)}) {verdict}."
+}
+
+fn totals(results: Batch) -> Text {
+  peaks = results.runs.sum(run => run.outcomes.size).with_noun("peak", "peaks")
+  measured = results.runs.sum(run => run.outcomes.count(outcome => outcome is :measured(_)))
+  unassigned = results.runs.sum(run => run.outcomes.count(outcome => outcome is :unassigned))
+  runs = results.runs.size.with_noun("run", "runs")
+  "{runs}, {peaks}: {measured} measured, {unassigned} not assigned to any compound"
+}
+
+pub fn Report.new(results: Batch) -> Report {
+  Report {
+    totals: totals(results),
+    sections: [
+      Section {
+        title: "Runs lacking references",
+        findings: results.runs.filter_map(run => lacking_references(run)),
+      },
+      Section {
+        title: "Merged peaks, left unresolved",
+        findings: peak_findings(results, outcome => outcome is :unresolved(_)),
+      },
+      Section {
+        title: "Doubtful matches",
+        findings: peak_findings(results, outcome => outcome is :doubtful(_)),
+      },
+      Section { title: "New unknowns", findings: results.discovered.map(each => describe(each)) },
+    ],
+  }
+}
+
+fn Section.heading(self) -> Text { "{@title}: {@findings.size}\n" }
+
+// Has just the counts, for the terminal.
+pub fn Report.summary(self) -> Text {
+  "{@totals}\n" + @sections.map(section => section.heading()).join("")
+}
+
+pub fn Report.full_text(self) -> Text {
+  var text = "{@totals}\n"
+  for section in @sections {
+    text.add("\n{section.heading()}")
+    for finding in section.findings { text.add("  {finding}\n") }
+  }
+
+  text
+}

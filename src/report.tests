@@ -1,0 +1,19 @@
+import ./runs
+
+fn reference_finding(peaks: Str) -> Text? {
+  listed = compounds.parse("name,time,reference\nIS1,2,yes\nIS2,3,yes\nIS3,4,yes\n")
+  run = runs.parse("a", "time,area\n" + peaks.words().map(time => "{time},5\n").join(""))
+  limits = references.Limits { drift: 0.4, stretch: 10 }
+  results = batch.process([run], listed, batch.Settings { limits, tolerance: 0.05, min_runs: 2 })
+  lacking_references(results.runs[0])
+}
+
+expect reference_finding("2 3 4") is none
+
+expect reference_finding("")
+  == "a: IS1 (2) is missing; IS2 (3) is missing; IS3 (4) is missing. Nothing was matched."
+
+expect reference_finding("2 3 3.02 4")
+  == "a: IS2 (3) could be at 3 or 3.02. The other references were used, which left 0 peaks uncorrected."
+
+expect reference_finding("1.7 3.3 4.3")?.starts_with("a: IS1 (2) at 1.7 doesn't fit") == true
