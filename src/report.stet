@@ -65,7 +65,8 @@ fn totals(results: Batch) -> Text {
   measured = results.runs.sum(run => run.outcomes.count(outcome => outcome is :measured(_)))
   unassigned = results.runs.sum(run => run.outcomes.count(outcome => outcome is :unassigned))
   runs = results.runs.size.with_noun("run", "runs")
-  "{runs}, {peaks}: {measured} measured, {unassigned} not assigned to any compound"
+  "{runs}, {peaks}: {measured.with_commas()} measured, "
+    + "{unassigned.with_commas()} not assigned to any compound"
 }
 
 pub fn Report.new(results: Batch) -> Report {
@@ -89,7 +90,7 @@ pub fn Report.new(results: Batch) -> Report {
   }
 }
 
-fn Section.heading(self) -> Text { "{@title}: {@findings.size}\n" }
+fn Section.heading(self) -> Text { "{@title}: {@findings.size.with_commas()}\n" }
 
 // Has just the counts, for the terminal.
 pub fn Report.summary(self) -> Text {
