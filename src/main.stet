@@ -23,7 +23,7 @@ data Options {
   tolerance: Window = 0.05,  // how far a corrected peak may be from its compound
   drift: Window = 0.5,  // how far a reference may be from its listed time
   stretch: references.StretchPercent = 10,  // how much the time between references may change
-  min_runs: unknowns.RunCount = 2,  // how many runs an unknown has to be in to get a column
+  min_runs: unknowns.RunCount?,  // runs that an unknown has to be in (by default 1 in 20, or 2)
 }
 
 Options is cli.Cli {
@@ -79,7 +79,7 @@ fn run(options: Options) {
   results = batch.process(read_runs(options.runs), listed, batch.Settings {
     limits: references.Limits { drift: options.drift, stretch: options.stretch },
     tolerance: options.tolerance,
-    min_runs: options.min_runs,
+    min_runs: options.min_runs else unknowns.default_min_runs(options.runs.size),
   })
 
   findings = Report(results)

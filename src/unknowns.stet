@@ -8,6 +8,10 @@ import ./runs { Peak }
 
 pub type RunCount = Int where it >= 1
 
+// In a large batch, two noise peaks often agree by chance. Each such pair would become a compound,
+// and leave its neighbors unresolved in every other run. So an unknown has to be in one run in 20.
+pub fn default_min_runs(run_count: Size) -> RunCount { max(run_count.ceil_div(20), 2) }
+
 // The corrected times of one run's peaks that no compound accounts for, in order.
 pub type Strays { times: List<Time> }
 

@@ -36,3 +36,6 @@ test "the order of the runs doesn't matter" (steps: List<List<u8>>, seed: u64) {
   rng.shuffle(edit shuffled)
   expect recurring(shuffled) == recurring(times)
 }
+
+expect default_min_runs(each(1, 2, 40)) == 2
+expect default_min_runs(41) == 3 and default_min_runs(500) == 25

@@ -1,10 +1,14 @@
 #!/bin/sh
 # Runs a large batch through the built program: 500 drifting runs of 1,000 peaks each. There are 11
-# references, and every other one of the remaining peaks is an unknown.
+# references, and every other one of the remaining peaks is an unknown. Each run also has a noise
+# peak, which a few others share by chance, and which mustn't become a compound.
 set -eu
 
 mkdir runs
-awk 'BEGIN {
+awk '
+function drifted(time, run) { return time * (1 + (run % 11 - 5) / 5000) + (run % 7 - 3) / 20 }
+
+BEGIN {
   print "name,time,reference,min_area" > "known.csv"
   for (peak = 0; peak < 1000; peak++) {
     is_reference[peak] = peak % 100 == 0 || peak == 999
@@ -17,19 +21,20 @@ awk 'BEGIN {
     print "time,area" > file
     row = run ",0"
     for (peak = 0; peak < 1000; peak++) {
-      time = (1 + peak / 4) * (1 + (run % 11 - 5) / 5000) + (run % 7 - 3) / 20 + (rand() - 0.5) / 50
+      time = drifted(1 + peak / 4, run) + (rand() - 0.5) / 50
       area = (is_reference[peak] ? 5000000 : 0) + run * 1000 + peak
       printf "%.4f,%d\n", time, area > file
       row = row "," area
     }
 
+    printf "%.4f,1\n", drifted(1.08 + (run % 200) / 4, run) > file
     close(file)
     print row > "expected"
   }
 }'
 
 "$PROGRAM" -c known.csv -o results runs/*.csv > summary
-grep -qx '500 runs, 500,000 peaks: 500,000 measured, 0 not assigned to any compound' summary
+grep -qx '500 runs, 500,500 peaks: 500,000 measured, 500 not assigned to any compound' summary
 grep -qx 'New unknowns: 490' summary
 tail -n +2 results/table.csv | cmp - expected
-[ "$(wc -l < results/peaks.csv)" -eq 500001 ]
+[ "$(wc -l < results/peaks.csv)" -eq 500501 ]
