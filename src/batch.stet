@@ -24,7 +24,7 @@ pub fn process(sources: [Run], listed: Catalog, settings: Settings) -> Batch {
   claim result.runs.size == sources.size
   claim every at, source in sources { identical(result.runs[at].source, source) }
 
-  searches = sources.map(run => references.locate(listed.references(), run.peaks, settings.limits))
+  searches = sources.map(run => references.locate(listed, run.peaks, settings.limits))
   corrections = searches.map(each => Correction(each))
   strays = List.filled_by(sources.size, at => {
     unknowns.Strays(sources[at].peaks, corrections[at], listed, settings.tolerance)

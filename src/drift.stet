@@ -15,7 +15,7 @@ pub fn Correction.new(searches: [Search]) -> Correction {
   Correction {
     anchors: searches.filter_map(search => match search.sighting {
       :found(observed) => some(Anchor { observed, expected: search.reference.time })
-      :missing | :uncertain(_) => none
+      :missing | :uncertain(_) | :lookalike(_, _) => none
     }),
     has_first_reference: searches.first()?.is_found() == true,
     has_last_reference: searches.last()?.is_found() == true,

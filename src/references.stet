@@ -3,7 +3,7 @@
 // A wrong choice here would shift every other peak, so nothing is picked for being the nearest or
 // the largest. A chain is a choice of peaks for some of the references that one smooth drift could
 // explain. A reference is found only if all the longest chains give it the same peak.
-import ./compounds { Compound }
+import ./compounds { Catalog, Compound }
 import ./quantities { Time }
 import ./runs { Peak }
 
@@ -16,7 +16,7 @@ pub data Limits {
 }
 
 // Each time is a peak's, as the instrument reported it.
-pub type Sighting = found(Time) | missing | uncertain(List<Time>)
+pub type Sighting = found(Time) | missing | uncertain(List<Time>) | lookalike(Time, Compound)
 
 pub data Search { reference: Compound, sighting: Sighting }
 
@@ -68,8 +68,35 @@ fn agreed_candidates(candidates: [Candidate], limits: Limits) -> List<Candidate>
   at_position.filter(rivals => rivals.size == 1).map(rivals => rivals[0])
 }
 
-// Returns a search for each reference. They have to be in order of time.
-pub fn locate(references: [Compound], peaks: [Peak], limits: Limits) -> List<Search> {
+// If a reference is missing, a neighbor's peak may be alone in its window. Unless min_area vouches
+// for the peak, it's refused if it looks more like that neighbor, going by the drift of the nearest
+// other reference.
+fn confirm(
+  chosen: Candidate,
+  agreed: [Candidate],
+  reference: Compound,
+  listed: Catalog,
+) -> Sighting {
+  if reference.role is :reference(some(_)) { return :found(chosen.observed) }
+  others = agreed.filter(other => other.reference != chosen.reference)
+  nearest = others.min_by(other => (other.expected - chosen.expected).abs())
+  time = if nearest is some(other) {
+    chosen.observed - (other.observed - other.expected)
+  } else {
+    chosen.observed
+  }
+
+  likeliest = listed.compounds.min_by(compound => (compound.time - time).abs())
+  if likeliest is some(neighbor) and not neighbor.is_reference() {
+    :lookalike(chosen.observed, neighbor)
+  } else {
+    :found(chosen.observed)
+  }
+}
+
+// Returns a search for each reference, in order of time.
+pub fn locate(listed: Catalog, peaks: [Peak], limits: Limits) -> List<Search> {
+  references = listed.references()
   var candidates = List<Candidate>()
   for at, reference in references {
     for peak in peaks {
@@ -83,7 +110,7 @@ pub fn locate(references: [Compound], peaks: [Peak], limits: Limits) -> List<Sea
   List.filled_by(references.size, at => {
     nearby = candidates.filter(each => each.reference == at).map(each => each.observed)
     sighting: Sighting = match agreed.first_where(each => each.reference == at) {
-      some(chosen) => :found(chosen.observed)
+      some(chosen) => confirm(chosen, agreed, references[at], listed)
       none if nearby.is_empty() => :missing
       none => :uncertain(nearby)
     }

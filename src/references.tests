@@ -8,7 +8,7 @@ fn sightings(listed: Str, peaks: Str) -> List<Sighting> {
       + List.filled_by(rows.size, at => "R{at},yes,{rows[at]}\n").join("")
   )
   run = runs.parse("a", "time,area\n{peaks.replace(" ", "\n")}")
-  locate(catalog.references(), run.peaks, usual).map(search => search.sighting)
+  locate(catalog, run.peaks, usual).map(search => search.sighting)
 }
 
 expect sightings("2, 8,", "2.1,9 5,9 8.5,9") == [:found(2.1), :found(8.5)]
@@ -35,6 +35,18 @@ test "references that contradict each other aren't used, unless others settle it
 
 test "one peak is never two references" {
   expect sightings("2, {each("2", "2.2")},", "2.1,9") == [:uncertain([2.1]), :uncertain([2.1])]
+}
+
+fn first_sighting(min_area: Str, peaks: Str) -> Sighting {
+  listed = compounds.parse("name,time,reference,min_area\nR,2,yes,{min_area}\nA,2.3,,\nS,8,yes,")
+  locate(listed, runs.parse("a", "time,area\n{peaks}").peaks, usual)[0].sighting
+}
+
+test "a listed neighbor doesn't stand in for a missing reference" {
+  expect first_sighting("", each("2.3,9\n8,9", "2.3,9"))
+    is :lookalike(_, Compound { name: "A", .. })
+  expect first_sighting("", "2.3,9\n8.3,9") == :found(2.3)
+  expect first_sighting("5", "2.3,9\n8,9") == :found(2.3)
 }
 
 type Tenths = Int where 0 <= it <= 20

@@ -19,6 +19,8 @@ fn reference_problem(search: Search) -> Text? {
     :uncertain([only]) => "{reference} at {format_time(only)} doesn't fit with the other references"
     :uncertain(times) =>
       "{reference} could be at {times.map(time => format_time(time)).join(" or ")}"
+    :lookalike(time, neighbor) =>
+      "{reference} at {format_time(time)} may be {describe(neighbor)} instead"
   }
 }
 
@@ -32,7 +34,10 @@ fn lacking_references(run: MatchedRun) -> Text? {
     "The other references were used, which left {uncorrected.with_noun("peak", "peaks")} uncorrected"
   }
 
-  "{run.source.sample}: {problems.join("; ")}. {effect}."
+  is_crowded =
+    run.searches.any(search => search.sighting is :uncertain([_, _, ..]) | :lookalike(_, _))
+  advice = if is_crowded { " A min_area for the reference may settle it." } else { "" }
+  "{run.source.sample}: {problems.join("; ")}. {effect}.{advice}"
 }
 
 // Returns a line for each peak whose outcome is selected.

@@ -1,7 +1,7 @@
 import ./runs
 
 fn reference_finding(peaks: Str) -> Text? {
-  listed = compounds.parse("name,time,reference\nIS1,2,yes\nIS2,3,yes\nIS3,4,yes\n")
+  listed = compounds.parse("name,time,reference\nIS1,2,yes\nIS2,3,yes\nIS3,4,yes\nA,4.1,\n")
   run = runs.parse("a", "time,area\n" + peaks.words().map(time => "{time},5\n").join(""))
   limits = references.Limits { drift: 0.4, stretch: 10 }
   results = batch.process([run], listed, batch.Settings { limits, tolerance: 0.05, min_runs: 2 })
@@ -15,5 +15,9 @@ expect reference_finding("")
 
 expect reference_finding("2 3 3.02 4")
   == "a: IS2 (3) could be at 3 or 3.02. The other references were used, which left 0 peaks uncorrected."
+    + " A min_area for the reference may settle it."
 
 expect reference_finding("1.7 3.3 4.3")?.starts_with("a: IS1 (2) at 1.7 doesn't fit") == true
+
+expect reference_finding("2 3 4.1")?.starts_with("a: IS3 (4) at 4.1 may be A (4.1) instead.")
+  == true
