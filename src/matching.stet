@@ -117,6 +117,13 @@ pub fn match_peaks(
     }
   }
 
+  // A zero is never a measurement, and nor is a peak whose drift couldn't be corrected.
+  claim every i, peak in peaks {
+    if result[i] is :measured(_) {
+      peak.area.value != 0.0 and correction.correct(peak.time) is not none
+    }
+  }
+
   // A peak names each compound that could hide in it, unless another peak accounts for that one. So
   // a peak that could cover two compounds is unresolved, since no other outcome names two.
   claim every i in 0..peaks.size {

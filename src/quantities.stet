@@ -20,6 +20,9 @@ pub type Area { pub readonly text: Text, pub readonly value: F64 }
 
 pub fn parse_area(text: Str) -> Area? {
   claim if result is some(area) { area.text == text }
+  claim if result is some(area) {
+    text.to_float() is some(number) and area.is_zero() == (number == 0.0)
+  }
 
   value = try text.to_float()
   if value < 0.0 { return none }
