@@ -18,14 +18,17 @@ expect_text() {
   grep -qF -- "$2" "$1" || { echo "expected '$2' in $1, but got: $(cat "$1")"; exit 1; }
 }
 
-printf 'name,time,reference\nIS,2,yes\n' > known.csv
-printf 'time,area\n2.0,1000\n' > a.csv
-expect_exit 0 "$PROGRAM" -c known.csv -o results a.csv
-expect_text results/peaks.csv 'a,2,2.0,1000'
+# The example gives the table that README.md shows.
+project=$(dirname "$0")/..
+known=$project/example/compounds.csv
+expect_exit 0 "$PROGRAM" --compounds "$known" --out results "$project"/example/runs/*.csv
+sed -n 's/^    \(sample,\|well\)/\1/p' "$project/README.md" | diff - results/table.csv
+expect_text results/report.txt 'well4: IS2 (8) is missing'
 
-expect_exit 3 "$PROGRAM" -c known.csv -o results a.csv
+expect_exit 3 "$PROGRAM" -c "$known" -o results "$project/example/runs/well1.csv"
+expect_text err 'it already exists'
 
-expect_exit 2 "$PROGRAM" -c known.csv -o other missing
+expect_exit 2 "$PROGRAM" -c "$known" -o other missing
 expect_text err 'no such file or folder'
 
 expect_exit 0 "$PROGRAM" --help
