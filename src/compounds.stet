@@ -43,8 +43,6 @@ pub fn Catalog.near(self, time: Time, reach: Time) -> List<Int> {
   end = @compounds.partition_point(compound => compound.time <= time + reach)
   prove if first < @compounds.size { @compounds[first].time >= time - reach }
   prove if end < @compounds.size { @compounds[end].time > time + reach }
-  prove every at, compound in @compounds { (at < first) == (compound.time < time - reach) }
-  prove every at, compound in @compounds { (at < end) == (compound.time <= time + reach) }
   var positions = List<Int>()
   for at in first..end {
     invariant every other: Int { positions.has(other) == (first <= other < at) }

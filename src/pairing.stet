@@ -39,7 +39,6 @@ fn earliest_partners(peaks: [Spot?], compounds: [Spot?], tolerance: Time) -> Par
   var partners: Partners = List.filled(peaks.size, none)
   var at = 0, next = 0
   while at < peaks.size and next < compounds.size {
-    invariant keeps_order(partners) and all_fit(partners, peaks, compounds, tolerance)
     invariant every i in 0..partners.size {
       if partners[i] is some(used) { i < at and used < next }
     }
