@@ -149,6 +149,124 @@ test "an unknown that other runs show beside a compound isn't measured as part o
   })
 }
 
+// Each reference is written as "name,time" and starts with IS. It's given a min_area of 500.
+fn write_compounds(rows: Str) {
+  lines =
+    rows.words().map(row => if row.starts_with("IS") { "{row},yes,500\n" } else { "{row},no,\n" })
+  write_file("known.csv", "name,time,reference,min_area\n" + lines.join(""))
+}
+
+// Each peak is written as "time,area".
+fn write_peaks(sample: Str, peaks: Str) {
+  write_file("{sample}.csv", "time,area\n{peaks.replace(" ", "\n")}\n")
+}
+
+// Returns the table's rows, with U for UNCORRECTED.
+fn table_rows() -> Text {
+  table_text = read_file("out/table.csv") else panic("the table was saved")
+  table_text.lines()[1..].join(" ").replace("UNCORRECTED", "U")
+}
+
+// For a batch that has no merged peaks or doubtful matches.
+fn summary(totals: Str, lacking: Int, unassigned: Int = 0, new_unknowns: Int = 0) -> CommandResult {
+  CommandResult {
+    stdout: """
+      {totals} measured, {unassigned} not assigned to any compound
+      Runs lacking references: {lacking}
+      Merged peaks, left unresolved: 0
+      Doubtful matches: 0
+      New unknowns: {new_unknowns}
+
+      """,
+  }
+}
+
+const three_references = "IS1,2 A,3 IS2,5 B,6 IS3,8"
+
+test "a lacking middle reference gives no false area and no false ND" with scenarios {
+  with_tool(() => {
+    (peaks, count, problem) = each(
+      ("2,1000 3,15 5.02,3.1 6,20 8,900", 5, "is missing"),
+      ("2,1000 3,15 5.02,600 5.25,950 6.2,20 8,900", 6, "could be at 5.02 or 5.25"),
+      ("2,1000 3.05,15 6.12,20 8,900", 4, "is missing"),
+    )
+
+    write_compounds(three_references)
+    write_peaks("x", peaks)
+    printed = run_command("-c known.csv -o out x.csv")
+    expect table_rows() == "x,1,1000,U,U,U,900"
+    expect printed == summary("1 run, {count} peaks: 2", lacking: 1)
+
+    effect = "The other references were used, which left {count - 2} peaks uncorrected."
+    expect read_file("out/report.txt")?.contains("x: IS2 (5) {problem}. {effect}") == true
+  })
+}
+
+test "a middle reference with just its min_area isn't lacking" with scenarios {
+  with_tool(() => {
+    write_compounds(three_references)
+    write_peaks("x", "2,1000 3,15 5.02,500 6,20 8,900")
+    expect run_command("-c known.csv -o out x.csv") == summary("1 run, 5 peaks: 5", lacking: 0)
+    expect table_rows() == "x,0,1000,15,500,20,900"
+  })
+}
+
+test "the rest of a run that lacks a middle reference is still matched" with scenarios {
+  with_tool(() => {
+    write_compounds("E,1 {three_references} C,9 D,10 IS4,11 F,12")
+    write_peaks("x", "1.1,7 2.1,1000 3.1,15 6.1,0 8.1,900 9.1,30 11.1,800 12.1,8")
+    expect run_command("-c known.csv -o out x.csv") == summary("1 run, 8 peaks: 6", lacking: 1)
+    expect table_rows() == "x,1,7,1000,U,U,U,900,30,ND,800,8"
+    expect read_file("out/peaks.csv") == """
+      sample,line,time,area,corrected_time,status,compound,candidates
+      x,2,1.1,7,1,measured,E,
+      x,3,2.1,1000,2,measured,IS1,
+      x,4,3.1,15,,uncorrected,,
+      x,5,6.1,0,,zero_area,,
+      x,6,8.1,900,8,measured,IS3,
+      x,7,9.1,30,9,measured,C,
+      x,8,11.1,800,11,measured,IS4,
+      x,9,12.1,8,12,measured,F,
+
+      """
+  })
+}
+
+test "a found reference between two lacking ones is measured" with scenarios {
+  with_tool(() => {
+    write_compounds("{three_references} C,9 IS4,11 D,12 IS5,14")
+    write_peaks("x", "2,1000 3,15 6,20 8,900 9,30 12,40 14,700")
+    expect run_command("-c known.csv -o out x.csv") == summary("1 run, 7 peaks: 3", lacking: 1)
+    expect table_rows() == "x,2,1000,U,U,U,900,U,U,U,700"
+  })
+}
+
+test "a peak beside a lacking middle reference doesn't count toward an unknown" with scenarios {
+  with_tool(() => {
+    write_compounds(three_references)
+    write_peaks("x", "2,1000 4,11 5,950 8,900")
+    write_peaks("y", "2,1001 4,12 8,901")
+    write_peaks("z", "2,1002 4,13 8,902")
+    expect run_command("-c known.csv -o out x.csv y.csv z.csv")
+      == summary("3 runs, 10 peaks: 7", lacking: 2, unassigned: 1)
+    expect table_rows() == "x,0,1000,ND,950,ND,900 y,1,1001,U,U,U,901 z,1,1002,U,U,U,902"
+  })
+}
+
+test "other runs' unknown is uncorrected beside a lacking middle reference" with scenarios {
+  with_tool(() => {
+    write_compounds(three_references)
+    write_peaks("x", "2,1000 4,11 5,950 8,900")
+    write_peaks("y", "2,1001 4,12 8,901")
+    write_peaks("w", "2,1003 4,14 5,953 8,903")
+    expect run_command("-c known.csv -o out x.csv y.csv w.csv")
+      == summary("3 runs, 11 peaks: 10", lacking: 1, new_unknowns: 1)
+    expect read_file("out/table.csv")?.contains(",A,unknown_4,IS2,") == true
+    expect table_rows()
+      == "x,0,1000,ND,11,950,ND,900 y,1,1001,U,U,U,U,901 w,0,1003,ND,14,953,ND,903"
+  })
+}
+
 fn expect_refusal(arguments: Str, message: Str) {
   expect run_command("-c known.csv -o out {arguments}")
     == CommandResult { exit_code: 2, stderr: "peaktable: {message}\n" }
