@@ -1,9 +1,10 @@
 // Takes a batch of runs through each stage of the work.
+import ./cells
 import ./compounds { Catalog, Compound }
 import ./drift { Correction }
 import ./matching { Outcome }
 import ./quantities { Time }
-import ./references { Search }
+import ./references { Search, is_drift_unknown }
 import ./runs { Run }
 import ./unknowns
 
@@ -23,6 +24,19 @@ pub fn process(sources: [Run], listed: Catalog, settings: Settings) -> Batch {
   // No run is lost, and no peak is changed.
   claim result.runs.size == sources.size
   claim every at, source in sources { identical(result.runs[at].source, source) }
+
+  // Where a lacking reference leaves the drift unknown, nothing is measured or called undetected.
+  claim every run in result.runs {
+    if cells.from_outcomes(
+      run.source.peaks, run.outcomes, run.correction, result.catalog,
+    ) returns row {
+      every at, compound in result.catalog.compounds {
+        if row[at] is :measured(_) | :not_detected {
+          not is_drift_unknown(run.searches, compound.time)
+        }
+      }
+    }
+  }
 
   searches = sources.map(run => references.locate(listed, run.peaks, settings.limits))
   corrections = searches.map(each => Correction(each))

@@ -1,16 +1,21 @@
 // These tests go from the text of the inputs to the text of the outputs, and judge only that.
 import csv
 import random
+import ./report
 import ./tables
 
 type Sheet = List<List<Text>>
 
+const usual = Settings {
+  limits: references.Limits { drift: 0.5, stretch: 10 },
+  tolerance: 0.05,
+  min_runs: 2,
+}
+
 // Returns table.csv and peaks.csv. Each sample is named for its position.
 fn outputs(known: Str, peak_lists: [Text]) -> (Sheet, Sheet) {
   sources = List.filled_by(peak_lists.size, at => runs.parse("{at}", peak_lists[at]))
-  limits = references.Limits { drift: 0.5, stretch: 10 }
-  results =
-    process(sources, compounds.parse(known), Settings { limits, tolerance: 0.05, min_runs: 2 })
+  results = process(sources, compounds.parse(known), usual)
   (csv.rows(tables.compound_table(results), ','), csv.rows(tables.peak_ledger(results), ','))
 }
 
@@ -68,6 +73,88 @@ test "the rules hold for crowded, tied and unsorted peaks" (
 
     measured = rows.filter(row => row[5] == "measured").sorted_by(row => row[2].to_float() else 0.0)
     expect measured.map(row => (row[6], row[3])) == in_table
+  }
+}
+
+// What a run has where a reference should be.
+type Showing = clear | absent | too_small | twins
+
+test "whichever references are lacking, just the stretches around them are uncorrected" (
+  first: Showing,
+  others: List<Showing>,
+  is_present: Bool,
+) {
+  showings = [first] + others.first_items(6)
+  is_found = showings.map(showing => showing is :clear)
+  var known = "name,time,reference,min_area\n", peaks = "time,area\n", expected = List<Text>()
+
+  // The references are at 2, 4 and so on, with a compound on each side. The run is 0.2 late.
+  for at in 0..=showings.size {
+    known.add("C{at},{2 * at + 1},no,\n")
+    if is_present { peaks.add("{2 * at + 1}.2,15\n") }
+    is_cut_off = is_found.get(at - 1) == false or is_found.get(at) == false
+    expected.push(if is_cut_off { "UNCORRECTED" } else if is_present { "15" } else { "ND" })
+
+    showing = showings.get(at) else break
+    time = 2 * at + 2
+    known.add("IS{at},{time},yes,500\n")
+    peaks.add(match showing {
+      :clear => "{time}.2,900\n"
+      :absent => ""
+      :too_small => "{time}.2,499\n"
+      :twins => "{time}.2,600\n{time}.35,950\n"
+    })
+
+    expected.push(if is_found[at] { "900" } else { "UNCORRECTED" })
+  }
+
+  (results, ledger) = outputs(known, [peaks, peaks])
+  expect results[1][2..] == expected
+  for row in ledger[1..] {
+    expect (row[5] == "measured" and row[4] != "") or (row[5] == "uncorrected" and row[4] == "")
+  }
+}
+
+type Kind = analyte | reference | large_reference
+
+test "among crowded and tied references, a lacking one and its stretch never get a result" (
+  listed: List<(Place, Kind)>,
+  peaks: List<(Place, Bool)>,
+) {
+  var known = "name,time,reference,min_area\nIS1,2,yes,\nIS2,8,yes,\n"
+  for at, (place, kind) in listed {
+    columns = match kind {
+      :analyte => "no,"
+      :reference => "yes,"
+      :large_reference => "yes,500"
+    }
+
+    known.add("C{at},{thousandths(4000 + 80 * place)},{columns}\n")
+  }
+
+  var text = "time,area\n2,900\n8,900\n"
+  for (place, is_large) in peaks {
+    text.add("{thousandths(4000 + 80 * place)},{if is_large { 900 } else { 5 }}\n")
+  }
+
+  results = process([runs.parse("a", text)], compounds.parse(known), usual)
+  findings = report.Report(results).full_text()
+  row = csv.rows(tables.compound_table(results), ',')[1][2..]
+  lacking_line = findings.lines().first_where(line => line.starts_with("  a: ")) else ""
+  columns = results.catalog.compounds
+  is_lacking = columns.map(each => each.is_reference() and lacking_line.contains(" {each.name} ("))
+  found = List
+    .filled_by(columns.size, at => at)
+    .filter(at => columns[at].is_reference() and not is_lacking[at])
+    .map(at => columns[at].time)
+  for at, reference in columns {
+    if not is_lacking[at] { continue }
+    expect row[at].to_float() is none
+    low = found.filter(time => time < reference.time).max() else 0
+    high = found.filter(time => time > reference.time).min() else 10
+    for other, compound in columns {
+      if low < compound.time < high { expect row[other].to_float() is none and row[other] != "ND" }
+    }
   }
 }
 

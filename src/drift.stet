@@ -1,7 +1,7 @@
 // Maps the times in one run to the times in the list of compounds.
 import ./pairing { Spot }
 import ./quantities { Time }
-import ./references { Search }
+import ./references { Search, is_drift_unknown }
 
 // A reference that was found.
 data Anchor { observed: Time, expected: Time }
@@ -12,6 +12,10 @@ pub type Correction { anchors: List<Anchor>, has_first_reference: Bool, has_last
   }
 
 pub fn Correction.new(searches: [Search]) -> Correction {
+  claim every time: Time {
+    result.covers(time) == (not searches.is_empty() and not is_drift_unknown(searches, time))
+  }
+
   Correction {
     anchors: searches.filter_map(search => match search.sighting {
       :found(observed) => some(Anchor { observed, expected: search.reference.time })

@@ -124,6 +124,11 @@ pub fn match_peaks(
     }
   }
 
+  // Nor is a compound measured in a part of the run that isn't covered.
+  claim every outcome in result {
+    if outcome is :measured(own) { correction.covers(catalog.compounds[own].time) }
+  }
+
   // A peak names each compound that could hide in it, unless another peak accounts for that one. So
   // a peak that could cover two compounds is unresolved, since no other outcome names two.
   claim every i in 0..peaks.size {

@@ -22,6 +22,20 @@ pub data Search { reference: Compound, sighting: Sighting }
 
 pub fn Search.is_found(self) -> Bool { @sighting is :found(_) }
 
+// Whether a found reference is at `time`, or stands between it and a lacking one.
+pub spec fn shields(found: Time, time: Time, lacking: Time) -> Bool {
+  found == time or lacking < found < time or time < found < lacking
+}
+
+// Whether a lacking reference leaves the drift at a listed time unknown.
+pub spec fn is_drift_unknown(searches: [Search], time: Time) -> Bool {
+  any lacking in searches {
+    not lacking.is_found() and not any other in searches {
+      other.is_found() and shields(other.reference.time, time, lacking.reference.time)
+    }
+  }
+}
+
 data Candidate { reference: Size, expected: Time, observed: Time }
 
 fn could_be(peak: Peak, reference: Compound, limits: Limits) -> Bool {
