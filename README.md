@@ -35,6 +35,12 @@ All files are comma-separated UTF-8 with a header. Other columns are ignored.
 
 The defaults suit times in minutes. Any unit works, if the files and the options share it.
 
+## When a run lacks a reference
+A reference is lacking if it's missing, or if its peak can't be identified. The run then says nothing about the stretch strictly between the nearest found references on either side of it. If one side has none, the stretch goes on to that end of the run.
+- The stretch's cells are `UNCORRECTED`, including the lacking reference's.
+- Its peaks are `uncorrected`, or `zero_area`. They have no corrected time, and don't count toward an unknown.
+- The found references, even one between two lacking ones, and the rest of the run are matched as usual. So a peak there that could cover a compound just inside the stretch still makes that cell `UNRESOLVED` or `DOUBTFUL`.
+
 ## Output
 `--out` has to be a new or empty folder. It gets:
 - **table.csv**, as above.
@@ -51,9 +57,10 @@ These hold for every input to the matching, and to the building of the ledger's 
 - A measured peak has a corrected time within the tolerance of its compound, and its area isn't zero.
 - If a compound is within twice the tolerance of a matchable peak, and no other peak within the tolerance accounts for it, the peak is marked with that compound. So a peak that could cover two is unresolved.
 - An area in a cell is the whole area of one peak that was measured as that compound. A cell is only `ND` if no peak is marked with its compound.
+- Between a lacking reference and the nearest found one on either side, no cell is an area or `ND`. Nor is the lacking reference's own cell, unless it's listed at the very same time as a found one, which is only tested.
 
 ## What's only tested
 - Reading the files, passing each stage's results to the next, turning rows and cells into text, the report, and that the folder appears whole and overwrites nothing, even after a crash.
-- Finding the references, the corrected times, and which parts of a run can't be corrected. That the references in use are in order is checked on every run.
+- Finding the references, the corrected times, and so which peaks fall in an uncorrected stretch. That the references in use are in order is checked on every run.
 - Finding and naming unknowns.
 - That clear peaks do get measured, and that order settles only what it can. The pairing is compared with trying every possibility, and whole batches with a simulated instrument whose true amounts are known.

@@ -1,12 +1,13 @@
 // Maps the times in one run to the times in the list of compounds.
 import ./pairing { Spot }
 import ./quantities { Time }
-import ./references { Search, is_drift_unknown }
+import ./references { Search, is_drift_unknown, shields }
 
 // A reference that was found.
 data Anchor { observed: Time, expected: Time }
 
-pub type Correction { anchors: List<Anchor>, has_first_reference: Bool, has_last_reference: Bool }
+// `lacking` has the listed time of each reference that wasn't found.
+pub type Correction { anchors: List<Anchor>, lacking: List<Time> }
   where every i in 1..anchors.size {
     anchors[i - 1].observed < anchors[i].observed and anchors[i - 1].expected < anchors[i].expected
   }
@@ -21,18 +22,28 @@ pub fn Correction.new(searches: [Search]) -> Correction {
       :found(observed) => some(Anchor { observed, expected: search.reference.time })
       :missing | :uncertain(_) | :lookalike(_, _) => none
     }),
-    has_first_reference: searches.first()?.is_found() == true,
-    has_last_reference: searches.last()?.is_found() == true,
+    lacking: searches.filter(search => not search.is_found()).map(search => search.reference.time),
   }
 }
 
-// Whether this run can say anything about a compound that's expected at `time`. It can't where a
-// lacking reference leaves the drift unbounded.
+// Whether this run can say anything about a compound that's expected at `time`. It can't from a
+// lacking reference to the nearest found one on each side, or to the run's end if there's none.
 pub fn Correction.covers(self, time: Time) -> Bool {
-  first = @anchors.first() else return false
-  last = @anchors.last() else return false
-  (@has_first_reference or time >= first.expected)
-    and (@has_last_reference or time <= last.expected)
+  claim result
+    == (not @anchors.is_empty() and every other in @lacking {
+      any anchor in @anchors { shields(anchor.expected, time, other) }
+    })
+
+  if @anchors.is_empty() { return false }
+  next = @anchors.partition_point(anchor => anchor.expected < time)
+  prove every i in 0..@anchors.size {
+    every j in i..@anchors.size { @anchors[i].expected <= @anchors[j].expected }
+  }
+
+  @anchors.get(next)?.expected == time or not @lacking.any(other => {
+    (next == 0 or @anchors[next - 1].expected <= other)
+      and (next == @anchors.size or other <= @anchors[next].expected)
+  })
 }
 
 // Returns none for a peak in a part of the run that isn't covered.

@@ -21,8 +21,20 @@ test "beyond the references, both a delay and a change of speed are undone" {
 
 expect correction([(2, 2.2)]).correct(9.2) == 9
 
-test "a lacking reference in the middle is bridged" {
-  expect correction([(2, 2.1), (6, none), (10, 10.3)]).correct(6.2) == 6
+test "nothing is corrected strictly between the found references around a lacking one" {
+  gap = correction([(2, 2.1), (6, none), (10, 10.3)])
+  expect gap.correct(each(2.100001, 6.2, 10.299999)) is none
+  expect gap.correct(2.1) == 2 and gap.correct(10.3) == 10
+  expect gap.correct(1.075) == 1 and gap.correct(11.325) == 11
+}
+
+test "a lacking reference at a found one's time cuts off both sides, whichever is listed first" {
+  tied = each(
+    correction([(2, 2), (6, 6), (6, none), (10, 10)]),
+    correction([(2, 2), (6, none), (6, 6), (10, 10)]),
+  )
+
+  expect not tied.covers(each(4, 8)) and tied.covers(each(1, 2, 6, 10, 11))
 }
 
 test "nothing is corrected toward an end whose reference is lacking" {

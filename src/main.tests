@@ -241,6 +241,16 @@ test "a found reference between two lacking ones is measured" with scenarios {
   })
 }
 
+test "a reference that could cover an uncorrected compound is unresolved" with scenarios {
+  with_tool(() => {
+    (last, last_cell) = each(("", ""), ("IS3,8", ",900"))
+    write_compounds("IS1,2 A,2.08 B,3 IS2,5 {last}")
+    write_peaks("x", "2,1000 2.08,15 8,900")
+    expect run_command("-c known.csv -o out x.csv").exit_code == 0
+    expect table_rows() == "x,1,UNRESOLVED,UNRESOLVED,U,U{last_cell}"
+  })
+}
+
 test "a peak beside a lacking middle reference doesn't count toward an unknown" with scenarios {
   with_tool(() => {
     write_compounds(three_references)

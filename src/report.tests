@@ -14,7 +14,7 @@ expect reference_finding("")
   == "a: IS1 (2) is missing; IS2 (3) is missing; IS3 (4) is missing. Nothing was matched."
 
 expect reference_finding("2 3 3.02 4")
-  == "a: IS2 (3) could be at 3 or 3.02. The other references were used, which left 0 peaks uncorrected."
+  == "a: IS2 (3) could be at 3 or 3.02. The other references were used, which left 2 peaks uncorrected."
     + " A min_area for the reference may settle it."
 
 expect reference_finding("1.7 3.3 4.3")?.starts_with("a: IS1 (2) at 1.7 doesn't fit") == true
