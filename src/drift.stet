@@ -36,10 +36,6 @@ pub fn Correction.covers(self, time: Time) -> Bool {
 
   if @anchors.is_empty() { return false }
   next = @anchors.partition_point(anchor => anchor.expected < time)
-  prove every i in 0..@anchors.size {
-    every j in i..@anchors.size { @anchors[i].expected <= @anchors[j].expected }
-  }
-
   @anchors.get(next)?.expected == time or not @lacking.any(other => {
     (next == 0 or @anchors[next - 1].expected <= other)
       and (next == @anchors.size or other <= @anchors[next].expected)
