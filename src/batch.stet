@@ -2,7 +2,7 @@
 import ./cells
 import ./compounds { Catalog, Compound }
 import ./drift { Correction }
-import ./matching { Outcome }
+import ./matching { Outcome, names }
 import ./quantities { Time }
 import ./references { Search, is_drift_unknown }
 import ./runs { Run }
@@ -24,6 +24,19 @@ pub fn process(sources: [Run], listed: Catalog, settings: Settings) -> Batch {
   // No run is lost, and no peak is changed.
   claim result.runs.size == sources.size
   claim every at, source in sources { identical(result.runs[at].source, source) }
+
+  // A measured peak's area reaches its cell, and a merged peak's compounds are all unresolved.
+  claim every run in result.runs {
+    if cells.from_outcomes(
+      run.source.peaks, run.outcomes, run.correction, result.catalog,
+    ) returns row {
+      every i, outcome in run.outcomes {
+        every at, cell in row {
+          if names(outcome, at) { cells.shows(cell, outcome, run.source.peaks[i]) }
+        }
+      }
+    }
+  }
 
   // Where a lacking reference leaves the drift unknown, nothing is measured or called undetected.
   claim every run in result.runs {

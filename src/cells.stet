@@ -1,7 +1,7 @@
 // What the table says about each compound in one run.
 import ./compounds { Catalog }
 import ./drift { Correction }
-import ./matching { Outcome, names }
+import ./matching { Outcome, measures_alone, names }
 import ./quantities { Area }
 import ./runs { Peak }
 
@@ -28,7 +28,17 @@ pub fn from_outcomes(
   claim result.size == catalog.compounds.size
   claim every at in 0..result.size { is_justified(result[at], at, peaks, outcomes) }
   claim every at, compound in catalog.compounds {
-    if result[at] is :not_detected { correction.covers(compound.time) }
+    if result[at] is :not_detected | :uncorrected {
+      (result[at] is :not_detected) == correction.covers(compound.time)
+    }
+  }
+
+  claim if measures_alone(outcomes) {
+    every i, outcome in outcomes {
+      every at, cell in result {
+        if names(outcome, at) { shows(cell, outcome, peaks[i]) }
+      }
+    }
   }
 
   var cells: List<Cell> = catalog.compounds.map(compound => {
@@ -36,10 +46,19 @@ pub fn from_outcomes(
   })
 
   for i, outcome in outcomes {
+    invariant every at in 0..cells.size { is_justified(cells[at], at, peaks, outcomes[..i]) }
+    invariant if measures_alone(outcomes) {
+      every done in 0..i {
+        every at, cell in cells {
+          if names(outcomes[done], at) { shows(cell, outcomes[done], peaks[done]) }
+        }
+      }
+    }
+
     match outcome {
       :measured(at) => cells[at] = :measured(peaks[i].area)
       :doubtful(at) => if cells[at] is not :unresolved { cells[at] = :doubtful }
-      :unresolved(several) => for at in several { cells[at] = :unresolved }
+      :unresolved(several) => mark_unresolved(edit cells, several)
       :unassigned | :uncorrected | :zero_area => {}
     }
   }
@@ -47,14 +66,37 @@ pub fn from_outcomes(
   cells
 }
 
-// An area is the whole area of a peak that was measured as this compound, and a compound is only
-// undetected if no peak names it.
+fn mark_unresolved(edit cells: List<Cell>, several: [Int]) {
+  claim cells.size == (old cells).size
+  claim every at, cell in cells {
+    if several.has(at) { cell is :unresolved } else { identical(cell, (old cells)[at]) }
+  }
+
+  for at in several { cells[at] = :unresolved }
+}
+
+// An area is the whole area of a peak that was measured as this compound. A cell is only unresolved
+// or doubtful if a peak is, and only says anything else if no peak names the compound.
 pub spec fn is_justified(cell: Cell, compound: Int, peaks: [Peak], outcomes: [Outcome]) -> Bool {
   match cell {
     :measured(area) => any i in 0..min(peaks.size, outcomes.size) {
       outcomes[i] == :measured(compound) and identical(area, peaks[i].area)
     }
-    :not_detected => every outcome in outcomes { not names(outcome, compound) }
-    :unresolved | :doubtful | :uncorrected => true
+    :unresolved => any outcome in outcomes {
+      outcome is :unresolved(_) and names(outcome, compound)
+    }
+    :doubtful => any outcome in outcomes { outcome is :doubtful(_) and names(outcome, compound) }
+    :not_detected | :uncorrected => every outcome in outcomes { not names(outcome, compound) }
+  }
+}
+
+// What a peak makes of the cell of each compound that it names. A merged peak outranks a doubtful
+// one, whichever comes first.
+pub spec fn shows(cell: Cell, outcome: Outcome, peak: Peak) -> Bool {
+  match outcome {
+    :measured(_) => cell is :measured(area) and identical(area, peak.area)
+    :unresolved(_) => cell is :unresolved
+    :doubtful(_) => cell is :doubtful | :unresolved
+    :unassigned | :uncorrected | :zero_area => true
   }
 }

@@ -181,6 +181,18 @@ fn summary(totals: Str, lacking: Int, unassigned: Int = 0, new_unknowns: Int = 0
   }
 }
 
+test "a doubtful peak on either side doesn't hide that a compound is in a merged one"
+    with scenarios {
+  with_tool(() => {
+    (doubtful_time, doubtful_compound) = each(("5.17", "B"), ("4.91", "A"))
+    write_compounds("IS1,2 A,5 B,5.08 IS2,8")
+    write_peaks("x", "2,1000 5.04,55 {doubtful_time},7 8,900")
+    expect run_command("-c known.csv -o out x.csv").exit_code == 0
+    expect table_rows() == "x,0,1000,UNRESOLVED,UNRESOLVED,900"
+    expect read_file("out/peaks.csv")?.contains(",doubtful,,{doubtful_compound}\n") == true
+  })
+}
+
 const three_references = "IS1,2 A,3 IS2,5 B,6 IS3,8"
 
 test "a lacking middle reference gives no false area and no false ND" with scenarios {

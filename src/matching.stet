@@ -31,6 +31,15 @@ pub spec fn names(outcome: Outcome, compound: Int) -> Bool {
   }
 }
 
+// No other peak names a compound that has been measured.
+pub spec fn measures_alone(outcomes: [Outcome]) -> Bool {
+  every i in 0..outcomes.size {
+    if outcomes[i] is :measured(own) {
+      every j in 0..outcomes.size { j == i or not names(outcomes[j], own) }
+    }
+  }
+}
+
 // How far from a peak a compound can be and still be hidden in it. The compound may arrive a
 // tolerance away from its listed time, and two arrivals a tolerance apart can't be told apart.
 pub fn reach(tolerance: Time) -> Time { tolerance * 2 }
