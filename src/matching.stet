@@ -46,6 +46,9 @@ pub fn reach(tolerance: Time) -> Time { tolerance * 2 }
 
 // Returns none for a peak that can't be matched.
 pub fn peak_spot(peak: Peak, correction: Correction) -> Spot? {
+  // The claims about matching place a peak by this function, so it has to be the corrected time.
+  claim result?.time == if peak.area.value == 0.0 { none } else { correction.correct(peak.time) }
+
   if peak.area.is_zero() { none } else { correction.spot(try correction.correct(peak.time)) }
 }
 
@@ -150,6 +153,28 @@ pub fn match_peaks(
         }
       }
     }
+  }
+
+  // Nothing is marked without cause. A peak only names compounds within its reach, and it takes two
+  // to make it unresolved.
+  claim every i in 0..peaks.size {
+    every at: Int {
+      if names(result[i], at) {
+        0 <= at < catalog.compounds.size
+          and is_within(peaks[i], correction, catalog.compounds[at].time, tolerance * 2)
+      }
+    }
+  }
+
+  claim every outcome in result {
+    if outcome is :unresolved(several) { several.size >= 2 }
+  }
+
+  // A peak is only left out of the matching for having no area, or no corrected time.
+  claim every i, peak in peaks {
+    (result[i] is :zero_area) == (peak.area.value == 0.0)
+      and (result[i] is :uncorrected)
+        == (peak.area.value != 0.0 and correction.correct(peak.time) is none)
   }
 
   spots = peaks.map(peak => peak_spot(peak, correction))
