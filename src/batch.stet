@@ -25,6 +25,28 @@ pub fn process(sources: [Run], listed: Catalog, settings: Settings) -> Batch {
   claim result.runs.size == sources.size
   claim every at, source in sources { identical(result.runs[at].source, source) }
 
+  // Each run is corrected by its own references, and matched against the table's own columns. So
+  // what those stages claim holds for the whole batch.
+  claim is_permutation(result.catalog.compounds, listed.compounds + result.discovered)
+  claim every run in result.runs {
+    identical(run.searches, references.locate(listed, run.source.peaks, settings.limits))
+      and identical(run.correction, Correction(run.searches))
+      and run.outcomes == matching.match_peaks(
+        run.source.peaks, run.correction, result.catalog, settings.tolerance,
+      )
+  }
+
+  // By the instrument's own times, the earlier of two measured peaks has the earlier column.
+  claim every run in result.runs {
+    every i, early in run.source.peaks {
+      every j, late in run.source.peaks {
+        if run.outcomes[i] is :measured(a) and run.outcomes[j] is :measured(b) {
+          early.time >= late.time or a < b
+        }
+      }
+    }
+  }
+
   // A measured peak's area reaches its cell, and a merged peak's compounds are all unresolved.
   claim every run in result.runs {
     if cells.from_outcomes(

@@ -17,6 +17,19 @@ pub fn Correction.new(searches: [Search]) -> Correction {
     result.covers(time) == (not searches.is_empty() and not is_drift_unknown(searches, time))
   }
 
+  // A found reference is corrected to exactly its listed time, and nothing else steers the drift.
+  claim every anchor in result.anchors {
+    any search in searches {
+      search.sighting == :found(anchor.observed) and search.reference.time == anchor.expected
+    }
+  }
+
+  claim every search in searches {
+    if search.sighting is :found(observed) and result.correct(observed) returns time {
+      time == search.reference.time
+    }
+  }
+
   Correction {
     anchors: searches.filter_map(search => match search.sighting {
       :found(observed) => some(Anchor { observed, expected: search.reference.time })
@@ -45,6 +58,42 @@ pub fn Correction.covers(self, time: Time) -> Bool {
 // Returns none for a peak in a part of the run that isn't covered.
 pub fn Correction.correct(self, observed: Time) -> Time? {
   claim if result is some(time) { @covers(time) }
+  claim if not @anchors.is_empty() and @lacking.is_empty() { result is not none }
+  claim every anchor in @anchors {
+    if observed == anchor.observed { result == anchor.expected }
+  }
+
+  // No peak crosses a reference.
+  claim if result is some(time) {
+    every anchor in @anchors {
+      if observed <= anchor.observed { time <= anchor.expected } else { time >= anchor.expected }
+    }
+  }
+
+  // Between two references the drift follows their line, and beyond them that of the outermost two.
+  claim if result is some(time) {
+    every i in 1..@anchors.size {
+      if @anchors[i - 1].observed <= observed <= @anchors[i].observed {
+        is_on_line(@anchors[i - 1], @anchors[i], observed, time)
+      }
+    }
+  }
+
+  claim if result is some(time)
+      and @anchors.first() is some(first)
+      and @anchors.last() is some(last) {
+    if @anchors.size == 1 {
+      time - observed == first.expected - first.observed
+    } else {
+      first.observed <= observed <= last.observed or is_on_line(first, last, observed, time)
+    }
+  }
+
+  prove every i in 0..@anchors.size {
+    every j in i + 1..@anchors.size {
+      @anchors[i].observed < @anchors[j].observed and @anchors[i].expected < @anchors[j].expected
+    }
+  }
 
   first = try @anchors.first()
   last = try @anchors.last()
@@ -61,6 +110,12 @@ pub fn Correction.correct(self, observed: Time) -> Time? {
   if @covers(time) { time } else { none }
 }
 
+// Correction never reverses two peaks, though rounding may give them the same time.
+pub proof fn keeps_order(correction: Correction, early: Time, late: Time) {
+  require early <= late
+  claim if correction.correct(early) is some(a) and correction.correct(late) is some(b) { a <= b }
+}
+
 // Places a listed or corrected time among the references. Returns none if it isn't covered.
 pub fn Correction.spot(self, time: Time) -> Spot? {
   claim (result is not none) == @covers(time)
@@ -72,7 +127,31 @@ pub fn Correction.spot(self, time: Time) -> Spot? {
   Spot { section: 2 * before + if is_reference { 1 } else { 0 }, time }
 }
 
+// Whether `time` is within half of its last digit of the straight line through two references.
+spec fn is_on_line(a: Anchor, b: Anchor, observed: Time, time: Time) -> Bool {
+  run = b.observed.units - a.observed.units
+  rise = b.expected.units - a.expected.units
+  error = (time.units - a.expected.units) * run - (observed.units - a.observed.units) * rise
+  -run <= 2 * error <= run
+}
+
+proof fn line_keeps_order(a: Anchor, b: Anchor, early: Time, late: Time, x: Time, y: Time) {
+  about is_on_line(a, b, early, x), is_on_line(a, b, late, y)
+
+  require a.observed < b.observed, a.expected < b.expected, early < late
+  require is_on_line(a, b, early, x), is_on_line(a, b, late, y)
+
+  claim x <= y
+}
+
 fn along_line(a: Anchor, b: Anchor, observed: Time) -> Time {
+  proved require a.observed < b.observed and a.expected < b.expected
+  claim is_on_line(a, b, observed, result)
+  claim if observed <= a.observed { result <= a.expected }
+  claim if observed >= a.observed { result >= a.expected }
+  claim if observed <= b.observed { result <= b.expected }
+  claim if observed >= b.observed { result >= b.expected }
+
   offset = (observed - a.observed).mul_div(
     (b.expected - a.expected).units,
     (b.observed - a.observed).units,
