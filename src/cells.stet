@@ -7,7 +7,18 @@ import ./runs { Peak }
 
 pub type Cell = measured(Area) | not_detected | unresolved | doubtful | uncorrected
 
+// The words are README.md's, which a database may rely on.
+pub spec fn reads_as(cell: Cell, text: Str) -> Bool {
+  if cell is :measured(area) { return text == area.text }
+  (text == "ND" and cell is :not_detected)
+    or (text == "UNRESOLVED" and cell is :unresolved)
+    or (text == "DOUBTFUL" and cell is :doubtful)
+    or (text == "UNCORRECTED" and cell is :uncorrected)
+}
+
 pub fn Cell.text(self) -> Str {
+  claim reads_as(self, result)
+
   match self {
     :measured(area) => area.text
     :not_detected => "ND"

@@ -193,6 +193,15 @@ test "a doubtful peak on either side doesn't hide that a compound is in a merged
   })
 }
 
+test "a reference that looks like its neighbor is counted as lacking" with scenarios {
+  with_tool(() => {
+    write_file("known.csv", "name,time,reference\nIS1,2,yes\nA,2.3,no\nIS2,8,yes\n")
+    write_peaks("x", "2.3,15 8,900")
+    expect run_command("-c known.csv -o out x.csv") == summary("1 run, 2 peaks: 1", lacking: 1)
+    expect table_rows() == "x,1,U,U,900"
+  })
+}
+
 const three_references = "IS1,2 A,3 IS2,5 B,6 IS3,8"
 
 test "a lacking middle reference gives no false area and no false ND" with scenarios {

@@ -36,11 +36,45 @@ pub spec fn is_drift_unknown(searches: [Search], time: Time) -> Bool {
   }
 }
 
+// Whether a peak is near enough, and large enough, to be a reference.
+pub spec fn passes_for(peak: Peak, reference: Compound, limits: Limits) -> Bool {
+  reference.time - limits.drift <= peak.time <= reference.time + limits.drift
+    and peak.area.value != 0.0
+    and not (reference.role is :reference(some(least)) and peak.area.value < least.value)
+}
+
 data Candidate { reference: Size, expected: Time, observed: Time }
 
 fn could_be(peak: Peak, reference: Compound, limits: Limits) -> Bool {
   if reference.role is :reference(some(least)) and peak.area.value < least.value { return false }
   not peak.area.is_zero() and (peak.time - reference.time).abs() <= limits.drift
+}
+
+fn find_candidates(references: [Compound], peaks: [Peak], limits: Limits) -> List<Candidate> {
+  claim every each in result {
+    each.reference < references.size and any peak in peaks {
+      peak.time == each.observed and passes_for(peak, references[each.reference], limits)
+    }
+  }
+
+  claim every at, reference in references {
+    every peak in peaks {
+      if passes_for(peak, reference, limits) {
+        any each in result { each.reference == at }
+      }
+    }
+  }
+
+  var candidates = List<Candidate>()
+  for at, reference in references {
+    for peak in peaks {
+      if could_be(peak, reference, limits) {
+        candidates.push(Candidate { reference: at, expected: reference.time, observed: peak.time })
+      }
+    }
+  }
+
+  candidates
 }
 
 fn fit_together(a: Candidate, b: Candidate, limits: Limits) -> Bool {
@@ -69,11 +103,17 @@ fn chain_lengths(candidates: [Candidate], limits: Limits) -> List<Int> {
 // Returns the candidates that are in every longest chain. Each such chain has one candidate at each
 // position, so those are the ones that have a position to themselves.
 fn agreed_candidates(candidates: [Candidate], limits: Limits) -> List<Candidate> {
+  claim every each in result { candidates.has(each) }
+
   ending_at = chain_lengths(candidates, limits)
   starting_at = chain_lengths(candidates.reversed(), limits).reversed()
   longest = ending_at.max() else return []
   var at_position = List.filled(longest, List<Candidate>())
   for at, candidate in candidates {
+    invariant every rivals in at_position {
+      every each in rivals { candidates.has(each) }
+    }
+
     if ending_at[at] + starting_at[at] - 1 == longest {
       at_position[ending_at[at] - 1].push(candidate)
     }
@@ -110,16 +150,26 @@ fn confirm(
 
 // Returns a search for each reference, in order of time.
 pub fn locate(listed: Catalog, peaks: [Peak], limits: Limits) -> List<Search> {
-  references = listed.references()
-  var candidates = List<Candidate>()
-  for at, reference in references {
-    for peak in peaks {
-      if could_be(peak, reference, limits) {
-        candidates.push(Candidate { reference: at, expected: reference.time, observed: peak.time })
+  spec wanted = listed.compounds.filter(compound => compound.role is :reference(_))
+  claim result.size == wanted.size
+  claim every at, search in result { identical(search.reference, wanted[at]) }
+
+  // A reference is only found at a peak that passes for it, and is missing just if none does.
+  claim every search in result {
+    if search.sighting is :found(time) {
+      any peak in peaks {
+        peak.time == time and passes_for(peak, search.reference, limits)
       }
     }
   }
 
+  claim every search in result {
+    (search.sighting is :missing)
+      == every peak in peaks { not passes_for(peak, search.reference, limits) }
+  }
+
+  references = listed.references()
+  candidates = find_candidates(references, peaks, limits)
   agreed = agreed_candidates(candidates, limits)
   List.filled_by(references.size, at => {
     nearby = candidates.filter(each => each.reference == at).map(each => each.observed)

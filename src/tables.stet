@@ -7,18 +7,27 @@ import ./compounds { Catalog }
 import ./matching { Outcome }
 import ./quantities { format_time }
 
+// Returns the text of one run's row: its sample, how many references it lacks, and then its cells.
+fn table_row(run: MatchedRun, catalog: Catalog) -> List<Text> {
+  claim result.size == 2 + catalog.compounds.size and result[0] == run.source.sample
+  claim result[1] == signed_decimal(run.searches.count(search => search.sighting is not :found(_)))
+  claim if cells.from_outcomes(
+    run.source.peaks, run.outcomes, run.correction, catalog,
+  ) returns row {
+    every at, cell in row { cells.reads_as(cell, result[2 + at]) }
+  }
+
+  lacking = run.searches.count(search => not search.is_found())
+  row = cells.from_outcomes(run.source.peaks, run.outcomes, run.correction, catalog)
+  labels: List<Text> = [run.source.sample, "{lacking}"]
+  labels + row.map(cell => Text(cell.text()))
+}
+
 // Has a row for each sample and a column for each compound.
 pub fn compound_table(results: Batch) -> Text {
   var writer = csv.Writer.for_programs(',', line_ending: :lf)
   writer.write_row(compounds.reserved_names + results.catalog.compounds.map(each => each.name))
-  for run in results.runs {
-    writer.write_cell(run.source.sample)
-    writer.write_cell("{run.searches.count(search => not search.is_found())}")
-    row = cells.from_outcomes(run.source.peaks, run.outcomes, run.correction, results.catalog)
-    for cell in row { writer.write_cell(cell.text()) }
-    writer.end_row()
-  }
-
+  for run in results.runs { writer.write_row(table_row(run, results.catalog)) }
   writer.take_text()
 }
 
