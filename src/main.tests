@@ -202,6 +202,22 @@ test "a reference that looks like its neighbor is counted as lacking" with scena
   })
 }
 
+test "a neighbor's peak doesn't pass for a missing reference because another is listed near it"
+    with scenarios {
+  with_tool(() => {
+    (analyte, cell) = each(("A,2.3,no,\n", "U,"), ("", ""))
+    write_file(
+      "known.csv",
+      "name,time,reference,min_area\nIS1,2,yes,\n{analyte}IS2,2.34,yes,500\nIS3,8,yes,\n",
+    )
+    write_peaks("x", "2.33,15 8,900")
+    expect run_command("-c known.csv -o out x.csv").exit_code == 0
+    expect table_rows() == "x,2,U,{cell}U,900"
+    expect read_file("out/report.txt")?.contains("IS1 (2) at 2.33 may be IS2 (2.34) instead")
+      == true
+  })
+}
+
 const three_references = "IS1,2 A,3 IS2,5 B,6 IS3,8"
 
 test "a lacking middle reference gives no false area and no false ND" with scenarios {

@@ -140,12 +140,27 @@ fn confirm(
     chosen.observed
   }
 
-  likeliest = listed.compounds.min_by(compound => (compound.time - time).abs())
-  if likeliest is some(neighbor) and not neighbor.is_reference() {
-    :lookalike(chosen.observed, neighbor)
-  } else {
-    :found(chosen.observed)
+  match likelier_neighbor(time, reference, listed) {
+    some(neighbor) => :lookalike(chosen.observed, neighbor)
+    none => :found(chosen.observed)
   }
+}
+
+spec fn distance(a: Time, b: Time) -> Int { max(a.units - b.units, b.units - a.units) }
+
+// Returns a compound that a peak at `time` looks more like than it does `reference`. That can be
+// another reference, whose own peak may have been too small to be taken for it.
+fn likelier_neighbor(time: Time, reference: Compound, listed: Catalog) -> Compound? {
+  spec own_distance = distance(reference.time, time)
+  claim match result {
+    some(neighbor) =>
+      not listed.compounds.has(reference) or distance(neighbor.time, time) <= own_distance
+    none => every other in listed.compounds { distance(other.time, time) >= own_distance }
+  }
+
+  likeliest = try listed.compounds.min_by(compound => (compound.time - time).abs())
+  is_nearer = (likeliest.time - time).abs() < (reference.time - time).abs()
+  if is_nearer or not likeliest.is_reference() { likeliest } else { none }
 }
 
 // Returns a search for each reference, in order of time.

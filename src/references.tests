@@ -49,6 +49,21 @@ test "a listed neighbor doesn't stand in for a missing reference" {
   expect first_sighting("5", "2.3,9\n8,9") == :found(2.3)
 }
 
+test "a peak that's too small for one reference only passes for another if it's as near to that" {
+  expect sightings("2, 2.3,500", "2.150001,9")[0] is :lookalike(_, Compound { name: "R1", .. })
+  expect sightings("2, 2.3,500", "2.15,9") == [:found(2.15), :missing]
+  expect sightings("1.7,500 2,", "1.85,9") == [:missing, :found(1.85)]
+  expect sightings("2, 2.3,500 8,", "2.3,9 8.3,9") == [:found(2.3), :missing, :found(8.3)]
+}
+
+test "halfway between a reference and an analyte, a peak looks like the earlier one" {
+  expect first_sighting("", "2.15,9") == :found(2.15)
+
+  listed = compounds.parse("name,time,reference\nA,1.7,\nR,2,yes")
+  expect locate(listed, runs.parse("a", "time,area\n1.85,9").peaks, usual)[0].sighting
+    is :lookalike(_, _)
+}
+
 type Tenths = Int where 0 <= it <= 20
 
 test "agrees with trying every subset" (points: List<(Tenths, Tenths)>) {
