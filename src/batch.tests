@@ -12,11 +12,18 @@ const usual = Settings {
   min_runs: 2,
 }
 
-// Returns table.csv and peaks.csv. Each sample is named for its position.
-fn outputs(known: Str, peak_lists: [Text]) -> (Sheet, Sheet) {
-  sources = List.filled_by(peak_lists.size, at => runs.parse("{at}", peak_lists[at]))
-  results = process(sources, compounds.parse(known), usual)
+// Each sample is named for its position.
+fn samples(peak_lists: [Text]) -> List<Run> {
+  List.filled_by(peak_lists.size, at => runs.parse("{at}", peak_lists[at]))
+}
+
+// Returns table.csv and peaks.csv.
+fn sheets_of(results: Batch) -> (Sheet, Sheet) {
   (csv.rows(tables.compound_table(results), ','), csv.rows(tables.peak_ledger(results), ','))
+}
+
+fn outputs(known: Str, peak_lists: [Text]) -> (Sheet, Sheet) {
+  sheets_of(process(samples(peak_lists), compounds.parse(known), usual))
 }
 
 fn thousandths(count: Int) -> Time { Time.units(count * 1000) }
@@ -33,20 +40,26 @@ type Place = Int where 0 <= it <= 20
 
 data CrowdedRun { peaks: List<(Place, Amount)>, has_first: Bool, has_last: Bool }
 
+fn crowded_compounds(places: [Place]) -> Text {
+  var known = "name,time,reference\nIS1,2,yes\nIS2,8,yes\n"
+  for at, place in places { known.add("C{at},{thousandths(5000 + 25 * place)},\n") }
+  known
+}
+
+fn CrowdedRun.peak_list(self) -> Text {
+  var text = "time,area\n"
+  for (place, area) in @peaks { text.add("{thousandths(5000 + 25 * place)},{area.text}\n") }
+  if @has_first { text.add("2,900\n") }
+  if @has_last { text.add("8,900\n") }
+  text
+}
+
 test "the rules hold for crowded, tied and unsorted peaks" (
   places: List<Place>,
   crowded: List<CrowdedRun>,
 ) {
-  var known = "name,time,reference\nIS1,2,yes\nIS2,8,yes\n"
-  for at, place in places { known.add("C{at},{thousandths(5000 + 25 * place)},\n") }
-  peak_lists = crowded.map(run => {
-    var text = "time,area\n"
-    for (place, area) in run.peaks { text.add("{thousandths(5000 + 25 * place)},{area.text}\n") }
-    if run.has_first { text.add("2,900\n") }
-    if run.has_last { text.add("8,900\n") }
-    text
-  })
-
+  known = crowded_compounds(places)
+  peak_lists = crowded.map(run => run.peak_list())
   (results, ledger) = outputs(known, peak_lists)
   expect results.size == crowded.size + 1
   for at, run in crowded {
@@ -74,6 +87,70 @@ test "the rules hold for crowded, tied and unsorted peaks" (
     measured = rows.filter(row => row[5] == "measured").sorted_by(row => row[2].to_float() else 0.0)
     expect measured.map(row => (row[6], row[3])) == in_table
   }
+}
+
+// Returns the findings under one of the report's headings, which has to count them.
+fn section(report_text: Str, title: Str) -> List<Text> {
+  lines = report_text.lines()
+  start = lines.find_where(line => line.starts_with("{title}: ")) else panic("it has every heading")
+  below = lines[start + 1..]
+  findings = below[..below.find_where(line => line.is_empty()) else below.size]
+  expect lines[start] == "{title}: {findings.size.with_commas()}"
+  findings.map(line => Text(line.trim()))
+}
+
+// Returns what the report should say of each of the ledger's peaks that has this status.
+fn findings_for(ledger: Sheet, status: Str, verb: Str, listed: Sheet) -> List<Text> {
+  times = Map.of(listed, row => (row[0], row[1]))
+  ledger.filter(row => row[5] == status).map(row => {
+    candidates = row[7].split_text(" | ").map(name => "{name} ({times[name]})").join(" and ")
+    "{row[0]}, line {row[1]}: the peak at {row[2]} (corrected to {row[4]}) {verb} {candidates}."
+  })
+}
+
+// The report, the table and the ledger are written apart, and have to tell the same story.
+fn expect_outputs_agree(known: Str, peak_lists: [Text]) {
+  results = process(samples(peak_lists), compounds.parse(known), usual)
+  (rows, ledger) = sheets_of(results)
+  listed = csv.rows(tables.compound_list(results.catalog), ',')
+  text = report.Report(results).full_text()
+
+  expect section(text, "Merged peaks, left unresolved")
+    == findings_for(ledger, "unresolved", "could cover", listed)
+  expect section(text, "Doubtful matches") == findings_for(ledger, "doubtful", "could be", listed)
+  expect section(text, "New unknowns")
+    == listed.filter(row => row[0].starts_with("unknown_")).map(row => "{row[0]} ({row[1]})")
+  expect section(text, "Runs lacking references")
+      .map(line => "{line.cut(':').0},{line.split(';').count()}")
+    == rows[1..].filter(row => row[1] != "0").map(row => "{row[0]},{row[1]}")
+
+  measured = ledger.count(row => row[5] == "measured").with_commas()
+  unassigned = ledger.count(row => row[5] == "unassigned").with_commas()
+  expect text.lines()[0].ends_with(
+    "{(ledger.size - 1).with_noun("peak", "peaks")}: {measured} measured, "
+      + "{unassigned} not assigned to any compound"
+  )
+
+  for row in rows[1..] {
+    peaks = ledger.filter(peak => peak[0] == row[0])
+    for column in 2..row.size {
+      name = rows[0][column]
+      naming = peaks.filter(peak => peak[6] == name or peak[7].split_text(" | ").has(name))
+      expect match naming.map(peak => peak[5]) {
+        [] => row[column] == "ND" or row[column] == "UNCORRECTED"
+        ["measured"] => row[column] == naming[0][3]
+        else => row[column]
+          == if naming.any(peak => peak[5] == "unresolved") { "UNRESOLVED" } else { "DOUBTFUL" }
+      }
+    }
+  }
+}
+
+test "the report and the table say just what the ledger does" (
+  places: List<Place>,
+  crowded: List<CrowdedRun>,
+) {
+  expect_outputs_agree(crowded_compounds(places), crowded.map(run => run.peak_list()))
 }
 
 // What a run has where a reference should be.
@@ -136,6 +213,8 @@ test "among crowded and tied references, a lacking one and its stretch never get
   for (place, is_large) in peaks {
     text.add("{thousandths(4000 + 80 * place)},{if is_large { 900 } else { 5 }}\n")
   }
+
+  expect_outputs_agree(known, [text])
 
   results = process([runs.parse("a", text)], compounds.parse(known), usual)
   findings = report.Report(results).full_text()

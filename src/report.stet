@@ -12,6 +12,8 @@ pub type Report { totals: Text, sections: List<Section> }
 fn describe(compound: Compound) -> Text { "{compound.name} ({format_time(compound.time)})" }
 
 fn reference_problem(search: Search) -> Text? {
+  claim (result is none) == (search.sighting is :found(_))
+
   reference = describe(search.reference)
   match search.sighting {
     :found(_) => none
@@ -25,6 +27,8 @@ fn reference_problem(search: Search) -> Text? {
 }
 
 fn lacking_references(run: MatchedRun) -> Text? {
+  claim (result is none) == every search in run.searches { search.sighting is :found(_) }
+
   problems = run.searches.filter_map(search => reference_problem(search))
   if problems.is_empty() { return none }
   uncorrected = run.outcomes.count(outcome => outcome is :uncorrected)

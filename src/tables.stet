@@ -55,11 +55,37 @@ data LedgerRow {
 
 LedgerRow is csv.Csv
 
+// Only a measured peak has a compound, and only an unresolved or a doubtful one has candidates.
+spec fn tells(row: LedgerRow, outcome: Outcome, catalog: Catalog) -> Bool {
+  told = (row.status, row.compound, row.candidates)
+  match outcome {
+    :measured(own) => catalog.compounds.get(own) is some(compound)
+      and row.status == "measured"
+      and row.compound == compound.name
+      and row.candidates == ""
+    :doubtful(only) => catalog.compounds.get(only) is some(compound)
+      and row.status == "doubtful"
+      and row.compound == ""
+      and row.candidates == compound.name
+    :unresolved(several) => row.status == "unresolved"
+      and row.compound == ""
+      and row.candidates == several.map(at => catalog.compounds.get(at)?.name else "").join(" | ")
+    :unassigned => told == ("unassigned", "", "")
+    :uncorrected => told == ("uncorrected", "", "")
+    :zero_area => told == ("zero_area", "", "")
+  }
+}
+
 fn ledger_rows(run: MatchedRun, catalog: Catalog) -> List<LedgerRow> {
   claim result.size == run.source.peaks.size
   claim every at, peak in run.source.peaks {
-    result[at].line == peak.line and result[at].area == peak.area.text
+    result[at].sample == run.source.sample
+      and result[at].line == peak.line
+      and result[at].time == peak.time_text
+      and result[at].area == peak.area.text
   }
+
+  claim every at, outcome in run.outcomes { tells(result[at], outcome, catalog) }
 
   List.filled_by(run.source.peaks.size, at => {
     peak = run.source.peaks[at]
