@@ -255,9 +255,9 @@ fn invent_compounds(edit rng: random.Rng) -> List<Truth> {
   })
 }
 
-// Imitates an instrument. A run has a delay and a speed, each arrival wobbles a little, and two
-// that are too close come out as one peak with both areas.
-fn invent_peak_list(truths: [Truth], run: Int, edit rng: random.Rng) -> Text {
+// Imitates an instrument, and returns each peak's time and area. Each arrival wobbles a little, and
+// two that are too close come out as one peak with both areas.
+fn invent_peaks(truths: [Truth], run: Int, edit rng: random.Rng) -> List<(Int, Int)> {
   var peaks = List<(Int, Int)>(), can_merge = false
   for truth in truths {
     area = truth.areas[run] else continue
@@ -271,6 +271,12 @@ fn invent_peak_list(truths: [Truth], run: Int, edit rng: random.Rng) -> Text {
     }
   }
 
+  peaks
+}
+
+// The whole run has one delay and one speed.
+fn invent_peak_list(truths: [Truth], run: Int, edit rng: random.Rng) -> Text {
+  var peaks = invent_peaks(truths, run, edit rng)
   peaks.extend([(2000, 1), (15_000, 1)])
   delay = rng.below(400) - 200
   speed = 985 + rng.below(31)
@@ -299,6 +305,124 @@ test "a drifting instrument never yields a false measurement or a false absence"
       cell = results[run + 1][columns[at]]
       true_cell = area.map(amount => "{amount}") else "ND"
       if stands_alone {
+        expect cell == true_cell
+      } else {
+        expect cell == true_cell or cell == "UNRESOLVED"
+      }
+    }
+  }
+}
+
+const reference_times: List<Int> = [2000, 5000, 8000, 11_000]
+const reference_area = 900_000
+
+// After each reference but the last come a clump of listed compounds, an unlisted one, and a listed
+// one that's within `--drift` of the next reference. Only min_area tells those from the references.
+fn invent_bracketed_compounds(edit rng: random.Rng) -> List<Truth> {
+  var truths = List<Truth>()
+  for start in reference_times[..reference_times.size - 1] {
+    var time = start + 160
+    for place in 0..6 {
+      time = if place < 4 { time + 20 + rng.below(250) } else { start + 2000 + 800 * (place - 4) }
+      areas = List.filled_by(run_count, run => {
+        if rng.below(4) == 0 { none } else { some(1000 * (truths.size + 1) + run) }
+      })
+
+      truths.push(Truth { time, is_listed: place != 4, areas })
+    }
+  }
+
+  truths
+}
+
+// Each list has an item for each reference.
+data BentRun { delays: List<Int>, has_reference: List<Bool> }
+
+// The delay changes by up to 9% of the time between two references, so a bend is often many times
+// the tolerance.
+fn invent_bent_run(edit rng: random.Rng) -> BentRun {
+  var delay = rng.below(901) - 450
+  delays = reference_times.map(_ => {
+    delay = (delay + rng.below(541) - 270).clamp(-500, 500)
+    delay
+  })
+
+  BentRun { delays, has_reference: reference_times.map(_ => rng.below(8) != 0) }
+}
+
+// The position of the last reference before a compound.
+fn reference_before(time: Int) -> Int { reference_times.count(each => each < time) - 1 }
+
+fn BentRun.brackets(self, time: Int) -> Bool {
+  @has_reference[reference_before(time)] and @has_reference[reference_before(time) + 1]
+}
+
+// A lacking reference still has a peak, which is too small.
+fn BentRun.peak_list(self, peaks: [(Int, Int)]) -> Text {
+  var text = "time,area\n"
+  for at, time in reference_times {
+    area = if @has_reference[at] { reference_area } else { 7 }
+    text.add("{thousandths(time + @delays[at])},{area}\n")
+  }
+
+  for (time, area) in peaks {
+    at = reference_before(time)
+    change = (@delays[at + 1] - @delays[at]) * (time - reference_times[at])
+    delay = @delays[at] + change / (reference_times[at + 1] - reference_times[at])
+    text.add("{thousandths(time + delay)},{area}\n")
+  }
+
+  text
+}
+
+data BentBatch { truths: List<Truth>, runs: List<BentRun>, known: Text, peak_lists: List<Text> }
+
+fn invent_bent_batch(edit rng: random.Rng) -> BentBatch {
+  truths = invent_bracketed_compounds(edit rng)
+  var known = "name,time,reference,min_area\n"
+  for at, time in reference_times { known.add("IS{at},{thousandths(time)},yes,500000\n") }
+  for at, truth in truths {
+    if truth.is_listed { known.add("C{at},{thousandths(truth.time)},,\n") }
+  }
+
+  bent_runs = List.filled_by(run_count, _ => invent_bent_run(edit rng))
+  peak_lists =
+    List.filled_by(run_count, run => bent_runs[run].peak_list(invent_peaks(truths, run, edit rng)))
+  BentBatch { truths, runs: bent_runs, known, peak_lists }
+}
+
+// Whether two runs have the compound, in a stretch that can be corrected.
+fn BentBatch.shows_twice(self, truth: Truth) -> Bool {
+  List
+      .filled_by(run_count, run => truth.areas[run] is not none and @runs[run].brackets(truth.time))
+      .count(is_shown => is_shown)
+    >= 2
+}
+
+test "a drift that bends at each reference never yields a false measurement or absence" (
+  seed: u64,
+) {
+  var rng = random.new(seed)
+  bent = invent_bent_batch(edit rng)
+  rows = outputs(bent.known, bent.peak_lists).0
+  expected = bent.truths.filter(truth => truth.is_listed or bent.shows_twice(truth))
+  columns =
+    List.filled_by(rows[0].size, at => at)[2..].group_by(at => rows[0][at].starts_with("IS"))
+  expect columns[false].size == expected.size
+
+  for run, bent_run in bent.runs {
+    row = rows[run + 1]
+    expect row[1] == "{bent_run.has_reference.count(has => not has)}"
+    expect columns[true].map(at => row[at])
+      == bent_run.has_reference.map(has => if has { "{reference_area}" } else { "UNCORRECTED" })
+
+    for at, truth in expected {
+      cell = row[columns[false][at]]
+      true_cell = truth.areas[run].map(amount => "{amount}") else "ND"
+      stands_alone = bent.truths.count(other => (other.time - truth.time).abs() < 160) == 1
+      if not bent_run.brackets(truth.time) {
+        expect cell == "UNCORRECTED"
+      } else if stands_alone {
         expect cell == true_cell
       } else {
         expect cell == true_cell or cell == "UNRESOLVED"
