@@ -430,3 +430,41 @@ test "a drift that bends at each reference never yields a false measurement or a
     }
   }
 }
+
+// Returns the table's header, the list of compounds, and every output's lines in sorted order.
+fn outputs_in_any_order(known: Str, sources: [Run]) -> (Text, Text, List<Text>) {
+  results = process(sources, compounds.parse(known), usual)
+  table_text = tables.compound_table(results)
+  all_text = table_text + tables.peak_ledger(results) + report.Report(results).full_text()
+  lines = all_text.lines().map(line => Text(line))
+  (lines[0], tables.compound_list(results.catalog), lines.sorted())
+}
+
+fn expect_order_is_ignored(known: Str, peak_lists: [Text], edit rng: random.Rng) {
+  var sources = samples(peak_lists)
+  expected = outputs_in_any_order(known, sources)
+  expect outputs_in_any_order(known, sources.reversed()) == expected
+  rng.shuffle(edit sources)
+  expect outputs_in_any_order(known, sources) == expected
+}
+
+test "the order of the files changes no name or cell of a drifting batch" (seed: u64) {
+  var rng = random.new(seed)
+  bent = invent_bent_batch(edit rng)
+  expect_order_is_ignored(bent.known, bent.peak_lists, edit rng)
+}
+
+// These strays are so dense that windows overlap and tie, which is where an order could decide.
+test "the order of the files changes no name or cell where unknowns compete for peaks" (seed: u64) {
+  var rng = random.new(seed)
+  known = "name,time,reference\nIS1,2,yes\nA,5.1,\nunknown_5,6,\nIS2,8,yes\n"
+  peak_lists = List.filled_by(2 + rng.below(6), run => {
+    lines = List.filled_by(rng.below(6), at => {
+      "{thousandths(4900 + 10 * rng.below(40))},{10 * run + at + 1}\n"
+    })
+
+    "time,area\n2,900\n8,900\n" + lines.join("")
+  })
+
+  expect_order_is_ignored(known, peak_lists, edit rng)
+}

@@ -127,6 +127,22 @@ test "a recurring unknown gets a column, which the next batch keeps" with scenar
   })
 }
 
+test "the order of the files only changes the order of the rows" with scenarios {
+  with_tool(() => {
+    write_compounds("IS,2")
+    write_peaks("x", "2,900 4.53,11 6,21")
+    write_peaks("y", "2.3,901 4.8,12")
+    write_peaks("z", "1.8,902 4.31,13 5.82,23")
+    rows = Map.of_pairs([("x", "x,0,900,11,21"), ("y", "y,0,901,12,ND"), ("z", "z,0,902,13,23")])
+    order = each("x y z", "x z y", "y x z", "y z x", "z x y", "z y x").words().list()
+    files = order.map(sample => "{sample}.csv").join(" ")
+    expect run_command("-c known.csv -o out {files}").exit_code == 0
+    expect read_file("out/table.csv")?.lines()[0]
+      == "sample,references_lacking,IS,unknown_4.51,unknown_6"
+    expect table_rows() == order.map(sample => rows[sample]).join(" ")
+  })
+}
+
 test "an unknown that other runs show beside a compound isn't measured as part of it"
     with scenarios {
   with_tool(() => {
