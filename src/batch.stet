@@ -1,4 +1,6 @@
 // Takes a batch of runs through each stage of the work.
+part proofs/batch
+
 import ./cells
 import ./compounds { Catalog, Compound }
 import ./drift { Correction }
@@ -73,6 +75,17 @@ pub fn process(sources: [Run], listed: Catalog, settings: Settings) -> Batch {
     }
   }
 
+  // A lacking reference has no area, even if it's listed at the same time as a found one.
+  claim every run in result.runs {
+    every search in run.searches {
+      every outcome in run.outcomes {
+        if outcome is :measured(own) and not search.is_found() {
+          result.catalog.compounds[own].time != search.reference.time
+        }
+      }
+    }
+  }
+
   searches = sources.map(run => references.locate(listed, run.peaks, settings.limits))
   corrections = searches.map(each => Correction(each))
   strays = List.filled_by(sources.size, at => {
@@ -89,6 +102,26 @@ pub fn process(sources: [Run], listed: Catalog, settings: Settings) -> Batch {
     correction: corrections[at],
     outcomes: matching.match_peaks(sources[at].peaks, corrections[at], catalog, settings.tolerance),
   })
+
+  prove every run in matched {
+    every own in 0..catalog.compounds.size {
+      if catalog.has_own_time(own) {
+        has_one_search_at_most(run.searches, catalog.compounds[own].time)
+      }
+    }
+  } by {
+    untied_column_has_one_search(run.searches, listed, discovered, catalog, own)
+  }
+
+  prove every run in matched {
+    every outcome in run.outcomes {
+      if outcome is :measured(own) {
+        catalog.has_own_time(own)
+          and not is_drift_unknown(run.searches, catalog.compounds[own].time)
+          and has_one_search_at_most(run.searches, catalog.compounds[own].time)
+      }
+    }
+  }
 
   Batch { catalog, discovered, runs: matched }
 }

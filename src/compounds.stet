@@ -32,6 +32,12 @@ pub fn Catalog.references(self) -> List<Compound> {
   @compounds.filter(compound => compound.is_reference())
 }
 
+// No other compound is listed at the same time as this one.
+pub spec fn Catalog.has_own_time(self, at: Int) -> Bool {
+  0 <= at < @compounds.size
+    and every other, rival in @compounds { other == at or rival.time != @compounds[at].time }
+}
+
 // Returns the positions of the compounds that are expected within `reach` of `time`.
 pub fn Catalog.near(self, time: Time, reach: Time) -> List<Int> {
   claim every at in result { 0 <= at < @compounds.size }

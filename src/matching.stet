@@ -66,6 +66,9 @@ pub fn find_partners(
 ) -> Partners {
   claim pairing.keeps_order(result)
   claim pairing.all_fit(result, spots, compound_spots(catalog, correction), tolerance)
+  claim every each in result {
+    if each is some(partner) { catalog.has_own_time(partner) }
+  }
 
   expected = compound_spots(catalog, correction)
   named = List.filled_by(expected.size, at => {
@@ -139,6 +142,11 @@ pub fn match_peaks(
   // Nor is a compound measured in a part of the run that isn't covered.
   claim every outcome in result {
     if outcome is :measured(own) { correction.covers(catalog.compounds[own].time) }
+  }
+
+  // Nor is one of two compounds that are listed at the same time.
+  claim every outcome in result {
+    if outcome is :measured(own) { catalog.has_own_time(own) }
   }
 
   // A peak names each compound that could hide in it, unless another peak accounts for that one. So

@@ -28,6 +28,21 @@ pub spec fn all_fit(partners: [Int?], peaks: [Spot?], compounds: [Spot?], tolera
   }
 }
 
+pub spec fn is_in_order(spots: [Spot?]) -> Bool {
+  every i in 0..spots.size {
+    every j in i + 1..spots.size {
+      if spots[i] is some(a) and spots[j] is some(b) { a.time <= b.time }
+    }
+  }
+}
+
+// No other spot has the same time as this one.
+pub spec fn is_untied(spots: [Spot?], at: Int) -> Bool {
+  spots.get(at) is some(some(spot)) and every other in 0..spots.size {
+    if other != at and spots[other] is some(rival) { rival.time != spot.time }
+  }
+}
+
 pub fn fits(peak: Spot, compound: Spot, tolerance: Time) -> Bool {
   peak.section == compound.section and (peak.time - compound.time).abs() <= tolerance
 }
@@ -67,10 +82,35 @@ fn mirrored(spots: [Spot?]) -> List<Spot?> {
 
 // Things that arrive at the same time have no order, so order can't tell them apart.
 fn tied_times(spots: [Spot?]) -> Set<Time> {
-  times = spots.filter_map(spot => spot?.time)
-  var tied = Set<Time>()
-  for at in 1..times.size {
-    if times[at - 1] == times[at] { tied.add(times[at]) }
+  claim if is_in_order(spots) {
+    every at, each in spots {
+      if each is some(spot) { result.has(spot.time) or is_untied(spots, at) }
+    }
+  }
+
+  var tied = Set<Time>(), previous: Time? = none
+  for at, each in spots {
+    invariant if previous is some(time) {
+      any i in 0..at { spots[i]?.time == time }
+    }
+
+    invariant if is_in_order(spots) {
+      every i in 0..at {
+        if spots[i] is some(spot) { previous is some(time) and spot.time <= time }
+      }
+    }
+
+    invariant if is_in_order(spots) {
+      every i in 0..at {
+        every j in i + 1..at {
+          if spots[i] is some(a) and spots[j] is some(b) and a.time == b.time { tied.has(a.time) }
+        }
+      }
+    }
+
+    spot = each else continue
+    if previous == spot.time { tied.add(spot.time) }
+    previous = spot.time
   }
 
   tied
@@ -81,6 +121,11 @@ fn tied_times(spots: [Spot?]) -> Set<Time> {
 // order of time, and a none in either takes no part.
 pub fn certain_partners(peaks: [Spot?], compounds: [Spot?], tolerance: Time) -> Partners {
   claim keeps_order(result) and all_fit(result, peaks, compounds, tolerance)
+  claim if is_in_order(compounds) {
+    every each in result {
+      if each is some(partner) { is_untied(compounds, partner) }
+    }
+  }
 
   earliest = earliest_partners(peaks, compounds, tolerance)
   latest = earliest_partners(mirrored(peaks), mirrored(compounds), tolerance).reversed()

@@ -1,0 +1,60 @@
+// Two references that are listed at the same time are two columns at that time, so neither of them
+// can be measured. These lemmas show that by counting what each list has at one time.
+part of batch
+
+spec fn has_one_search_at_most(searches: [Search], time: Time) -> Bool {
+  every i in 0..searches.size {
+    every j in 0..searches.size {
+      i == j or searches[i].reference.time != time or searches[j].reference.time != time
+    }
+  }
+}
+
+proof fn nothing_lacks_at(searches: [Search], time: Time) {
+  about has_one_search_at_most(searches, time), is_drift_unknown(searches, time)
+
+  require has_one_search_at_most(searches, time), not is_drift_unknown(searches, time)
+
+  claim every search in searches { search.is_found() or search.reference.time != time }
+}
+
+spec fn count_at(compounds: [Compound], time: Time) -> Int {
+  compounds.count(compound => compound.time == time)
+}
+
+proof fn one_at_most(compounds: [Compound], time: Time, at: Int) {
+  require every other, compound in compounds { other == at or compound.time != time }
+  claim count_at(compounds, time) <= 1
+}
+
+proof fn two_at_least(compounds: [Compound], time: Time) {
+  claim every i in 0..compounds.size {
+    every j in i + 1..compounds.size {
+      if compounds[i].time == time and compounds[j].time == time { count_at(compounds, time) >= 2 }
+    }
+  }
+}
+
+proof fn untied_column_has_one_search(
+  searches: [Search],
+  listed: Catalog,
+  discovered: [Compound],
+  catalog: Catalog,
+  own: Int,
+) {
+  spec wanted = listed.compounds.filter(compound => compound.role is :reference(_))
+
+  require searches.size == wanted.size
+  require every at, search in searches { identical(search.reference, wanted[at]) }
+  require is_permutation(catalog.compounds, listed.compounds + discovered)
+  require catalog.has_own_time(own)
+
+  claim has_one_search_at_most(searches, catalog.compounds[own].time)
+
+  time = catalog.compounds[own].time
+  one_at_most(catalog.compounds, time, own)
+  prove count_at(listed.compounds + discovered, time) <= 1
+  prove count_at(listed.compounds, time) <= 1
+  prove count_at(wanted, time) <= 1
+  two_at_least(wanted, time)
+}
