@@ -62,6 +62,23 @@ pub fn process(sources: [Run], listed: Catalog, settings: Settings) -> Batch {
     }
   }
 
+  // No cell's text is a zero, and a compound is only undetected if no peak is within reach of it.
+  claim every run in result.runs {
+    if cells.from_outcomes(
+      run.source.peaks, run.outcomes, run.correction, result.catalog,
+    ) returns row {
+      every at, compound in result.catalog.compounds {
+        match row[at] {
+          :measured(area) => area.text.to_float() is some(number) and number != 0.0
+          :not_detected => every peak in run.source.peaks {
+            not matching.is_within(peak, run.correction, compound.time, settings.tolerance * 2)
+          }
+          :unresolved | :doubtful | :uncorrected => true
+        }
+      }
+    }
+  }
+
   // Where a lacking reference leaves the drift unknown, nothing is measured or called undetected.
   claim every run in result.runs {
     if cells.from_outcomes(

@@ -15,6 +15,13 @@ import ./sheets { InvalidSheet }
 import ./tables
 import ./unknowns
 
+// Nothing is ever written, renamed or removed, except by saving a whole new folder.
+claim never uses files except [
+  files.read,
+  file_trees.save_tree_with,
+  file_trees.TreeWriter.add_file,
+]
+
 // Turns an instrument's peak lists into one table of compounds by sample.
 data Options {
   runs: RunFiles,  // a CSV file for each sample, with the columns time and area
@@ -75,6 +82,10 @@ fn save_results(folder: cli.File, files: [(Text, Text)]) {
 }
 
 fn run(options: Options) {
+  // The results are saved in one step.
+  claim file_trees.save_tree_with.calls.size <= 1
+  claim if succeeds { file_trees.save_tree_with returned _ }
+
   listed = read_sheet(options.compounds, compounds.parse)
   results = batch.process(read_runs(options.runs), listed, batch.Settings {
     limits: references.Limits { drift: options.drift, stretch: options.stretch },

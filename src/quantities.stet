@@ -17,6 +17,7 @@ pub fn format_time(time: Time) -> Text { time.text().without_trailing_zeros() }
 
 // Only `text` is ever written out, so no digit of an area can change. `value` is for comparisons.
 pub type Area { pub readonly text: Text, pub readonly value: F64 }
+  claim @text.to_float() is some(number) and (number == 0.0) == (@value == 0.0)
 
 pub fn parse_area(text: Str) -> Area? {
   claim if result is some(area) { area.text == text }
