@@ -127,6 +127,17 @@ pub fn Correction.spot(self, time: Time) -> Spot? {
   Spot { section: 2 * before + if is_reference { 1 } else { 0 }, time }
 }
 
+// Whether two times differ, and a found reference is at one of them or between them.
+pub spec fn Correction.separates(self, a: Time, b: Time) -> Bool {
+  a != b and any anchor in @anchors { min(a, b) <= anchor.expected <= max(a, b) }
+}
+
+pub proof fn shares_section(correction: Correction, a: Time, b: Time) {
+  claim if correction.spot(a) is some(x) and correction.spot(b) is some(y) {
+    (x.section == y.section) == not correction.separates(a, b)
+  }
+}
+
 // Whether `time` is within half of its last digit of the straight line through two references.
 spec fn is_on_line(a: Anchor, b: Anchor, observed: Time, time: Time) -> Bool {
   run = b.observed.units - a.observed.units

@@ -66,6 +66,7 @@ pub fn find_partners(
 ) -> Partners {
   claim pairing.keeps_order(result)
   claim pairing.all_fit(result, spots, compound_spots(catalog, correction), tolerance)
+  claim pairing.has_clear_pairs(result, spots, compound_spots(catalog, correction), tolerance)
   claim every each in result {
     if each is some(partner) { catalog.has_own_time(partner) }
   }
@@ -105,6 +106,36 @@ fn judge(partner: Int?, spare: [Int]) -> Outcome {
 
 pub spec fn is_within(peak: Peak, correction: Correction, expected: Time, distance: Time) -> Bool {
   peak_spot(peak, correction) is some(spot) and -distance <= spot.time - expected <= distance
+}
+
+// The peak is the only one within the tolerance of the compound, which is the only one within its
+// reach, and no reference keeps them apart.
+pub spec fn is_clear_match(
+  peaks: [Peak],
+  i: Int,
+  catalog: Catalog,
+  at: Int,
+  correction: Correction,
+  tolerance: Time,
+) -> Bool {
+  peaks.get(i) is some(peak)
+    and catalog.compounds.get(at) is some(compound)
+    and peak_spot(peak, correction) is some(spot)
+    and -tolerance <= spot.time - compound.time <= tolerance
+    and correction.covers(compound.time)
+    and not correction.separates(spot.time, compound.time)
+    and (every j, rival in peaks {
+      j == i or not is_within(rival, correction, compound.time, tolerance)
+    })
+    and every other, rival in catalog.compounds {
+      other == at or not (-2 * tolerance <= spot.time - rival.time <= 2 * tolerance)
+    }
+}
+
+pub spec fn is_in_order(peaks: [Peak]) -> Bool {
+  every i in 0..peaks.size {
+    every j in i..peaks.size { peaks[i].time <= peaks[j].time }
+  }
 }
 
 // Returns an outcome for each peak. They have to be in order of time.
@@ -178,6 +209,17 @@ pub fn match_peaks(
     if outcome is :unresolved(several) { several.size >= 2 }
   }
 
+  // A clear peak does get measured.
+  claim if is_in_order(peaks) {
+    every i in 0..peaks.size {
+      every at in 0..catalog.compounds.size {
+        if is_clear_match(peaks, i, catalog, at, correction, tolerance) {
+          result[i] == :measured(at)
+        }
+      }
+    }
+  }
+
   // A peak is only left out of the matching for having no area, or no corrected time.
   claim every i, peak in peaks {
     (result[i] is :zero_area) == (peak.area.value == 0.0)
@@ -187,6 +229,32 @@ pub fn match_peaks(
 
   spots = peaks.map(peak => peak_spot(peak, correction))
   partners = find_partners(spots, correction, catalog, tolerance)
+  prove every i in 0..peaks.size {
+    every j in i + 1..peaks.size {
+      if is_in_order(peaks) and spots[i] is some(a) and spots[j] is some(b) { a.time <= b.time }
+    }
+  } by {
+    drift.keeps_order(correction, peaks[i].time, peaks[j].time)
+  }
+
+  prove every i in 0..peaks.size {
+    every at in 0..catalog.compounds.size {
+      if is_in_order(peaks) and is_clear_match(peaks, i, catalog, at, correction, tolerance) {
+        partners[i] == at
+      }
+    }
+  } by {
+    spec expected = compound_spots(catalog, correction)
+    if spots[i] is some(spot) and expected[at] is some(place) {
+      drift.shares_section(correction, spot.time, place.time)
+      prove spot.section == place.section
+      prove pairing.others_keep_away(spots, i, place.time, tolerance)
+      prove pairing.others_keep_away(expected, at, spot.time, tolerance)
+    }
+
+    prove pairing.is_clear_pair(spots, expected, i, at, tolerance)
+  }
+
   paired = Set.of(partners.filter_map(partner => partner))
   outcomes: List<Outcome> = List.filled_by(peaks.size, at => match spots[at] {
     some(spot) => judge(

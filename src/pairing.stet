@@ -1,4 +1,6 @@
 // Lines up one run's peaks with compounds, in order.
+part proofs/pairing
+
 import ./quantities { Time }
 
 // Where a peak or a compound is, on the corrected scale. The references that were found cut a run
@@ -43,6 +45,46 @@ pub spec fn is_untied(spots: [Spot?], at: Int) -> Bool {
   }
 }
 
+// A peak and a compound fit, and all the others are too early or too late for either of them.
+pub spec fn is_clear_pair(
+  peaks: [Spot?],
+  compounds: [Spot?],
+  i: Int,
+  j: Int,
+  tolerance: Time,
+) -> Bool {
+  peaks.get(i) is some(some(peak))
+    and compounds.get(j) is some(some(compound))
+    and peak.section == compound.section
+    and -tolerance <= peak.time - compound.time <= tolerance
+    and others_keep_away(peaks, i, compound.time, tolerance)
+    and others_keep_away(compounds, j, peak.time, tolerance)
+}
+
+// The spots before `at` are more than `distance` before `time`, and the later ones are as far
+// after.
+pub spec fn others_keep_away(spots: [Spot?], at: Int, time: Time, distance: Time) -> Bool {
+  every other in 0..spots.size {
+    if other != at and spots[other] is some(spot) {
+      if other < at { time - spot.time > distance } else { spot.time - time > distance }
+    }
+  }
+}
+
+// Every clear pair has been made.
+pub spec fn has_clear_pairs(
+  partners: [Int?],
+  peaks: [Spot?],
+  compounds: [Spot?],
+  tolerance: Time,
+) -> Bool {
+  partners.size == peaks.size and every i in 0..peaks.size {
+    every j in 0..compounds.size {
+      if is_clear_pair(peaks, compounds, i, j, tolerance) { partners[i] == j }
+    }
+  }
+}
+
 pub fn fits(peak: Spot, compound: Spot, tolerance: Time) -> Bool {
   peak.section == compound.section and (peak.time - compound.time).abs() <= tolerance
 }
@@ -50,12 +92,21 @@ pub fn fits(peak: Spot, compound: Spot, tolerance: Time) -> Bool {
 // Makes as many pairs as order allows, each as early as it can be.
 fn earliest_partners(peaks: [Spot?], compounds: [Spot?], tolerance: Time) -> Partners {
   claim keeps_order(result) and all_fit(result, peaks, compounds, tolerance)
+  claim has_clear_pairs(result, peaks, compounds, tolerance)
 
   var partners: Partners = List.filled(peaks.size, none)
   var at = 0, next = 0
   while at < peaks.size and next < compounds.size {
     invariant every i in 0..partners.size {
       if partners[i] is some(used) { i < at and used < next }
+    }
+
+    invariant every i in 0..peaks.size {
+      every j in 0..compounds.size {
+        if is_clear_pair(peaks, compounds, i, j, tolerance) {
+          (at <= i and next <= j) or (i < at and partners[i] == j)
+        }
+      }
     }
 
     match (peaks[at], compounds[next]) {
@@ -76,7 +127,19 @@ fn earliest_partners(peaks: [Spot?], compounds: [Spot?], tolerance: Time) -> Par
   partners
 }
 
+spec fn are_mirrored(spots: [Spot?], images: [Spot?]) -> Bool {
+  images.size == spots.size and every at in 0..spots.size {
+    match spots[spots.size - 1 - at] {
+      some(spot) =>
+        images[at] is some(image) and image.section == spot.section and image.time == -spot.time
+      none => images[at] is none
+    }
+  }
+}
+
 fn mirrored(spots: [Spot?]) -> List<Spot?> {
+  claim are_mirrored(spots, result)
+
   spots.reversed().map(each => each.map(spot => Spot { ..spot, time: -spot.time }))
 }
 
@@ -85,6 +148,14 @@ fn tied_times(spots: [Spot?]) -> Set<Time> {
   claim if is_in_order(spots) {
     every at, each in spots {
       if each is some(spot) { result.has(spot.time) or is_untied(spots, at) }
+    }
+  }
+
+  claim every time: Time {
+    if result.has(time) {
+      any i in 0..spots.size {
+        any j in i + 1..spots.size { spots[i]?.time == time and spots[j]?.time == time }
+      }
     }
   }
 
@@ -121,6 +192,7 @@ fn tied_times(spots: [Spot?]) -> Set<Time> {
 // order of time, and a none in either takes no part.
 pub fn certain_partners(peaks: [Spot?], compounds: [Spot?], tolerance: Time) -> Partners {
   claim keeps_order(result) and all_fit(result, peaks, compounds, tolerance)
+  claim has_clear_pairs(result, peaks, compounds, tolerance)
   claim if is_in_order(compounds) {
     every each in result {
       if each is some(partner) { is_untied(compounds, partner) }
@@ -128,7 +200,17 @@ pub fn certain_partners(peaks: [Spot?], compounds: [Spot?], tolerance: Time) -> 
   }
 
   earliest = earliest_partners(peaks, compounds, tolerance)
-  latest = earliest_partners(mirrored(peaks), mirrored(compounds), tolerance).reversed()
+  peak_images = mirrored(peaks)
+  compound_images = mirrored(compounds)
+  latest = earliest_partners(peak_images, compound_images, tolerance).reversed()
+  prove every i in 0..peaks.size {
+    every j in 0..compounds.size {
+      if is_clear_pair(peaks, compounds, i, j, tolerance) { latest[i] == compounds.size - 1 - j }
+    }
+  } by {
+    mirror_keeps_clear(peaks, compounds, peak_images, compound_images, i, j, tolerance)
+  }
+
   tied_peaks = tied_times(peaks)
   tied_compounds = tied_times(compounds)
   List.filled_by(peaks.size, at => {
