@@ -153,6 +153,21 @@ test "the report and the table say just what the ledger does" (
   expect_outputs_agree(crowded_compounds(places), crowded.map(run => run.peak_list()))
 }
 
+test "a compound that keeps arriving a little late is doubtful, and not a new unknown" {
+  (time, row) = each(("5.1", "900,DOUBTFUL"), ("5.100001", "900,ND,15"))
+  peaks = "time,area\n2,900\n{time},15\n"
+  expect outputs("name,time,reference\nIS,2,yes\nA,5,\n", [peaks, peaks]).0[1][2..].join(",") == row
+}
+
+test "the ledger and the next batch's list keep all six places of a time" {
+  peaks = "time,area\n2.000001,900\n4.123457,15\n"
+  results =
+    process(samples([peaks, peaks]), compounds.parse("name,time,reference\nIS,2,yes"), usual)
+  expect sheets_of(results).1[2][4] == "4.123456"
+  expect compounds.parse(tables.compound_list(results.catalog)).compounds[1]
+    == Compound { name: "unknown_4.123", time: 4.123456, role: :unknown }
+}
+
 // What a run has where a reference should be.
 type Showing = clear | absent | too_small | twins
 

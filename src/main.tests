@@ -234,6 +234,39 @@ test "a neighbor's peak doesn't pass for a missing reference because another is 
   })
 }
 
+test "each window ends just where README.md, or its option, says" with scenarios {
+  with_tool(() => {
+    (options, peaks, row) = each(
+      ("", "2,900 3.05,15 4,800", "0,900,15,800"),
+      ("", "2,900 3.050001,15 4,800", "0,900,DOUBTFUL,800"),
+      ("", "2.5,900 4.5,800", "0,900,ND,800"),
+      ("", "2.5,900 4.500001,800", "1,900,U,U"),
+      ("", "2,900 4.2,800", "0,900,ND,800"),
+      ("", "2,900 4.200001,800", "2,U,U,U"),
+      ("--stretch 20", "2,900 4.4,800", "0,900,ND,800"),
+      ("--stretch 20", "2,900 4.400001,800", "2,U,U,U"),
+    )
+
+    write_compounds("IS1,2 A,3 IS2,4")
+    write_peaks("x", peaks)
+    expect run_command("-c known.csv -o out {options} x.csv").exit_code == 0
+    expect table_rows() == "x,{row}"
+  })
+}
+
+test "by default, two runs only make an unknown in a batch of up to forty" with scenarios {
+  with_tool(() => {
+    (count, new_unknowns) = each((40, 1), (41, 0))
+    write_compounds("IS,2")
+    for at in 0..count {
+      write_peaks("x{at}", if at < 2 { "2,900 5,15" } else { "2,900" })
+    }
+
+    files = List.filled_by(count, at => "x{at}.csv").join(" ")
+    expect run_command("-c known.csv -o out {files}").stdout.ends_with("unknowns: {new_unknowns}\n")
+  })
+}
+
 const three_references = "IS1,2 A,3 IS2,5 B,6 IS3,8"
 
 test "a lacking middle reference gives no false area and no false ND" with scenarios {
@@ -270,6 +303,7 @@ test "the rest of a run that lacks a middle reference is still matched" with sce
     write_peaks("x", "1.1,7 2.1,1000 3.1,15 6.1,0 8.1,900 9.1,30 11.1,800 12.1,8")
     expect run_command("-c known.csv -o out x.csv") == summary("1 run, 8 peaks: 6", lacking: 1)
     expect table_rows() == "x,1,7,1000,U,U,U,900,30,ND,800,8"
+    expect read_file("out/report.txt")?.contains("which left 1 peak uncorrected") == true
     expect read_file("out/peaks.csv") == """
       sample,line,time,area,corrected_time,status,compound,candidates
       x,2,1.1,7,1,measured,E,

@@ -49,6 +49,13 @@ test "a listed neighbor doesn't stand in for a missing reference" {
   expect first_sighting("5", "2.3,9\n8,9") == :found(2.3)
 }
 
+test "it's the nearest other reference whose drift says what a peak looks like" {
+  listed = compounds.parse("name,time,reference\nR,2,yes\nA,2.3,\nS,8,yes\nT,14,yes")
+  (others, is_found) = each(("8.3,9\n14,9", true), ("8,9\n14.3,9", false))
+  peaks = runs.parse("a", "time,area\n2.3,9\n{others}").peaks
+  expect locate(listed, peaks, usual)[0].is_found() == is_found
+}
+
 test "a peak that's too small for one reference only passes for another if it's as near to that" {
   expect sightings("2, 2.3,500", "2.150001,9")[0] is :lookalike(_, Compound { name: "R1", .. })
   expect sightings("2, 2.3,500", "2.15,9") == [:found(2.15), :missing]

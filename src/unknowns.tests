@@ -23,6 +23,26 @@ test "neither a split in one run nor outliers break an unknown up" {
   expect recurring([[4.99, 5.01], [5], [5], [5.01], [5.07], [5.08], [4.93]]) == [5]
 }
 
+test "two early outliers don't start an unknown ahead of a fuller cluster" {
+  expect recurring([[4.9], [4.94], [5.02], [5.02], [5.02]]) == [5.02]
+}
+
+test "an unknown is listed at the median of all its peaks" {
+  expect recurring([[5], [5], [5.07], [5.08], [5.09]]) == [5.07]
+}
+
+test "an unknown takes in peaks up to twice the tolerance away, and no further" {
+  expect recurring([[5], [5], [5], [5.1], [5.1]]) == [5]
+  expect recurring([[5], [5], [5], [5.100001], [5.100001]]) == [5, 5.100001]
+}
+
+test "an unknown doesn't take a listed compound's name, whatever its case" {
+  name = each("unknown_4.5", "Unknown_4.5")
+  listed = compounds.parse("name,time,reference\nIS,2,yes\n{name},7,no")
+  expect discover([Strays { times: [4.5] }], listed, 0.05, 1).map(compound => compound.name)
+    == ["unknown_4.5_2"]
+}
+
 test "a name is never given twice" {
   var used = Set.of(["unknown_7.5"].map(name => Text(name)))
   expect free_name(7.5004, edit used) == "unknown_7.5_2"

@@ -28,6 +28,10 @@ expect_text results/report.txt 'well4: IS2 (8) is missing'
 expect_exit 3 "$PROGRAM" -c "$known" -o results "$project/example/runs/well1.csv"
 expect_text err 'it already exists'
 
+mkdir empty
+expect_exit 0 "$PROGRAM" -c "$known" -o empty "$project"/example/runs/*.csv
+diff -r results empty
+
 expect_exit 2 "$PROGRAM" -c "$known" -o other missing
 expect_text err 'no such file or folder'
 
