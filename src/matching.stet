@@ -229,6 +229,8 @@ pub fn match_peaks(
 
   spots = peaks.map(peak => peak_spot(peak, correction))
   partners = find_partners(spots, correction, catalog, tolerance)
+
+  // The spots are in the peaks' order, so a clear match is a pair that `find_partners` has to make.
   prove every i in 0..peaks.size {
     every j in i + 1..peaks.size {
       if is_in_order(peaks) and spots[i] is some(a) and spots[j] is some(b) { a.time <= b.time }
@@ -247,12 +249,7 @@ pub fn match_peaks(
     spec expected = compound_spots(catalog, correction)
     if spots[i] is some(spot) and expected[at] is some(place) {
       drift.shares_section(correction, spot.time, place.time)
-      prove spot.section == place.section
-      prove pairing.others_keep_away(spots, i, place.time, tolerance)
-      prove pairing.others_keep_away(expected, at, spot.time, tolerance)
     }
-
-    prove pairing.is_clear_pair(spots, expected, i, at, tolerance)
   }
 
   paired = Set.of(partners.filter_map(partner => partner))

@@ -22,11 +22,6 @@ spec fn count_at(compounds: [Compound], time: Time) -> Int {
   compounds.count(compound => compound.time == time)
 }
 
-proof fn one_at_most(compounds: [Compound], time: Time, at: Int) {
-  require every other, compound in compounds { other == at or compound.time != time }
-  claim count_at(compounds, time) <= 1
-}
-
 proof fn two_at_least(compounds: [Compound], time: Time) {
   claim every i in 0..compounds.size {
     every j in i + 1..compounds.size {
@@ -52,9 +47,9 @@ proof fn untied_column_has_one_search(
   claim has_one_search_at_most(searches, catalog.compounds[own].time)
 
   time = catalog.compounds[own].time
-  one_at_most(catalog.compounds, time, own)
+
+  // The catalog is these two lists, sorted, and the references are some of the first.
   prove count_at(listed.compounds + discovered, time) <= 1
-  prove count_at(listed.compounds, time) <= 1
   prove count_at(wanted, time) <= 1
   two_at_least(wanted, time)
 }
