@@ -2,6 +2,7 @@
 
 ## Open questions about the spec
 - **What if a compound in an uncorrected stretch is within twice the tolerance of a peak outside it,** such as the found reference at its end? That peak could cover the compound, so rule 3 comes first, in the middle of a run as at its ends. The peak is unresolved, even a reference's, or doubtful if it could be nothing else. The compound's cell then says the same, and not `UNCORRECTED`. It's never an area or `ND`.
+- **Can another reference be the neighbor that a reference's peak looks like,** if the peak is below that one's `min_area`? It could be that reference, poorly recovered, so the safer answer is taken: yes, and both are lacking. Giving the first a `min_area` settles it.
 
 ## Rules that must always hold
 1. Every source peak appears exactly once in peaks.csv, with its area unchanged.
@@ -15,7 +16,7 @@
 
 ## Other rules
 - A reference is found only if every fullest choice of peaks that fits `--drift` and `--stretch` gives it the same peak. Nearness and size never break a tie.
-- A reference with no `min_area` counts as lacking if its peak looks more like a listed neighbor, going by the drift of the nearest other reference, or by no drift if there's none. The neighbor can be another reference, even if the peak is too small to be taken for that one. On an exact tie with a compound that isn't a reference, the one with the earlier time wins, or else the one that's listed first.
+- A reference with no `min_area` counts as lacking if its peak looks more like a listed neighbor, going by the drift of the nearest other reference, or by no drift if there's none. On an exact tie with a compound that isn't a reference, the one with the earlier time wins, or else the one that's listed first.
 - A lacking reference that's listed at the very same time as a found one leaves both sides of it uncorrected, and the two are unresolved.
 - Times are corrected along a straight line between neighboring references, and beyond them along the line through the outermost two. A single reference gives a constant shift.
 - Overlap is judged by time alone: a peak could cover any compound within twice the tolerance that has no peak of its own. So if one of two close compounds is really absent, the other is still unresolved.

@@ -51,16 +51,38 @@ A reference is lacking if it's missing, or if its peak can't be identified. The 
 The exit code is 0 if the results were saved, even with findings, 2 for a bad option or input, and 3 if they couldn't be saved. 500 runs of 1,000 peaks take about a second.
 
 ## What's proved
-These hold for every input to the matching, and to the building of the ledger's rows and the table's cells:
-- A run's ledger has exactly one row for each peak, with the area's text unchanged.
-- Measured peaks are in the same order as their compounds, and no compound gets two.
-- A measured peak has a corrected time within the tolerance of its compound, and its area isn't zero.
-- If a compound is within twice the tolerance of a matchable peak, and no other peak within the tolerance accounts for it, the peak is marked with that compound. So a peak that could cover two is unresolved.
-- An area in a cell is the whole area of one peak that was measured as that compound. A cell is only `ND` if no peak is marked with its compound.
-- Between a lacking reference and the nearest found one on either side, no cell is an area or `ND`. Nor is the lacking reference's own cell, unless it's listed at the very same time as a found one, which is only tested.
+These hold for every batch, from the peaks and compounds that were read to the text of each cell. They don't rule out a panic.
+
+**Drift**
+- Each listed reference is looked for in each run. It's only found at a peak that's within `--drift`, isn't zero and has its `min_area`, and it's only called missing if there's no such peak.
+- A found reference is corrected to exactly its listed time. Any other corrected time is on the straight line between the found references around it, or through the outermost two, to six places. A single reference gives a constant shift.
+- Correction never reverses two peaks, and a run with all its references has every peak corrected.
+
+**Matching**
+- Measured peaks are in the same order as their compounds, by the instrument's own times, and no compound gets two.
+- A measured peak has a corrected time within the tolerance of its compound, and its area isn't zero. No other compound is listed at that compound's time.
+- If a compound is within twice the tolerance of a corrected peak that isn't zero, and no other peak within the tolerance accounts for it, the peak is marked with that compound. So a peak that could cover two is unresolved. No peak is marked with a compound that's further away.
+- A clear peak does get measured. That's a corrected peak that isn't zero, is the only one within the tolerance of a compound, and has no other compound within twice that. The compound has to be outside any uncorrected stretch, and unless their times are the same, no found reference may be at either or between them.
+
+**The table and the ledger**
+- A measured peak's area is in its compound's cell, as the instrument wrote it, and no cell has any other area. None reads as zero.
+- All of a merged peak's compounds are `UNRESOLVED`. A doubtful peak's compound is `DOUBTFUL`, unless it's in a merged peak too. Neither word appears without such a peak.
+- A cell is only `ND` if no corrected peak that isn't zero is within twice the tolerance of its compound.
+- Between a lacking reference and the nearest found one on either side, no cell is an area or `ND`, and no cell elsewhere is `UNCORRECTED`. A lacking reference never has an area.
+- `references_lacking` counts every reference that wasn't found, for whatever reason.
+- A run's ledger has exactly one row for each peak, with its line, time and area unchanged, and the status, compound and candidates that the matching gave it.
+
+**Files**
+- The program only writes by one save of a whole folder, and doesn't succeed unless that save did.
+
+## What's checked as it runs
+- That the references in use are in order, that no sum of times overflows, and that the folder that's saved is `--out`.
 
 ## What's only tested
-- Reading the files, passing each stage's results to the next, turning rows and cells into text, the report, and that the folder appears whole and overwrites nothing, even after a crash.
-- Finding the references, the corrected times, and so which peaks fall in an uncorrected stretch. That the references in use are in order is checked on every run.
-- Finding and naming unknowns.
-- That clear peaks do get measured, and that order settles only what it can. The pairing is compared with trying every possibility, and whole batches with a simulated instrument whose true amounts are known.
+- Reading the options and the files, and writing the rows out as CSV, with the headers and the ledger's corrected times. That the folder appears whole and overwrites nothing, even after a crash.
+- Which of the peaks that could be a reference is taken for it, if any. The choice is compared with trying every possibility. That a peak's nearest listed neighbor isn't overlooked is proved, but not the drift that it's judged by.
+- Which peaks fall in an uncorrected stretch, and that a lacking reference at the very same time as a found one isn't `ND`.
+- That order settles all that it can among close compounds, and no more. The pairing is compared with trying every possibility.
+- Finding and naming unknowns, and that the order of the files changes no name or cell.
+- The report. In drawn batches, its merged peaks and doubtful matches have to be just the ledger's, and its runs lacking references just the table's.
+- That the results are the true amounts. Whole batches are compared with a simulated instrument, whose drift is straight, or bends at each of four references that have a `min_area` and are sometimes lacking.
