@@ -234,6 +234,31 @@ test "a neighbor's peak doesn't pass for a missing reference because another is 
   })
 }
 
+test "a peak that isn't taken for one reference doesn't vouch for another" with scenarios {
+  with_tool(() => {
+    // IS1 and IS2 are missing. Only B's peak makes the run look late enough for A's to be IS1.
+    write_file(
+      "known.csv",
+      "name,time,reference\nE,1,\nIS1,2,yes\nA,2.3,\nIS2,6,yes\nB,6.3,\nIS3,9,yes\n",
+    )
+    write_peaks("x", "1,7 2.3,15 6.3,20 9,900")
+    expect run_command("-c known.csv -o out x.csv").exit_code == 0
+    expect table_rows() == "x,2,U,U,U,U,U,900"
+    expect read_file("out/report.txt")?.contains("IS1 (2) at 2.3 may be A (2.3) instead") == true
+  })
+}
+
+test "a lacking reference doesn't choose between another's two peaks" with scenarios {
+  with_tool(() => {
+    // IS1 is missing, and IS2 is at 3.95. The peaks near IS1 only fit with the noise at 4.13.
+    write_file("known.csv", "name,time,reference\nIS1,2,yes\nA,2.3,\nIS2,4,yes\nB,5,\n")
+    write_peaks("x", "{each("2.3,15", "2.3,15 2.32,6")} 3.95,900 4.13,3 4.95,20")
+    expect run_command("-c known.csv -o out x.csv").exit_code == 0
+    expect table_rows() == "x,2,U,U,U,U"
+    expect read_file("out/report.txt")?.contains("IS2 (4) could be at 3.95 or 4.13") == true
+  })
+}
+
 test "each window ends just where README.md, or its option, says" with scenarios {
   with_tool(() => {
     (options, peaks, row) = each(
