@@ -1,3 +1,5 @@
+import random
+
 const usual = Limits { drift: 0.5, stretch: 10 }
 
 // The references are written as "time,min_area" and the peaks as "time,area".
@@ -96,4 +98,73 @@ test "agrees with trying every subset" (points: List<(Tenths, Tenths)>) {
   chains.retain(chain => chain.size == longest)
   expect agreed_candidates(candidates, usual)
     == chains[0].filter(at => chains.all(chain => chain.has(at))).map(at => candidates[at])
+}
+
+data CrowdedRun { listed: List<Compound>, peaks: List<Peak> }
+
+// Each reference has a few listed neighbors and a few peaks in its window. They're at so few places
+// that they often tie.
+fn invent_crowded_run(edit rng: random.Rng) -> CrowdedRun {
+  var listed = List<Compound>(), peaks = "time,area\n", time: Time = 0
+  for _ in 0..2 + rng.below(3) {
+    time += Time.units(500_000 * rng.below(7))
+    min_area = if rng.below(4) == 0 { quantities.parse_area("500") } else { none }
+    listed.push(Compound { name: "R{listed.size}", time, role: :reference(min_area) })
+    for _ in 0..rng.below(3) {
+      listed.push(Compound { name: "A{listed.size}", time: near(time, edit rng), role: :analyte })
+    }
+
+    for _ in 0..rng.below(3) {
+      peaks.add("{near(time, edit rng)},{400 + 100 * rng.below(4)}\n")
+    }
+  }
+
+  CrowdedRun { listed, peaks: runs.parse("a", peaks).peaks }
+}
+
+fn near(time: Time, edit rng: random.Rng) -> Time {
+  time + Time.units(100_000 * (rng.below(9) - 4))
+}
+
+fn crowded_runs(seed: u64) -> List<CrowdedRun> {
+  var rng = random.new(seed)
+  List.filled_by(50, _ => invent_crowded_run(edit rng))
+}
+
+// Returns the time of each found reference's peak, by the reference's name.
+fn found_peaks(listed: [Compound], peaks: [Peak]) -> Map<Text, Time> {
+  var found = Map<Text, Time>()
+  for search in locate(Catalog(listed), peaks, usual) {
+    if search.sighting is :found(time) { found[search.reference.name] = time }
+  }
+
+  found
+}
+
+test "the found references would be found without the lacking ones' peaks" (seed: u64) {
+  for run in crowded_runs(seed) {
+    found = found_peaks(run.listed, run.peaks)
+    ruled_out = run.listed.map(compound => {
+      if not compound.is_reference() or found.has(compound.name) { return compound }
+      Compound { ..compound, role: :reference(quantities.parse_area("1e9")) }
+    })
+
+    expect found_peaks(ruled_out, run.peaks) == found
+  }
+}
+
+test "going by the nearest found reference, no found one looks more like a neighbor" (seed: u64) {
+  for run in crowded_runs(seed) {
+    found = found_peaks(run.listed, run.peaks)
+    references = run.listed.filter(compound => found.has(compound.name))
+    for reference in references {
+      if reference.role is :reference(some(_)) { continue }
+      nearest = references
+        .filter(other => other.name != reference.name)
+        .min_by(other => (other.time - reference.time).abs())
+      delay: Time = nearest.map(other => found[other.name] - other.time) else 0
+      time = found[reference.name] - delay
+      expect run.listed.all(other => (other.time - time).abs() >= (reference.time - time).abs())
+    }
+  }
 }
