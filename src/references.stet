@@ -2,7 +2,8 @@
 //
 // A wrong choice here would shift every other peak, so nothing is picked for being the nearest or
 // the largest. A chain is a choice of peaks for some of the references that one smooth drift could
-// explain. A reference is found only if all the longest chains give it the same peak.
+// explain. A reference is found only if all the longest chains give it the same peak, both with and
+// without the references that turn out to be lacking.
 import ./compounds { Catalog, Compound }
 import ./quantities { Time }
 import ./runs { Peak }
@@ -163,6 +164,39 @@ fn likelier_neighbor(time: Time, reference: Compound, listed: Catalog) -> Compou
   if is_nearer or not likeliest.is_reference() { likeliest } else { none }
 }
 
+// Each reference has a search, which only finds a candidate, and is missing just if there's none.
+spec fn rests_on(searches: [Search], candidates: [Candidate], references: [Compound]) -> Bool {
+  searches.size == references.size and every at, search in searches {
+    identical(search.reference, references[at]) and match search.sighting {
+      :found(time) => any each in candidates { each.reference == at and each.observed == time }
+      :missing => every each in candidates { each.reference != at }
+      :uncertain(_) | :lookalike(_, _) => any each in candidates { each.reference == at }
+    }
+  }
+}
+
+// Returns a search for each reference, going by just these candidates.
+fn search_among(
+  candidates: [Candidate],
+  references: [Compound],
+  listed: Catalog,
+  limits: Limits,
+) -> List<Search> {
+  claim rests_on(result, candidates, references)
+
+  agreed = agreed_candidates(candidates, limits)
+  List.filled_by(references.size, at => {
+    nearby = candidates.filter(each => each.reference == at).map(each => each.observed)
+    sighting: Sighting = match agreed.first_where(each => each.reference == at) {
+      some(chosen) => confirm(chosen, agreed, references[at], listed)
+      none if nearby.is_empty() => :missing
+      none => :uncertain(nearby)
+    }
+
+    Search { reference: references[at], sighting }
+  })
+}
+
 // Returns a search for each reference, in order of time.
 pub fn locate(listed: Catalog, peaks: [Peak], limits: Limits) -> List<Search> {
   spec wanted = listed.compounds.filter(compound => compound.role is :reference(_))
@@ -185,15 +219,20 @@ pub fn locate(listed: Catalog, peaks: [Peak], limits: Limits) -> List<Search> {
 
   references = listed.references()
   candidates = find_candidates(references, peaks, limits)
-  agreed = agreed_candidates(candidates, limits)
-  List.filled_by(references.size, at => {
-    nearby = candidates.filter(each => each.reference == at).map(each => each.observed)
-    sighting: Sighting = match agreed.first_where(each => each.reference == at) {
-      some(chosen) => confirm(chosen, agreed, references[at], listed)
-      none if nearby.is_empty() => :missing
-      none => :uncertain(nearby)
-    }
+  var searches = search_among(candidates, references, listed, limits)
 
-    Search { reference: references[at], sighting }
-  })
+  // A lacking reference's candidates may be anything, so they mustn't vouch for another's peak. The
+  // others have to be found again without them, which can leave more lacking.
+  var used_count = candidates.size
+  loop {
+    invariant rests_on(searches, candidates, references)
+
+    trusted = candidates.filter(each => searches[each.reference].is_found())
+    if trusted.size == used_count { return searches }
+    used_count = trusted.size
+    again = search_among(trusted, references, listed, limits)
+    searches = List.filled_by(references.size, at => {
+      if searches[at].is_found() { again[at] } else { searches[at] }
+    })
+  }
 }
