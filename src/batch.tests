@@ -159,6 +159,16 @@ test "a compound that keeps arriving a little late is doubtful, and not a new un
   expect outputs("name,time,reference\nIS,2,yes\nA,5,\n", [peaks, peaks]).0[1][2..].join(",") == row
 }
 
+test "peaks that recur just beyond another unknown's reach get a column of their own" {
+  peak_lists = ["5.03 5.29", "5.15 5.2", "5.11 5.16", "5.06", "5.1", "5.26", "5.2"].map(times => {
+    "time,area\n2,900\n" + times.words().map(time => "{time},15\n").join("")
+  })
+
+  (rows, ledger) = outputs("name,time,reference\nIS,2,yes", peak_lists)
+  expect rows[0][3..].join(",") == "unknown_5.15,unknown_5.26"
+  expect ledger.filter(row => row[6] == "unknown_5.26").map(row => row[2]).join(" ") == "5.29 5.26"
+}
+
 test "the ledger and the next batch's list keep all six places of a time" {
   peaks = "time,area\n2.000001,900\n4.123457,15\n"
   results =
