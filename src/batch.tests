@@ -493,3 +493,39 @@ test "the order of the files changes no name or cell where unknowns compete for 
 
   expect_order_is_ignored(known, peak_lists, edit rng)
 }
+
+// Returns batches whose strays are smeared over a few tolerances, sometimes around a compound.
+fn smeared_batches(seed: u64) -> List<(Catalog, List<Run>)> {
+  var rng = random.new(seed)
+  List.filled_by(20, _ => {
+    listed = List.filled_by(rng.below(2), _ => "A,{thousandths(5000 + 10 * rng.below(30))},\n")
+    peak_lists = List.filled_by(2 + rng.below(14), _ => {
+      lines = List.filled_by(rng.below(4), _ => "{thousandths(5000 + 10 * rng.below(30))},15\n")
+      "time,area\n2,900\n" + lines.join("")
+    })
+
+    (compounds.parse("name,time,reference\nIS,2,yes\n" + listed.join("")), samples(peak_lists))
+  })
+}
+
+test "no peak that recurs is left unassigned" (seed: u64) {
+  for (listed, sources) in smeared_batches(seed) {
+    unassigned = sheets_of(process(sources, listed, usual)).1
+      .filter(row => row[5] == "unassigned")
+      .map(row => (row[0], quantities.parse_time(row[4]) else panic("it has a corrected time")))
+    for (sample, time) in unassigned {
+      expect unassigned.all(((other, other_time)) => {
+        other == sample or (other_time - time).abs() > usual.tolerance
+      })
+    }
+  }
+}
+
+test "a batch that's run again with its own list of compounds has the same results" (seed: u64) {
+  for (listed, sources) in smeared_batches(seed) {
+    first = process(sources, listed, usual)
+    second = process(sources, compounds.parse(tables.compound_list(first.catalog)), usual)
+    expect second.discovered.is_empty()
+    expect sheets_of(second) == sheets_of(first)
+  }
+}
