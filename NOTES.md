@@ -10,7 +10,7 @@
 3. A peak that could cover two compounds is marked unresolved. Its area is never divided, or given to one of them.
 4. An undetected compound is never written as zero, and is only called undetected if no peak could be it.
 5. Where the drift couldn't be corrected, nothing is measured or called undetected, and the run is reported. That includes everything between a lacking reference and the nearest found one on either side.
-6. An unknown that recurs has the same identity in every run, whatever order the files are given in.
+6. An unknown that recurs has the same identity in every run, whatever order the files are given in. No recurring peak is left unassigned, so a batch that's run again with its own compounds.csv gives the same table.
 7. No existing file is overwritten, and the results appear whole or not at all.
 8. A reference that the report calls lacking in a run never has an area in that run's row.
 

@@ -22,6 +22,28 @@ pub data MatchedRun {
 // `catalog` has the listed compounds and the `discovered` ones.
 pub data Batch { catalog: Catalog, discovered: List<Compound>, runs: List<MatchedRun> }
 
+// Returns the new compounds, in order of time. An unknown may not account for all the peaks that it
+// was made from, so this looks again until none recur. That ends, since an unknown is listed at a
+// stray's time, and enough compounds at one time leave no stray there.
+fn find_unknowns(
+  sources: [Run],
+  corrections: [Correction],
+  listed: Catalog,
+  settings: Settings,
+) -> List<Compound> {
+  var discovered = List<Compound>()
+  loop {
+    catalog = Catalog(copy listed.compounds + copy discovered)
+    strays = List.filled_by(sources.size, at => {
+      unknowns.Strays(sources[at].peaks, corrections[at], catalog, settings.tolerance)
+    })
+
+    more = unknowns.discover(strays, catalog, settings.tolerance, settings.min_runs)
+    if more.is_empty() { return discovered.sorted_by(compound => compound.time) }
+    discovered.append(more)
+  }
+}
+
 pub fn process(sources: [Run], listed: Catalog, settings: Settings) -> Batch {
   // No run is lost, and no peak is changed.
   claim result.runs.size == sources.size
@@ -105,13 +127,10 @@ pub fn process(sources: [Run], listed: Catalog, settings: Settings) -> Batch {
 
   searches = sources.map(run => references.locate(listed, run.peaks, settings.limits))
   corrections = searches.map(each => Correction(each))
-  strays = List.filled_by(sources.size, at => {
-    unknowns.Strays(sources[at].peaks, corrections[at], listed, settings.tolerance)
-  })
 
   // The unknowns join the catalog before any outcome is decided, since one of them can hide in a
   // listed compound's peak.
-  discovered = unknowns.discover(strays, listed, settings.tolerance, settings.min_runs)
+  discovered = find_unknowns(sources, corrections, listed, settings)
   catalog = Catalog(listed.compounds + discovered)
   matched = List.filled_by(sources.size, at => MatchedRun {
     source: sources[at],
