@@ -259,6 +259,17 @@ test "a lacking reference doesn't choose between another's two peaks" with scena
   })
 }
 
+test "a compound at a reference's very time is unresolved, whichever is listed first"
+    with scenarios {
+  with_tool(() => {
+    rows = each("IS1,2,yes\nA,2,no", "A,2,no\nIS1,2,yes")
+    write_file("known.csv", "name,time,reference\n{rows}\nB,3,no\nIS2,8,yes\n")
+    write_peaks("x", "2,1500 3,20 8,900")
+    expect run_command("-c known.csv -o out x.csv").exit_code == 0
+    expect table_rows() == "x,0,UNRESOLVED,UNRESOLVED,20,900"
+  })
+}
+
 test "each window ends just where README.md, or its option, says" with scenarios {
   with_tool(() => {
     (options, peaks, row) = each(
