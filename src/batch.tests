@@ -529,3 +529,29 @@ test "a batch that's run again with its own list of compounds has the same resul
     expect sheets_of(second) == sheets_of(first)
   }
 }
+
+// Returns each cell of a batch of two like runs, by its heading.
+fn cells_by_name(listed: [Text], peaks: [Text]) -> Map<Text, Text> {
+  text = "time,area\n" + peaks.join("")
+  rows = outputs("name,time,reference,min_area\n" + listed.join(""), [text, text]).0
+  Map.of_pairs(List.filled_by(rows[0].size, at => (rows[0][at], rows[1][at])))
+}
+
+test "the order of the rows in the list, or in a peak list, changes no cell" (seed: u64) {
+  var rng = random.new(seed)
+  for _ in 0..20 {
+    var listed = List.filled_by(1 + rng.below(6), at => {
+      columns = if at == 0 { "yes," } else { ["no,", "no,", "yes,", "yes,500"][rng.below(4)] }
+      "C{at},{thousandths(4000 + 80 * rng.below(12))},{columns}\n"
+    })
+
+    var peaks = List.filled_by(rng.below(5), at => {
+      "{thousandths(3600 + 40 * rng.below(44))},{498 + at}\n"
+    })
+
+    expected = cells_by_name(listed, peaks)
+    rng.shuffle(edit listed)
+    rng.shuffle(edit peaks)
+    expect cells_by_name(listed, peaks) == expected
+  }
+}
