@@ -16,7 +16,7 @@
 
 ## Other rules
 - A reference is found only if every fullest choice of peaks that fits `--drift` and `--stretch` gives it the same peak, and still does without the lacking references. Nearness and size never break a tie.
-- A reference with no `min_area` counts as lacking if its peak looks more like a listed neighbor, going by the drift of the nearest other reference (the earlier, if two are as near), or by no drift if there's none. It has to pass that again without the lacking references. On an exact tie with a compound that isn't a reference, the one with the earlier time wins, or else the one that's listed first.
+- A reference with no `min_area` counts as lacking if its peak looks more like a listed neighbor, going by the drift of the nearest other reference (the earlier, if two are as near), or by no drift if there's none. It has to pass that again without the lacking references. On an exact tie with a compound that isn't a reference, the one with the earlier time wins. A compound that's listed at the reference's very time doesn't make it lacking, and the two are unresolved.
 - A lacking reference that's listed at the very same time as a found one leaves both sides of it uncorrected, and the two are unresolved.
 - Times are corrected along a straight line between neighboring references, and beyond them along the line through the outermost two. A single reference gives a constant shift.
 - Overlap is judged by time alone: a peak could cover any compound within twice the tolerance that has no peak of its own. So if one of two close compounds is really absent, the other is still unresolved.
@@ -25,6 +25,7 @@
 - Order never chooses between a named compound and an unknown: two peaks that both fit the named one are unresolved.
 - A second peak that recurs beside a compound becomes an unknown, so the runs that show only one peak there are unresolved.
 - An unknown recurs if enough runs have it within one tolerance. It's listed at its median time, and named for that time, with `_2` and so on if the name is taken. Any compound whose name starts with `unknown_` is treated as an unknown.
+- The order of the rows in the list, or in a peak list, changes no cell.
 - Rows are in the order of the command line, and columns and each run's peaks in order of time. Times are rounded to six decimal places, and have to be between -1e9 and 1e9.
 - One bad row refuses the whole batch. So does a negative area, a repeated sample name, a list with no reference, or a compound name that repeats (ignoring case) or is `sample` or `references_lacking`.
 - A peak list with a header and no peaks is a run that lacks all its references.

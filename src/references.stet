@@ -150,7 +150,8 @@ fn confirm(
 spec fn distance(a: Time, b: Time) -> Int { max(a.units - b.units, b.units - a.units) }
 
 // Returns a compound that a peak at `time` looks more like than it does `reference`. That can be
-// another reference, whose own peak may have been too small to be taken for it.
+// another reference, whose own peak may have been too small to be taken for it. It's never one
+// that's listed at the same time, since the peak shows the same drift whichever it is.
 fn likelier_neighbor(time: Time, reference: Compound, listed: Catalog) -> Compound? {
   spec own_distance = distance(reference.time, time)
   claim match result {
@@ -159,7 +160,11 @@ fn likelier_neighbor(time: Time, reference: Compound, listed: Catalog) -> Compou
     none => every other in listed.compounds { distance(other.time, time) >= own_distance }
   }
 
-  likeliest = try listed.compounds.min_by(compound => (compound.time - time).abs())
+  likeliest = try listed.compounds.min_by(compound => {
+    ((compound.time - time).abs(), compound.time, compound.is_reference())
+  })
+
+  if likeliest.time == reference.time { return none }
   is_nearer = (likeliest.time - time).abs() < (reference.time - time).abs()
   if is_nearer or not likeliest.is_reference() { likeliest } else { none }
 }
