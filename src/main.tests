@@ -218,6 +218,18 @@ test "a reference that looks like its neighbor is counted as lacking" with scena
   })
 }
 
+test "a min_area of 0 doesn't let a neighbor's peak pass for a missing reference" with scenarios {
+  with_tool(() => {
+    write_file(
+      "known.csv",
+      "name,time,reference,min_area\nIS1,2,yes,0\nA,2.3,no,\nB,3,no,\nIS2,8,yes,0\n",
+    )
+    write_peaks("x", "2.3,15 3,20 8,900")
+    expect run_command("-c known.csv -o out x.csv").exit_code == 0
+    expect table_rows() == "x,1,U,U,U,900"
+  })
+}
+
 test "a neighbor's peak doesn't pass for a missing reference because another is listed near it"
     with scenarios {
   with_tool(() => {
