@@ -168,3 +168,14 @@ test "going by the nearest found reference, no found one looks more like a neigh
     }
   }
 }
+
+test "a min_area of 0 is the same as none" (seed: u64) {
+  for run in crowded_runs(seed) {
+    with_zeros = run.listed.map(compound => {
+      if compound.role is not :reference(none) { return compound }
+      Compound { ..compound, role: :reference(quantities.parse_area("0.0")) }
+    })
+
+    expect found_peaks(with_zeros, run.peaks) == found_peaks(run.listed, run.peaks)
+  }
+}
