@@ -16,7 +16,7 @@
 
 ## Other rules
 - A reference is found only if every fullest choice of peaks that fits `--drift` and `--stretch` gives it the same peak, and still does without the lacking references. Nearness and size never break a tie.
-- A reference with no `min_area` counts as lacking if its peak looks more like a listed neighbor, going by the drift of the nearest other reference (the earlier, if two are as near), or by no drift if there's none. It has to pass that again without the lacking references. On an exact tie with a compound that isn't a reference, the one with the earlier time wins. A compound that's listed at the reference's very time doesn't make it lacking, and the two are unresolved.
+- A reference with no `min_area`, or one of 0, counts as lacking if its peak looks more like a listed neighbor, going by the drift of the nearest other reference (the earlier, if two are as near), or by no drift if there's none. It has to pass that again without the lacking references. On an exact tie with a compound that isn't a reference, the one with the earlier time wins. A compound that's listed at the reference's very time doesn't make it lacking, and the two are unresolved.
 - A lacking reference that's listed at the very same time as a found one leaves both sides of it uncorrected, and the two are unresolved.
 - Times are corrected along a straight line between neighboring references, and beyond them along the line through the outermost two. A single reference gives a constant shift.
 - Overlap is judged by time alone: a peak could cover any compound within twice the tolerance that has no peak of its own. So if one of two close compounds is really absent, the other is still unresolved.

@@ -132,7 +132,10 @@ fn confirm(
   reference: Compound,
   listed: Catalog,
 ) -> Sighting {
-  if reference.role is :reference(some(_)) { return :found(chosen.observed) }
+  if reference.role is :reference(some(least)) and not least.is_zero() {
+    return :found(chosen.observed)
+  }
+
   others = agreed.filter(other => other.reference != chosen.reference)
   nearest = others.min_by(other => (other.expected - chosen.expected).abs())
   time = if nearest is some(other) {
