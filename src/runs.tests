@@ -28,3 +28,7 @@ expect parse("a", "time,area\n1,") fails InvalidSheet {
 test "a row isn't taken for blank if it only has a cell under an empty heading" {
   expect parse("a", "time,area,,\n,,5,\n") fails InvalidSheet { line: 2, .. }
 }
+
+test "columns that aren't used may share a heading" {
+  expect parse("a", "time,%,area,%\n2,40,15,60\n").peaks.map(peak => peak.area.text) == ["15"]
+}
