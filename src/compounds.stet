@@ -71,7 +71,8 @@ fn parse_role(row: Row) -> Role {
 
 pub fn parse(text: Str) -> Catalog {
   var names = Set.of(reserved_names)
-  compounds = sheets.read_rows(text, ["name", "time", "reference"]).map(row => {
+  rows = sheets.read_rows(text, ["name", "time", "reference"], optional: ["min_area"])
+  compounds = rows.map(row => {
     name = row.text("name")
     if name.is_empty() { fail row.invalid_cell("name", "filled in") }
     if not names.add(unicode.name_key(name)) {

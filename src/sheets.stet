@@ -7,22 +7,36 @@ pub data InvalidSheet { line: Size, message: Text }
 
 pub type Row { pub readonly line: Size, cells: Map<Text, Text> }
 
-// Returns the rows below the header, which has to name all of the `required` columns.
-pub fn read_rows(text: Str, required: [Text]) -> List<Row> {
+// Returns the rows below the header, which has to name all of the `required` columns. An `optional`
+// one that it leaves out reads as empty, and any other is ignored.
+pub fn read_rows(text: Str, required: [Text], optional: [Text] = []) -> List<Row> {
   var rows = List<Row>()
   {
-    var reader = csv.named_reader(text, ',')
-    reader.rename_columns(name => name.trim().lower_ascii())
-    if required.first_where(name => not reader.names.has(name)) is some(missing) {
+    var reader = csv.reader(text, ',')
+    header = if reader.next() { reader.row.map(name => name.trim().lower_ascii()) } else { [] }
+    if required.first_where(name => not header.has(name)) is some(missing) {
       fail InvalidSheet { line: reader.line, message: "the header has no \"{missing}\" column" }
     }
 
+    used = required + optional
+    if used.any(name => header.count(each => each == name) > 1) {
+      fail csv.ParseError { line: reader.line, kind: :duplicate_column }
+    }
+
     while reader.next() {
-      var cells = Map<Text, Text>()
-      for at, name in reader.names { cells[name] = unicode.trim(reader.row[at]) }
+      if reader.row.size != header.size {
+        fail csv.ParseError { line: reader.line, kind: :wrong_cell_count }
+      }
 
       // A spreadsheet writes a blank row as a line of commas.
-      if reader.row.any(cell => not cell.is_blank()) { rows.push(Row { line: reader.line, cells }) }
+      if reader.row.all(cell => cell.is_blank()) { continue }
+
+      var cells = Map<Text, Text>()
+      for name in used {
+        cells[name] = if header.find(name) is some(at) { unicode.trim(reader.row[at]) } else { "" }
+      }
+
+      rows.push(Row { line: reader.line, cells })
     }
   } catch csv.ParseError(e) {
     fail InvalidSheet { line: e.line, message: "{e.kind.message()}" }
@@ -31,9 +45,8 @@ pub fn read_rows(text: Str, required: [Text]) -> List<Row> {
   rows
 }
 
-// An optional column that the file leaves out reads as empty.
 pub fn Row.text(self, column: Str) -> Str {
-  if @cells.get(column) is some(cell) { cell } else { "" }
+  @cells.get(column) else panic("the column was named when the rows were read")
 }
 
 pub fn Row.time(self, column: Str) -> Time {

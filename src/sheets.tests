@@ -18,3 +18,11 @@ test "other columns are ignored, wherever they are and whatever they're called" 
   expect read_rows(text, ["time", "area"]).map(row => "{row.text("time")} {row.text("area")}")
     == ["2 15"]
 }
+
+test "a column that's used can't be there twice" {
+  text = "time,min_area,{each("Time", " min_area")}\n1,2,3\n"
+  expect read_rows(text, ["time"], optional: ["min_area"]) fails InvalidSheet {
+    line: 1,
+    message: "two columns have the same name",
+  }
+}
