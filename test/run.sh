@@ -32,6 +32,12 @@ mkdir empty
 expect_exit 0 "$PROGRAM" -c "$known" -o empty "$project"/example/runs/*.csv
 diff -r results empty
 
+# The results are saved even if the summary can't be printed, and the exit code has to say so.
+without_output() { "$@" > /dev/full; }
+expect_exit 0 without_output "$PROGRAM" -c "$known" -o unprinted "$project"/example/runs/*.csv
+expect_text err "the results were saved"
+diff -r results unprinted
+
 expect_exit 2 "$PROGRAM" -c "$known" -o other missing
 expect_text err 'no such file or folder'
 
