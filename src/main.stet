@@ -22,6 +22,9 @@ claim never uses files except [
   file_trees.TreeWriter.add_file,
 ]
 
+// A print that fails ends the program with its own exit code, which would hide a successful save.
+claim never uses Console except [cli.read, cli.report]
+
 // Turns an instrument's peak lists into one table of compounds by sample.
 data Options {
   runs: RunFiles,  // a CSV file for each sample, with the columns time and area
@@ -109,6 +112,10 @@ fn report_error(exit_code: u8, message: Str) -> u8 {
 }
 
 fn main() -> u8 {
+  // Once the options are accepted, the exit code says whether the one save succeeded.
+  claim file_trees.save_tree_with.calls.size <= 1
+  claim if run called { (result == 0) == (file_trees.save_tree_with returned _) }
+
   options = cli.read<Options>("peaktable") catch e { return cli.report(e) }
   run(options) catch failure {
     return match failure {
