@@ -22,8 +22,8 @@ claim never uses files except [
   file_trees.TreeWriter.add_file,
 ]
 
-// A print that fails ends the program with its own exit code, which would hide a successful save.
-claim never uses Console except [cli.read, cli.report]
+// A plain print that fails ends the program with its own exit code, even after a successful save.
+claim never uses Console except [cli.read, cli.report, io.write_stdout]
 
 // Turns an instrument's peak lists into one table of compounds by sample.
 data Options {
@@ -85,9 +85,9 @@ fn save_results(folder: cli.File, files: [(Text, Text)]) {
 }
 
 fn run(options: Options) {
-  // The results are saved in one step.
+  // The results are saved in one step, and nothing fails after it.
   claim file_trees.save_tree_with.calls.size <= 1
-  claim if succeeds { file_trees.save_tree_with returned _ }
+  claim succeeds == (file_trees.save_tree_with returned _)
 
   listed = read_sheet(options.compounds, compounds.parse)
   results = batch.process(read_runs(options.runs), listed, batch.Settings {
@@ -104,7 +104,10 @@ fn run(options: Options) {
     ("report.txt", findings.full_text()),
   ])
 
-  for line in findings.summary().lines() { Console.print(line) }
+  // The counts are in report.txt too, so the batch hasn't failed if they can't be printed.
+  io.write_stdout(findings.summary()) catch e {
+    Log.line("peaktable: the results were saved, but their summary couldn't be printed: {e}")
+  }
 }
 
 fn report_error(exit_code: u8, message: Str) -> u8 {
@@ -114,7 +117,7 @@ fn report_error(exit_code: u8, message: Str) -> u8 {
 fn main() -> u8 {
   // Once the options are accepted, the exit code says whether the one save succeeded.
   claim file_trees.save_tree_with.calls.size <= 1
-  claim if run called { (result == 0) == (file_trees.save_tree_with returned _) }
+  claim cli.read failed _ or (result == 0) == (file_trees.save_tree_with returned _)
 
   options = cli.read<Options>("peaktable") catch e { return cli.report(e) }
   run(options) catch failure {
