@@ -178,6 +178,14 @@ test "the ledger and the next batch's list keep all six places of a time" {
     == Compound { name: "unknown_4.123", time: 4.123456, role: :unknown }
 }
 
+test "the next batch can read the list, even if a peak is corrected to beyond the largest time" {
+  peaks = "time,area\n1.8,900\n1000000000,15\n"
+  listed = compounds.parse("name,time,reference\nIS,2,yes")
+  results = process(samples([peaks, peaks]), listed, usual)
+  expect compounds.parse(tables.compound_list(results.catalog)).compounds == listed.compounds
+  expect sheets_of(results).1[2][4..6].join(",") == "1000000000.2,unassigned"
+}
+
 // What a run has where a reference should be.
 type Showing = clear | absent | too_small | twins
 
