@@ -119,6 +119,9 @@ pub fn discover(
   tolerance: Time,
   min_runs: RunCount,
 ) -> List<Compound> {
+  // The next batch has to be able to read each one's time from compounds.csv.
+  claim every compound in result { -quantities.max_time <= compound.time <= quantities.max_time }
+
   var used = Set.of(listed.compounds.map(compound => unicode.name_key(compound.name)))
   recurring_times(all_strays, tolerance, min_runs)
     .map(time => Compound { name: free_name(time, edit used), time, role: :unknown })
