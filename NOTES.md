@@ -10,7 +10,7 @@
 3. A peak that could cover two compounds is marked unresolved. Its area is never divided, or given to one of them.
 4. An undetected compound is never written as zero, and is only called undetected if no peak could be it.
 5. Where the drift couldn't be corrected, nothing is measured or called undetected, and the run is reported. That includes everything between a lacking reference and the nearest found one on either side.
-6. An unknown that recurs has the same identity in every run, whatever order the files are given in. No recurring peak is left unassigned, so a batch that's run again with its own compounds.csv gives the same table.
+6. An unknown that recurs has the same identity in every run, whatever order the files are given in. No recurring peak within the range of times is left unassigned, and a batch that's run again with its own compounds.csv gives the same table.
 7. No existing file is overwritten, and the results appear whole or not at all.
 8. A reference that the report calls lacking in a run never has an area in that run's row.
 
@@ -26,6 +26,6 @@
 - A second peak that recurs beside a compound becomes an unknown, so the runs that show only one peak there are unresolved.
 - An unknown recurs if enough runs have it within one tolerance. It's listed at its median time, and named for that time, with `_2` and so on if the name is taken. Any compound whose name starts with `unknown_` is treated as an unknown.
 - The order of the rows in the list, or in a peak list, changes no cell.
-- Rows are in the order of the command line, and columns and each run's peaks in order of time. Times are rounded to six decimal places, and have to be between -1e9 and 1e9.
+- Rows are in the order of the command line, and columns and each run's peaks in order of time. Times are rounded to six decimal places, and have to be between -1e9 and 1e9. No unknown is listed beyond that, so peaks that are corrected to there stay unassigned.
 - One bad row refuses the whole batch. So does a negative area, a repeated sample name, a list with no reference, or a compound name that repeats (ignoring case) or is `sample` or `references_lacking`.
 - A peak list with a header and no peaks is a run that lacks all its references.

@@ -124,5 +124,6 @@ pub fn discover(
 
   var used = Set.of(listed.compounds.map(compound => unicode.name_key(compound.name)))
   recurring_times(all_strays, tolerance, min_runs)
+    .filter(time => time.abs() <= quantities.max_time)
     .map(time => Compound { name: free_name(time, edit used), time, role: :unknown })
 }
