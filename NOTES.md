@@ -1,6 +1,10 @@
 # Notes
 
 ## Open questions about the spec
+The first three can give a wrong area or a wrong `ND`, with no finding in the report.
+- **Should a `min_area` excuse a reference's peak from looking like a neighbor?** Today it does. With IS1 at 2 (`min_area` 500) missing, and 1500 of A at 2.3, the 1500 is IS1's and A is `ND`. Checking it anyway would catch that, but a good run would lack its reference whenever its drift bends by more than half the way to a neighbor.
+- **Should an unknown count as a reference's neighbor in the batch that discovers it?** Today it only does once it's listed. So if IS1 at 2 (no `min_area`) is missing, a peak at 2.45 is IS1's even though other runs make it `unknown_2.45`, and running the batch again with its compounds.csv calls IS1 lacking. That's an exception to rule 6. Counting it at once would catch that, but could make a reference lacking in the very runs that the unknown came from.
+- **How far beyond the outermost references can a run be trusted?** Today there's no limit. With references at just 2 and 2.5, an error of 0.01 in one moves a peak at 10 by 0.16, and its compound is `ND`. The alternative is `UNCORRECTED` beyond some distance.
 - **What if a compound in an uncorrected stretch is within twice the tolerance of a peak outside it,** such as the found reference at its end? That peak could cover the compound, so rule 3 comes first, in the middle of a run as at its ends. The peak is unresolved, even a reference's, or doubtful if it could be nothing else. The compound's cell then says the same, and not `UNCORRECTED`. It's never an area or `ND`.
 - **Can another reference be the neighbor that a reference's peak looks like,** if the peak is below that one's `min_area`? It could be that reference, poorly recovered, so the safer answer is taken: yes, and both are lacking. Giving the first a `min_area` settles it.
 
@@ -10,7 +14,7 @@
 3. A peak that could cover two compounds is marked unresolved. Its area is never divided, or given to one of them.
 4. An undetected compound is never written as zero, and is only called undetected if no peak could be it.
 5. Where the drift couldn't be corrected, nothing is measured or called undetected, and the run is reported. That includes everything between a lacking reference and the nearest found one on either side.
-6. An unknown that recurs has the same identity in every run, whatever order the files are given in. No recurring peak within the range of times is left unassigned, and a batch that's run again with its own compounds.csv gives the same table.
+6. An unknown that recurs has the same identity in every run, whatever order the files are given in. No recurring peak within the range of times is left unassigned.
 7. No existing file is overwritten, and the results appear whole or not at all.
 8. A reference that the report calls lacking in a run never has an area in that run's row.
 
@@ -27,5 +31,6 @@
 - An unknown recurs if enough runs have it within one tolerance. It's listed at its median time, and named for that time, with `_2` and so on if the name is taken. Any compound whose name starts with `unknown_` is treated as an unknown.
 - The order of the rows in the list, or in a peak list, changes no cell.
 - Rows are in the order of the command line, and columns and each run's peaks in order of time. Times are rounded to six decimal places, and have to be between -1e9 and 1e9. No unknown is listed beyond that, so peaks that are corrected to there stay unassigned.
-- One bad row refuses the whole batch. So does a negative area, a repeated sample name, a list with no reference, or a compound name that repeats (ignoring case) or is `sample` or `references_lacking`.
+- `--out` can't be `.` or a link, even to an empty folder, and the folder above it has to exist.
+- One bad row refuses the whole batch. So does a negative area, a repeated heading of a column that's used, a repeated sample name, a list with no reference, or a compound name that repeats (ignoring case) or is `sample` or `references_lacking`.
 - A peak list with a header and no peaks is a run that lacks all its references.

@@ -24,7 +24,7 @@ results/table.csv then has:
 ## Input
 All files are comma-separated UTF-8 with a header. Other columns are ignored.
 - **A peak list** has `time` and `area`. Its file's name, less the extension, is the sample's name.
-- **The list of compounds** has `name`, the expected `time`, and `reference` (`yes` or `no`). References should be in every sample, and bracket the rest. A reference may have a `min_area`, below which no peak is taken for it. Give it one if you can: otherwise another peak within `--drift` of it may leave it unidentified, or pass for it when it's missing.
+- **The list of compounds** has `name`, the expected `time`, and `reference` (`yes` or `no`). References should be in every sample, and bracket the rest. A reference may have a `min_area`, below which no peak is taken for it. Give it one if you can: otherwise another peak within `--drift` of it may leave it unidentified, or pass for it when it's missing. Set it above any area that such a peak could have, since a peak that reaches it isn't compared with the listed compounds nearby.
 
 | Option | Default | Meaning |
 |-|-|-|
@@ -51,7 +51,7 @@ A reference is lacking if it's missing, or if its peak can't be identified. The 
 The exit code is 0 if the results were saved, even with findings, 2 for a bad option or input, and 3 if they couldn't be saved. 500 runs of 1,000 peaks take about a second.
 
 ## What's proved
-These hold for every batch, from the peaks and compounds that were read to the text of each cell. They don't rule out a panic.
+These hold for every batch, from the peaks and compounds that were read to the text of each cell. They don't rule out a panic, or a loop that never ends.
 
 **Drift**
 - Each listed reference is looked for in each run. It's only found at a peak that's within `--drift`, isn't zero and has its `min_area`, and it's only called missing if there's no such peak.
@@ -73,16 +73,18 @@ These hold for every batch, from the peaks and compounds that were read to the t
 - A run's ledger has exactly one row for each peak, with its line, time and area unchanged, and the status, compound and candidates that the matching gave it.
 
 **Files**
-- The program only writes by one save of a whole folder, and doesn't succeed unless that save did.
+- The program only writes files by one save of a whole folder. Once the options are accepted, the exit code is 0 if that save succeeded, and only then.
+- A new unknown's time is in the range that the next batch accepts.
 
 ## What's checked as it runs
 - That the references in use are in order, that no sum of times overflows, and that the folder that's saved is `--out`.
 
 ## What's only tested
-- Reading the options and the files, and writing the rows out as CSV, with the headers and the ledger's corrected times. That the folder appears whole and overwrites nothing, even after a crash.
-- Which of the peaks that could be a reference is taken for it, if any. The choice is compared with trying every possibility. That a peak's nearest listed neighbor isn't overlooked is proved, but not the drift that it's judged by.
+- Reading the options and the files, handing each to the right stage, and writing the rows out as CSV, with the headers and the ledger's corrected times. That the folder appears whole and overwrites nothing, even after a crash.
+- Which of the peaks that could be a reference is taken for it, if any. The choice is compared with trying every possibility, and has to stand without the lacking references. That a peak's nearest listed neighbor isn't overlooked is proved, but not the drift that it's judged by.
 - Which peaks fall in an uncorrected stretch, and that a lacking reference at the very same time as a found one isn't `ND`.
-- That order settles all that it can among close compounds, and no more. The pairing is compared with trying every possibility.
-- Finding and naming unknowns, and that the order of the files changes no name or cell.
+- That order settles all that it can among close compounds, and no more, so that neither half of a split peak is picked as the compound. The pairing is compared with trying every possibility.
+- Finding and naming unknowns, and that no recurring peak is left unassigned.
+- That the order of the files changes no name or cell, and nor does the order of their rows.
 - The report. In drawn batches, its merged peaks and doubtful matches have to be just the ledger's, and its runs lacking references just the table's.
 - That the results are the true amounts. Whole batches are compared with a simulated instrument, whose drift is straight, or bends at each of four references that have a `min_area` and are sometimes lacking.

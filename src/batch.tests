@@ -529,6 +529,7 @@ test "no peak that recurs is left unassigned" (seed: u64) {
   }
 }
 
+// These unknowns are far from the reference. NOTES.md has an open question about one that's near.
 test "a batch that's run again with its own list of compounds has the same results" (seed: u64) {
   for (listed, sources) in smeared_batches(seed) {
     first = process(sources, listed, usual)
