@@ -31,6 +31,8 @@ fn find_unknowns(
   listed: Catalog,
   settings: Settings,
 ) -> List<Compound> {
+  claim every compound in result { -quantities.max_time <= compound.time <= quantities.max_time }
+
   var discovered = List<Compound>()
   loop {
     catalog = Catalog(copy listed.compounds + copy discovered)
@@ -58,6 +60,11 @@ pub fn process(sources: [Run], listed: Catalog, settings: Settings) -> Batch {
       and run.outcomes == matching.match_peaks(
         run.source.peaks, run.correction, result.catalog, settings.tolerance,
       )
+  }
+
+  // The next batch can read each new unknown's time.
+  claim every compound in result.discovered {
+    -quantities.max_time <= compound.time <= quantities.max_time
   }
 
   // By the instrument's own times, the earlier of two measured peaks has the earlier column.
