@@ -218,6 +218,50 @@ test "a reference that looks like its neighbor is counted as lacking" with scena
   })
 }
 
+test "a large analyte doesn't pass for a missing reference" with scenarios {
+  with_tool(() => {
+    write_compounds("IS1,2 A,2.3 B,4 IS2,8")
+    write_peaks("high", "2.3,1500 4,20 8,900")
+    printed = run_command("-c known.csv -o out high.csv")
+    expect table_rows() == "high,1,U,U,U,900"
+    expect printed == summary("1 run, 3 peaks: 1", lacking: 1)
+
+    effect = "The other references were used, which left 2 peaks uncorrected."
+    expect read_file("out/report.txt")
+        ?.contains("high: IS1 (2) at 2.3 may be A (2.3) instead. {effect}\n")
+      == true
+  })
+}
+
+test "a reference with a min_area is kept up to twice the tolerance from its time" with scenarios {
+  with_tool(() => {
+    write_compounds("IS1,2 A,2.2 B,5 IS2,8")
+    write_peaks("near", "2.1,1000 5.05,20 8,900")
+    write_peaks("past", "2.101,1000 5.05,20 8,900")
+    printed = run_command("-c known.csv -o out near.csv past.csv")
+    expect table_rows() == "near,0,1000,ND,20,900 past,1,U,U,U,900"
+    expect printed == summary("2 runs, 6 peaks: 4", lacking: 1)
+  })
+}
+
+test "a min_area is trusted over an unknown" with scenarios {
+  with_tool(() => {
+    write_compounds("IS1,2 unknown_2.3,2.3 B,4 IS2,8")
+    write_peaks("bend", "2.3,1000 4.2,20 8,900")
+    expect run_command("-c known.csv -o out bend.csv") == summary("1 run, 3 peaks: 3", lacking: 0)
+    expect table_rows() == "bend,0,1000,ND,20,900"
+  })
+}
+
+test "a min_area is trusted if there's no other reference to go by" with scenarios {
+  with_tool(() => {
+    write_compounds("IS1,2 A,2.3")
+    write_peaks("lone", "2.3,1000 2.6,15")
+    expect run_command("-c known.csv -o out lone.csv") == summary("1 run, 2 peaks: 2", lacking: 0)
+    expect table_rows() == "lone,0,1000,15"
+  })
+}
+
 test "a min_area of 0 doesn't let a neighbor's peak pass for a missing reference" with scenarios {
   with_tool(() => {
     write_file(
