@@ -464,6 +464,38 @@ test "a drift that bends at each reference never yields a false measurement or a
   }
 }
 
+// The references are 3 apart, and each has a listed compound on either side, within `--drift` of
+// it. The run has one delay. Only the compounds beside the lost reference can reach the min_area.
+test "however large a lost reference's neighbors are, no cell is false" (seed: u64) {
+  var rng = random.new(seed)
+  for _ in 0..20 {
+    count = 2 + rng.below(3)
+    lost = rng.below(count)
+    delay = rng.below(401) - 200
+    var known = "name,time,reference,min_area\n", peaks = "time,area\n", true_cells = List<Text>()
+    for at in 0..count {
+      for side in -1..=1 {
+        time = 2000 + 3000 * at + side * (101 + rng.below(400))
+        (columns, is_present, area) = if side == 0 {
+          ("yes,500", at != lost, 900 + at)
+        } else {
+          ("no,", rng.below(3) != 0, 1 + rng.below(if at == lost { 2000 } else { 499 }))
+        }
+
+        known.add("C{true_cells.size},{thousandths(time)},{columns}\n")
+        if is_present { peaks.add("{thousandths(time + delay)},{area}\n") }
+        true_cells.push(if is_present { "{area}" } else { "ND" })
+      }
+    }
+
+    row = outputs(known, [peaks]).0[1]
+    expect row[1] != "0"
+    for at, true_cell in true_cells {
+      expect row[2 + at] == true_cell or row[2 + at] == "UNCORRECTED"
+    }
+  }
+}
+
 // Returns the table's header, the list of compounds, and every output's lines in sorted order.
 fn outputs_in_any_order(known: Str, sources: [Run]) -> (Text, Text, List<Text>) {
   results = process(sources, compounds.parse(known), usual)
