@@ -1,12 +1,11 @@
 # Notes
 
 ## Open questions about the spec
-The first three can give a wrong area or a wrong `ND`, with no finding in the report.
-- **Should a `min_area` excuse a reference's peak from looking like a neighbor?** Today it does. With IS1 at 2 (`min_area` 500) missing, and 1500 of A at 2.3, the 1500 is IS1's and A is `ND`. Checking it anyway would catch that, but a good run would lack its reference whenever its drift bends by more than half the way to a neighbor.
+The first two can give a wrong area or a wrong `ND`, with no finding in the report.
 - **Should an unknown count as a reference's neighbor in the batch that discovers it?** Today it only does once it's listed. So if IS1 at 2 (no `min_area`) is missing, a peak at 2.45 is IS1's even though other runs make it `unknown_2.45`, and running the batch again with its compounds.csv calls IS1 lacking. That's an exception to rule 6. Counting it at once would catch that, but could make a reference lacking in the very runs that the unknown came from.
 - **How far beyond the outermost references can a run be trusted?** Today there's no limit. With references at just 2 and 2.5, an error of 0.01 in one moves a peak at 10 by 0.16, and its compound is `ND`. The alternative is `UNCORRECTED` beyond some distance.
 - **What if a compound in an uncorrected stretch is within twice the tolerance of a peak outside it,** such as the found reference at its end? That peak could cover the compound, so rule 3 comes first, in the middle of a run as at its ends. The peak is unresolved, even a reference's, or doubtful if it could be nothing else. The compound's cell then says the same, and not `UNCORRECTED`. It's never an area or `ND`.
-- **Can another reference be the neighbor that a reference's peak looks like,** if the peak is below that one's `min_area`? It could be that reference, poorly recovered, so the safer answer is taken: yes, and both are lacking. Giving the first a `min_area` settles it.
+- **Can another reference be the neighbor that a reference's peak looks like,** if the peak is below that one's `min_area`? It could be that reference, poorly recovered, so the safer answer is taken: yes, and both are lacking. Giving the first a `min_area` that the peak doesn't reach makes it plainly missing.
 
 ## Rules that must always hold
 1. Every source peak appears exactly once in peaks.csv, with its area unchanged.
@@ -21,6 +20,7 @@ The first three can give a wrong area or a wrong `ND`, with no finding in the re
 ## Other rules
 - A reference is found only if every fullest choice of peaks that fits `--drift` and `--stretch` gives it the same peak, and still does without the lacking references. Nearness and size never break a tie.
 - A reference with no `min_area`, or one of 0, counts as lacking if its peak looks more like a listed neighbor, going by the drift of the nearest other reference (the earlier, if two are as near), or by no drift if there's none. It has to pass that again without the lacking references. On an exact tie with a compound that isn't a reference, the one with the earlier time wins. A compound that's listed at the reference's very time doesn't make it lacking, and the two are unresolved.
+- A reference with a `min_area` counts as lacking if that same drift puts its peak more than twice the tolerance from its own time, and within twice the tolerance (inclusive) of a listed compound that isn't an unknown. It too has to pass that again without the lacking references. With no other reference to go by, the `min_area` is trusted. The report names the nearest such compound, and only advises a `min_area` for a reference that has none, or one of 0.
 - A lacking reference that's listed at the very same time as a found one leaves both sides of it uncorrected, and the two are unresolved.
 - Times are corrected along a straight line between neighboring references, and beyond them along the line through the outermost two. A single reference gives a constant shift.
 - Overlap is judged by time alone: a peak could cover any compound within twice the tolerance that has no peak of its own. So if one of two close compounds is really absent, the other is still unresolved.

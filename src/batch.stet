@@ -55,7 +55,10 @@ pub fn process(sources: [Run], listed: Catalog, settings: Settings) -> Batch {
   // what those stages claim holds for the whole batch.
   claim is_permutation(result.catalog.compounds, listed.compounds + result.discovered)
   claim every run in result.runs {
-    identical(run.searches, references.locate(listed, run.source.peaks, settings.limits))
+    identical(
+      run.searches,
+      references.locate(listed, run.source.peaks, settings.limits, settings.tolerance),
+    )
       and identical(run.correction, Correction(run.searches))
       and run.outcomes == matching.match_peaks(
         run.source.peaks, run.correction, result.catalog, settings.tolerance,
@@ -132,7 +135,8 @@ pub fn process(sources: [Run], listed: Catalog, settings: Settings) -> Batch {
     }
   }
 
-  searches = sources.map(run => references.locate(listed, run.peaks, settings.limits))
+  searches =
+    sources.map(run => references.locate(listed, run.peaks, settings.limits, settings.tolerance))
   corrections = searches.map(each => Correction(each))
 
   // The unknowns join the catalog before any outcome is decided, since one of them can hide in a

@@ -369,28 +369,45 @@ fn invent_bracketed_compounds(edit rng: random.Rng) -> List<Truth> {
 }
 
 // Each list has an item for each reference.
-data BentRun { delays: List<Int>, has_reference: List<Bool> }
+data BentRun { delays: List<Int>, has_reference: List<Bool>, is_found: List<Bool> }
+
+// A reference that's there is still lacking if the delay of the nearest other one puts it more than
+// 0.1 from its own time, and within 0.1 of a listed compound. Each round starts from those left.
+fn found_references(delays: [Int], is_left: [Bool], truths: [Truth]) -> List<Bool> {
+  is_kept = List.filled_by(is_left.size, at => {
+    if not is_left[at] { return false }
+    others = List.filled_by(is_left.size, each => each).filter(each => each != at and is_left[each])
+    nearest = others.min_by(other => (other - at).abs()) else return true
+    bend = delays[at] - delays[nearest]
+    bend.abs() <= 100 or not truths.any(truth => {
+      truth.is_listed and (reference_times[at] + bend - truth.time).abs() <= 100
+    })
+  })
+
+  if is_kept == is_left { is_kept } else { found_references(delays, is_kept, truths) }
+}
 
 // The delay changes by up to 9% of the time between two references, so a bend is often many times
 // the tolerance.
-fn invent_bent_run(edit rng: random.Rng) -> BentRun {
+fn invent_bent_run(truths: [Truth], edit rng: random.Rng) -> BentRun {
   var delay = rng.below(901) - 450
   delays = reference_times.map(_ => {
     delay = (delay + rng.below(541) - 270).clamp(-500, 500)
     delay
   })
 
-  BentRun { delays, has_reference: reference_times.map(_ => rng.below(8) != 0) }
+  has_reference = reference_times.map(_ => rng.below(8) != 0)
+  BentRun { delays, has_reference, is_found: found_references(delays, has_reference, truths) }
 }
 
 // The position of the last reference before a compound.
 fn reference_before(time: Int) -> Int { reference_times.count(each => each < time) - 1 }
 
 fn BentRun.brackets(self, time: Int) -> Bool {
-  @has_reference[reference_before(time)] and @has_reference[reference_before(time) + 1]
+  @is_found[reference_before(time)] and @is_found[reference_before(time) + 1]
 }
 
-// A lacking reference still has a peak, which is too small.
+// A missing reference still has a peak, which is too small.
 fn BentRun.peak_list(self, peaks: [(Int, Int)]) -> Text {
   var text = "time,area\n"
   for at, time in reference_times {
@@ -418,7 +435,7 @@ fn invent_bent_batch(edit rng: random.Rng) -> BentBatch {
     if truth.is_listed { known.add("C{at},{thousandths(truth.time)},,\n") }
   }
 
-  bent_runs = List.filled_by(run_count, _ => invent_bent_run(edit rng))
+  bent_runs = List.filled_by(run_count, _ => invent_bent_run(truths, edit rng))
   peak_lists =
     List.filled_by(run_count, run => bent_runs[run].peak_list(invent_peaks(truths, run, edit rng)))
   BentBatch { truths, runs: bent_runs, known, peak_lists }
@@ -445,9 +462,9 @@ test "a drift that bends at each reference never yields a false measurement or a
 
   for run, bent_run in bent.runs {
     row = rows[run + 1]
-    expect row[1] == "{bent_run.has_reference.count(has => not has)}"
+    expect row[1] == "{bent_run.is_found.count(found => not found)}"
     expect columns[true].map(at => row[at])
-      == bent_run.has_reference.map(has => if has { "{reference_area}" } else { "UNCORRECTED" })
+      == bent_run.is_found.map(found => if found { "{reference_area}" } else { "UNCORRECTED" })
 
     for at, truth in expected {
       cell = row[columns[false][at]]

@@ -17,6 +17,11 @@ pub data Compound { name: Text, time: Time, role: Role }
 
 pub fn Compound.is_reference(self) -> Bool { @role is :reference(_) }
 
+// A min_area of 0 rules out no peak, so it's the same as none.
+pub fn Compound.has_min_area(self) -> Bool {
+  @role is :reference(some(least)) and not least.is_zero()
+}
+
 pub type Catalog { pub readonly compounds: List<Compound> }
   claim every i in 0..@compounds.size {
     every j in i..@compounds.size { @compounds[i].time <= @compounds[j].time }

@@ -40,10 +40,6 @@ pub spec fn measures_alone(outcomes: [Outcome]) -> Bool {
   }
 }
 
-// How far from a peak a compound can be and still be hidden in it. The compound may arrive a
-// tolerance away from its listed time, and two arrivals a tolerance apart can't be told apart.
-pub fn reach(tolerance: Time) -> Time { tolerance * 2 }
-
 // Returns none for a peak that can't be matched.
 pub fn peak_spot(peak: Peak, correction: Correction) -> Spot? {
   // The claims about matching place a peak by this function, so it has to be the corrected time.
@@ -256,7 +252,8 @@ pub fn match_peaks(
   outcomes: List<Outcome> = List.filled_by(peaks.size, at => match spots[at] {
     some(spot) => judge(
       partners[at],
-      catalog.near(spot.time, reach(tolerance)).filter(compound => not paired.has(compound)),
+      catalog.near(spot.time, quantities.reach(tolerance))
+        .filter(compound => not paired.has(compound)),
     )
     none if peaks[at].area.is_zero() => :zero_area
     none => :uncorrected

@@ -123,28 +123,32 @@ fn agreed_candidates(candidates: [Candidate], limits: Limits) -> List<Candidate>
   at_position.filter(rivals => rivals.size == 1).map(rivals => rivals[0])
 }
 
-// If a reference is missing, a neighbor's peak may be alone in its window. Unless min_area vouches
-// for the peak, it's refused if it looks more like that neighbor, going by the drift of the nearest
-// other reference.
+// If a reference is missing, a neighbor's peak may be alone in its window. So the peak is refused
+// if it looks like that neighbor's, going by the drift of the nearest other reference.
 fn confirm(
   chosen: Candidate,
   agreed: [Candidate],
   reference: Compound,
   listed: Catalog,
+  tolerance: Time,
 ) -> Sighting {
-  if reference.role is :reference(some(least)) and not least.is_zero() {
-    return :found(chosen.observed)
-  }
-
   others = agreed.filter(other => other.reference != chosen.reference)
   nearest = others.min_by(other => (other.expected - chosen.expected).abs())
   time = if nearest is some(other) {
     chosen.observed - (other.observed - other.expected)
+  } else if reference.has_min_area() {
+    return :found(chosen.observed)
   } else {
     chosen.observed
   }
 
-  match likelier_neighbor(time, reference, listed) {
+  suspect = if reference.has_min_area() {
+    named_neighbor(time, reference, listed, tolerance)
+  } else {
+    likelier_neighbor(time, reference, listed)
+  }
+
+  match suspect {
     some(neighbor) => :lookalike(chosen.observed, neighbor)
     none => :found(chosen.observed)
   }
@@ -172,6 +176,26 @@ fn likelier_neighbor(time: Time, reference: Compound, listed: Catalog) -> Compou
   if is_nearer or not likeliest.is_reference() { likeliest } else { none }
 }
 
+// A peak that has a reference's min_area takes more to refuse. This returns the nearest named
+// compound that a peak at `time` could be, if the peak is too far away to be `reference`.
+fn named_neighbor(time: Time, reference: Compound, listed: Catalog, tolerance: Time) -> Compound? {
+  spec limit = 2 * tolerance.units
+  claim match result {
+    some(neighbor) => distance(reference.time, time) > limit
+      and neighbor.role is not :unknown
+      and distance(neighbor.time, time) <= limit
+    none => distance(reference.time, time) <= limit or every other in listed.compounds {
+      other.role is :unknown or distance(other.time, time) > limit
+    }
+  }
+
+  reach = quantities.reach(tolerance)
+  if (reference.time - time).abs() <= reach { return none }
+  listed.compounds
+    .filter(compound => compound.role is not :unknown and (compound.time - time).abs() <= reach)
+    .min_by(compound => (compound.time - time).abs())
+}
+
 // Each reference has a search, which only finds a candidate, and is missing just if there's none.
 spec fn rests_on(searches: [Search], candidates: [Candidate], references: [Compound]) -> Bool {
   searches.size == references.size and every at, search in searches {
@@ -189,6 +213,7 @@ fn search_among(
   references: [Compound],
   listed: Catalog,
   limits: Limits,
+  tolerance: Time,
 ) -> List<Search> {
   claim rests_on(result, candidates, references)
 
@@ -196,7 +221,7 @@ fn search_among(
   List.filled_by(references.size, at => {
     nearby = candidates.filter(each => each.reference == at).map(each => each.observed)
     sighting: Sighting = match agreed.first_where(each => each.reference == at) {
-      some(chosen) => confirm(chosen, agreed, references[at], listed)
+      some(chosen) => confirm(chosen, agreed, references[at], listed, tolerance)
       none if nearby.is_empty() => :missing
       none => :uncertain(nearby)
     }
@@ -206,7 +231,7 @@ fn search_among(
 }
 
 // Returns a search for each reference, in order of time.
-pub fn locate(listed: Catalog, peaks: [Peak], limits: Limits) -> List<Search> {
+pub fn locate(listed: Catalog, peaks: [Peak], limits: Limits, tolerance: Time) -> List<Search> {
   spec wanted = listed.compounds.filter(compound => compound.role is :reference(_))
   claim result.size == wanted.size
   claim every at, search in result { identical(search.reference, wanted[at]) }
@@ -227,7 +252,7 @@ pub fn locate(listed: Catalog, peaks: [Peak], limits: Limits) -> List<Search> {
 
   references = listed.references()
   candidates = find_candidates(references, peaks, limits)
-  var searches = search_among(candidates, references, listed, limits)
+  var searches = search_among(candidates, references, listed, limits, tolerance)
 
   // A lacking reference's candidates may be anything, so they mustn't vouch for another's peak. The
   // others have to be found again without them, which can leave more lacking.
@@ -238,7 +263,7 @@ pub fn locate(listed: Catalog, peaks: [Peak], limits: Limits) -> List<Search> {
     trusted = candidates.filter(each => searches[each.reference].is_found())
     if trusted.size == used_count { return searches }
     used_count = trusted.size
-    again = search_among(trusted, references, listed, limits)
+    again = search_among(trusted, references, listed, limits, tolerance)
     searches = List.filled_by(references.size, at => {
       if searches[at].is_found() { again[at] } else { searches[at] }
     })

@@ -1,6 +1,7 @@
 import random
 
 const usual = Limits { drift: 0.5, stretch: 10 }
+const tolerance: Time = 0.05
 
 // The references are written as "time,min_area" and the peaks as "time,area".
 fn sightings(listed: Str, peaks: Str) -> List<Sighting> {
@@ -10,7 +11,7 @@ fn sightings(listed: Str, peaks: Str) -> List<Sighting> {
       + List.filled_by(rows.size, at => "R{at},yes,{rows[at]}\n").join("")
   )
   run = runs.parse("a", "time,area\n{peaks.replace(" ", "\n")}")
-  locate(catalog, run.peaks, usual).map(search => search.sighting)
+  locate(catalog, run.peaks, usual, tolerance).map(search => search.sighting)
 }
 
 expect sightings("2, 8,", "2.1,9 5,9 8.5,9") == [:found(2.1), :found(8.5)]
@@ -41,21 +42,41 @@ test "one peak is never two references" {
 
 fn first_sighting(min_area: Str, peaks: Str) -> Sighting {
   listed = compounds.parse("name,time,reference,min_area\nR,2,yes,{min_area}\nA,2.3,,\nS,8,yes,")
-  locate(listed, runs.parse("a", "time,area\n{peaks}").peaks, usual)[0].sighting
+  locate(listed, runs.parse("a", "time,area\n{peaks}").peaks, usual, tolerance)[0].sighting
 }
 
 test "a listed neighbor doesn't stand in for a missing reference" {
   expect first_sighting("", each("2.3,9\n8,9", "2.3,9"))
     is :lookalike(_, Compound { name: "A", .. })
   expect first_sighting("", "2.3,9\n8.3,9") == :found(2.3)
-  expect first_sighting("5", "2.3,9\n8,9") == :found(2.3)
+}
+
+test "a peak with the min_area is only refused within twice the tolerance of a named compound" {
+  expect first_sighting("5", "{each("2.2", "2.3", "2.4")},9\n8,9")
+    is :lookalike(_, Compound { name: "A", .. })
+  expect first_sighting("5", "{each("2.199999", "2.400001")},9\n8,9") is :found(_)
+  expect first_sighting("5", each("2.3,9\n8.3,9", "2.3,9")) == :found(2.3)
+}
+
+test "a peak with the min_area may be another reference's, even if it's too small for that one" {
+  expect sightings("2,5 2.3,500 8,5", "2.3,9 8,9")[0] is :lookalike(_, Compound { name: "R1", .. })
+}
+
+test "a peak with the min_area is judged again without the lacking references" {
+  // Only B's peak makes the run look late enough for A's to be R.
+  listed = compounds.parse(
+    "name,time,reference,min_area\nR,2,yes,5\nA,2.3,,\nS,6,yes,5\nB,6.3,,\nT,9,yes,5"
+  )
+  peaks = runs.parse("a", "time,area\n2.3,9\n6.3,9\n9,9").peaks
+  expect locate(listed, peaks, usual, tolerance).map(search => search.is_found())
+    == [false, false, true]
 }
 
 test "it's the nearest other reference whose drift says what a peak looks like" {
   listed = compounds.parse("name,time,reference\nR,2,yes\nA,2.3,\nS,8,yes\nT,14,yes")
   (others, is_found) = each(("8.3,9\n14,9", true), ("8,9\n14.3,9", false))
   peaks = runs.parse("a", "time,area\n2.3,9\n{others}").peaks
-  expect locate(listed, peaks, usual)[0].is_found() == is_found
+  expect locate(listed, peaks, usual, tolerance)[0].is_found() == is_found
 }
 
 test "a peak that's too small for one reference only passes for another if it's as near to that" {
@@ -69,7 +90,7 @@ test "halfway between a reference and an analyte, a peak looks like the earlier 
   expect first_sighting("", "2.15,9") == :found(2.15)
 
   listed = compounds.parse("name,time,reference\nA,1.7,\nR,2,yes")
-  expect locate(listed, runs.parse("a", "time,area\n1.85,9").peaks, usual)[0].sighting
+  expect locate(listed, runs.parse("a", "time,area\n1.85,9").peaks, usual, tolerance)[0].sighting
     is :lookalike(_, _)
 }
 
@@ -134,7 +155,7 @@ fn crowded_runs(seed: u64) -> List<CrowdedRun> {
 // Returns the time of each found reference's peak, by the reference's name.
 fn found_peaks(listed: [Compound], peaks: [Peak]) -> Map<Text, Time> {
   var found = Map<Text, Time>()
-  for search in locate(Catalog(listed), peaks, usual) {
+  for search in locate(Catalog(listed), peaks, usual, tolerance) {
     if search.sighting is :found(time) { found[search.reference.name] = time }
   }
 
@@ -158,13 +179,17 @@ test "going by the nearest found reference, no found one looks more like a neigh
     found = found_peaks(run.listed, run.peaks)
     references = run.listed.filter(compound => found.has(compound.name))
     for reference in references {
-      if reference.role is :reference(some(_)) { continue }
       nearest = references
         .filter(other => other.name != reference.name)
         .min_by(other => (other.time - reference.time).abs())
       delay: Time = nearest.map(other => found[other.name] - other.time) else 0
       time = found[reference.name] - delay
-      expect run.listed.all(other => (other.time - time).abs() >= (reference.time - time).abs())
+      own_distance = (reference.time - time).abs()
+      if reference.role is :reference(none) {
+        expect run.listed.all(other => (other.time - time).abs() >= own_distance)
+      } else if nearest is not none and own_distance > 2 * tolerance {
+        expect run.listed.all(other => (other.time - time).abs() > 2 * tolerance)
+      }
     }
   }
 }

@@ -26,6 +26,17 @@ fn reference_problem(search: Search) -> Text? {
   }
 }
 
+// If only some of the crowded references have no min_area, this says which.
+fn min_area_advice(searches: [Search]) -> Text {
+  crowded = searches.filter(search => search.sighting is :uncertain([_, _, ..]) | :lookalike(_, _))
+  names = crowded
+    .filter(search => not search.reference.has_min_area())
+    .map(search => search.reference.name)
+  if names.is_empty() { return "" }
+  which = if names.size == crowded.size { "the reference" } else { names.join(" and ") }
+  " A min_area for {which} may settle it."
+}
+
 fn lacking_references(run: MatchedRun) -> Text? {
   claim (result is none) == every search in run.searches { search.sighting is :found(_) }
 
@@ -38,10 +49,7 @@ fn lacking_references(run: MatchedRun) -> Text? {
     "The other references were used, which left {uncorrected.with_noun("peak", "peaks")} uncorrected"
   }
 
-  is_crowded =
-    run.searches.any(search => search.sighting is :uncertain([_, _, ..]) | :lookalike(_, _))
-  advice = if is_crowded { " A min_area for the reference may settle it." } else { "" }
-  "{run.source.sample}: {problems.join("; ")}. {effect}.{advice}"
+  "{run.source.sample}: {problems.join("; ")}. {effect}.{min_area_advice(run.searches)}"
 }
 
 // Returns a line for each peak whose outcome is selected.

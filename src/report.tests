@@ -1,7 +1,10 @@
 import ./runs
 
-fn reference_finding(peaks: Str) -> Text? {
-  listed = compounds.parse("name,time,reference\nIS1,2,yes\nIS2,3,yes\nIS3,4,yes\nA,4.1,\n")
+// `min_area` is IS2's.
+fn reference_finding(peaks: Str, min_area: Str = "") -> Text? {
+  listed = compounds.parse(
+    "name,time,reference,min_area\nIS1,2,yes,\nIS2,3,yes,{min_area}\nIS3,4,yes,\nA,4.1,,\n"
+  )
   run = runs.parse("a", "time,area\n" + peaks.words().map(time => "{time},5\n").join(""))
   limits = references.Limits { drift: 0.4, stretch: 10 }
   results = batch.process([run], listed, batch.Settings { limits, tolerance: 0.05, min_runs: 2 })
@@ -21,3 +24,9 @@ expect reference_finding("1.7 3.3 4.3")?.starts_with("a: IS1 (2) at 1.7 doesn't 
 
 expect reference_finding("2 3 4.1")?.starts_with("a: IS3 (4) at 4.1 may be A (4.1) instead.")
   == true
+
+test "a min_area is only advised for a reference that has none" {
+  expect reference_finding("2 3 3.02 4", "5")?.ends_with("2 peaks uncorrected.") == true
+  expect reference_finding("2 3 3.02 4", "0")?.ends_with("for the reference may settle it.") == true
+  expect reference_finding("2 2.02 3 3.02 4", "5")?.ends_with("for IS1 may settle it.") == true
+}

@@ -33,7 +33,7 @@ pub fn Strays.new(
   paired = Set.of(partners.filter_map(partner => partner))
   for at, compound in listed.compounds {
     if not paired.has(at) {
-      _ = strays.remove_nearest(compound.time, matching.reach(tolerance))
+      _ = strays.remove_nearest(compound.time, quantities.reach(tolerance))
     }
   }
 
@@ -86,7 +86,7 @@ fn recurring_times(
       center = median(agreeing)
       var members = List<Time>()
       for edit strays in all_strays {
-        if strays.remove_nearest(center, matching.reach(tolerance)) is some(time) {
+        if strays.remove_nearest(center, quantities.reach(tolerance)) is some(time) {
           members.push(time)
         }
       }
