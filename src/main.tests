@@ -262,6 +262,36 @@ test "a min_area is trusted if there's no other reference to go by" with scenari
   })
 }
 
+test "a new unknown doesn't pass for a missing reference" with scenarios {
+  with_tool(() => {
+    write_file("known.csv", "name,time,reference,min_area\nIS1,2,yes,\nB,4,no,\nIS2,8,yes,500\n")
+    write_peaks("a", "2.45,15 4,20 8,900")
+    write_peaks("b", "2.1,1000 2.55,16 4.1,21 8.1,901")
+    write_peaks("c", "2.1,1001 2.55,17 4.1,22 8.1,902")
+    printed = run_command("-c known.csv -o out a.csv b.csv c.csv")
+    expect table_rows() == "a,1,U,U,U,900 b,0,1000,16,21,901 c,0,1001,17,22,902"
+    expect printed == summary("3 runs, 11 peaks: 9", lacking: 1, new_unknowns: 1)
+
+    expect run_command("-c out/compounds.csv -o again a.csv b.csv c.csv")
+      == summary("3 runs, 11 peaks: 9", lacking: 1)
+    for name in ["table.csv", "peaks.csv", "compounds.csv"] {
+      expect read_file("again/{name}") == read_file("out/{name}")
+    }
+  })
+}
+
+test "a new unknown keeps its column even if it costs the runs that it came from" with scenarios {
+  with_tool(() => {
+    // By IS2's drift, the peak that was taken for IS1 is nearer to the unknown that follows it.
+    write_file("known.csv", "name,time,reference,min_area\nIS1,2,yes,\nIS2,8,yes,500\n")
+    write_peaks("x", "2.4,1000 2.8,15 8,900")
+    write_peaks("y", "2.4,1001 2.8,16 8,901")
+    expect run_command("-c known.csv -o out x.csv y.csv").exit_code == 0
+    expect table_rows() == "x,1,U,U,900 y,1,U,U,901"
+    expect read_file("out/table.csv")?.contains(",IS1,unknown_2.429,IS2\n") == true
+  })
+}
+
 test "a min_area of 0 doesn't let a neighbor's peak pass for a missing reference" with scenarios {
   with_tool(() => {
     write_file(
