@@ -51,13 +51,14 @@ pub fn process(sources: [Run], listed: Catalog, settings: Settings) -> Batch {
   claim result.runs.size == sources.size
   claim every at, source in sources { identical(result.runs[at].source, source) }
 
-  // Each run is corrected by its own references, and matched against the table's own columns. So
-  // what those stages claim holds for the whole batch.
+  // Each run is corrected by its own references. They're judged, and its peaks are matched, against
+  // all of the table's columns, new or listed. So what those stages claim holds for the whole
+  // batch.
   claim is_permutation(result.catalog.compounds, listed.compounds + result.discovered)
   claim every run in result.runs {
     identical(
       run.searches,
-      references.locate(listed, run.source.peaks, settings.limits, settings.tolerance),
+      references.locate(result.catalog, run.source.peaks, settings.limits, settings.tolerance),
     )
       and identical(run.correction, Correction(run.searches))
       and run.outcomes == matching.match_peaks(

@@ -565,8 +565,39 @@ fn smeared_batches(seed: u64) -> List<(Catalog, List<Run>)> {
   })
 }
 
+// Returns batches whose runs show some of the same few peaks, in and around the references'
+// windows.
+fn batches_crowding_references(seed: u64) -> List<(Catalog, List<Run>)> {
+  var rng = random.new(seed)
+  List.filled_by(20, _ => {
+    var known = "name,time,reference,min_area\n", times = List<Int>(), time = 2000
+    for at in 0..1 + rng.below(3) {
+      known.add("IS{at},{thousandths(time)},yes,{if rng.below(3) == 0 { "500" } else { "" }}\n")
+      times.push(time)
+      for other in 0..rng.below(3) {
+        neighbor = time + 50 * (rng.below(33) - 16)
+        times.push(neighbor)
+        if rng.below(3) == 0 { known.add("C{at}_{other},{thousandths(neighbor)},no,\n") }
+      }
+
+      time += 250 * (1 + rng.below(24))
+    }
+
+    peak_lists = List.filled_by(2 + rng.below(6), _ => {
+      delay = 50 * (rng.below(9) - 4)
+      lines = times.filter(_ => rng.below(4) != 0).map(each => {
+        "{thousandths(each + delay + rng.below(41) - 20)},{400 + rng.below(600)}\n"
+      })
+
+      "time,area\n" + lines.join("")
+    })
+
+    (compounds.parse(known), samples(peak_lists))
+  })
+}
+
 test "no peak that recurs is left unassigned" (seed: u64) {
-  for (listed, sources) in smeared_batches(seed) {
+  for (listed, sources) in smeared_batches(seed) + batches_crowding_references(seed) {
     unassigned = sheets_of(process(sources, listed, usual)).1
       .filter(row => row[5] == "unassigned")
       .map(row => (row[0], quantities.parse_time(row[4]) else panic("it has a corrected time")))
@@ -578,9 +609,8 @@ test "no peak that recurs is left unassigned" (seed: u64) {
   }
 }
 
-// These unknowns are far from the reference. NOTES.md has an open question about one that's near.
 test "a batch that's run again with its own list of compounds has the same results" (seed: u64) {
-  for (listed, sources) in smeared_batches(seed) {
+  for (listed, sources) in smeared_batches(seed) + batches_crowding_references(seed) {
     first = process(sources, listed, usual)
     second = process(sources, compounds.parse(tables.compound_list(first.catalog)), usual)
     expect second.discovered.is_empty()
