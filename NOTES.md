@@ -1,8 +1,7 @@
 # Notes
 
 ## Open questions about the spec
-The first two can give a wrong area or a wrong `ND`, with no finding in the report.
-- **Should an unknown count as a reference's neighbor in the batch that discovers it?** Today it only does once it's listed. So if IS1 at 2 (no `min_area`) is missing, a peak at 2.45 is IS1's even though other runs make it `unknown_2.45`, and running the batch again with its compounds.csv calls IS1 lacking. That's an exception to rule 6. Counting it at once would catch that, but could make a reference lacking in the very runs that the unknown came from.
+The first can give a wrong area or a wrong `ND`, with no finding in the report.
 - **How far beyond the outermost references can a run be trusted?** Today there's no limit. With references at just 2 and 2.5, an error of 0.01 in one moves a peak at 10 by 0.16, and its compound is `ND`. The alternative is `UNCORRECTED` beyond some distance.
 - **What if a compound in an uncorrected stretch is within twice the tolerance of a peak outside it,** such as the found reference at its end? That peak could cover the compound, so rule 3 comes first, in the middle of a run as at its ends. The peak is unresolved, even a reference's, or doubtful if it could be nothing else. The compound's cell then says the same, and not `UNCORRECTED`. It's never an area or `ND`.
 - **Can another reference be the neighbor that a reference's peak looks like,** if the peak is below that one's `min_area`? It could be that reference, poorly recovered, so the safer answer is taken: yes, and both are lacking. Giving the first a `min_area` that the peak doesn't reach makes it plainly missing.
@@ -16,10 +15,11 @@ The first two can give a wrong area or a wrong `ND`, with no finding in the repo
 6. An unknown that recurs has the same identity in every run, whatever order the files are given in. No recurring peak within the range of times is left unassigned.
 7. No existing file is overwritten, and the results appear whole or not at all.
 8. A reference that the report calls lacking in a run never has an area in that run's row.
+9. Running the same peak lists and options again with the compounds.csv that they gave writes the same table.csv and peaks.csv, and finds no new unknown.
 
 ## Other rules
 - A reference is found only if every fullest choice of peaks that fits `--drift` and `--stretch` gives it the same peak, and still does without the lacking references. Nearness and size never break a tie.
-- A reference with no `min_area`, or one of 0, counts as lacking if its peak looks more like a listed neighbor, going by the drift of the nearest other reference (the earlier, if two are as near), or by no drift if there's none. It has to pass that again without the lacking references. On an exact tie with a compound that isn't a reference, the one with the earlier time wins. A compound that's listed at the reference's very time doesn't make it lacking, and the two are unresolved.
+- A reference with no `min_area`, or one of 0, counts as lacking if its peak looks more like another compound, whether that's listed or an unknown that this batch discovers, going by the drift of the nearest other reference (the earlier, if two are as near), or by no drift if there's none. It has to pass that again without the lacking references. On an exact tie with a compound that isn't a reference, the one with the earlier time wins. A compound that's listed at the reference's very time doesn't make it lacking, and the two are unresolved.
 - A reference with a `min_area` counts as lacking if that same drift puts its peak more than twice the tolerance from its own time, and within twice the tolerance (inclusive) of a listed compound that isn't an unknown. It too has to pass that again without the lacking references. With no other reference to go by, the `min_area` is trusted. The report names the nearest such compound, and only advises a `min_area` for a reference that has none, or one of 0.
 - A lacking reference that's listed at the very same time as a found one leaves both sides of it uncorrected, and the two are unresolved.
 - Times are corrected along a straight line between neighboring references, and beyond them along the line through the outermost two. A single reference gives a constant shift.
@@ -29,6 +29,7 @@ The first two can give a wrong area or a wrong `ND`, with no finding in the repo
 - Order never chooses between a named compound and an unknown: two peaks that both fit the named one are unresolved.
 - A second peak that recurs beside a compound becomes an unknown, so the runs that show only one peak there are unresolved.
 - An unknown recurs if enough runs have it within one tolerance. It's listed at its median time, and named for that time, with `_2` and so on if the name is taken. Any compound whose name starts with `unknown_` is treated as an unknown.
+- A new unknown keeps its column even if it makes a reference lacking in runs that it came from. So it may end up in fewer runs than `--min-runs`, or in none.
 - The order of the rows in the list, or in a peak list, changes no cell.
 - Rows are in the order of the command line, and columns and each run's peaks in order of time. Times are rounded to six decimal places, and have to be between -1e9 and 1e9. No unknown is listed beyond that, so peaks that are corrected to there stay unassigned.
 - `--out` can't be `.` or a link, even to an empty folder, and the folder above it has to exist.

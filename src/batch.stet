@@ -22,26 +22,39 @@ pub data MatchedRun {
 // `catalog` has the listed compounds and the `discovered` ones.
 pub data Batch { catalog: Catalog, discovered: List<Compound>, runs: List<MatchedRun> }
 
-// Returns the new compounds, in order of time. An unknown may not account for all the peaks that it
-// was made from, so this looks again until none recur. That ends, since an unknown is listed at a
-// stray's time, and enough compounds at one time leave no stray there.
-fn find_unknowns(
-  sources: [Run],
-  corrections: [Correction],
-  listed: Catalog,
-  settings: Settings,
-) -> List<Compound> {
+// Returns the unknowns that recur in the runs, if the references are found by this catalog.
+fn find_unknowns(sources: [Run], catalog: Catalog, settings: Settings) -> List<Compound> {
   claim every compound in result { -quantities.max_time <= compound.time <= quantities.max_time }
 
-  var discovered = List<Compound>()
-  loop {
-    catalog = Catalog(copy listed.compounds + copy discovered)
-    strays = List.filled_by(sources.size, at => {
-      unknowns.Strays(sources[at].peaks, corrections[at], catalog, settings.tolerance)
-    })
+  strays = sources.map(run => {
+    searches = references.locate(catalog, run.peaks, settings.limits, settings.tolerance)
+    unknowns.Strays(run.peaks, Correction(searches), catalog, settings.tolerance)
+  })
 
-    more = unknowns.discover(strays, catalog, settings.tolerance, settings.min_runs)
-    if more.is_empty() { return discovered.sorted_by(compound => compound.time) }
+  unknowns.discover(strays, catalog, settings.tolerance, settings.min_runs)
+}
+
+// Returns the catalog with the new unknowns, and then just those, in order of time.
+//
+// An unknown may not account for all the peaks that it was made from, and it may show that a peak
+// isn't the reference that it was taken for. So this starts over with each longer catalog, as the
+// next batch would, until nothing recurs. That ends, since an unknown is listed at a stray's time
+// and never dropped, a peak has only so many possible corrections, and enough compounds at one time
+// leave no stray there.
+fn add_unknowns(sources: [Run], listed: Catalog, settings: Settings) -> (Catalog, List<Compound>) {
+  claim is_permutation(result.0.compounds, listed.compounds + result.1)
+  claim every compound in result.1 { -quantities.max_time <= compound.time <= quantities.max_time }
+
+  var catalog = listed, discovered = List<Compound>()
+  loop {
+    invariant is_permutation(catalog.compounds, listed.compounds + discovered)
+
+    more = find_unknowns(sources, catalog, settings)
+    if more.is_empty() {
+      return (catalog, discovered.sorted_by(compound => compound.time))
+    }
+
+    catalog = Catalog(catalog.compounds + more)
     discovered.append(more)
   }
 }
@@ -136,14 +149,12 @@ pub fn process(sources: [Run], listed: Catalog, settings: Settings) -> Batch {
     }
   }
 
+  // The unknowns join the catalog before anything is decided, since one of them can hide in a
+  // listed compound's peak, or pass for a missing reference.
+  (catalog, discovered) = add_unknowns(sources, listed, settings)
   searches =
-    sources.map(run => references.locate(listed, run.peaks, settings.limits, settings.tolerance))
+    sources.map(run => references.locate(catalog, run.peaks, settings.limits, settings.tolerance))
   corrections = searches.map(each => Correction(each))
-
-  // The unknowns join the catalog before any outcome is decided, since one of them can hide in a
-  // listed compound's peak.
-  discovered = find_unknowns(sources, corrections, listed, settings)
-  catalog = Catalog(listed.compounds + discovered)
   matched = List.filled_by(sources.size, at => MatchedRun {
     source: sources[at],
     searches: searches[at],
@@ -158,7 +169,7 @@ pub fn process(sources: [Run], listed: Catalog, settings: Settings) -> Batch {
       }
     }
   } by {
-    untied_column_has_one_search(run.searches, listed, discovered, catalog, own)
+    untied_column_has_one_search(run.searches, catalog, own)
   }
 
   prove every run in matched {

@@ -30,26 +30,19 @@ proof fn two_at_least(compounds: [Compound], time: Time) {
   }
 }
 
-proof fn untied_column_has_one_search(
-  searches: [Search],
-  listed: Catalog,
-  discovered: [Compound],
-  catalog: Catalog,
-  own: Int,
-) {
-  spec wanted = listed.compounds.filter(compound => compound.role is :reference(_))
+proof fn untied_column_has_one_search(searches: [Search], catalog: Catalog, own: Int) {
+  spec wanted = catalog.compounds.filter(compound => compound.role is :reference(_))
 
   require searches.size == wanted.size
   require every at, search in searches { identical(search.reference, wanted[at]) }
-  require is_permutation(catalog.compounds, listed.compounds + discovered)
   require catalog.has_own_time(own)
 
   claim has_one_search_at_most(searches, catalog.compounds[own].time)
 
   time = catalog.compounds[own].time
 
-  // The catalog is these two lists, sorted, and the references are some of the first.
-  prove count_at(listed.compounds + discovered, time) <= 1
+  // The references are some of the catalog's compounds.
+  prove count_at(catalog.compounds, time) <= 1
   prove count_at(wanted, time) <= 1
   two_at_least(wanted, time)
 }
