@@ -54,7 +54,7 @@ The exit code is 0 if the results were saved, even with findings, 2 for a bad op
 These hold for every batch, from the peaks and compounds that were read to the text of each cell. They don't rule out a panic, or a loop that never ends.
 
 **Drift**
-- Each listed reference is looked for in each run. It's only found at a peak that's within `--drift`, isn't zero and has its `min_area`, and it's only called missing if there's no such peak.
+- Each listed reference is looked for in each run, and judged against all of the table's columns, including the new unknowns. It's only found at a peak that's within `--drift`, isn't zero and has its `min_area`, and it's only called missing if there's no such peak.
 - A found reference is corrected to exactly its listed time. Any other corrected time is on the straight line between the found references around it, or through the outermost two, to six places. A single reference gives a constant shift.
 - Correction never reverses two peaks, and a run with all its references has every peak corrected.
 
@@ -75,6 +75,7 @@ These hold for every batch, from the peaks and compounds that were read to the t
 **Files**
 - The program only writes files by one save of a whole folder. Once the options are accepted, the exit code is 0 if that save succeeded, and only then.
 - A new unknown's time is in the range that the next batch accepts.
+- Running the same peaks and options again, with the list of compounds that they gave, has the same result for every peak and cell, and finds no new unknown. Writing that list to compounds.csv and reading it back is only tested.
 
 ## What's checked as it runs
 - That the references in use are in order, that no sum of times overflows, and that the folder that's saved is `--out`.

@@ -45,9 +45,17 @@ fn add_unknowns(sources: [Run], listed: Catalog, settings: Settings) -> (Catalog
   claim is_permutation(result.0.compounds, listed.compounds + result.1)
   claim every compound in result.1 { -quantities.max_time <= compound.time <= quantities.max_time }
 
+  claim find_unknowns(sources, result.0, settings).is_empty()
+  claim if find_unknowns(sources, listed, settings).is_empty() {
+    identical(result.0, listed) and result.1.is_empty()
+  }
+
   var catalog = listed, discovered = List<Compound>()
   loop {
     invariant is_permutation(catalog.compounds, listed.compounds + discovered)
+    invariant if find_unknowns(sources, listed, settings).is_empty() {
+      identical(catalog, listed) and discovered.is_empty()
+    }
 
     more = find_unknowns(sources, catalog, settings)
     if more.is_empty() {
@@ -77,6 +85,12 @@ pub fn process(sources: [Run], listed: Catalog, settings: Settings) -> Batch {
       and run.outcomes == matching.match_peaks(
         run.source.peaks, run.correction, result.catalog, settings.tolerance,
       )
+  }
+
+  // Nothing is left to discover, and a list that leaves nothing to discover is kept as it is.
+  claim find_unknowns(sources, result.catalog, settings).is_empty()
+  claim if find_unknowns(sources, listed, settings).is_empty() {
+    identical(result.catalog, listed) and result.discovered.is_empty()
   }
 
   // The next batch can read each new unknown's time.
@@ -183,4 +197,14 @@ pub fn process(sources: [Run], listed: Catalog, settings: Settings) -> Batch {
   }
 
   Batch { catalog, discovered, runs: matched }
+}
+
+// A batch that's run again with the catalog that it gave has the same results, and no new unknown.
+pub proof fn second_batch_agrees(sources: [Run], listed: Catalog, settings: Settings) {
+  claim if process(sources, listed, settings) returns first
+      and process(sources, first.catalog, settings) returns second {
+    second.discovered.is_empty()
+      and identical(second.catalog, first.catalog)
+      and identical(second.runs, first.runs)
+  }
 }
