@@ -486,6 +486,57 @@ test "other runs' unknown is uncorrected beside a lacking middle reference" with
   })
 }
 
+test "drift isn't extended far beyond two close references" with scenarios {
+  with_tool(() => {
+    write_compounds("IS1,2 IS2,2.5 B,10")
+    write_peaks("far", "2,1000 2.51,900 10,20")
+    printed = run_command("-c known.csv -o out far.csv")
+    expect table_rows() == "far,0,1000,900,U"
+    expect printed == summary("1 run, 3 peaks: 2", lacking: 1)
+    expect read_file("out/report.txt")?.contains(
+      "  far: The references only reach from 1 to 3.5, and what lies beyond is uncorrected.\n"
+    ) == true
+  })
+}
+
+test "a compound at the very end of the references' reach is still measured" with scenarios {
+  with_tool(() => {
+    write_compounds("E,0.9 IS1,5 IS2,7 C,11 D,11.5")
+    write_peaks("edge", "0.7,3 5,1000 7,900 11.03,20 11.5,30")
+    printed = run_command("-c known.csv -o out edge.csv")
+    expect table_rows() == "edge,0,U,1000,900,20,U"
+    expect printed == summary("1 run, 5 peaks: 3", lacking: 1)
+    expect read_file("out/peaks.csv") == """
+      sample,line,time,area,corrected_time,status,compound,candidates
+      edge,2,0.7,3,,uncorrected,,
+      edge,3,5,1000,5,measured,IS1,
+      edge,4,7,900,7,measured,IS2,
+      edge,5,11.03,20,11.03,measured,C,
+      edge,6,11.5,30,,uncorrected,,
+
+      """
+  })
+}
+
+test "a run is only listed for its reach if that leaves a cell or a peak uncorrected"
+    with scenarios {
+  with_tool(() => {
+    (compound, peak, cell, lacking) = each(
+      ("C,11", "11.1,20", "DOUBTFUL", 0),
+      ("C,11", "11.100001,20", "ND", 1),
+      ("C,11", "12,0", "ND", 0),
+      ("C,11.000001", "11,20", "DOUBTFUL", 0),
+      ("C,11.000001", "", "U", 1),
+    )
+
+    write_compounds("IS1,5 IS2,7 {compound}")
+    write_peaks("x", "5,1000 7,900 {peak}")
+    printed = run_command("-c known.csv -o out x.csv")
+    expect table_rows() == "x,0,1000,900,{cell}"
+    expect printed.stdout.contains("Runs lacking references: {lacking}\n")
+  })
+}
+
 fn expect_refusal(arguments: Str, message: Str) {
   expect run_command("-c known.csv -o out {arguments}")
     == CommandResult { exit_code: 2, stderr: "peaktable: {message}\n" }
