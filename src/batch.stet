@@ -6,7 +6,7 @@ import ./compounds { Catalog, Compound }
 import ./drift { Correction }
 import ./matching { Outcome, names }
 import ./quantities { Time }
-import ./references { Search, is_drift_unknown }
+import ./references { Search, is_beyond_reach, is_drift_unknown }
 import ./runs { Run }
 import ./unknowns
 
@@ -139,7 +139,8 @@ pub fn process(sources: [Run], listed: Catalog, settings: Settings) -> Batch {
     }
   }
 
-  // Where a lacking reference leaves the drift unknown, nothing is measured or called undetected.
+  // Nothing is measured or called undetected where a lacking reference leaves the drift unknown, or
+  // beyond the reach of the found ones.
   claim every run in result.runs {
     if cells.from_outcomes(
       run.source.peaks, run.outcomes, run.correction, result.catalog,
@@ -147,6 +148,7 @@ pub fn process(sources: [Run], listed: Catalog, settings: Settings) -> Batch {
       every at, compound in result.catalog.compounds {
         if row[at] is :measured(_) | :not_detected {
           not is_drift_unknown(run.searches, compound.time)
+            and not is_beyond_reach(run.searches, compound.time, 0)
         }
       }
     }

@@ -120,9 +120,20 @@ fn expect_outputs_agree(known: Str, peak_lists: [Text]) {
   expect section(text, "Doubtful matches") == findings_for(ledger, "doubtful", "could be", listed)
   expect section(text, "New unknowns")
     == listed.filter(row => row[0].starts_with("unknown_")).map(row => "{row[0]} ({row[1]})")
-  expect section(text, "Runs lacking references")
-      .map(line => "{line.cut(':').0},{line.split(';').count()}")
-    == rows[1..].filter(row => row[1] != "0").map(row => "{row[0]},{row[1]}")
+
+  // A run is listed once if any of it is uncorrected, with each reference that it lacks.
+  flawed = rows[1..].filter(row => {
+    row[1] != "0"
+      or row.has("UNCORRECTED")
+      or ledger.any(peak => peak[0] == row[0] and peak[5] == "uncorrected")
+  })
+
+  counts = section(text, "Runs lacking references").map(line => {
+    lacking = if line.contains(": The references only") { 0 } else { line.split(';').count() }
+    "{line.cut(':').0},{lacking}"
+  })
+
+  expect counts == flawed.map(row => "{row[0]},{row[1]}")
 
   measured = ledger.count(row => row[5] == "measured").with_commas()
   unassigned = ledger.count(row => row[5] == "unassigned").with_commas()
@@ -222,6 +233,63 @@ test "whichever references are lacking, just the stretches around them are uncor
   expect results[1][2..] == expected
   for row in ledger[1..] {
     expect (row[5] == "measured" and row[4] != "") or (row[5] == "uncorrected" and row[4] == "")
+  }
+}
+
+// Compounds and peaks crowd both ends of the references' reach. Times are in thousandths, and are
+// multiples of 50, so that the run's delay and speed can be undone exactly.
+test "a run has results just as far as its references reach, and no false ND at the edge" (
+  seed: u64,
+) {
+  var rng = random.new(seed)
+  for _ in 0..20 {
+    listed = List.filled_by(2 + rng.below(3), at => 2000 + 2000 * at + 50 * rng.below(12))
+    found = listed.filter(_ => rng.below(5) != 0)
+    [first, .., last] = found else continue
+    (low, high) = (first - 2 * (last - first), last + 2 * (last - first))
+    times = List.filled_by(rng.below(9), _ => [low, high][rng.below(2)] + 50 * (rng.below(9) - 4))
+    compound_count = rng.below(times.size + 1)
+    (analytes, peaks) = (times[..compound_count].sorted(), times[compound_count..].sorted())
+
+    var known = "name,time,reference,min_area\n", text = "time,area\n"
+    for at, time in listed { known.add("IS{at},{thousandths(time)},yes,500\n") }
+    for at, time in analytes { known.add("C{at},{thousandths(time)},no,\n") }
+    (delay, speed) = (rng.below(401) - 200, 98 + 2 * rng.below(3))
+    for time in found { text.add("{thousandths(delay + time * speed / 100)},900\n") }
+    for time in peaks { text.add("{thousandths(delay + time * speed / 100)},15\n") }
+
+    expect_outputs_agree(known, [text])
+
+    results = process(samples([text]), compounds.parse(known), usual)
+    (rows, ledger) = sheets_of(results)
+    expect rows[1][1] == "{listed.size - found.size}"
+
+    // What a lacking reference at an end cuts off is uncorrected, whatever the reach.
+    has_end = [listed[0] == first, listed.last() == last]
+    var corrected = List<Int>(), is_cut_short = false
+    for at, row in ledger.filter(row => row[3] == "15") {
+      is_open = has_end[if peaks[at] < first { 0 } else { 1 }]
+      is_corrected = is_open and low - 100 <= peaks[at] <= high + 100
+      expect (row[5] != "uncorrected") == is_corrected and (row[4] != "") == is_corrected
+      if is_corrected { corrected.push(peaks[at]) } else if is_open { is_cut_short = true }
+    }
+
+    for at, time in analytes {
+      cell = rows[1][rows[0].find("C{at}") else panic("each compound has a column")]
+      is_open = has_end[if time < first { 0 } else { 1 }]
+      if is_open and low <= time <= high {
+        expect cell != "UNCORRECTED"
+        expect cell != "ND" or peaks.all(peak => (peak - time).abs() > 100)
+      } else if corrected.any(peak => (peak - time).abs() <= 100) {
+        expect cell == "DOUBTFUL" or cell == "UNRESOLVED"
+      } else {
+        expect cell == "UNCORRECTED"
+        if is_open { is_cut_short = true }
+      }
+    }
+
+    reach = [low, high].map(time => quantities.format_time(thousandths(time))).join(" to ")
+    expect report.Report(results).full_text().contains("reach from {reach},") == is_cut_short
   }
 }
 

@@ -37,6 +37,24 @@ pub spec fn is_drift_unknown(searches: [Search], time: Time) -> Bool {
   }
 }
 
+// Whether two or more references were found, and `time` lies beyond the first or the last of them by
+// more than twice the listed time between those two, plus `margin`.
+pub spec fn is_beyond_reach(searches: [Search], time: Time, margin: Time) -> Bool {
+  any first in searches {
+    any last in searches {
+      span = last.reference.time.units - first.reference.time.units
+      beyond = max(first.reference.time.units - time.units, time.units - last.reference.time.units)
+      are_outermost(searches, first, last) and span > 0 and beyond > 2 * span + margin.units
+    }
+  }
+}
+
+spec fn are_outermost(searches: [Search], first: Search, last: Search) -> Bool {
+  first.is_found() and last.is_found() and every other in searches {
+    not other.is_found() or first.reference.time <= other.reference.time <= last.reference.time
+  }
+}
+
 // Whether a peak is near enough, and large enough, to be a reference.
 pub spec fn passes_for(peak: Peak, reference: Compound, limits: Limits) -> Bool {
   reference.time - limits.drift <= peak.time <= reference.time + limits.drift
