@@ -1,8 +1,6 @@
 # Notes
 
 ## Open questions about the spec
-The first can give a wrong area or a wrong `ND`, with no finding in the report.
-- **How far beyond the outermost references can a run be trusted?** Today there's no limit. With references at just 2 and 2.5, an error of 0.01 in one moves a peak at 10 by 0.16, and its compound is `ND`. The alternative is `UNCORRECTED` beyond some distance.
 - **What if a compound in an uncorrected stretch is within twice the tolerance of a peak outside it,** such as the found reference at its end? That peak could cover the compound, so rule 3 comes first, in the middle of a run as at its ends. The peak is unresolved, even a reference's, or doubtful if it could be nothing else. The compound's cell then says the same, and not `UNCORRECTED`. It's never an area or `ND`.
 - **Can another reference be the neighbor that a reference's peak looks like,** if the peak is below that one's `min_area`? It could be that reference, poorly recovered, so the safer answer is taken: yes, and both are lacking. Giving the first a `min_area` that the peak doesn't reach makes it plainly missing.
 
@@ -10,19 +8,22 @@ The first can give a wrong area or a wrong `ND`, with no finding in the report.
 1. Every source peak appears exactly once in peaks.csv, with its area unchanged.
 2. Matching never reverses the order of a run's peaks.
 3. A peak that could cover two compounds is marked unresolved. Its area is never divided, or given to one of them.
-4. An undetected compound is never written as zero, and is only called undetected if no peak could be it.
+4. An undetected compound is never written as zero, and is only called undetected if no peak could be it, also at the edge of the references' reach.
 5. Where the drift couldn't be corrected, nothing is measured or called undetected, and the run is reported. That includes everything between a lacking reference and the nearest found one on either side.
 6. An unknown that recurs has the same identity in every run, whatever order the files are given in. No recurring peak within the range of times is left unassigned.
 7. No existing file is overwritten, and the results appear whole or not at all.
 8. A reference that the report calls lacking in a run never has an area in that run's row.
 9. Running the same peak lists and options again with the compounds.csv that they gave writes the same table.csv and peaks.csv, and finds no new unknown.
+10. No compound beyond the reach of a run's references has an area or `ND`.
 
 ## Other rules
 - A reference is found only if every fullest choice of peaks that fits `--drift` and `--stretch` gives it the same peak, and still does without the lacking references. Nearness and size never break a tie.
 - A reference with no `min_area`, or one of 0, counts as lacking if its peak looks more like another compound, whether that's listed or an unknown that this batch discovers, going by the drift of the nearest other reference (the earlier, if two are as near), or by no drift if there's none. It has to pass that again without the lacking references. On an exact tie with a compound that isn't a reference, the one with the earlier time wins. A compound that's listed at the reference's very time doesn't make it lacking, and the two are unresolved.
 - A reference with a `min_area` counts as lacking if that same drift puts its peak more than twice the tolerance from its own time, and within twice the tolerance (inclusive) of a listed compound that isn't an unknown. It too has to pass that again without the lacking references. With no other reference to go by, the `min_area` is trusted. The report names the nearest such compound, and only advises a `min_area` for a reference that has none, or one of 0.
 - A lacking reference that's listed at the very same time as a found one leaves both sides of it uncorrected, and the two are unresolved.
-- Times are corrected along a straight line between neighboring references, and beyond them along the line through the outermost two. A single reference gives a constant shift.
+- Times are corrected along a straight line between neighboring references, and beyond them along the line through the outermost two, as far as they reach. A single reference gives a constant shift.
+- A peak that's up to twice the tolerance beyond the references' reach is corrected like any other, so it can count toward an unknown. A compound beyond the reach that such a peak could be is doubtful or unresolved, which doesn't by itself put the run under "Runs lacking references".
+- A run's line in the report only gives its reach if that left a cell or a peak uncorrected which no lacking reference had cut off already.
 - Overlap is judged by time alone: a peak could cover any compound within twice the tolerance that has no peak of its own. So if one of two close compounds is really absent, the other is still unresolved.
 - A row with an area of 0 is no detection. It stays in peaks.csv, is never matched, and isn't counted among the peaks left uncorrected.
 - Two close compounds are both measured if order leaves only one way to pair them with peaks. Peaks or compounds with the very same time have no order.

@@ -19,7 +19,7 @@ results/table.csv then has:
 | `ND` | Not detected: no peak could be this compound |
 | `UNRESOLVED` | A peak here could cover this compound and another |
 | `DOUBTFUL` | A peak is a little too far away, or two peaks have a claim |
-| `UNCORRECTED` | The run lacks the references to say anything here |
+| `UNCORRECTED` | The run lacks the references to say anything here, or they don't reach this far |
 
 ## Input
 All files are comma-separated UTF-8 with a header. Other columns are ignored.
@@ -41,6 +41,12 @@ A reference is lacking if it's missing, or if its peak can't be identified. The 
 - Its peaks are `uncorrected`, or `zero_area`. They have no corrected time, and don't count toward an unknown.
 - The found references, even one between two lacking ones, and the rest of the run are matched as usual. So a peak there that could cover a compound just inside the stretch still makes that cell `UNRESOLVED` or `DOUBTFUL`.
 
+## How far the references reach
+Where two or more references are found, a run reaches beyond the first and last of them by at most twice the listed time between those two. References at 5 and 7 reach from 1 to 11, inclusive.
+- A compound that's listed further out is treated as in an uncorrected stretch.
+- A peak is `uncorrected` if its corrected time would be more than twice the tolerance beyond that limit. So a compound at 11 is still measured by a peak at 11.03.
+- If that leaves a cell `UNCORRECTED` or a peak `uncorrected`, the report lists the run among those lacking references, and says how far they reach. Its `references_lacking` doesn't change.
+
 ## Output
 `--out` has to be a new or empty folder. It gets:
 - **table.csv**, as above.
@@ -56,19 +62,19 @@ These hold for every batch, from the peaks and compounds that were read to the t
 **Drift**
 - Each listed reference is looked for in each run, and judged against all of the table's columns, including the new unknowns. It's only found at a peak that's within `--drift`, isn't zero and has its `min_area`, and it's only called missing if there's no such peak.
 - A found reference is corrected to exactly its listed time. Any other corrected time is on the straight line between the found references around it, or through the outermost two, to six places. A single reference gives a constant shift.
-- Correction never reverses two peaks, and a run with all its references has every peak corrected.
+- Correction never reverses two peaks, and a run with all its references has every peak corrected, up to twice the tolerance beyond their reach and no further.
 
 **Matching**
 - Measured peaks are in the same order as their compounds, by the instrument's own times, and no compound gets two.
 - A measured peak has a corrected time within the tolerance of its compound, and its area isn't zero. No other compound is listed at that compound's time.
 - If a compound is within twice the tolerance of a corrected peak that isn't zero, and no other peak within the tolerance accounts for it, the peak is marked with that compound. So a peak that could cover two is unresolved. No peak is marked with a compound that's further away.
-- A clear peak does get measured. That's a corrected peak that isn't zero, is the only one within the tolerance of a compound, and has no other compound within twice that. The compound has to be outside any uncorrected stretch, and unless their times are the same, no found reference may be at either or between them.
+- A clear peak does get measured. That's a corrected peak that isn't zero, is the only one within the tolerance of a compound, and has no other compound within twice that. The compound has to be within the references' reach and outside any uncorrected stretch, and unless their times are the same, no found reference may be at either or between them.
 
 **The table and the ledger**
 - A measured peak's area is in its compound's cell, as the instrument wrote it, and no cell has any other area. None reads as zero.
 - All of a merged peak's compounds are `UNRESOLVED`. A doubtful peak's compound is `DOUBTFUL`, unless it's in a merged peak too. Neither word appears without such a peak.
-- A cell is only `ND` if no corrected peak that isn't zero is within twice the tolerance of its compound.
-- Between a lacking reference and the nearest found one on either side, no cell is an area or `ND`, and no cell elsewhere is `UNCORRECTED`. A lacking reference never has an area.
+- A cell is only `ND` if no corrected peak that isn't zero is within twice the tolerance of its compound. The end of the references' reach leaves no such peak uncorrected.
+- Between a lacking reference and the nearest found one on either side, and beyond the references' reach, no cell is an area or `ND`, and no cell elsewhere is `UNCORRECTED`. A lacking reference never has an area.
 - `references_lacking` counts every reference that wasn't found, for whatever reason.
 - A run's ledger has exactly one row for each peak, with its line, time and area unchanged, and the status, compound and candidates that the matching gave it.
 
@@ -87,5 +93,5 @@ These hold for every batch, from the peaks and compounds that were read to the t
 - That order settles all that it can among close compounds, and no more, so that neither half of a split peak is picked as the compound. The pairing is compared with trying every possibility.
 - Finding and naming unknowns, and that no recurring peak is left unassigned.
 - That the order of the files changes no name or cell, and nor does the order of their rows.
-- The report. In drawn batches, its merged peaks and doubtful matches have to be just the ledger's, and its runs lacking references just the table's.
+- The report. In drawn batches, its merged peaks and doubtful matches have to be just the ledger's, and its runs lacking references just those with a lacking reference, an `UNCORRECTED` cell or an `uncorrected` peak.
 - That the results are the true amounts. Whole batches are compared with a simulated instrument, whose drift is straight, or bends at each of four references that have a `min_area` and are sometimes lacking.

@@ -28,7 +28,12 @@ fn find_unknowns(sources: [Run], catalog: Catalog, settings: Settings) -> List<C
 
   strays = sources.map(run => {
     searches = references.locate(catalog, run.peaks, settings.limits, settings.tolerance)
-    unknowns.Strays(run.peaks, Correction(searches), catalog, settings.tolerance)
+    unknowns.Strays(
+      run.peaks,
+      Correction(searches, settings.tolerance),
+      catalog,
+      settings.tolerance,
+    )
   })
 
   unknowns.discover(strays, catalog, settings.tolerance, settings.min_runs)
@@ -81,7 +86,7 @@ pub fn process(sources: [Run], listed: Catalog, settings: Settings) -> Batch {
       run.searches,
       references.locate(result.catalog, run.source.peaks, settings.limits, settings.tolerance),
     )
-      and identical(run.correction, Correction(run.searches))
+      and identical(run.correction, Correction(run.searches, settings.tolerance))
       and run.outcomes == matching.match_peaks(
         run.source.peaks, run.correction, result.catalog, settings.tolerance,
       )
@@ -170,7 +175,7 @@ pub fn process(sources: [Run], listed: Catalog, settings: Settings) -> Batch {
   (catalog, discovered) = add_unknowns(sources, listed, settings)
   searches =
     sources.map(run => references.locate(catalog, run.peaks, settings.limits, settings.tolerance))
-  corrections = searches.map(each => Correction(each))
+  corrections = searches.map(each => Correction(each, settings.tolerance))
   matched = List.filled_by(sources.size, at => MatchedRun {
     source: sources[at],
     searches: searches[at],

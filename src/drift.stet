@@ -1,21 +1,32 @@
 // Maps the times in one run to the times in the list of compounds.
+part proofs/drift
+
 import ./pairing { Spot }
 import ./quantities { Time }
-import ./references { Search, is_drift_unknown, shields }
+import ./references { Search, is_beyond_reach, is_drift_unknown, shields }
 
 // A reference that was found.
 data Anchor { observed: Time, expected: Time }
 
-// `lacking` has the listed time of each reference that wasn't found.
-pub type Correction { anchors: List<Anchor>, lacking: List<Time> }
+// `lacking` has the listed time of each reference that wasn't found. `margin` is how far
+// beyond the references' reach a peak is still corrected.
+pub type Correction { anchors: List<Anchor>, lacking: List<Time>, margin: Time }
   where every i in 1..anchors.size {
     anchors[i - 1].observed < anchors[i].observed and anchors[i - 1].expected < anchors[i].expected
   }
 
-pub fn Correction.new(searches: [Search]) -> Correction {
+pub fn Correction.new(searches: [Search], tolerance: Time) -> Correction {
   claim every time: Time {
-    result.covers(time) == (not searches.is_empty() and not is_drift_unknown(searches, time))
+    result.is_shielded(time) == (not searches.is_empty() and not is_drift_unknown(searches, time))
   }
+
+  claim every time: Time {
+    every margin: Time {
+      result.reaches(time, margin) == not is_beyond_reach(searches, time, margin)
+    }
+  }
+
+  claim result.margin == tolerance * 2
 
   // A found reference is corrected to exactly its listed time, and nothing else steers the drift.
   claim every anchor in result.anchors {
@@ -25,23 +36,52 @@ pub fn Correction.new(searches: [Search]) -> Correction {
   }
 
   claim every search in searches {
-    if search.sighting is :found(observed) and result.correct(observed) returns time {
+    if search.sighting is :found(observed) and result.estimate(observed) returns time {
       time == search.reference.time
     }
   }
 
-  Correction {
+  correction = Correction {
     anchors: searches.filter_map(search => match search.sighting {
       :found(observed) => some(Anchor { observed, expected: search.reference.time })
       :missing | :uncertain(_) | :lookalike(_, _) => none
     }),
     lacking: searches.filter(search => not search.is_found()).map(search => search.reference.time),
+    // A compound at the very limit still needs every peak that could be it.
+    margin: quantities.reach(tolerance),
   }
+
+  prove every time: Time {
+    every margin: Time {
+      correction.reaches(time, margin) == not is_beyond_reach(searches, time, margin)
+    }
+  } by {
+    ends_set_reach(correction, searches, time, margin)
+  }
+
+  correction
 }
 
-// Whether this run can say anything about a compound that's expected at `time`. It can't from a
-// lacking reference to the nearest found one on each side, or to the run's end if there's none.
-pub fn Correction.covers(self, time: Time) -> Bool {
+// The first and last listed times that the found references reach. A small error in one of them
+// grows with the distance, so that's twice their span beyond each end. Returns none if there's no
+// slope to extend, and so no limit.
+pub fn Correction.reach(self) -> (Time, Time)? {
+  [first, .., last] = @anchors else return none
+  extension = (last.expected - first.expected) * 2
+  (first.expected - extension, last.expected + extension)
+}
+
+fn Correction.reaches(self, time: Time, margin: Time) -> Bool {
+  (low, high) = @reach() else return true
+  low - margin <= time <= high + margin
+}
+
+// Whether this run can say anything about a compound that's expected at `time`.
+pub fn Correction.covers(self, time: Time) -> Bool { @is_shielded(time) and @reaches(time, 0) }
+
+// Whether the lacking references leave the drift at `time` known. It isn't from a lacking reference
+// to the nearest found one on each side, or to the run's end if there's none.
+pub fn Correction.is_shielded(self, time: Time) -> Bool {
   claim result
     == (not @anchors.is_empty() and every other in @lacking {
       any anchor in @anchors { shields(anchor.expected, time, other) }
@@ -55,9 +95,27 @@ pub fn Correction.covers(self, time: Time) -> Bool {
   })
 }
 
-// Returns none for a peak in a part of the run that isn't covered.
+// Returns none for a peak that a lacking reference cuts off, or that's too far beyond the reach.
 pub fn Correction.correct(self, observed: Time) -> Time? {
-  claim if result is some(time) { @covers(time) }
+  claim match @estimate(observed) {
+    some(time) => if @reaches(time, @margin) { result == time } else { result is none }
+    none => result is none
+  }
+
+  // The end of the reach never hides a peak that could be a covered compound.
+  claim every expected: Time {
+    if @estimate(observed) is some(time) and @covers(expected) {
+      result == time or not (-@margin <= time - expected <= @margin)
+    }
+  }
+
+  time = try @estimate(observed)
+  if @reaches(time, @margin) { time } else { none }
+}
+
+// What a peak would be corrected to, if the references reached any distance.
+pub fn Correction.estimate(self, observed: Time) -> Time? {
+  claim if result is some(time) { @is_shielded(time) }
   claim if not @anchors.is_empty() and @lacking.is_empty() { result is not none }
   claim every anchor in @anchors {
     if observed == anchor.observed { result == anchor.expected }
@@ -107,7 +165,7 @@ pub fn Correction.correct(self, observed: Time) -> Time? {
     along_line(first, last, observed)
   }
 
-  if @covers(time) { time } else { none }
+  if @is_shielded(time) { time } else { none }
 }
 
 // Correction never reverses two peaks, though rounding may give them the same time.
@@ -116,12 +174,10 @@ pub proof fn keeps_order(correction: Correction, early: Time, late: Time) {
   claim if correction.correct(early) is some(a) and correction.correct(late) is some(b) { a <= b }
 }
 
-// Places a listed or corrected time among the references. Returns none if it isn't covered.
-pub fn Correction.spot(self, time: Time) -> Spot? {
-  claim (result is not none) == @covers(time)
-  claim if result is some(spot) { spot.time == time }
+// Places a listed or corrected time among the references.
+pub fn Correction.spot(self, time: Time) -> Spot {
+  claim result.time == time
 
-  if not @covers(time) { return none }
   before = @anchors.partition_point(anchor => anchor.expected < time)
   is_reference = @anchors.get(before)?.expected == time
   Spot { section: 2 * before + if is_reference { 1 } else { 0 }, time }
@@ -133,9 +189,7 @@ pub spec fn Correction.separates(self, a: Time, b: Time) -> Bool {
 }
 
 pub proof fn shares_section(correction: Correction, a: Time, b: Time) {
-  claim if correction.spot(a) is some(x) and correction.spot(b) is some(y) {
-    (x.section == y.section) == not correction.separates(a, b)
-  }
+  claim (correction.spot(a).section == correction.spot(b).section) == not correction.separates(a, b)
 }
 
 // Whether `time` is within half of its last digit of the straight line through two references.

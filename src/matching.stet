@@ -49,7 +49,9 @@ pub fn peak_spot(peak: Peak, correction: Correction) -> Spot? {
 }
 
 fn compound_spots(catalog: Catalog, correction: Correction) -> List<Spot?> {
-  catalog.compounds.map(compound => correction.spot(compound.time))
+  catalog.compounds.map(compound => {
+    if correction.covers(compound.time) { some(correction.spot(compound.time)) } else { none }
+  })
 }
 
 // Order can't choose between a named compound and an unknown beside it. The unknown's place was
@@ -263,6 +265,13 @@ pub fn match_peaks(
     if partners[j] is some(own) {
       names(outcomes[j], own)
         and is_within(peaks[j], correction, catalog.compounds[own].time, tolerance)
+    }
+  }
+
+  // With this step, it's quick to prove that no other peak names a measured compound.
+  prove every i in 0..peaks.size {
+    every j in 0..peaks.size {
+      if partners[i] is some(own) and j != i { not names(outcomes[j], own) }
     }
   }
 

@@ -9,7 +9,7 @@ fn outcomes(listed: Str, times: Str) -> Text {
   )
   run = runs.parse("a", "time,area\n1,900\n9,900\n" + times.words().map(t => "{t},5\n").join(""))
   limits = references.Limits { drift: 0.5, stretch: 10 }
-  correction = Correction(references.locate(catalog, run.peaks, limits, 0.05))
+  correction = Correction(references.locate(catalog, run.peaks, limits, 0.05), 0.05)
   words = match_peaks(run.peaks, correction, catalog, 0.05).map(outcome => match outcome {
     :measured(at) => "{catalog.compounds[at].name}"
     :doubtful(at) => "{catalog.compounds[at].name}?"

@@ -37,8 +37,8 @@ pub spec fn is_drift_unknown(searches: [Search], time: Time) -> Bool {
   }
 }
 
-// Whether two or more references were found, and `time` lies beyond the first or the last of them by
-// more than twice the listed time between those two, plus `margin`.
+// Whether two or more references were found, and `time` lies beyond the first or the last of them
+// by more than twice the listed time between those two, plus `margin`.
 pub spec fn is_beyond_reach(searches: [Search], time: Time, margin: Time) -> Bool {
   any first in searches {
     any last in searches {

@@ -1,5 +1,6 @@
 // Tells the analyst what needs a second look.
 import ./batch { Batch, MatchedRun }
+import ./cells
 import ./compounds { Catalog, Compound }
 import ./matching { Outcome }
 import ./quantities { format_time }
@@ -49,7 +50,30 @@ fn lacking_references(run: MatchedRun) -> Text? {
     "The other references were used, which left {uncorrected.with_noun("peak", "peaks")} uncorrected"
   }
 
-  "{run.source.sample}: {problems.join("; ")}. {effect}.{min_area_advice(run.searches)}"
+  "{problems.join("; ")}. {effect}.{min_area_advice(run.searches)}"
+}
+
+// Returns none unless the references' reach is the reason that a cell or a peak is uncorrected.
+fn short_reach(run: MatchedRun, catalog: Catalog) -> Text? {
+  (low, high) = try run.correction.reach()
+  row = cells.from_outcomes(run.source.peaks, run.outcomes, run.correction, catalog)
+  has_lost_cell = any at, cell in row {
+    cell is :uncorrected and run.correction.is_shielded(catalog.compounds[at].time)
+  }
+
+  has_lost_peak = any at, peak in run.source.peaks {
+    run.outcomes[at] is :uncorrected and run.correction.estimate(peak.time) is not none
+  }
+
+  if not has_lost_cell and not has_lost_peak { return none }
+  "The references only reach from {format_time(low)} to {format_time(high)}, "
+    + "and what lies beyond is uncorrected."
+}
+
+// A run has one line at most, whatever left it uncorrected.
+fn reference_finding(run: MatchedRun, catalog: Catalog) -> Text? {
+  reasons = [lacking_references(run), short_reach(run, catalog)].filter_map(reason => reason)
+  if reasons.is_empty() { none } else { "{run.source.sample}: {reasons.join(" ")}" }
 }
 
 // Returns a line for each peak whose outcome is selected.
@@ -92,7 +116,7 @@ pub fn Report.new(results: Batch) -> Report {
     sections: [
       Section {
         title: "Runs lacking references",
-        findings: results.runs.filter_map(run => lacking_references(run)),
+        findings: results.runs.filter_map(run => reference_finding(run, results.catalog)),
       },
       Section {
         title: "Merged peaks, left unresolved",
