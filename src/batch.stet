@@ -22,53 +22,66 @@ pub data MatchedRun {
 // `catalog` has the listed compounds and the `discovered` ones.
 pub data Batch { catalog: Catalog, discovered: List<Compound>, runs: List<MatchedRun> }
 
-// Returns the unknowns that recur in the runs, if the references are found by this catalog.
-fn find_unknowns(sources: [Run], catalog: Catalog, settings: Settings) -> List<Compound> {
-  claim every compound in result { -quantities.max_time <= compound.time <= quantities.max_time }
+// What one catalog makes of the runs. `searches` has a list for each run, and `recurring` has the
+// unknowns that the catalog lacks.
+data Survey { searches: List<List<Search>>, recurring: List<Compound> }
 
-  strays = sources.map(run => {
-    searches = references.locate(catalog, run.peaks, settings.limits, settings.tolerance)
-    unknowns.Strays(
-      run.peaks,
-      Correction(searches, settings.tolerance),
-      catalog,
-      settings.tolerance,
+fn Survey.new(sources: [Run], catalog: Catalog, settings: Settings) -> Survey {
+  claim result.searches.size == sources.size
+  claim every at, run in sources {
+    identical(
+      result.searches[at],
+      references.locate(catalog, run.peaks, settings.limits, settings.tolerance),
     )
+  }
+
+  claim every compound in result.recurring {
+    -quantities.max_time <= compound.time <= quantities.max_time
+  }
+
+  tolerance = settings.tolerance
+  searches = sources.map(run => references.locate(catalog, run.peaks, settings.limits, tolerance))
+  strays = List.filled_by(sources.size, at => {
+    unknowns.Strays(sources[at].peaks, Correction(searches[at], tolerance), catalog, tolerance)
   })
 
-  unknowns.discover(strays, catalog, settings.tolerance, settings.min_runs)
+  Survey { searches, recurring: unknowns.discover(strays, catalog, tolerance, settings.min_runs) }
 }
 
-// Returns the catalog with the new unknowns, and then just those, in order of time.
-//
+// `discovered` is in order of time, and `survey` is by the whole `catalog`.
+data Columns { catalog: Catalog, discovered: List<Compound>, survey: Survey }
+
 // An unknown may not account for all the peaks that it was made from, and it may show that a peak
 // isn't the reference that it was taken for. So this starts over with each longer catalog, as the
 // next batch would, until nothing recurs. That ends, since an unknown is listed at a stray's time
 // and never dropped, a peak has only so many possible corrections, and enough compounds at one time
 // leave no stray there.
-fn add_unknowns(sources: [Run], listed: Catalog, settings: Settings) -> (Catalog, List<Compound>) {
-  claim is_permutation(result.0.compounds, listed.compounds + result.1)
-  claim every compound in result.1 { -quantities.max_time <= compound.time <= quantities.max_time }
+fn add_unknowns(sources: [Run], listed: Catalog, settings: Settings) -> Columns {
+  claim is_permutation(result.catalog.compounds, listed.compounds + result.discovered)
+  claim every compound in result.discovered {
+    -quantities.max_time <= compound.time <= quantities.max_time
+  }
 
-  claim find_unknowns(sources, result.0, settings).is_empty()
-  claim if find_unknowns(sources, listed, settings).is_empty() {
-    identical(result.0, listed) and result.1.is_empty()
+  claim identical(result.survey, Survey(sources, result.catalog, settings))
+  claim result.survey.recurring.is_empty()
+  claim if Survey(sources, listed, settings).recurring.is_empty() {
+    identical(result.catalog, listed) and result.discovered.is_empty()
   }
 
   var catalog = listed, discovered = List<Compound>()
   loop {
     invariant is_permutation(catalog.compounds, listed.compounds + discovered)
-    invariant if find_unknowns(sources, listed, settings).is_empty() {
+    invariant if Survey(sources, listed, settings).recurring.is_empty() {
       identical(catalog, listed) and discovered.is_empty()
     }
 
-    more = find_unknowns(sources, catalog, settings)
-    if more.is_empty() {
-      return (catalog, discovered.sorted_by(compound => compound.time))
+    survey = Survey(sources, catalog, settings)
+    if survey.recurring.is_empty() {
+      return Columns { catalog, discovered: discovered.sorted_by(each => each.time), survey }
     }
 
-    catalog = Catalog(catalog.compounds + more)
-    discovered.append(more)
+    catalog = Catalog(catalog.compounds + survey.recurring)
+    discovered.extend(survey.recurring)
   }
 }
 
@@ -93,8 +106,8 @@ pub fn process(sources: [Run], listed: Catalog, settings: Settings) -> Batch {
   }
 
   // Nothing is left to discover, and a list that leaves nothing to discover is kept as it is.
-  claim find_unknowns(sources, result.catalog, settings).is_empty()
-  claim if find_unknowns(sources, listed, settings).is_empty() {
+  claim Survey(sources, result.catalog, settings).recurring.is_empty()
+  claim if Survey(sources, listed, settings).recurring.is_empty() {
     identical(result.catalog, listed) and result.discovered.is_empty()
   }
 
@@ -172,13 +185,11 @@ pub fn process(sources: [Run], listed: Catalog, settings: Settings) -> Batch {
 
   // The unknowns join the catalog before anything is decided, since one of them can hide in a
   // listed compound's peak, or pass for a missing reference.
-  (catalog, discovered) = add_unknowns(sources, listed, settings)
-  searches =
-    sources.map(run => references.locate(catalog, run.peaks, settings.limits, settings.tolerance))
-  corrections = searches.map(each => Correction(each, settings.tolerance))
+  Columns { catalog, discovered, survey } = add_unknowns(sources, listed, settings)
+  corrections = survey.searches.map(each => Correction(each, settings.tolerance))
   matched = List.filled_by(sources.size, at => MatchedRun {
     source: sources[at],
-    searches: searches[at],
+    searches: survey.searches[at],
     correction: corrections[at],
     outcomes: matching.match_peaks(sources[at].peaks, corrections[at], catalog, settings.tolerance),
   })
