@@ -36,7 +36,9 @@ pub fn Correction.new(searches: [Search], tolerance: Time) -> Correction {
   }
 
   claim every search in searches {
-    if search.sighting is :found(observed) and result.estimate(observed) returns time {
+    if tolerance >= 0
+        and search.sighting is :found(observed)
+        and result.correct(observed) returns time {
       time == search.reference.time
     }
   }
