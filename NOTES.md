@@ -1,8 +1,7 @@
 # Notes
 
 ## Open questions about the spec
-- **What if a compound in an uncorrected stretch is within twice the tolerance of a peak outside it,** such as the found reference at its end? That peak could cover the compound, so rule 3 comes first, in the middle of a run as at its ends. The peak is unresolved, even a reference's, or doubtful if it could be nothing else. The compound's cell then says the same, and not `UNCORRECTED`. It's never an area or `ND`.
-- **Can another reference be the neighbor that a reference's peak looks like,** if the peak is below that one's `min_area`? It could be that reference, poorly recovered, so the safer answer is taken: yes, and both are lacking. Giving the first a `min_area` that the peak doesn't reach makes it plainly missing.
+- **Should a new unknown keep its column if it's only there because of a false reference?** Today it does, like any other. If two runs both lack IS1 at 2 (no `min_area`) and have an unknown at 2.45, the first look takes that for IS1, and B's peaks at 4 become `unknown_3.676`. IS1 is then found to be lacking, so no cell is false, but the column stays, with no area in it, and goes into compounds.csv. Dropping it would take an exception to the rule that an unknown keeps its column.
 
 ## Rules that must always hold
 1. Every source peak appears exactly once in peaks.csv, with its area unchanged.
@@ -18,8 +17,12 @@
 
 ## Other rules
 - A reference is found only if every fullest choice of peaks that fits `--drift` and `--stretch` gives it the same peak, and still does without the lacking references. Nearness and size never break a tie.
-- A reference with no `min_area`, or one of 0, counts as lacking if its peak looks more like another compound, whether that's listed or an unknown that this batch discovers, going by the drift of the nearest other reference (the earlier, if two are as near), or by no drift if there's none. It has to pass that again without the lacking references. On an exact tie with a compound that isn't a reference, the one with the earlier time wins. A compound that's listed at the reference's very time doesn't make it lacking, and the two are unresolved.
-- A reference with a `min_area` counts as lacking if that same drift puts its peak more than twice the tolerance from its own time, and within twice the tolerance (inclusive) of a listed compound that isn't an unknown. It too has to pass that again without the lacking references. With no other reference to go by, the `min_area` is trusted. The report names the nearest such compound, and only advises a `min_area` for a reference that has none, or one of 0.
+- A reference with no `min_area`, or one of 0, counts as lacking if its peak looks more like another compound, whether that's listed or an unknown that this batch discovers, going by the drift of the nearest other reference (the earlier, if two are as near), or by no drift if there's none. It has to pass that again without the lacking references. A compound that's listed at the reference's very time doesn't make it lacking, and the two are unresolved.
+- A peak that's exactly halfway between such a reference and a compound that isn't a reference looks like the earlier of the two.
+- A reference with a `min_area` counts as lacking if the nearest other reference's drift puts its peak more than twice the tolerance from its own time, and within twice the tolerance (inclusive) of a listed compound that isn't an unknown. It too has to pass that again without the lacking references. With no other reference to go by, the `min_area` is trusted. The report names the nearest such compound, and only advises a `min_area` for a reference that has none, or one of 0.
+- Another reference can be the neighbor that a reference's peak looks like, even if the peak is below that one's `min_area`. It could be that reference, poorly recovered, so both are lacking.
+- A false peak's drift can make a true reference look like its neighbor, and then both are lacking.
+- If a compound in an uncorrected stretch is within twice the tolerance of a peak outside it, such as the found reference at its end, rule 3 comes first, in the middle of a run as at its ends. The peak is unresolved, even a reference's, or doubtful if it could be nothing else. The compound's cell then says the same, and not `UNCORRECTED`. It's never an area or `ND`.
 - A lacking reference that's listed at the very same time as a found one leaves both sides of it uncorrected, and the two are unresolved.
 - Times are corrected along a straight line between neighboring references, and beyond them along the line through the outermost two, as far as they reach. A single reference gives a constant shift.
 - A peak that's up to twice the tolerance beyond the references' reach is corrected like any other, so it can count toward an unknown. A compound beyond the reach that such a peak could be is doubtful or unresolved, which doesn't by itself put the run under "Runs lacking references".

@@ -47,6 +47,12 @@ Where two or more references are found, a run reaches beyond the first and last 
 - A peak is `uncorrected` if its corrected time would be more than twice the tolerance beyond that limit. So a compound at 11 is still measured by a peak at 11.03.
 - If that leaves a cell `UNCORRECTED` or a peak `uncorrected`, the report lists the run among those lacking references, and says how far they reach. Its `references_lacking` doesn't change.
 
+## Limits that remain
+These can still give a false area or a false `ND`, with no finding.
+- **A lone reference.** If a run has just one found reference, nothing checks its drift. Its `min_area` is trusted, and its shift is applied at any distance.
+- **A large peak that isn't a named compound's.** If a reference is missing, and an unknown or a one-off peak within `--drift` reaches its `min_area`, that peak is taken for it.
+- **Large neighbors that agree.** If two references are both missing, and each has a compound that reaches its `min_area` about as far to the same side, the run looks like one that has drifted.
+
 ## Output
 `--out` has to be a new or empty folder. It gets:
 - **table.csv**, as above.
@@ -73,7 +79,7 @@ These hold for every batch, from the peaks and compounds that were read to the t
 **The table and the ledger**
 - A measured peak's area is in its compound's cell, as the instrument wrote it, and no cell has any other area. None reads as zero.
 - All of a merged peak's compounds are `UNRESOLVED`. A doubtful peak's compound is `DOUBTFUL`, unless it's in a merged peak too. Neither word appears without such a peak.
-- A cell is only `ND` if no corrected peak that isn't zero is within twice the tolerance of its compound. The end of the references' reach leaves no such peak uncorrected.
+- A cell is only `ND` if no corrected peak that isn't zero is within twice the tolerance of its compound. Nor would a peak be that close if the references reached further.
 - Between a lacking reference and the nearest found one on either side, and beyond the references' reach, no cell is an area or `ND`, and no cell elsewhere is `UNCORRECTED`. A lacking reference never has an area.
 - `references_lacking` counts every reference that wasn't found, for whatever reason.
 - A run's ledger has exactly one row for each peak, with its line, time and area unchanged, and the status, compound and candidates that the matching gave it.
@@ -88,10 +94,10 @@ These hold for every batch, from the peaks and compounds that were read to the t
 
 ## What's only tested
 - Reading the options and the files, handing each to the right stage, and writing the rows out as CSV, with the headers and the ledger's corrected times. That the folder appears whole and overwrites nothing, even after a crash.
-- Which of the peaks that could be a reference is taken for it, if any. The choice is compared with trying every possibility, and has to stand without the lacking references. That a peak's nearest listed neighbor isn't overlooked is proved, but not the drift that it's judged by.
+- Which of the peaks that could be a reference is taken for it, if any. The choice is compared with trying every possibility, and has to stand without the lacking references. That no neighbor which the peak looks like is overlooked is proved, but not the drift that it's judged by, nor which of the two checks applies.
 - Which peaks fall in an uncorrected stretch, and that a lacking reference at the very same time as a found one isn't `ND`.
 - That order settles all that it can among close compounds, and no more, so that neither half of a split peak is picked as the compound. The pairing is compared with trying every possibility.
 - Finding and naming unknowns, and that no recurring peak is left unassigned.
 - That the order of the files changes no name or cell, and nor does the order of their rows.
 - The report. In drawn batches, its merged peaks and doubtful matches have to be just the ledger's, and its runs lacking references just those with a lacking reference, an `UNCORRECTED` cell or an `uncorrected` peak.
-- That the results are the true amounts. Whole batches are compared with a simulated instrument, whose drift is straight, or bends at each of four references that have a `min_area` and are sometimes lacking.
+- That the results are the true amounts. Whole batches are compared with a simulated instrument, whose drift is straight, or bends at each of four references that have a `min_area` and are sometimes lacking. Other drawn runs lose a reference that has large neighbors, or crowd both ends of the reach.
