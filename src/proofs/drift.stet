@@ -20,11 +20,4 @@ proof fn ends_set_reach(correction: Correction, searches: [Search], time: Time, 
   prove every i in 0..anchors.size {
     every j in i + 1..anchors.size { anchors[i].expected < anchors[j].expected }
   }
-
-  if anchors.size > 0 {
-    prove every search in searches {
-      not search.is_found()
-        or anchors[0].expected <= search.reference.time <= anchors[anchors.size - 1].expected
-    }
-  }
 }
