@@ -299,6 +299,9 @@ test "among crowded and tied references, a lacking one and its stretch never get
   listed: List<(Place, Kind)>,
   peaks: List<(Place, Bool)>,
 ) {
+  // Hundreds of references and peaks can be drawn in one window, and every pair is tried.
+  set_time_limit(5m)
+
   var known = "name,time,reference,min_area\nIS1,2,yes,\nIS2,8,yes,\n"
   for at, (place, kind) in listed {
     columns = match kind {
