@@ -2,6 +2,8 @@
 
 ## Open questions about the spec
 - **Should a new unknown keep its column if it's only there because of a false reference?** Today it does, like any other. If two runs both lack IS1 at 2 (no `min_area`) and have an unknown at 2.45, the first look takes that for IS1, and B's peaks at 4 become `unknown_3.676`. IS1 is then found to be lacking, so no cell is false, but the column stays, with no area in it, and goes into compounds.csv. Dropping it would take an exception to the rule that an unknown keeps its column.
+- **Can a reference's peak still look like a neighbor that's confirmed at another peak?** Today it can't, since no other peak is a candidate for a confirmed compound, though the ticket also says that references are "sought as today". With IS1 at 2, A at 2.3 and peaks at 2.2 and 2.5, confirming the second as A lets the first be IS1. But if IS1 is missing and A is split, the half that has no verdict can pass for IS1, like any one-off peak. The other reading would refuse both batches.
+- **Should a peak be paired with a compound that's listed at a confirmed compound's very time?** Today only a peak at the confirmed peak's very time is, since an earlier peak needs an earlier compound and a later peak a later one. So if A and B are both listed at 5, and A is confirmed at 4.98, a peak at 5.02 leaves B doubtful until it has a verdict too. That holds even if B is a found reference.
 
 ## Rules that must always hold
 1. Every source peak appears exactly once in peaks.csv, with its area unchanged.
@@ -14,16 +16,21 @@
 8. A reference that the report calls lacking in a run never has an area in that run's row.
 9. Running the same peak lists and options again with the compounds.csv that they gave writes the same table.csv and peaks.csv, and finds no new unknown.
 10. No compound beyond the reach of a run's references has an area or `ND`.
+11. Every verdict is obeyed, or nothing is saved. A confirmed peak's whole area is in its compound's cell alone, and a rejected or mixed peak's is in none.
+12. No verdict loses a peak, changes an area or reverses a run's order.
+13. A rerun with the same verdicts, in any order, and the compounds.csv that they gave writes the same table.csv and peaks.csv.
+
+A verdict is evidence, so rules 3, 4 and 6 cover what the verdicts leave open: the peaks that are neither confirmed nor rejected, and the compounds that aren't confirmed.
 
 ## Other rules
-- A reference is found only if every fullest choice of peaks that fits `--drift` and `--stretch` gives it the same peak, and still does without the lacking references. Nearness and size never break a tie.
+- A reference that isn't confirmed is found only if every fullest choice of peaks that fits `--drift`, `--stretch` and the confirmed references gives it the same peak, and still does without the lacking references. Nearness and size never break a tie.
 - A reference with no `min_area`, or one of 0, counts as lacking if its peak looks more like another compound, whether that's listed or an unknown that this batch discovers, going by the drift of the nearest other reference (the earlier, if two are as near), or by no drift if there's none. It has to pass that again without the lacking references. A compound that's listed at the reference's very time doesn't make it lacking, and the two are unresolved.
 - A peak that's exactly halfway between such a reference and a compound that isn't a reference looks like the earlier of the two.
 - A reference with a `min_area` counts as lacking if the nearest other reference's drift puts its peak more than twice the tolerance from its own time, and within twice the tolerance (inclusive) of a listed compound that isn't an unknown. It too has to pass that again without the lacking references. With no other reference to go by, the `min_area` is trusted. The report names the nearest such compound, and only advises a `min_area` for a reference that has none, or one of 0.
 - Another reference can be the neighbor that a reference's peak looks like, even if the peak is below that one's `min_area`. It could be that reference, poorly recovered, so both are lacking.
 - A false peak's drift can make a true reference look like its neighbor, and then both are lacking.
 - If a compound in an uncorrected stretch is within twice the tolerance of a peak outside it, such as the found reference at its end, rule 3 comes first, in the middle of a run as at its ends. The peak is unresolved, even a reference's, or doubtful if it could be nothing else. The compound's cell then says the same, and not `UNCORRECTED`. It's never an area or `ND`.
-- A lacking reference that's listed at the very same time as a found one leaves both sides of it uncorrected, and the two are unresolved.
+- A lacking reference that's listed at the very same time as a found one leaves both sides of it uncorrected, and the two are unresolved. If the found one is confirmed, the lacking one is `UNCORRECTED`, or marked by another peak at that very time.
 - Times are corrected along a straight line between neighboring references, and beyond them along the line through the outermost two, as far as they reach. A single reference gives a constant shift.
 - A peak that's up to twice the tolerance beyond the references' reach is corrected like any other, so it can count toward an unknown. A compound beyond the reach that such a peak could be is doubtful or unresolved, which doesn't by itself put the run under "Runs lacking references".
 - A run's line in the report only gives its reach if that left a cell or a peak uncorrected which no lacking reference had cut off already.
@@ -39,3 +46,11 @@
 - `--out` can't be `.` or a link, even to an empty folder, and the folder above it has to exist.
 - One bad row refuses the whole batch. So does a negative area, a repeated heading of a column that's used, a repeated sample name, a list with no reference, or a compound name that repeats (ignoring case) or is `sample` or `references_lacking`.
 - A peak list with a header and no peaks is a run that lacks all its references.
+- A verdict's sample has to match in case, but spaces around it don't count. Its time is rounded like any other. A row with an empty verdict still needs a cell for each heading.
+- A verdict can name an unknown that's in `--compounds`, but not one that this batch discovers.
+- A peak at a confirmed peak's very time is neither earlier nor later, so it can be paired on either side.
+- A confirmed compound accounts for no second peak, so one that recurs beside it becomes an unknown.
+- Two confirmed references that are listed at the same time never fit `--stretch`.
+- A compound beside a confirmed reference is `UNCORRECTED`, and not `ND`, if a peak just inside an uncorrected stretch could be it. That's a peak which the found references' line would put within twice the tolerance.
+- A peak of area 0 can be rejected, or called mixed, which leaves it `zero_area`. A rejected peak isn't counted as unassigned or uncorrected.
+- The report gives a verdict's peak by its line in the peak list, and a refusal gives the line in the verdicts' file. Of two verdicts that clash, it's the later line's, and names the other.
