@@ -70,7 +70,7 @@ pub fn from_outcomes(
       :measured(at) => cells[at] = :measured(peaks[i].area)
       :doubtful(at) => if cells[at] is not :unresolved { cells[at] = :doubtful }
       :unresolved(several) => mark_unresolved(edit cells, several)
-      :unassigned | :uncorrected | :zero_area => {}
+      :unassigned | :uncorrected | :zero_area | :rejected => {}
     }
   }
 
@@ -108,6 +108,6 @@ pub spec fn shows(cell: Cell, outcome: Outcome, peak: Peak) -> Bool {
     :measured(_) => cell is :measured(area) and identical(area, peak.area)
     :unresolved(_) => cell is :unresolved
     :doubtful(_) => cell is :doubtful | :unresolved
-    :unassigned | :uncorrected | :zero_area => true
+    :unassigned | :uncorrected | :zero_area | :rejected => true
   }
 }

@@ -14,6 +14,7 @@ import ./runs { Run }
 import ./sheets { InvalidSheet }
 import ./tables
 import ./unknowns
+import ./verdicts
 
 // Nothing is ever written, renamed or removed, except by saving a whole new folder.
 claim never uses files except [
@@ -27,9 +28,11 @@ claim never uses Console except [cli.read, cli.report, io.write_stdout]
 
 // Turns an instrument's peak lists into one table of compounds by sample.
 data Options {
-  runs: RunFiles,  // a CSV file for each sample, with the columns time and area
+  runs: RunFiles,       // a CSV file for each sample, with the columns time and area
   compounds: cli.File,  // a CSV file of known compounds, with the columns name, time and reference
-  out: cli.File,  // a new or empty folder for the results
+  out: cli.File,        // a new or empty folder for the results
+  // a CSV file of your verdicts, with the columns sample, time, area and verdict
+  verdicts: cli.File?,
   tolerance: Window = 0.05,  // how far a corrected peak may be from its compound
   drift: Window = 0.5,  // how far a reference may be from its listed time
   stretch: references.StretchPercent = 10,  // how much the time between references may change
@@ -40,6 +43,7 @@ Options is cli.Cli {
   runs as "RUN",
   compounds as "-c --compounds FILE",
   out as "-o --out FOLDER",
+  verdicts as "--verdicts FILE",
   tolerance as "-t --tolerance TIME",
   drift as "--drift TIME",
   stretch as "--stretch PERCENT"
@@ -90,7 +94,12 @@ fn run(options: Options) {
   claim succeeds == (file_trees.save_tree_with returned _)
 
   listed = read_sheet(options.compounds, compounds.parse)
-  results = batch.process(read_runs(options.runs), listed, batch.Settings {
+  var sources = read_runs(options.runs)
+  if options.verdicts is some(file) {
+    sources = read_sheet(file, text => verdicts.apply(text, sources, listed))
+  }
+
+  results = batch.process(sources, listed, batch.Settings {
     limits: references.Limits { drift: options.drift, stretch: options.stretch },
     tolerance: options.tolerance,
     min_runs: options.min_runs else unknowns.default_min_runs(options.runs.size),

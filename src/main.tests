@@ -537,6 +537,44 @@ test "a run is only listed for its reach if that leaves a cell or a peak uncorre
   })
 }
 
+const close_pair = "IS1,2 A,3 B,5 C,5.08 IS2,8"
+
+// Each verdict is written as "sample,time,area,verdict".
+fn write_verdicts(rows: Str) {
+  write_file("verdicts.csv", "sample,time,area,verdict\n{rows.replace(" ", "\n")}\n")
+}
+
+fn review(files: Str) -> CommandResult {
+  run_command("-c known.csv -o out --verdicts verdicts.csv {files}")
+}
+
+fn has_line(file: Str, line: Str) -> Bool { read_file("out/{file}")?.lines().has(line) == true }
+
+test "a rejected peak keeps its area, but is no compound and no unknown" with scenarios {
+  with_tool(() => {
+    write_compounds(close_pair)
+    write_peaks("split", "2,1000 2.98,7.1 3.03,8.4 6.5,4 8,900")
+    write_peaks("other", "2,1001 3,9 6.5,5 8,901")
+    write_verdicts("split,2.98,7.1,reject other,3,9,reject other,6.5,5,reject")
+    expect review("split.csv other.csv") == summary("2 runs, 9 peaks: 5", lacking: 0, unassigned: 1)
+    expect table_rows() == "split,0,1000,8.4,ND,ND,900 other,0,1001,ND,ND,ND,901"
+    expect has_line("peaks.csv", "split,3,2.98,7.1,2.98,rejected,,")
+  })
+}
+
+test "a rejected peak is no reference, and is rejected even if it's uncorrected" with scenarios {
+  with_tool(() => {
+    write_compounds("IS1,2 A,3 IS2,8")
+    write_peaks("twins", "2,1000 3,15 8,900 8.2,950")
+    write_peaks("lost", "2,1000 3,0 8,900")
+    write_verdicts("twins,8.2,950,reject lost,8,900,reject lost,3,0,reject")
+    expect review("twins.csv lost.csv").exit_code == 0
+    expect table_rows() == "twins,0,1000,15,900 lost,1,1000,U,U"
+    expect has_line("peaks.csv", "lost,3,3,0,,rejected,,")
+    expect has_line("peaks.csv", "lost,4,8,900,,rejected,,")
+  })
+}
+
 fn expect_refusal(arguments: Str, message: Str) {
   expect run_command("-c known.csv -o out {arguments}")
     == CommandResult { exit_code: 2, stderr: "peaktable: {message}\n" }
@@ -552,6 +590,19 @@ test "bad input is refused, and nothing is written" with scenarios {
       "a.csv bad.csv",
       `bad.csv: line 3: area is "-4", but has to be a number of 0 or more`,
     )
+  })
+}
+
+test "a verdict for a peak that has since changed is refused" with scenarios {
+  with_tool(() => {
+    write_compounds(close_pair)
+    write_peaks("stale", "2,1000 5.04,57.1 8,900")
+    write_verdicts("stale,5.04,55.3,B")
+    expect_refusal(
+      "--verdicts verdicts.csv stale.csv",
+      "verdicts.csv: line 2: stale has no peak at 5.04 with an area of 55.3",
+    )
+    expect_refusal("--verdicts gone.csv stale.csv", "gone.csv: no such file or folder")
   })
 }
 

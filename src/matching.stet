@@ -13,13 +13,14 @@ pub type Outcome =
   | unassigned             // It can't be any compound in the catalog.
   | uncorrected
   | zero_area
+  | rejected  // The analyst says that it's none of the catalog's compounds.
 
 // The compounds that a peak might be, if it isn't settled.
 pub fn Outcome.candidates(self) -> List<Int> {
   match self {
     :unresolved(several) => several
     :doubtful(only) => [only]
-    :measured(_) | :unassigned | :uncorrected | :zero_area => []
+    :measured(_) | :unassigned | :uncorrected | :zero_area | :rejected => []
   }
 }
 
@@ -27,7 +28,7 @@ pub spec fn names(outcome: Outcome, compound: Int) -> Bool {
   match outcome {
     :measured(only) | :doubtful(only) => only == compound
     :unresolved(several) => several.has(compound)
-    :unassigned | :uncorrected | :zero_area => false
+    :unassigned | :uncorrected | :zero_area | :rejected => false
   }
 }
 
@@ -43,9 +44,14 @@ pub spec fn measures_alone(outcomes: [Outcome]) -> Bool {
 // Returns none for a peak that can't be matched.
 pub fn peak_spot(peak: Peak, correction: Correction) -> Spot? {
   // The claims about matching place a peak by this function, so it has to be the corrected time.
-  claim result?.time == if peak.area.value == 0.0 { none } else { correction.correct(peak.time) }
+  claim result?.time
+    == if peak.area.value == 0.0 or peak.is_rejected() {
+      none
+    } else {
+      correction.correct(peak.time)
+    }
 
-  if peak.area.is_zero() { none } else { correction.spot(try correction.correct(peak.time)) }
+  if peak.is_open() { correction.spot(try correction.correct(peak.time)) } else { none }
 }
 
 fn compound_spots(catalog: Catalog, correction: Correction) -> List<Spot?> {
@@ -218,11 +224,12 @@ pub fn match_peaks(
     }
   }
 
-  // A peak is only left out of the matching for having no area, or no corrected time.
+  // A peak is only left out of the matching for its verdict, or for having no area or corrected
+  // time.
   claim every i, peak in peaks {
-    (result[i] is :zero_area) == (peak.area.value == 0.0)
-      and (result[i] is :uncorrected)
-        == (peak.area.value != 0.0 and correction.correct(peak.time) is none)
+    (result[i] is :rejected) == peak.is_rejected()
+      and (result[i] is :zero_area) == (peak.area.value == 0.0 and not peak.is_rejected())
+      and (result[i] is :uncorrected) == (peak.is_open() and correction.correct(peak.time) is none)
   }
 
   spots = peaks.map(peak => peak_spot(peak, correction))
@@ -257,6 +264,7 @@ pub fn match_peaks(
       catalog.near(spot.time, quantities.reach(tolerance))
         .filter(compound => not paired.has(compound)),
     )
+    none if peaks[at].is_rejected() => :rejected
     none if peaks[at].area.is_zero() => :zero_area
     none => :uncorrected
   })

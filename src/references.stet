@@ -59,6 +59,7 @@ spec fn are_outermost(searches: [Search], first: Search, last: Search) -> Bool {
 pub spec fn passes_for(peak: Peak, reference: Compound, limits: Limits) -> Bool {
   reference.time - limits.drift <= peak.time <= reference.time + limits.drift
     and peak.area.value != 0.0
+    and not peak.is_rejected()
     and not (reference.role is :reference(some(least)) and peak.area.value < least.value)
 }
 
@@ -66,7 +67,7 @@ data Candidate { reference: Size, expected: Time, observed: Time }
 
 fn could_be(peak: Peak, reference: Compound, limits: Limits) -> Bool {
   if reference.role is :reference(some(least)) and peak.area.value < least.value { return false }
-  not peak.area.is_zero() and (peak.time - reference.time).abs() <= limits.drift
+  peak.is_open() and (peak.time - reference.time).abs() <= limits.drift
 }
 
 fn find_candidates(references: [Compound], peaks: [Peak], limits: Limits) -> List<Candidate> {

@@ -2,8 +2,19 @@
 import ./quantities { Area, Time }
 import ./sheets
 
+// What the analyst says that a peak is.
+pub type Ruling = rejected
+
+// `line` is in the file of verdicts.
+pub data Verdict { line: Size, ruling: Ruling }
+
 // `line` and `time_text` are as in the source file, so that a peak can be traced back to it.
-pub data Peak { line: Size, time: Time, time_text: Text, area: Area }
+pub data Peak { line: Size, time: Time, time_text: Text, area: Area, verdict: Verdict? = none }
+
+pub fn Peak.is_rejected(self) -> Bool { @verdict is some(Verdict { ruling: :rejected, .. }) }
+
+// Whether it's left to the program to say which compound this peak is.
+pub fn Peak.is_open(self) -> Bool { not @area.is_zero() and not @is_rejected() }
 
 pub type Run { pub readonly sample: Text, pub readonly peaks: List<Peak> }
   claim every i in 0..@peaks.size {
@@ -15,6 +26,15 @@ pub fn Run.new(sample: Str, peaks: [Peak]) -> Run {
 
   Run { sample, peaks: peaks.sorted_by(peak => peak.time) }
 }
+
+// Returns the positions of the peaks that have this time and area.
+pub fn Run.find_peaks(self, time: Time, area: Area) -> List<Int> {
+  first = @peaks.partition_point(peak => peak.time < time)
+  end = @peaks.partition_point(peak => peak.time <= time)
+  List.filled_by(end - first, at => first + at).filter(at => @peaks[at].area.value == area.value)
+}
+
+pub fn Run.give_verdict(edit self, at: Int, verdict: Verdict) { @peaks[at].verdict = verdict }
 
 pub fn parse(sample: Str, text: Str) -> Run {
   peaks = sheets.read_rows(text, ["time", "area"]).map(row => Peak {

@@ -58,6 +58,8 @@ pub fn Row.area(self, column: Str) -> Area {
   quantities.parse_area(@text(column)) else fail @invalid_cell(column, "a number of 0 or more")
 }
 
+pub fn Row.invalid(self, message: Str) -> InvalidSheet { InvalidSheet { line: @line, message } }
+
 pub fn Row.invalid_cell(self, column: Str, expected: Str) -> InvalidSheet {
-  InvalidSheet { line: @line, message: "{column} is \"{@text(column)}\", but has to be {expected}" }
+  @invalid("{column} is \"{@text(column)}\", but has to be {expected}")
 }

@@ -39,6 +39,7 @@ fn status(outcome: Outcome) -> Str {
     :unassigned => "unassigned"
     :uncorrected => "uncorrected"
     :zero_area => "zero_area"
+    :rejected => "rejected"
   }
 }
 
@@ -73,6 +74,7 @@ spec fn tells(row: LedgerRow, outcome: Outcome, catalog: Catalog) -> Bool {
     :unassigned => told == ("unassigned", "", "")
     :uncorrected => told == ("uncorrected", "", "")
     :zero_area => told == ("zero_area", "", "")
+    :rejected => told == ("rejected", "", "")
   }
 }
 
