@@ -105,7 +105,8 @@ fn run(options: Options) {
     min_runs: options.min_runs else unknowns.default_min_runs(options.runs.size),
   })
 
-  findings = Report(results)
+  var findings = Report(results)
+  if options.verdicts is not none { findings.add_verdicts(results) }
   save_results(options.out, [
     ("table.csv", tables.compound_table(results)),
     ("peaks.csv", tables.peak_ledger(results)),

@@ -548,6 +548,27 @@ fn review(files: Str) -> CommandResult {
   run_command("-c known.csv -o out --verdicts verdicts.csv {files}")
 }
 
+// For a batch with verdicts that lacks no reference and has no new unknown.
+fn review_summary(
+  totals: Str,
+  verdict_count: Int,
+  unassigned: Int = 0,
+  merged: Int = 0,
+  doubtful: Int = 0,
+) -> CommandResult {
+  CommandResult {
+    stdout: """
+      {totals} measured, {unassigned} not assigned to any compound
+      Runs lacking references: 0
+      Merged peaks, left unresolved: {merged}
+      Doubtful matches: {doubtful}
+      New unknowns: 0
+      Verdicts: {verdict_count}
+
+      """,
+  }
+}
+
 fn has_line(file: Str, line: Str) -> Bool { read_file("out/{file}")?.lines().has(line) == true }
 
 test "a rejected peak keeps its area, but is no compound and no unknown" with scenarios {
@@ -556,7 +577,7 @@ test "a rejected peak keeps its area, but is no compound and no unknown" with sc
     write_peaks("split", "2,1000 2.98,7.1 3.03,8.4 6.5,4 8,900")
     write_peaks("other", "2,1001 3,9 6.5,5 8,901")
     write_verdicts("split,2.98,7.1,reject other,3,9,reject other,6.5,5,reject")
-    expect review("split.csv other.csv") == summary("2 runs, 9 peaks: 5", lacking: 0, unassigned: 1)
+    expect review("split.csv other.csv") == review_summary("2 runs, 9 peaks: 5", 3, unassigned: 1)
     expect table_rows() == "split,0,1000,8.4,ND,ND,900 other,0,1001,ND,ND,ND,901"
     expect has_line("peaks.csv", "split,3,2.98,7.1,2.98,rejected,,")
   })
@@ -572,6 +593,31 @@ test "a rejected peak is no reference, and is rejected even if it's uncorrected"
     expect table_rows() == "twins,0,1000,15,900 lost,1,1000,U,U"
     expect has_line("peaks.csv", "lost,3,3,0,,rejected,,")
     expect has_line("peaks.csv", "lost,4,8,900,,rejected,,")
+  })
+}
+
+test "the report ends with the verdicts, in the ledger's order" with scenarios {
+  with_tool(() => {
+    write_verdicts("a,12,800,reject a,3.01,15,reject b,7.7,3,reject a,5,20,")
+    expect review("b.csv a.csv").stdout.ends_with("New unknowns: 0\nVerdicts: 3\n")
+    expect read_file("out/report.txt")?.cut_text("New unknowns: 0\n\n").1 == """
+      Verdicts: 3
+        b, line 5: the peak at 7.7 is rejected.
+        a, line 4: the peak at 3.01 is rejected.
+        a, line 2: the peak at 12 is rejected.
+
+      """
+  })
+}
+
+test "a file with no verdict only adds an empty section" with scenarios {
+  with_tool(() => {
+    write_verdicts("")
+    plain = run_command("-c known.csv -o plain a.csv b.csv c.csv")
+    expect review("a.csv b.csv c.csv").stdout == "{plain.stdout}Verdicts: 0\n"
+    for name in ["table.csv", "peaks.csv", "compounds.csv"] {
+      expect read_file("out/{name}") == read_file("plain/{name}")
+    }
   })
 }
 

@@ -5,6 +5,7 @@ import ./compounds { Catalog, Compound }
 import ./matching { Outcome }
 import ./quantities { format_time }
 import ./references { Search }
+import ./runs { Peak, Ruling }
 
 data Section { title: Text, findings: List<Text> }
 
@@ -97,8 +98,23 @@ fn describe_peak(run: MatchedRun, at: Size, catalog: Catalog) -> Text {
     else => "could cover {candidates.join(" and ")}"
   }
 
-  place = "{run.source.sample}, line {peak.line}"
-  "{place}: the peak at {peak.time_text} (corrected to {format_time(corrected)}) {verdict}."
+  "{name_peak(run, peak)} (corrected to {format_time(corrected)}) {verdict}."
+}
+
+fn name_peak(run: MatchedRun, peak: Peak) -> Text {
+  "{run.source.sample}, line {peak.line}: the peak at {peak.time_text}"
+}
+
+fn describe_ruling(ruling: Ruling) -> Text {
+  match ruling {
+    :rejected => "rejected"
+  }
+}
+
+fn verdict_findings(run: MatchedRun) -> List<Text> {
+  run.source.peaks.filter_map(peak => {
+    peak.verdict.map(verdict => "{name_peak(run, peak)} is {describe_ruling(verdict.ruling)}.")
+  })
 }
 
 fn totals(results: Batch) -> Text {
@@ -129,6 +145,12 @@ pub fn Report.new(results: Batch) -> Report {
       Section { title: "New unknowns", findings: results.discovered.map(each => describe(each)) },
     ],
   }
+}
+
+// Ends the report with the batch's verdicts, in the ledger's order.
+pub fn Report.add_verdicts(edit self, results: Batch) {
+  findings = results.runs.flat_map(run => verdict_findings(run))
+  @sections.push(Section { title: "Verdicts", findings })
 }
 
 fn Section.heading(self) -> Text { "{@title}: {@findings.size.with_commas()}\n" }
