@@ -596,6 +596,37 @@ test "a rejected peak is no reference, and is rejected even if it's uncorrected"
   })
 }
 
+test "a mixed peak is never measured, but still corrects the drift" with scenarios {
+  with_tool(() => {
+    write_compounds(close_pair)
+    write_peaks("both", "2.1,1000 3.1,15 5.1,20 5.18,30 8.1,900")
+    write_verdicts("both,3.1,15,mixed both,8.1,900,mixed")
+    expect review("both.csv") == review_summary("1 run, 5 peaks: 3", 2, merged: 2)
+    expect table_rows() == "both,0,1000,UNRESOLVED,20,30,UNRESOLVED"
+    expect has_line("peaks.csv", "both,3,3.1,15,3,unresolved,,A")
+    expect has_line("report.txt", "  both, line 3: the peak at 3.1 is mixed.")
+    expect has_line(
+      "report.txt",
+      "  both, line 3: the peak at 3.1 (corrected to 3) could cover A (3) and another compound.",
+    )
+  })
+}
+
+test "a mixed peak that wouldn't be measured is as without a verdict" with scenarios {
+  with_tool(() => {
+    write_compounds(close_pair)
+    write_peaks("x", "2,1000 3.08,15 4,0 5.04,55 6,3 7,4 8,900")
+    write_peaks("y", "2,1000 7,5 8,900")
+    write_verdicts("x,3.08,15,mixed x,4,0,mixed x,5.04,55,mixed x,6,3,mixed x,7,4,mixed")
+    expect review("x.csv y.csv").exit_code == 0
+    expect table_rows()
+      == "x,0,1000,DOUBTFUL,UNRESOLVED,UNRESOLVED,UNRESOLVED,900 y,0,1000,ND,ND,ND,5,900"
+    expect has_line("peaks.csv", "x,4,4,0,4,zero_area,,")
+    expect has_line("peaks.csv", "x,6,6,3,6,unassigned,,")
+    expect has_line("peaks.csv", "x,7,7,4,7,unresolved,,unknown_7")
+  })
+}
+
 test "the report ends with the verdicts, in the ledger's order" with scenarios {
   with_tool(() => {
     write_verdicts("a,12,800,reject a,3.01,15,reject b,7.7,3,reject a,5,20,")

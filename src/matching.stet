@@ -94,13 +94,13 @@ pub fn find_partners(
 }
 
 // `spare` holds the compounds within the peak's reach that have no peak of their own.
-fn judge(partner: Int?, spare: [Int]) -> Outcome {
+fn judge(partner: Int?, spare: [Int], is_mixed: Bool) -> Outcome {
   claim every compound: Int {
     names(result, compound) == (partner == compound or spare.has(compound))
   }
 
   match (partner, spare) {
-    (some(own), []) => :measured(own)
+    (some(own), []) if not is_mixed => :measured(own)
     (some(own), _) => :unresolved((spare + [own]).sorted())
     (none, []) => :unassigned
     (none, [only]) => :doubtful(only)
@@ -167,10 +167,10 @@ pub fn match_peaks(
     }
   }
 
-  // A zero is never a measurement, and nor is a peak whose drift couldn't be corrected.
+  // A zero is never a measurement, and nor is a mixed peak, or one that couldn't be corrected.
   claim every i, peak in peaks {
     if result[i] is :measured(_) {
-      peak.area.value != 0.0 and correction.correct(peak.time) is not none
+      peak.area.value != 0.0 and not peak.is_mixed() and correction.correct(peak.time) is not none
     }
   }
 
@@ -199,7 +199,7 @@ pub fn match_peaks(
   }
 
   // Nothing is marked without cause. A peak only names compounds within its reach, and it takes two
-  // to make it unresolved.
+  // to make it unresolved, unless it's mixed.
   claim every i in 0..peaks.size {
     every at: Int {
       if names(result[i], at) {
@@ -209,16 +209,22 @@ pub fn match_peaks(
     }
   }
 
-  claim every outcome in result {
-    if outcome is :unresolved(several) { several.size >= 2 }
+  claim every i, outcome in result {
+    if outcome is :unresolved(several) {
+      several.size >= if peaks[i].is_mixed() { 1 } else { 2 }
+    }
   }
 
-  // A clear peak does get measured.
+  // A clear peak does get measured, unless it's mixed.
   claim if is_in_order(peaks) {
     every i in 0..peaks.size {
       every at in 0..catalog.compounds.size {
         if is_clear_match(peaks, i, catalog, at, correction, tolerance) {
-          result[i] == :measured(at)
+          if peaks[i].is_mixed() {
+            result[i] is :unresolved([only]) and only == at
+          } else {
+            result[i] == :measured(at)
+          }
         }
       }
     }
@@ -263,6 +269,7 @@ pub fn match_peaks(
       partners[at],
       catalog.near(spot.time, quantities.reach(tolerance))
         .filter(compound => not paired.has(compound)),
+      peaks[at].is_mixed(),
     )
     none if peaks[at].is_rejected() => :rejected
     none if peaks[at].area.is_zero() => :zero_area

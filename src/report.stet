@@ -93,12 +93,13 @@ fn describe_peak(run: MatchedRun, at: Size, catalog: Catalog) -> Text {
   peak = run.source.peaks[at]
   corrected = run.correction.correct(peak.time) else panic("a peak with candidates was corrected")
   candidates = run.outcomes[at].candidates().map(each => describe(catalog.compounds[each]))
-  verdict = match candidates {
+  doubt = match candidates {
+    [only] if run.outcomes[at] is :unresolved(_) => "could cover {only} and another compound"
     [only] => "could be {only}"
     else => "could cover {candidates.join(" and ")}"
   }
 
-  "{name_peak(run, peak)} (corrected to {format_time(corrected)}) {verdict}."
+  "{name_peak(run, peak)} (corrected to {format_time(corrected)}) {doubt}."
 }
 
 fn name_peak(run: MatchedRun, peak: Peak) -> Text {
@@ -108,6 +109,7 @@ fn name_peak(run: MatchedRun, peak: Peak) -> Text {
 fn describe_ruling(ruling: Ruling) -> Text {
   match ruling {
     :rejected => "rejected"
+    :mixed => "mixed"
   }
 }
 

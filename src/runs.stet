@@ -3,7 +3,7 @@ import ./quantities { Area, Time }
 import ./sheets
 
 // What the analyst says that a peak is.
-pub type Ruling = rejected
+pub type Ruling = rejected | mixed
 
 // `line` is in the file of verdicts.
 pub data Verdict { line: Size, ruling: Ruling }
@@ -12,6 +12,8 @@ pub data Verdict { line: Size, ruling: Ruling }
 pub data Peak { line: Size, time: Time, time_text: Text, area: Area, verdict: Verdict? = none }
 
 pub fn Peak.is_rejected(self) -> Bool { @verdict is some(Verdict { ruling: :rejected, .. }) }
+
+pub fn Peak.is_mixed(self) -> Bool { @verdict is some(Verdict { ruling: :mixed, .. }) }
 
 // Whether it's left to the program to say which compound this peak is.
 pub fn Peak.is_open(self) -> Bool { not @area.is_zero() and not @is_rejected() }

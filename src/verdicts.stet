@@ -9,7 +9,8 @@ fn parse_ruling(row: Row, named: Map<Text, Compound>) -> Ruling {
   key = unicode.name_key(row.text("verdict"))
   ruling: Ruling = match key {
     "reject" => :rejected
-    else => fail row.invalid_cell("verdict", "reject")
+    "mixed" => :mixed
+    else => fail row.invalid_cell("verdict", "reject or mixed")
   }
 
   if named.get(key) is some(compound) {

@@ -35,7 +35,7 @@ test "a row that doesn't name one peak and one verdict is refused" {
     ("a,7,4,reject", "a has 2 peaks at 7 with an area of 4"),
     ("a,2.0,9e2,reject", "the peak already has a verdict, on line 2"),
     ("a,,15,reject", `time is "", but has to be a number between -1e9 and 1e9`),
-    ("a,3.1,15,maybe", `verdict is "maybe", but has to be reject`),
+    ("a,3.1,15,maybe", `verdict is "maybe", but has to be reject or mixed`),
   )
 
   problem = placed("{header}a,2,900,reject\n{row}") catch e { "{e.line}: {e.message}" }
@@ -45,8 +45,8 @@ test "a row that doesn't name one peak and one verdict is refused" {
 expect placed("sample,time,area\n") fails InvalidSheet { line: 1, .. }
 
 test "a word that's also a compound's name is refused" {
-  expect placed("{header}a,3.1,15,reject", compound: "Reject") fails InvalidSheet {
-    line: 2,
-    message: `"reject" is a verdict, but there's also a compound called Reject`,
-  }
+  (word, name, other) = each(("reject", "Reject", "mixed"), ("mixed", "MIXED", "reject"))
+  problem = placed("{header}a,3.1,15,{word}", compound: name) catch e { "{e.line}: {e.message}" }
+  expect problem == "2: \"{word}\" is a verdict, but there's also a compound called {name}"
+  expect placed("{header}a,3.1,15,{other}", compound: name).starts_with("a:2=")
 }
