@@ -3,6 +3,7 @@ part proofs/batch
 
 import ./cells
 import ./compounds { Catalog, Compound }
+import ./confirmations
 import ./drift { Correction }
 import ./matching { Outcome, names }
 import ./quantities { Time }
@@ -85,73 +86,92 @@ fn add_unknowns(sources: [Run], listed: Catalog, settings: Settings) -> Columns 
   }
 }
 
+// Fails with the line of a verdict that can't be obeyed.
 pub fn process(sources: [Run], listed: Catalog, settings: Settings) -> Batch {
   // No run is lost, and no peak is changed.
-  claim result.runs.size == sources.size
-  claim every at, source in sources { identical(result.runs[at].source, source) }
+  claim if succeeds { result.runs.size == sources.size }
+  claim if succeeds {
+    every at, source in sources { identical(result.runs[at].source, source) }
+  }
 
   // Each run is corrected by its own references. They're judged, and its peaks are matched, against
   // all of the table's columns, new or listed. So what those stages claim holds for the whole
   // batch.
-  claim is_permutation(result.catalog.compounds, listed.compounds + result.discovered)
-  claim every run in result.runs {
-    identical(
-      run.searches,
-      references.locate(result.catalog, run.source.peaks, settings.limits, settings.tolerance),
-    )
-      and identical(run.correction, Correction(run.searches, settings.tolerance))
-      and run.outcomes == matching.match_peaks(
-        run.source.peaks, run.correction, result.catalog, settings.tolerance,
+  claim if succeeds {
+    is_permutation(result.catalog.compounds, listed.compounds + result.discovered)
+  }
+
+  claim if succeeds {
+    every run in result.runs {
+      identical(
+        run.searches,
+        references.locate(result.catalog, run.source.peaks, settings.limits, settings.tolerance),
       )
+        and identical(run.correction, Correction(run.searches, settings.tolerance))
+        and run.outcomes == matching.match_peaks(
+          run.source.peaks, run.correction, result.catalog, settings.tolerance,
+        )
+    }
   }
 
   // Nothing is left to discover, and a list that leaves nothing to discover is kept as it is.
-  claim Survey(sources, result.catalog, settings).recurring.is_empty()
-  claim if Survey(sources, listed, settings).recurring.is_empty() {
+  claim if succeeds {
+    Survey(sources, result.catalog, settings).recurring.is_empty()
+  }
+
+  claim if succeeds and Survey(sources, listed, settings).recurring.is_empty() {
     identical(result.catalog, listed) and result.discovered.is_empty()
   }
 
   // The next batch can read each new unknown's time.
-  claim every compound in result.discovered {
-    -quantities.max_time <= compound.time <= quantities.max_time
+  claim if succeeds {
+    every compound in result.discovered {
+      -quantities.max_time <= compound.time <= quantities.max_time
+    }
   }
 
   // By the instrument's own times, the earlier of two measured peaks has the earlier column.
-  claim every run in result.runs {
-    every i, early in run.source.peaks {
-      every j, late in run.source.peaks {
-        if run.outcomes[i] is :measured(a) and run.outcomes[j] is :measured(b) {
-          early.time >= late.time or a < b
+  claim if succeeds {
+    every run in result.runs {
+      every i, early in run.source.peaks {
+        every j, late in run.source.peaks {
+          if run.outcomes[i] is :measured(a) and run.outcomes[j] is :measured(b) {
+            early.time >= late.time or a < b
+          }
         }
       }
     }
   }
 
   // A measured peak's area reaches its cell, and a merged peak's compounds are all unresolved.
-  claim every run in result.runs {
-    if cells.from_outcomes(
-      run.source.peaks, run.outcomes, run.correction, result.catalog,
-    ) returns row {
-      every i, outcome in run.outcomes {
-        every at, cell in row {
-          if names(outcome, at) { cells.shows(cell, outcome, run.source.peaks[i]) }
+  claim if succeeds {
+    every run in result.runs {
+      if cells.from_outcomes(
+        run.source.peaks, run.outcomes, run.correction, result.catalog,
+      ) returns row {
+        every i, outcome in run.outcomes {
+          every at, cell in row {
+            if names(outcome, at) { cells.shows(cell, outcome, run.source.peaks[i]) }
+          }
         }
       }
     }
   }
 
   // No cell's text is a zero, and a compound is only undetected if no peak is within reach of it.
-  claim every run in result.runs {
-    if cells.from_outcomes(
-      run.source.peaks, run.outcomes, run.correction, result.catalog,
-    ) returns row {
-      every at, compound in result.catalog.compounds {
-        match row[at] {
-          :measured(area) => area.text.to_float() is some(number) and number != 0.0
-          :not_detected => every peak in run.source.peaks {
-            not matching.is_within(peak, run.correction, compound.time, settings.tolerance * 2)
+  claim if succeeds {
+    every run in result.runs {
+      if cells.from_outcomes(
+        run.source.peaks, run.outcomes, run.correction, result.catalog,
+      ) returns row {
+        every at, compound in result.catalog.compounds {
+          match row[at] {
+            :measured(area) => area.text.to_float() is some(number) and number != 0.0
+            :not_detected => every peak in run.source.peaks {
+              not matching.is_within(peak, run.correction, compound.time, settings.tolerance * 2)
+            }
+            :unresolved | :doubtful | :uncorrected => true
           }
-          :unresolved | :doubtful | :uncorrected => true
         }
       }
     }
@@ -159,34 +179,41 @@ pub fn process(sources: [Run], listed: Catalog, settings: Settings) -> Batch {
 
   // Nothing is measured or called undetected where a lacking reference leaves the drift unknown, or
   // beyond the reach of the found ones.
-  claim every run in result.runs {
-    if cells.from_outcomes(
-      run.source.peaks, run.outcomes, run.correction, result.catalog,
-    ) returns row {
-      every at, compound in result.catalog.compounds {
-        if row[at] is :measured(_) | :not_detected {
-          not is_drift_unknown(run.searches, compound.time)
-            and not is_beyond_reach(run.searches, compound.time, 0)
+  claim if succeeds {
+    every run in result.runs {
+      if cells.from_outcomes(
+        run.source.peaks, run.outcomes, run.correction, result.catalog,
+      ) returns row {
+        every at, compound in result.catalog.compounds {
+          if row[at] is :measured(_) | :not_detected {
+            not is_drift_unknown(run.searches, compound.time)
+              and not is_beyond_reach(run.searches, compound.time, 0)
+          }
         }
       }
     }
   }
 
   // A lacking reference has no area, even if it's listed at the same time as a found one.
-  claim every run in result.runs {
-    every search in run.searches {
-      every outcome in run.outcomes {
-        if outcome is :measured(own) and not search.is_found() {
-          result.catalog.compounds[own].time != search.reference.time
+  claim if succeeds {
+    every run in result.runs {
+      every search in run.searches {
+        every outcome in run.outcomes {
+          if outcome is :measured(own) and not search.is_found() {
+            result.catalog.compounds[own].time != search.reference.time
+          }
         }
       }
     }
   }
 
+  for run in sources { confirmations.check_possible(run, settings.limits) }
+
   // The unknowns join the catalog before anything is decided, since one of them can hide in a
   // listed compound's peak, or pass for a missing reference.
   Columns { catalog, discovered, survey } = add_unknowns(sources, listed, settings)
   corrections = survey.searches.map(each => Correction(each, settings.tolerance))
+  for at, run in sources { confirmations.check_corrected(run, corrections[at]) }
   matched = List.filled_by(sources.size, at => MatchedRun {
     source: sources[at],
     searches: survey.searches[at],

@@ -67,7 +67,7 @@ pub fn from_outcomes(
     }
 
     match outcome {
-      :measured(at) => cells[at] = :measured(peaks[i].area)
+      :measured(at) | :confirmed(at) => cells[at] = :measured(peaks[i].area)
       :doubtful(at) => if cells[at] is not :unresolved { cells[at] = :doubtful }
       :unresolved(several) => mark_unresolved(edit cells, several)
       :unassigned | :uncorrected | :zero_area | :rejected => {}
@@ -86,12 +86,14 @@ fn mark_unresolved(edit cells: List<Cell>, several: [Int]) {
   for at in several { cells[at] = :unresolved }
 }
 
-// An area is the whole area of a peak that was measured as this compound. A cell is only unresolved
-// or doubtful if a peak is, and only says anything else if no peak names the compound.
+// An area is the whole area of a peak that was measured or confirmed as this compound. A cell is
+// only unresolved or doubtful if a peak is, and only says anything else if no peak names the
+// compound.
 pub spec fn is_justified(cell: Cell, compound: Int, peaks: [Peak], outcomes: [Outcome]) -> Bool {
   match cell {
     :measured(area) => any i in 0..min(peaks.size, outcomes.size) {
-      outcomes[i] == :measured(compound) and identical(area, peaks[i].area)
+      (outcomes[i] == :measured(compound) or outcomes[i] == :confirmed(compound))
+        and identical(area, peaks[i].area)
     }
     :unresolved => any outcome in outcomes {
       outcome is :unresolved(_) and names(outcome, compound)
@@ -105,7 +107,7 @@ pub spec fn is_justified(cell: Cell, compound: Int, peaks: [Peak], outcomes: [Ou
 // one, whichever comes first.
 pub spec fn shows(cell: Cell, outcome: Outcome, peak: Peak) -> Bool {
   match outcome {
-    :measured(_) => cell is :measured(area) and identical(area, peak.area)
+    :measured(_) | :confirmed(_) => cell is :measured(area) and identical(area, peak.area)
     :unresolved(_) => cell is :unresolved
     :doubtful(_) => cell is :doubtful | :unresolved
     :unassigned | :uncorrected | :zero_area | :rejected => true

@@ -1,6 +1,6 @@
 // The compounds that the table has columns for, and when each is expected to arrive.
 import unicode
-import ./quantities { Area, Time }
+import ./quantities { Area, Time, format_time }
 import ./sheets { InvalidSheet, Row }
 
 // The table's first columns, which no compound can share a name with.
@@ -14,6 +14,8 @@ pub const unknown_prefix = "unknown_"
 pub type Role = reference(min_area: Area?) | analyte | unknown
 
 pub data Compound { name: Text, time: Time, role: Role }
+
+pub fn Compound.describe(self) -> Text { "{@name} ({format_time(@time)})" }
 
 pub fn Compound.is_reference(self) -> Bool { @role is :reference(_) }
 
@@ -62,6 +64,12 @@ pub fn Catalog.near(self, time: Time, reach: Time) -> List<Int> {
   }
 
   positions
+}
+
+// Returns the position of a compound that has to be in the catalog.
+pub fn Catalog.position(self, compound: Compound) -> Int {
+  @near(compound.time, 0).first_where(at => @compounds[at] == compound)
+    else panic("a compound never leaves the catalog")
 }
 
 fn parse_role(row: Row) -> Role {

@@ -54,11 +54,13 @@ type RunFiles = List<cli.File> where it.size > 0, "name at least one peak list"
 
 type Failure = bad_input(Text) | write_failed(Text)
 
+fn refusal(file: cli.File, problem: InvalidSheet) -> Failure {
+  :bad_input("{file.text()}: line {problem.line}: {problem.message}")
+}
+
 fn read_sheet<T: Owned>(file: cli.File, parse: fn(Str) -> T fails InvalidSheet) -> T {
   text = io.read_text(file.path()) catch e { fail Failure.bad_input("{e.unquoted()}") }
-  parse(text) catch e {
-    fail Failure.bad_input("{file.text()}: line {e.line}: {e.message}")
-  }
+  parse(text) catch e { fail refusal(file, e) }
 }
 
 fn read_runs(files: [cli.File]) -> List<Run> {
@@ -99,11 +101,15 @@ fn run(options: Options) {
     sources = read_sheet(file, text => verdicts.apply(text, sources, listed))
   }
 
-  results = batch.process(sources, listed, batch.Settings {
+  settings = batch.Settings {
     limits: references.Limits { drift: options.drift, stretch: options.stretch },
     tolerance: options.tolerance,
     min_runs: options.min_runs else unknowns.default_min_runs(options.runs.size),
-  })
+  }
+
+  results = batch.process(sources, listed, settings) catch e {
+    fail refusal(options.verdicts else panic("only a verdict is refused"), e)
+  }
 
   var findings = Report(results)
   if options.verdicts is not none { findings.add_verdicts(results) }

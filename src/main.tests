@@ -627,6 +627,50 @@ test "a mixed peak that wouldn't be measured is as without a verdict" with scena
   })
 }
 
+test "an annotated copy of the ledger confirms a merged peak as one compound" with scenarios {
+  with_tool(() => {
+    write_compounds(close_pair)
+    write_peaks("one", "2.20,1010 5.270,55.30 8.26,905")
+    write_file(
+      "verdicts.csv",
+      """
+        sample,line,time,area,corrected_time,status,compound,candidates,verdict
+        one,2,2.2,1010,2,measured,IS1,,
+        one,3,5.27,55.3,5.039604,unresolved,,B | C,C
+        one,4,8.26,905,8,measured,IS2,,
+
+        """,
+    )
+
+    expect review("one.csv") == review_summary("1 run, 3 peaks: 3", 1)
+    expect table_rows() == "one,0,1010,ND,ND,55.30,905"
+    expect has_line("peaks.csv", "one,3,5.270,55.30,5.039604,confirmed,C,")
+    expect has_line("report.txt", "  one, line 3: the peak at 5.270 is confirmed as C.")
+  })
+}
+
+test "a confirmed compound has no other candidate, whatever the tolerance says" with scenarios {
+  with_tool(() => {
+    write_compounds("IS1,2 A,3 IS2,8")
+    write_peaks("x", "2,1000 3,7 3.5,15 8,900")
+    write_verdicts("x,3.5,15,a")
+    expect review("x.csv") == review_summary("1 run, 4 peaks: 3", 1, unassigned: 1)
+    expect table_rows() == "x,0,1000,15,900"
+  })
+}
+
+test "a confirmed peak doesn't count toward an unknown, but one beside it does" with scenarios {
+  with_tool(() => {
+    write_compounds("IS1,2 A,3 IS2,8")
+    write_peaks("x", "2,1000 2.7,15 3.02,7 8,900")
+    write_peaks("y", "2,1001 2.7,16 3.02,8 8,901")
+    write_verdicts("x,2.7,15,A y,2.7,16,A")
+    expect review("x.csv y.csv").exit_code == 0
+    expect read_file("out/table.csv")?.contains(",IS1,A,unknown_3.02,IS2\n") == true
+    expect table_rows() == "x,0,1000,15,7,900 y,0,1001,16,8,901"
+  })
+}
+
 test "the report ends with the verdicts, in the ledger's order" with scenarios {
   with_tool(() => {
     write_verdicts("a,12,800,reject a,3.01,15,reject b,7.7,3,reject a,5,20,")
@@ -680,6 +724,58 @@ test "a verdict for a peak that has since changed is refused" with scenarios {
       "verdicts.csv: line 2: stale has no peak at 5.04 with an area of 55.3",
     )
     expect_refusal("--verdicts gone.csv stale.csv", "gone.csv: no such file or folder")
+  })
+}
+
+fn expect_verdict_refused(peaks: Str, rows: Str, message: Str) {
+  write_peaks("x", peaks)
+  write_verdicts(rows.words().map(row => "x,{row}").join(" "))
+  expect_refusal("--verdicts verdicts.csv x.csv", "verdicts.csv: {message}")
+}
+
+test "a peak isn't confirmed as a compound that it can't be" with scenarios {
+  with_tool(() => {
+    (rows, message) = each(
+      ("3.1,8,A 2.9,7,a", "line 3: this clashes with line 2: A is confirmed twice in x"),
+      ("3,0,A", "line 2: A is confirmed at a peak of area 0"),
+      ("2.499999,6,A", "line 2: the peak at 2.499999 is more than --drift from A (3)"),
+      ("3.500001,9,A", "line 2: the peak at 3.500001 is more than --drift from A (3)"),
+      (
+        "3.1,8,unknown_3.1",
+        `line 2: verdict is "unknown_3.1", but has to be a listed compound, ` + "reject or mixed",
+      ),
+    )
+
+    write_compounds(close_pair)
+    expect_verdict_refused("2,1000 2.499999,6 2.9,7 3,0 3.1,8 3.500001,9 8,900", rows, message)
+  })
+}
+
+test "a peak isn't confirmed where the drift is unknown" with scenarios {
+  with_tool(() => {
+    (listed, peaks, row, message) = each(
+      (
+        "IS1,2 A,3 IS2,5 B,5.25 IS3,8",
+        "2,1000 3,15 8,900",
+        "3,15,A",
+        "A (3) is in a stretch that's uncorrected for lack of a reference",
+      ),
+      (
+        "IS1,5 IS2,7 C,11.01",
+        "5,900 7,900 11,15",
+        "11,15,C",
+        "C (11.01) is beyond the references' reach",
+      ),
+      (
+        "IS1,5 IS2,7 C,11",
+        "5,900 7,900 11.2,15",
+        "11.2,15,C",
+        "the peak at 11.2 has no corrected time",
+      ),
+    )
+
+    write_compounds(listed)
+    expect_verdict_refused(peaks, row, "line 2: in x, {message}")
   })
 }
 

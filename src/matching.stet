@@ -8,6 +8,7 @@ import ./runs { Peak }
 // Each Int is a compound's position in the catalog.
 pub type Outcome =
   | measured(Int)
+  | confirmed(Int)         // The analyst says that it's this compound, and nothing else.
   | unresolved(List<Int>)  // It could be, or could cover, any of these.
   | doubtful(Int)          // It's a little too far away, or another peak has as good a claim.
   | unassigned             // It can't be any compound in the catalog.
@@ -20,13 +21,13 @@ pub fn Outcome.candidates(self) -> List<Int> {
   match self {
     :unresolved(several) => several
     :doubtful(only) => [only]
-    :measured(_) | :unassigned | :uncorrected | :zero_area | :rejected => []
+    :measured(_) | :confirmed(_) | :unassigned | :uncorrected | :zero_area | :rejected => []
   }
 }
 
 pub spec fn names(outcome: Outcome, compound: Int) -> Bool {
   match outcome {
-    :measured(only) | :doubtful(only) => only == compound
+    :measured(only) | :confirmed(only) | :doubtful(only) => only == compound
     :unresolved(several) => several.has(compound)
     :unassigned | :uncorrected | :zero_area | :rejected => false
   }
@@ -54,9 +55,19 @@ pub fn peak_spot(peak: Peak, correction: Correction) -> Spot? {
   if peak.is_open() { correction.spot(try correction.correct(peak.time)) } else { none }
 }
 
-fn compound_spots(catalog: Catalog, correction: Correction) -> List<Spot?> {
-  catalog.compounds.map(compound => {
-    if correction.covers(compound.time) { some(correction.spot(compound.time)) } else { none }
+// Returns the positions of the compounds that a verdict has given a peak.
+pub fn confirmed_compounds(peaks: [Peak], catalog: Catalog) -> Set<Int> {
+  Set.of(peaks.filter_map(peak => peak.confirmed().map(compound => catalog.position(compound))))
+}
+
+fn compound_spots(catalog: Catalog, correction: Correction, confirmed: Set<Int>) -> List<Spot?> {
+  List.filled_by(catalog.compounds.size, at => {
+    time = catalog.compounds[at].time
+    if correction.covers(time) and not confirmed.has(at) {
+      some(correction.spot(time))
+    } else {
+      none
+    }
   })
 }
 
@@ -64,18 +75,24 @@ fn compound_spots(catalog: Catalog, correction: Correction) -> List<Spot?> {
 // worked out from the same peaks, so that would only be the nearest-peak guess in disguise.
 pub fn find_partners(
   spots: [Spot?],
+  confirmed: Set<Int>,
   correction: Correction,
   catalog: Catalog,
   tolerance: Time,
 ) -> Partners {
   claim pairing.keeps_order(result)
-  claim pairing.all_fit(result, spots, compound_spots(catalog, correction), tolerance)
-  claim pairing.has_clear_pairs(result, spots, compound_spots(catalog, correction), tolerance)
+  claim pairing.all_fit(result, spots, compound_spots(catalog, correction, confirmed), tolerance)
+  claim pairing.has_clear_pairs(
+    result,
+    spots,
+    compound_spots(catalog, correction, confirmed),
+    tolerance,
+  )
   claim every each in result {
     if each is some(partner) { catalog.has_own_time(partner) }
   }
 
-  expected = compound_spots(catalog, correction)
+  expected = compound_spots(catalog, correction, confirmed)
   named = List.filled_by(expected.size, at => {
     if catalog.compounds[at].role is :unknown { none } else { expected[at] }
   })
@@ -239,7 +256,8 @@ pub fn match_peaks(
   }
 
   spots = peaks.map(peak => peak_spot(peak, correction))
-  partners = find_partners(spots, correction, catalog, tolerance)
+  confirmed = confirmed_compounds(peaks, catalog)
+  partners = find_partners(spots, confirmed, correction, catalog, tolerance)
 
   // The spots are in the peaks' order, so a clear match is a pair that `find_partners` has to make.
   prove every i in 0..peaks.size {
@@ -257,13 +275,13 @@ pub fn match_peaks(
       }
     }
   } by {
-    spec expected = compound_spots(catalog, correction)
+    spec expected = compound_spots(catalog, correction, confirmed)
     if spots[i] is some(spot) and expected[at] is some(place) {
       drift.shares_section(correction, spot.time, place.time)
     }
   }
 
-  paired = Set.of(partners.filter_map(partner => partner))
+  paired = Set.of(partners.filter_map(partner => partner)).union(confirmed)
   outcomes: List<Outcome> = List.filled_by(peaks.size, at => match spots[at] {
     some(spot) => judge(
       partners[at],
@@ -271,6 +289,7 @@ pub fn match_peaks(
         .filter(compound => not paired.has(compound)),
       peaks[at].is_mixed(),
     )
+    none if peaks[at].confirmed() is some(compound) => :confirmed(catalog.position(compound))
     none if peaks[at].is_rejected() => :rejected
     none if peaks[at].area.is_zero() => :zero_area
     none => :uncorrected

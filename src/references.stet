@@ -60,6 +60,7 @@ pub spec fn passes_for(peak: Peak, reference: Compound, limits: Limits) -> Bool 
   reference.time - limits.drift <= peak.time <= reference.time + limits.drift
     and peak.area.value != 0.0
     and not peak.is_rejected()
+    and peak.confirmed() is none
     and not (reference.role is :reference(some(least)) and peak.area.value < least.value)
 }
 

@@ -1,7 +1,7 @@
 // Tells the analyst what needs a second look.
 import ./batch { Batch, MatchedRun }
 import ./cells
-import ./compounds { Catalog, Compound }
+import ./compounds { Catalog }
 import ./matching { Outcome }
 import ./quantities { format_time }
 import ./references { Search }
@@ -11,12 +11,10 @@ data Section { title: Text, findings: List<Text> }
 
 pub type Report { totals: Text, sections: List<Section> }
 
-fn describe(compound: Compound) -> Text { "{compound.name} ({format_time(compound.time)})" }
-
 fn reference_problem(search: Search) -> Text? {
   claim (result is none) == (search.sighting is :found(_))
 
-  reference = describe(search.reference)
+  reference = search.reference.describe()
   match search.sighting {
     :found(_) => none
     :missing => "{reference} is missing"
@@ -24,7 +22,7 @@ fn reference_problem(search: Search) -> Text? {
     :uncertain(times) =>
       "{reference} could be at {times.map(time => format_time(time)).join(" or ")}"
     :lookalike(time, neighbor) =>
-      "{reference} at {format_time(time)} may be {describe(neighbor)} instead"
+      "{reference} at {format_time(time)} may be {neighbor.describe()} instead"
   }
 }
 
@@ -92,7 +90,7 @@ fn peak_findings(results: Batch, is_selected: fn(Outcome) -> Bool) -> List<Text>
 fn describe_peak(run: MatchedRun, at: Size, catalog: Catalog) -> Text {
   peak = run.source.peaks[at]
   corrected = run.correction.correct(peak.time) else panic("a peak with candidates was corrected")
-  candidates = run.outcomes[at].candidates().map(each => describe(catalog.compounds[each]))
+  candidates = run.outcomes[at].candidates().map(each => catalog.compounds[each].describe())
   doubt = match candidates {
     [only] if run.outcomes[at] is :unresolved(_) => "could cover {only} and another compound"
     [only] => "could be {only}"
@@ -108,6 +106,7 @@ fn name_peak(run: MatchedRun, peak: Peak) -> Text {
 
 fn describe_ruling(ruling: Ruling) -> Text {
   match ruling {
+    :confirmed(compound) => "confirmed as {compound.name}"
     :rejected => "rejected"
     :mixed => "mixed"
   }
@@ -121,7 +120,8 @@ fn verdict_findings(run: MatchedRun) -> List<Text> {
 
 fn totals(results: Batch) -> Text {
   peaks = results.runs.sum(run => run.outcomes.size).with_noun("peak", "peaks")
-  measured = results.runs.sum(run => run.outcomes.count(outcome => outcome is :measured(_)))
+  measured =
+    results.runs.sum(run => run.outcomes.count(outcome => outcome is :measured(_) | :confirmed(_)))
   unassigned = results.runs.sum(run => run.outcomes.count(outcome => outcome is :unassigned))
   runs = results.runs.size.with_noun("run", "runs")
   "{runs}, {peaks}: {measured.with_commas()} measured, "
@@ -144,7 +144,7 @@ pub fn Report.new(results: Batch) -> Report {
         title: "Doubtful matches",
         findings: peak_findings(results, outcome => outcome is :doubtful(_)),
       },
-      Section { title: "New unknowns", findings: results.discovered.map(each => describe(each)) },
+      Section { title: "New unknowns", findings: results.discovered.map(each => each.describe()) },
     ],
   }
 }

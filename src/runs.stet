@@ -1,9 +1,10 @@
 // A run is one sample's trip through the instrument, and has one peak list.
+import ./compounds { Compound }
 import ./quantities { Area, Time }
 import ./sheets
 
 // What the analyst says that a peak is.
-pub type Ruling = rejected | mixed
+pub type Ruling = confirmed(Compound) | rejected | mixed
 
 // `line` is in the file of verdicts.
 pub data Verdict { line: Size, ruling: Ruling }
@@ -11,12 +12,19 @@ pub data Verdict { line: Size, ruling: Ruling }
 // `line` and `time_text` are as in the source file, so that a peak can be traced back to it.
 pub data Peak { line: Size, time: Time, time_text: Text, area: Area, verdict: Verdict? = none }
 
+// Returns the compound that a verdict says this peak is.
+pub fn Peak.confirmed(self) -> read Compound? {
+  if @verdict is some(Verdict { ruling: :confirmed(compound), .. }) { compound } else { none }
+}
+
 pub fn Peak.is_rejected(self) -> Bool { @verdict is some(Verdict { ruling: :rejected, .. }) }
 
 pub fn Peak.is_mixed(self) -> Bool { @verdict is some(Verdict { ruling: :mixed, .. }) }
 
 // Whether it's left to the program to say which compound this peak is.
-pub fn Peak.is_open(self) -> Bool { not @area.is_zero() and not @is_rejected() }
+pub fn Peak.is_open(self) -> Bool {
+  not @area.is_zero() and not @is_rejected() and @confirmed() is none
+}
 
 pub type Run { pub readonly sample: Text, pub readonly peaks: List<Peak> }
   claim every i in 0..@peaks.size {

@@ -34,6 +34,7 @@ pub fn compound_table(results: Batch) -> Text {
 fn status(outcome: Outcome) -> Str {
   match outcome {
     :measured(_) => "measured"
+    :confirmed(_) => "confirmed"
     :unresolved(_) => "unresolved"
     :doubtful(_) => "doubtful"
     :unassigned => "unassigned"
@@ -50,18 +51,23 @@ data LedgerRow {
   area: Text,
   corrected_time: Text,
   status: Text,
-  compound: Text,  // Only a measured peak has one, so a query by compound finds no guesses.
+  compound: Text,  // Only a measured or confirmed peak has one, so a query finds no guesses.
   candidates: Text,
 }
 
 LedgerRow is csv.Csv
 
-// Only a measured peak has a compound, and only an unresolved or a doubtful one has candidates.
+// Only a measured or a confirmed peak has a compound, and only an unresolved or a doubtful one has
+// candidates.
 spec fn tells(row: LedgerRow, outcome: Outcome, catalog: Catalog) -> Bool {
   told = (row.status, row.compound, row.candidates)
   match outcome {
     :measured(own) => catalog.compounds.get(own) is some(compound)
       and row.status == "measured"
+      and row.compound == compound.name
+      and row.candidates == ""
+    :confirmed(own) => catalog.compounds.get(own) is some(compound)
+      and row.status == "confirmed"
       and row.compound == compound.name
       and row.candidates == ""
     :doubtful(only) => catalog.compounds.get(only) is some(compound)
@@ -99,7 +105,11 @@ fn ledger_rows(run: MatchedRun, catalog: Catalog) -> List<LedgerRow> {
       area: peak.area.text,
       corrected_time: run.correction.correct(peak.time).map(time => format_time(time)) else "",
       status: status(outcome),
-      compound: if outcome is :measured(own) { catalog.compounds[own].name } else { "" },
+      compound: if outcome is :measured(own) | :confirmed(own) {
+        catalog.compounds[own].name
+      } else {
+        ""
+      },
       candidates: outcome.candidates().map(each => catalog.compounds[each].name).join(" | "),
     }
   })

@@ -24,13 +24,14 @@ pub fn Strays.new(
   tolerance: Time,
 ) -> Strays {
   spots = peaks.map(peak => matching.peak_spot(peak, correction))
-  partners = matching.find_partners(spots, correction, listed, tolerance)
+  confirmed = matching.confirmed_compounds(peaks, listed)
+  partners = matching.find_partners(spots, confirmed, correction, listed, tolerance)
   var strays = Strays { times: [] }
   for at, spot in spots {
     if spot is some(unpaired) and partners[at] is none { strays.times.push(unpaired.time) }
   }
 
-  paired = Set.of(partners.filter_map(partner => partner))
+  paired = Set.of(partners.filter_map(partner => partner)).union(confirmed)
   for at, compound in listed.compounds {
     if not paired.has(at) {
       _ = strays.remove_nearest(compound.time, quantities.reach(tolerance))

@@ -10,7 +10,9 @@ fn parse_ruling(row: Row, named: Map<Text, Compound>) -> Ruling {
   ruling: Ruling = match key {
     "reject" => :rejected
     "mixed" => :mixed
-    else => fail row.invalid_cell("verdict", "reject or mixed")
+    else => return :confirmed(
+      named.get(key) else fail row.invalid_cell("verdict", "a listed compound, reject or mixed")
+    )
   }
 
   if named.get(key) is some(compound) {

@@ -10,7 +10,13 @@ fn placed(text: Str, compound: Str = "A") -> Text {
 
   apply(text, sources, listed)
     .flat_map(run => run.peaks.filter_map(peak => {
-      some("{run.sample}:{peak.line}={(try peak.verdict).ruling}")
+      word = match (try peak.verdict).ruling {
+        :confirmed(confirmed) => confirmed.name
+        :rejected => "rejected"
+        :mixed => "mixed"
+      }
+
+      some("{run.sample}:{peak.line}={word}")
     }))
     .join(" ")
 }
@@ -21,6 +27,8 @@ test "a row names its own sample's peak, by numbers and not by their spelling" {
   expect placed("{header}a,{each("3.1", "31e-1")},{each("15", "15.00")},REJECT") == "a:2=rejected"
   expect placed("{header}a,3.1,16,reject\nb ,3.1,15,reject") == "a:3=rejected b :2=rejected"
 }
+
+expect placed("{header}a,3.1,15,éTHER", compound: "Éther") == "a:2=Éther"
 
 test "other columns, and rows with an empty verdict, are ignored" {
   expect placed("Verdict,line,area,sample,time\n ,1,x,gone,y\nreject,99,900,a,2") == "a:4=rejected"
@@ -35,7 +43,7 @@ test "a row that doesn't name one peak and one verdict is refused" {
     ("a,7,4,reject", "a has 2 peaks at 7 with an area of 4"),
     ("a,2.0,9e2,reject", "the peak already has a verdict, on line 2"),
     ("a,,15,reject", `time is "", but has to be a number between -1e9 and 1e9`),
-    ("a,3.1,15,maybe", `verdict is "maybe", but has to be reject or mixed`),
+    ("a,3.1,15,maybe", `verdict is "maybe", but has to be a listed compound, reject or mixed`),
   )
 
   problem = placed("{header}a,2,900,reject\n{row}") catch e { "{e.line}: {e.message}" }
