@@ -39,6 +39,11 @@ pub fn Catalog.references(self) -> List<Compound> {
   @compounds.filter(compound => compound.is_reference())
 }
 
+pub fn Catalog.without(self, positions: Set<Int>) -> Catalog {
+  kept = List.filled_by(@compounds.size, at => at).filter(at => not positions.has(at))
+  Catalog(kept.map(at => @compounds[at]))
+}
+
 // No other compound is listed at the same time as this one.
 pub spec fn Catalog.has_own_time(self, at: Int) -> Bool {
   0 <= at < @compounds.size

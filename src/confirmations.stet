@@ -32,6 +32,26 @@ pub fn check_possible(run: Run, limits: Limits) {
 
     lines[compound.name] = line
   }
+
+  check_stretch(run, limits)
+}
+
+fn check_stretch(run: Run, limits: Limits) {
+  peaks = run.peaks.filter(peak => peak.confirmed()?.is_reference() == true)
+  for at, late in peaks {
+    some(Verdict { line, ruling: :confirmed(second) }) = late.verdict else continue
+    for early in peaks[..at] {
+      some(Verdict { line: other, ruling: :confirmed(first) }) = early.verdict else continue
+      if not references.fits_stretch(second.time - first.time, late.time - early.time, limits) {
+        fail clash(
+          line,
+          other,
+          "{first.describe()} at {early.time_text} and {second.describe()} "
+            + "at {late.time_text} don't fit --stretch",
+        )
+      }
+    }
+  }
 }
 
 // A verdict says what a peak is, but not how its run drifted.

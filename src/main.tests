@@ -671,6 +671,56 @@ test "a confirmed peak doesn't count toward an unknown, but one beside it does" 
   })
 }
 
+test "a verdict finds a reference that's too small, or that has a twin" with scenarios {
+  with_tool(() => {
+    write_compounds("IS1,2 A,3 IS2,5 B,5.25 IS3,8")
+    write_peaks("low", "2,1000 3,15 5.02,310 5.27,20 8,900")
+    write_peaks("twin", "2,1000 3,16 5.02,600 5.25,950 8,900")
+    write_verdicts("low,5.02,310,IS2 twin,5.25,950,B")
+    expect review("low.csv twin.csv") == review_summary("2 runs, 10 peaks: 10", 2)
+    expect table_rows() == "low,0,1000,15,310,20,900 twin,0,1000,16,600,950,900"
+    expect has_line("peaks.csv", "low,4,5.02,310,5,confirmed,IS2,")
+  })
+}
+
+test "a confirmed reference is found whatever it looks like, and corrects the drift"
+    with scenarios {
+  with_tool(() => {
+    write_compounds("IS1,2 A,2.3 B,5 IS2,8")
+    write_peaks("x", "2,700 2.3,1500 5.15,20 8,900")
+    write_verdicts("x,2.3,1500,IS1")
+    expect review("x.csv") == review_summary("1 run, 4 peaks: 3", 1, unassigned: 1)
+    expect table_rows() == "x,0,1500,ND,20,900"
+  })
+}
+
+test "references that agree with each other are lacking if they don't fit a confirmed one"
+    with scenarios {
+  with_tool(() => {
+    write_compounds("IS1,2 IS2,3 IS3,4 IS4,9")
+    write_peaks("x", "2,1000 3.3,900 4.3,800 9.3,700")
+    write_verdicts("x,2,1000,IS1")
+    expect review("x.csv").exit_code == 0
+    expect table_rows() == "x,2,1000,U,U,700"
+    expect read_file("out/report.txt")?.contains("IS2 (3) at 3.3 doesn't fit with the other")
+      == true
+  })
+}
+
+test "a reference's peak doesn't look like a neighbor that's confirmed at another" with scenarios {
+  with_tool(() => {
+    min_area = each("", "500")
+    write_file(
+      "known.csv",
+      "name,time,reference,min_area\nIS1,2,yes,{min_area}\nA,2.3,,\nIS2,8,yes,",
+    )
+    write_peaks("x", "2.25,1000 2.5,600 8,900")
+    write_verdicts("x,2.5,600,A")
+    expect review("x.csv") == review_summary("1 run, 3 peaks: 3", 1)
+    expect table_rows() == "x,0,1000,600,900"
+  })
+}
+
 test "the report ends with the verdicts, in the ledger's order" with scenarios {
   with_tool(() => {
     write_verdicts("a,12,800,reject a,3.01,15,reject b,7.7,3,reject a,5,20,")
@@ -748,6 +798,27 @@ test "a peak isn't confirmed as a compound that it can't be" with scenarios {
 
     write_compounds(close_pair)
     expect_verdict_refused("2,1000 2.499999,6 2.9,7 3,0 3.1,8 3.500001,9 8,900", rows, message)
+  })
+}
+
+test "two confirmed references have to fit --stretch" with scenarios {
+  with_tool(() => {
+    write_compounds("IS1,2 IS2,4 IS3,4")
+    peaks = "2,1 4.2,2 4.2,3 4.200001,4"
+    clash = "line 3: this clashes with line 2"
+    expect_verdict_refused(
+      peaks,
+      "4.200001,4,IS2 2,1,IS1",
+      "{clash}: IS1 (2) at 2 and IS2 (4) at 4.200001 don't fit --stretch",
+    )
+    expect_verdict_refused(
+      peaks,
+      "4.2,2,IS2 4.2,3,IS3",
+      "{clash}: IS2 (4) at 4.2 and IS3 (4) at 4.2 don't fit --stretch",
+    )
+
+    write_verdicts("x,4.2,2,IS2 x,2,1,IS1")
+    expect review("x.csv").exit_code == 0
   })
 }
 

@@ -55,11 +55,6 @@ pub fn peak_spot(peak: Peak, correction: Correction) -> Spot? {
   if peak.is_open() { correction.spot(try correction.correct(peak.time)) } else { none }
 }
 
-// Returns the positions of the compounds that a verdict has given a peak.
-pub fn confirmed_compounds(peaks: [Peak], catalog: Catalog) -> Set<Int> {
-  Set.of(peaks.filter_map(peak => peak.confirmed().map(compound => catalog.position(compound))))
-}
-
 fn compound_spots(catalog: Catalog, correction: Correction, confirmed: Set<Int>) -> List<Spot?> {
   List.filled_by(catalog.compounds.size, at => {
     time = catalog.compounds[at].time
@@ -256,7 +251,7 @@ pub fn match_peaks(
   }
 
   spots = peaks.map(peak => peak_spot(peak, correction))
-  confirmed = confirmed_compounds(peaks, catalog)
+  confirmed = runs.confirmed_positions(peaks, catalog)
   partners = find_partners(spots, confirmed, correction, catalog, tolerance)
 
   // The spots are in the peaks' order, so a clear match is a pair that `find_partners` has to make.

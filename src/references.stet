@@ -3,7 +3,7 @@
 // A wrong choice here would shift every other peak, so nothing is picked for being the nearest or
 // the largest. A chain is a choice of peaks for some of the references that one smooth drift could
 // explain. A reference is found only if all the longest chains give it the same peak, both with and
-// without the references that turn out to be lacking.
+// without the references that turn out to be lacking. One that a verdict confirms needs no search.
 import ./compounds { Catalog, Compound }
 import ./quantities { Time }
 import ./runs { Peak }
@@ -55,18 +55,20 @@ spec fn are_outermost(searches: [Search], first: Search, last: Search) -> Bool {
   }
 }
 
-// Whether a peak is near enough, and large enough, to be a reference.
+// Whether a peak is near enough, and large enough, to be a reference, unless its verdict settles
+// it.
 pub spec fn passes_for(peak: Peak, reference: Compound, limits: Limits) -> Bool {
+  if peak.confirmed() is some(compound) { return compound == reference }
   reference.time - limits.drift <= peak.time <= reference.time + limits.drift
     and peak.area.value != 0.0
     and not peak.is_rejected()
-    and peak.confirmed() is none
     and not (reference.role is :reference(some(least)) and peak.area.value < least.value)
 }
 
-data Candidate { reference: Size, expected: Time, observed: Time }
+data Candidate { reference: Size, expected: Time, observed: Time, is_confirmed: Bool = false }
 
 fn could_be(peak: Peak, reference: Compound, limits: Limits) -> Bool {
+  if peak.confirmed() is some(compound) { return compound == reference }
   if reference.role is :reference(some(least)) and peak.area.value < least.value { return false }
   peak.is_open() and (peak.time - reference.time).abs() <= limits.drift
 }
@@ -90,7 +92,12 @@ fn find_candidates(references: [Compound], peaks: [Peak], limits: Limits) -> Lis
   for at, reference in references {
     for peak in peaks {
       if could_be(peak, reference, limits) {
-        candidates.push(Candidate { reference: at, expected: reference.time, observed: peak.time })
+        candidates.push(Candidate {
+          reference: at,
+          expected: reference.time,
+          observed: peak.time,
+          is_confirmed: peak.confirmed() is not none,
+        })
       }
     }
   }
@@ -98,10 +105,14 @@ fn find_candidates(references: [Compound], peaks: [Peak], limits: Limits) -> Lis
   candidates
 }
 
+// Each gap is the time from one reference to another.
+pub fn fits_stretch(expected_gap: Time, observed_gap: Time, limits: Limits) -> Bool {
+  change = (observed_gap - expected_gap).abs()
+  expected_gap != 0 and change * 100 <= expected_gap.abs() * limits.stretch
+}
+
 fn fit_together(a: Candidate, b: Candidate, limits: Limits) -> Bool {
-  expected_gap = (b.expected - a.expected).abs()
-  change = ((b.observed - b.expected) - (a.observed - a.expected)).abs()
-  expected_gap > 0 and change * 100 <= expected_gap * limits.stretch
+  fits_stretch(b.expected - a.expected, b.observed - a.observed, limits)
 }
 
 // Returns the length of the longest chain that ends at each candidate.
@@ -145,7 +156,7 @@ fn agreed_candidates(candidates: [Candidate], limits: Limits) -> List<Candidate>
 
 // If a reference is missing, a neighbor's peak may be alone in its window. So the peak is refused
 // if it looks like that neighbor's, going by the drift of the nearest other reference.
-fn confirm(
+fn check_neighbors(
   chosen: Candidate,
   agreed: [Candidate],
   reference: Compound,
@@ -237,11 +248,20 @@ fn search_among(
 ) -> List<Search> {
   claim rests_on(result, candidates, references)
 
-  agreed = agreed_candidates(candidates, limits)
+  confirmed = candidates.filter(each => each.is_confirmed)
+  fitting = candidates.filter(each => {
+    each.is_confirmed or confirmed.all(other => fit_together(other, each, limits))
+  })
+
+  agreed = agreed_candidates(fitting, limits)
   List.filled_by(references.size, at => {
+    if confirmed.first_where(each => each.reference == at) is some(given) {
+      return Search { reference: references[at], sighting: :found(given.observed) }
+    }
+
     nearby = candidates.filter(each => each.reference == at).map(each => each.observed)
     sighting: Sighting = match agreed.first_where(each => each.reference == at) {
-      some(chosen) => confirm(chosen, agreed, references[at], listed, tolerance)
+      some(chosen) => check_neighbors(chosen, agreed, references[at], listed, tolerance)
       none if nearby.is_empty() => :missing
       none => :uncertain(nearby)
     }
@@ -272,7 +292,10 @@ pub fn locate(listed: Catalog, peaks: [Peak], limits: Limits, tolerance: Time) -
 
   references = listed.references()
   candidates = find_candidates(references, peaks, limits)
-  var searches = search_among(candidates, references, listed, limits, tolerance)
+
+  // A confirmed compound has its peak, so no other is taken for it.
+  neighbors = listed.without(runs.confirmed_positions(peaks, listed))
+  var searches = search_among(candidates, references, neighbors, limits, tolerance)
 
   // A lacking reference's candidates may be anything, so they mustn't vouch for another's peak. The
   // others have to be found again without them, which can leave more lacking.
@@ -283,7 +306,7 @@ pub fn locate(listed: Catalog, peaks: [Peak], limits: Limits, tolerance: Time) -
     trusted = candidates.filter(each => searches[each.reference].is_found())
     if trusted.size == used_count { return searches }
     used_count = trusted.size
-    again = search_among(trusted, references, listed, limits, tolerance)
+    again = search_among(trusted, references, neighbors, limits, tolerance)
     searches = List.filled_by(references.size, at => {
       if searches[at].is_found() { again[at] } else { searches[at] }
     })

@@ -1,5 +1,5 @@
 // A run is one sample's trip through the instrument, and has one peak list.
-import ./compounds { Compound }
+import ./compounds { Catalog, Compound }
 import ./quantities { Area, Time }
 import ./sheets
 
@@ -24,6 +24,11 @@ pub fn Peak.is_mixed(self) -> Bool { @verdict is some(Verdict { ruling: :mixed, 
 // Whether it's left to the program to say which compound this peak is.
 pub fn Peak.is_open(self) -> Bool {
   not @area.is_zero() and not @is_rejected() and @confirmed() is none
+}
+
+// Returns the positions of the compounds that a verdict has given a peak.
+pub fn confirmed_positions(peaks: [Peak], catalog: Catalog) -> Set<Int> {
+  Set.of(peaks.filter_map(peak => peak.confirmed().map(compound => catalog.position(compound))))
 }
 
 pub type Run { pub readonly sample: Text, pub readonly peaks: List<Peak> }

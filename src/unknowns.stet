@@ -24,7 +24,7 @@ pub fn Strays.new(
   tolerance: Time,
 ) -> Strays {
   spots = peaks.map(peak => matching.peak_spot(peak, correction))
-  confirmed = matching.confirmed_compounds(peaks, listed)
+  confirmed = runs.confirmed_positions(peaks, listed)
   partners = matching.find_partners(spots, confirmed, correction, listed, tolerance)
   var strays = Strays { times: [] }
   for at, spot in spots {
