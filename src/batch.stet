@@ -213,7 +213,11 @@ pub fn process(sources: [Run], listed: Catalog, settings: Settings) -> Batch {
   // listed compound's peak, or pass for a missing reference.
   Columns { catalog, discovered, survey } = add_unknowns(sources, listed, settings)
   corrections = survey.searches.map(each => Correction(each, settings.tolerance))
-  for at, run in sources { confirmations.check_corrected(run, corrections[at]) }
+  for at, run in sources {
+    confirmations.check_order(run, survey.searches[at])
+    confirmations.check_corrected(run, corrections[at])
+  }
+
   matched = List.filled_by(sources.size, at => MatchedRun {
     source: sources[at],
     searches: survey.searches[at],

@@ -1,20 +1,35 @@
 // Refuses a verdict that confirms a peak as a compound that it can't be.
+import ./compounds { Compound }
 import ./drift { Correction }
-import ./references { Limits }
+import ./quantities { Time, format_time }
+import ./references { Limits, Search }
 import ./runs { Run, Verdict }
 import ./sheets { InvalidSheet }
 
-// The later of two verdicts is the one that's refused.
-fn clash(line: Size, other_line: Size, reason: Str) -> InvalidSheet {
-  InvalidSheet {
-    line: max(line, other_line),
-    message: "this clashes with line {min(line, other_line)}: {reason}",
+// A confirmed peak, with its verdict's line, or a reference that was found without one.
+data Landmark { observed: Time, compound: Compound, line: Size? }
+
+fn Landmark.describe(self) -> Text { "{@compound.describe()} at {format_time(@observed)}" }
+
+fn confirmed_peaks(run: Run) -> List<Landmark> {
+  run.peaks.filter_map(peak => {
+    some(Verdict { line, ruling: :confirmed(compound) }) = peak.verdict else return none
+    some(Landmark { observed: peak.time, compound, line })
+  })
+}
+
+// Refuses the later of two verdicts, or the one that's at odds with a reference.
+fn clash(a: Landmark, b: Landmark, problem: Str) -> InvalidSheet {
+  reason = "{a.describe()} and {b.describe()} {problem}"
+  match [a.line, b.line].filter_map(line => line).sorted() {
+    [other, line] => InvalidSheet { line, message: "this clashes with line {other}: {reason}" }
+    [line] => InvalidSheet { line, message: reason }
+    else => panic("the references that were found without a verdict agree")
   }
 }
 
 // Checks all that doesn't depend on which references are found.
 pub fn check_possible(run: Run, limits: Limits) {
-  var lines = Map<Text, Size>()
   for peak in run.peaks {
     some(Verdict { line, ruling: :confirmed(compound) }) = peak.verdict else continue
     if peak.area.is_zero() {
@@ -25,32 +40,49 @@ pub fn check_possible(run: Run, limits: Limits) {
       message = "the peak at {peak.time_text} is more than --drift from {compound.describe()}"
       fail InvalidSheet { line, message }
     }
-
-    if lines.get(compound.name) is some(other) {
-      fail clash(line, other, "{compound.name} is confirmed twice in {run.sample}")
-    }
-
-    lines[compound.name] = line
   }
 
-  check_stretch(run, limits)
+  confirmed = confirmed_peaks(run)
+  check_once_each(confirmed)
+  check_stretch(confirmed, limits)
 }
 
-fn check_stretch(run: Run, limits: Limits) {
-  peaks = run.peaks.filter(peak => peak.confirmed()?.is_reference() == true)
-  for at, late in peaks {
-    some(Verdict { line, ruling: :confirmed(second) }) = late.verdict else continue
-    for early in peaks[..at] {
-      some(Verdict { line: other, ruling: :confirmed(first) }) = early.verdict else continue
-      if not references.fits_stretch(second.time - first.time, late.time - early.time, limits) {
-        fail clash(
-          line,
-          other,
-          "{first.describe()} at {early.time_text} and {second.describe()} "
-            + "at {late.time_text} don't fit --stretch",
-        )
+fn check_once_each(confirmed: [Landmark]) {
+  var positions = Map<Text, Int>()
+  for at, each in confirmed {
+    if positions.get(each.compound.name) is some(other) {
+      fail clash(confirmed[other], each, "confirm one compound twice")
+    }
+
+    positions[each.compound.name] = at
+  }
+}
+
+fn check_stretch(confirmed: [Landmark], limits: Limits) {
+  anchors = confirmed.filter(each => each.compound.is_reference())
+  for at, late in anchors {
+    for early in anchors[..at] {
+      expected_gap = late.compound.time - early.compound.time
+      if not references.fits_stretch(expected_gap, late.observed - early.observed, limits) {
+        fail clash(early, late, "don't fit --stretch")
       }
     }
+  }
+}
+
+pub fn check_order(run: Run, searches: [Search]) {
+  confirmed = confirmed_peaks(run)
+  found = searches.filter_map(search => {
+    :found(observed) = search.sighting else return none
+    if confirmed.any(each => each.compound == search.reference) { return none }
+    some(Landmark { observed, compound: search.reference, line: none })
+  })
+
+  landmarks = (confirmed + found).sorted_by(each => (each.observed, each.compound.time))
+  for at in 1..landmarks.size {
+    early = landmarks[at - 1]
+    late = landmarks[at]
+    if early.compound.time > late.compound.time { fail clash(early, late, "are out of order") }
   }
 }
 

@@ -721,6 +721,37 @@ test "a reference's peak doesn't look like a neighbor that's confirmed at anothe
   })
 }
 
+test "a peak can be doubtful across a confirmed one, but isn't paired" with scenarios {
+  with_tool(() => {
+    (late, verdict, row) =
+      each(("5.07", "5.07,12,B", "12,DOUBTFUL"), ("5.05", "5.04,11,C", "DOUBTFUL,11"))
+
+    write_compounds(close_pair)
+    write_peaks("across", "2,1000 5.04,11 {late},12 8,900")
+    write_verdicts("across,{verdict}")
+    expect review("across.csv") == review_summary("1 run, 4 peaks: 3", 1, doubtful: 1)
+    expect table_rows() == "across,0,1000,ND,{row},900"
+  })
+}
+
+test "equal times reverse nothing, and settle no order" with scenarios {
+  with_tool(() => {
+    (listed, peaks, rows, cells) = each(
+      ("B,5 C,5.08", "5.04,11 5.04,12", "x,5.04,11,C x,5.04,12,B", "12,11"),
+      ("B,5 C,5.08", "5.04,11 5.04,12", "x,5.04,11,C", "12,11"),
+      ("B,5 C,5", "4.98,11 5.02,12", "x,4.98,11,C x,5.02,12,B", "12,11"),
+      ("B,5 C,5", "4.98,11 5.02,12", "x,4.98,11,B", "11,DOUBTFUL"),
+      ("A,2", "2,11", "x,2,11,A", "11"),
+    )
+
+    write_compounds("IS1,2 {listed} IS2,8")
+    write_peaks("x", "2,1000 {peaks} 8,900")
+    write_verdicts(rows)
+    expect review("x.csv").exit_code == 0
+    expect table_rows() == "x,0,1000,{cells},900"
+  })
+}
+
 test "the report ends with the verdicts, in the ledger's order" with scenarios {
   with_tool(() => {
     write_verdicts("a,12,800,reject a,3.01,15,reject b,7.7,3,reject a,5,20,")
@@ -786,7 +817,10 @@ fn expect_verdict_refused(peaks: Str, rows: Str, message: Str) {
 test "a peak isn't confirmed as a compound that it can't be" with scenarios {
   with_tool(() => {
     (rows, message) = each(
-      ("3.1,8,A 2.9,7,a", "line 3: this clashes with line 2: A is confirmed twice in x"),
+      (
+        "3.1,8,A 2.9,7,a",
+        "line 3: this clashes with line 2: A (3) at 2.9 and A (3) at 3.1 confirm one compound twice",
+      ),
       ("3,0,A", "line 2: A is confirmed at a peak of area 0"),
       ("2.499999,6,A", "line 2: the peak at 2.499999 is more than --drift from A (3)"),
       ("3.500001,9,A", "line 2: the peak at 3.500001 is more than --drift from A (3)"),
@@ -819,6 +853,19 @@ test "two confirmed references have to fit --stretch" with scenarios {
 
     write_verdicts("x,4.2,2,IS2 x,2,1,IS1")
     expect review("x.csv").exit_code == 0
+  })
+}
+
+test "verdicts can't reverse a run's order, or cross a found reference" with scenarios {
+  with_tool(() => {
+    (rows, message) = each(
+      ("5,20,C 5.08,30,B", "line 3: this clashes with line 2: C (5.08) at 5 and B (5) at 5.08"),
+      ("5,20,B 8.1,7,D", "line 3: IS2 (8) at 8 and D (7.9) at 8.1"),
+      ("8.1,7,D 8,900,IS2", "line 3: this clashes with line 2: IS2 (8) at 8 and D (7.9) at 8.1"),
+    )
+
+    write_compounds("{close_pair} D,7.9")
+    expect_verdict_refused("2,1000 5,20 5.08,30 8,900 8.1,7", rows, "{message} are out of order")
   })
 }
 

@@ -43,7 +43,7 @@ pub spec fn measures_alone(outcomes: [Outcome]) -> Bool {
 }
 
 // Returns none for a peak that can't be matched.
-pub fn peak_spot(peak: Peak, correction: Correction) -> Spot? {
+fn peak_spot(peak: Peak, correction: Correction) -> Spot? {
   // The claims about matching place a peak by this function, so it has to be the corrected time.
   claim result?.time
     == if peak.area.value == 0.0 or peak.is_rejected() {
@@ -53,6 +53,24 @@ pub fn peak_spot(peak: Peak, correction: Correction) -> Spot? {
     }
 
   if peak.is_open() { correction.spot(try correction.correct(peak.time)) } else { none }
+}
+
+// Places each peak, and keeps it from being paired across a confirmed one. A peak at a confirmed
+// one's very time is on neither side of it.
+pub fn peak_spots(peaks: [Peak], correction: Correction) -> List<Spot?> {
+  // Each pair is a confirmed peak's time and its compound's.
+  pins =
+    peaks.filter_map(peak => peak.confirmed().map(compound => (peak.time, compound.time))).sorted()
+  peaks.map(peak => {
+    spot = try peak_spot(peak, correction)
+    earlier = pins.partition_point(pin => pin.0 < peak.time) - 1
+    later = pins.partition_point(pin => pin.0 <= peak.time)
+    some(Spot {
+      ..spot,
+      after: pins.get(earlier).map(pin => pin.1),
+      before: pins.get(later).map(pin => pin.1),
+    })
+  })
 }
 
 fn compound_spots(catalog: Catalog, correction: Correction, confirmed: Set<Int>) -> List<Spot?> {
@@ -250,7 +268,7 @@ pub fn match_peaks(
       and (result[i] is :uncorrected) == (peak.is_open() and correction.correct(peak.time) is none)
   }
 
-  spots = peaks.map(peak => peak_spot(peak, correction))
+  spots = peak_spots(peaks, correction)
   confirmed = runs.confirmed_positions(peaks, catalog)
   partners = find_partners(spots, confirmed, correction, catalog, tolerance)
 

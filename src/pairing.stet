@@ -5,7 +5,15 @@ import ./quantities { Time }
 
 // Where a peak or a compound is, on the corrected scale. The references that were found cut a run
 // into sections, and each is a section by itself, so nothing is ever paired across a reference.
-pub data Spot { section: Int, time: Time }
+// The confirmed peaks around a peak only leave it the compounds strictly between `after` and
+// `before`.
+pub data Spot { section: Int, time: Time, after: Time? = none, before: Time? = none }
+
+// Whether pairing these two would cross no confirmed peak.
+pub spec fn stays_between(peak: Spot, compound: Spot) -> Bool {
+  not (peak.after is some(low) and compound.time <= low)
+    and not (peak.before is some(high) and compound.time >= high)
+}
 
 // For each peak, the position of its compound.
 pub type Partners = List<Int?>
@@ -18,7 +26,7 @@ pub spec fn keeps_order(partners: [Int?]) -> Bool {
   }
 }
 
-// Each partner is a compound within the tolerance of its peak.
+// Each partner is a compound within the tolerance of its peak, and not across a confirmed one.
 pub spec fn all_fit(partners: [Int?], peaks: [Spot?], compounds: [Spot?], tolerance: Time) -> Bool {
   partners.size == peaks.size and every at in 0..peaks.size {
     if partners[at] is some(partner) {
@@ -26,6 +34,7 @@ pub spec fn all_fit(partners: [Int?], peaks: [Spot?], compounds: [Spot?], tolera
         and peaks[at] is some(peak)
         and compounds[partner] is some(compound)
         and -tolerance <= peak.time - compound.time <= tolerance
+        and stays_between(peak, compound)
     }
   }
 }
@@ -57,6 +66,7 @@ pub spec fn is_clear_pair(
     and compounds.get(j) is some(some(compound))
     and peak.section == compound.section
     and -tolerance <= peak.time - compound.time <= tolerance
+    and stays_between(peak, compound)
     and others_keep_away(peaks, i, compound.time, tolerance)
     and others_keep_away(compounds, j, peak.time, tolerance)
 }
@@ -85,8 +95,21 @@ pub spec fn has_clear_pairs(
   }
 }
 
+// Whether a compound is too early or too late for a peak.
+type Fit = too_early | fitting | too_late
+
+fn compare(peak: Spot, compound: Spot, tolerance: Time) -> Fit {
+  if peak.section != compound.section or (peak.time - compound.time).abs() > tolerance {
+    return if peak.time < compound.time { :too_late } else { :too_early }
+  }
+
+  if peak.after is some(low) and compound.time <= low { return :too_early }
+  if peak.before is some(high) and compound.time >= high { return :too_late }
+  :fitting
+}
+
 pub fn fits(peak: Spot, compound: Spot, tolerance: Time) -> Bool {
-  peak.section == compound.section and (peak.time - compound.time).abs() <= tolerance
+  compare(peak, compound, tolerance) is :fitting
 }
 
 // Makes as many pairs as order allows, each as early as it can be.
@@ -112,14 +135,14 @@ fn earliest_partners(peaks: [Spot?], compounds: [Spot?], tolerance: Time) -> Par
     match (peaks[at], compounds[next]) {
       (none, _) => at += 1
       (_, none) => next += 1
-      (some(peak), some(compound)) => if fits(peak, compound, tolerance) {
-        partners[at] = next
-        at += 1
-        next += 1
-      } else if peak.time < compound.time {
-        at += 1
-      } else {
-        next += 1
+      (some(peak), some(compound)) => match compare(peak, compound, tolerance) {
+        :fitting => {
+          partners[at] = next
+          at += 1
+          next += 1
+        }
+        :too_late => at += 1
+        :too_early => next += 1
       }
     }
   }
@@ -127,11 +150,18 @@ fn earliest_partners(peaks: [Spot?], compounds: [Spot?], tolerance: Time) -> Par
   partners
 }
 
+spec fn are_opposite(a: Time?, b: Time?) -> Bool {
+  if a is some(x) { b is some(y) and x.units == -y.units } else { b is none }
+}
+
 spec fn are_mirrored(spots: [Spot?], images: [Spot?]) -> Bool {
   images.size == spots.size and every at in 0..spots.size {
     match spots[spots.size - 1 - at] {
-      some(spot) =>
-        images[at] is some(image) and image.section == spot.section and image.time == -spot.time
+      some(spot) => images[at] is some(image)
+        and image.section == spot.section
+        and image.time == -spot.time
+        and are_opposite(image.after, spot.before)
+        and are_opposite(image.before, spot.after)
       none => images[at] is none
     }
   }
@@ -140,7 +170,12 @@ spec fn are_mirrored(spots: [Spot?], images: [Spot?]) -> Bool {
 fn mirrored(spots: [Spot?]) -> List<Spot?> {
   claim are_mirrored(spots, result)
 
-  spots.reversed().map(each => each.map(spot => Spot { ..spot, time: -spot.time }))
+  spots.reversed().map(each => each.map(spot => Spot {
+    section: spot.section,
+    time: -spot.time,
+    after: spot.before.map(time => -time),
+    before: spot.after.map(time => -time),
+  }))
 }
 
 // Things that arrive at the same time have no order, so order can't tell them apart.

@@ -30,7 +30,10 @@ fn all_pairings(peaks: [Spot?], compounds: [Spot?], at: Int, next: Int) -> List<
   var choices: Partners = [none]
   for other in next..compounds.size {
     if peaks[at] is some(a) and compounds[other] is some(b) {
-      if a.section == b.section and -2 <= a.time - b.time <= 2 { choices.push(other) }
+      is_between = (a.after else -99) < b.time < (a.before else 99)
+      if a.section == b.section and -2 <= a.time - b.time <= 2 and is_between {
+        choices.push(other)
+      }
     }
   }
 
@@ -47,8 +50,23 @@ fn spots_at(steps: [Step]) -> List<Spot?> {
   })
 }
 
-test "agrees with trying every pairing" (peak_steps: List<Step>, compound_steps: List<Step>) {
-  peaks = spots_at(peak_steps)
+// Each pair in `confirmed` has a peak's time and a compound's, which are then put in order.
+fn fenced(spots: [Spot?], confirmed: [(Step, Step)]) -> List<Spot?> {
+  observed = confirmed.map(pair => Time(pair.0)).sorted()
+  listed = confirmed.map(pair => Time(pair.1)).sorted()
+  spots.map(each => each.map(spot => Spot {
+    ..spot,
+    after: listed[..observed.count(time => time < spot.time)].max(),
+    before: listed[observed.count(time => time <= spot.time)..].min(),
+  }))
+}
+
+test "agrees with trying every pairing" (
+  peak_steps: List<Step>,
+  compound_steps: List<Step>,
+  confirmed: List<(Step, Step)>,
+) {
+  peaks = fenced(spots_at(peak_steps), confirmed.first_items(each(0, 1, 3)))
   compounds = spots_at(compound_steps)
   var fullest = all_pairings(peaks, compounds, 0, 0)
   most = fullest.map(pairing => pairing.count(each => each is not none)).max()

@@ -23,7 +23,7 @@ pub fn Strays.new(
   listed: Catalog,
   tolerance: Time,
 ) -> Strays {
-  spots = peaks.map(peak => matching.peak_spot(peak, correction))
+  spots = matching.peak_spots(peaks, correction)
   confirmed = runs.confirmed_positions(peaks, listed)
   partners = matching.find_partners(spots, confirmed, correction, listed, tolerance)
   var strays = Strays { times: [] }
