@@ -2,7 +2,7 @@
 import ./compounds { Catalog }
 import ./drift { Correction }
 import ./matching { Outcome, measures_alone, names }
-import ./quantities { Area }
+import ./quantities { Area, Time }
 import ./runs { Peak }
 
 pub type Cell = measured(Area) | not_detected | unresolved | doubtful | uncorrected
@@ -28,6 +28,12 @@ pub fn Cell.text(self) -> Str {
   }
 }
 
+// Whether the found references' line would put a peak within reach of a listed time.
+pub spec fn may_be(peak: Peak, expected: Time, correction: Correction) -> Bool {
+  correction.project(peak.time) is some(time)
+    and -correction.margin <= time - expected <= correction.margin
+}
+
 // Returns a cell for each compound, from the outcome of each peak.
 pub fn from_outcomes(
   peaks: [Peak],
@@ -40,7 +46,12 @@ pub fn from_outcomes(
   claim every at in 0..result.size { is_justified(result[at], at, peaks, outcomes) }
   claim every at, compound in catalog.compounds {
     if result[at] is :not_detected | :uncorrected {
-      (result[at] is :not_detected) == correction.covers(compound.time)
+      (result[at] is :not_detected)
+        == (correction.covers(compound.time)
+          and not correction.lacks_reference_at(compound.time)
+          and every i, peak in peaks {
+            not (outcomes[i] is :uncorrected and may_be(peak, compound.time, correction))
+          })
     }
   }
 
@@ -53,8 +64,17 @@ pub fn from_outcomes(
   }
 
   var cells: List<Cell> = catalog.compounds.map(compound => {
-    if correction.covers(compound.time) { :not_detected } else { :uncorrected }
+    is_known = correction.covers(compound.time) and not correction.lacks_reference_at(compound.time)
+    if is_known { :not_detected } else { :uncorrected }
   })
+
+  // A peak just inside an uncorrected stretch could be a compound just outside it. The reference
+  // between them names that compound too, unless it's confirmed.
+  for i, outcome in outcomes {
+    if outcome is :uncorrected and correction.project(peaks[i].time) is some(time) {
+      for at in catalog.near(time, correction.margin) { cells[at] = :uncorrected }
+    }
+  }
 
   for i, outcome in outcomes {
     invariant every at in 0..cells.size { is_justified(cells[at], at, peaks, outcomes[..i]) }

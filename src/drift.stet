@@ -10,7 +10,7 @@ data Anchor { observed: Time, expected: Time }
 
 // `lacking` has the listed time of each reference that wasn't found. `margin` is how far
 // beyond the references' reach a peak is still corrected.
-pub type Correction { anchors: List<Anchor>, lacking: List<Time>, margin: Time }
+pub type Correction { anchors: List<Anchor>, lacking: List<Time>, pub readonly margin: Time }
   where every i in 1..anchors.size {
     anchors[i - 1].observed < anchors[i].observed and anchors[i - 1].expected < anchors[i].expected
   }
@@ -81,6 +81,9 @@ fn Correction.reaches(self, time: Time, margin: Time) -> Bool {
 // Whether this run can say anything about a compound that's expected at `time`.
 pub fn Correction.covers(self, time: Time) -> Bool { @is_shielded(time) and @reaches(time, 0) }
 
+// Such a time is only covered if a found reference is listed at it too.
+pub fn Correction.lacks_reference_at(self, time: Time) -> Bool { @lacking.has(time) }
+
 // Whether the lacking references leave the drift at `time` known. It isn't from a lacking reference
 // to the nearest found one on each side, or to the run's end if there's none.
 pub fn Correction.is_shielded(self, time: Time) -> Bool {
@@ -119,6 +122,18 @@ pub fn Correction.correct(self, observed: Time) -> Time? {
 pub fn Correction.estimate(self, observed: Time) -> Time? {
   claim if result is some(time) { @is_shielded(time) }
   claim if not @anchors.is_empty() and @lacking.is_empty() { result is not none }
+  claim match @project(observed) {
+    some(time) => if @is_shielded(time) { result == time } else { result is none }
+    none => result is none
+  }
+
+  time = try @project(observed)
+  if @is_shielded(time) { time } else { none }
+}
+
+// Where the found references' line puts a peak, even in a stretch that a lacking one cuts off.
+pub fn Correction.project(self, observed: Time) -> Time? {
+  claim (result is none) == @anchors.is_empty()
   claim every anchor in @anchors {
     if observed == anchor.observed { result == anchor.expected }
   }
@@ -158,7 +173,7 @@ pub fn Correction.estimate(self, observed: Time) -> Time? {
   first = try @anchors.first()
   last = try @anchors.last()
   next = @anchors.partition_point(anchor => anchor.observed <= observed)
-  time = if @anchors.size == 1 {
+  if @anchors.size == 1 {
     observed + (first.expected - first.observed)
   } else if 0 < next < @anchors.size {
     along_line(@anchors[next - 1], @anchors[next], observed)
@@ -166,8 +181,6 @@ pub fn Correction.estimate(self, observed: Time) -> Time? {
     // The longest baseline gives the steadiest slope to extend.
     along_line(first, last, observed)
   }
-
-  if @is_shielded(time) { time } else { none }
 }
 
 // Correction never reverses two peaks, though rounding may give them the same time.

@@ -752,6 +752,36 @@ test "equal times reverse nothing, and settle no order" with scenarios {
   })
 }
 
+test "a compound beside a confirmed reference isn't ND if an uncorrected peak could be it"
+    with scenarios {
+  with_tool(() => {
+    (peak, rejection, cell) = each(
+      ("2.25,15", "", "U"),
+      ("2.250001,15", "", "ND"),
+      ("2.25,15", "x,2.25,15,reject", "ND"),
+      ("2.25,0", "", "ND"),
+    )
+
+    write_compounds("A,1.95 IS1,2 IS2,5 IS3,8")
+    write_peaks("x", "2.2,1000 {peak} 8.2,900")
+    write_verdicts("x,2.2,1000,IS1 {rejection}")
+    expect review("x.csv").exit_code == 0
+    expect table_rows() == "x,1,{cell},1000,U,900"
+    expect read_file("out/report.txt")?.contains("reach") == false
+  })
+}
+
+test "a lacking reference at a confirmed one's time has no area, and isn't ND" with scenarios {
+  with_tool(() => {
+    (peak, cell) = each(("", "U"), ("2.3,800", "U"), ("2,800", "DOUBTFUL"))
+    write_compounds("IS1,2 IS2,2 IS3,8")
+    write_peaks("x", "2,1000 8,900 {peak}")
+    write_verdicts("x,2,1000,IS1")
+    expect review("x.csv").exit_code == 0
+    expect table_rows() == "x,1,1000,{cell},900"
+  })
+}
+
 test "the report ends with the verdicts, in the ledger's order" with scenarios {
   with_tool(() => {
     write_verdicts("a,12,800,reject a,3.01,15,reject b,7.7,3,reject a,5,20,")

@@ -76,7 +76,9 @@ pub fn peak_spots(peaks: [Peak], correction: Correction) -> List<Spot?> {
 fn compound_spots(catalog: Catalog, correction: Correction, confirmed: Set<Int>) -> List<Spot?> {
   List.filled_by(catalog.compounds.size, at => {
     time = catalog.compounds[at].time
-    if correction.covers(time) and not confirmed.has(at) {
+    if correction.covers(time)
+        and not correction.lacks_reference_at(time)
+        and not confirmed.has(at) {
       some(correction.spot(time))
     } else {
       none

@@ -57,7 +57,8 @@ fn short_reach(run: MatchedRun, catalog: Catalog) -> Text? {
   (low, high) = try run.correction.reach()
   row = cells.from_outcomes(run.source.peaks, run.outcomes, run.correction, catalog)
   has_lost_cell = any at, cell in row {
-    cell is :uncorrected and run.correction.is_shielded(catalog.compounds[at].time)
+    time = catalog.compounds[at].time
+    cell is :uncorrected and run.correction.is_shielded(time) and not run.correction.covers(time)
   }
 
   has_lost_peak = any at, peak in run.source.peaks {
