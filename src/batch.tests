@@ -3,6 +3,7 @@ import csv
 import random
 import ./report
 import ./tables
+import ./verdicts
 
 type Sheet = List<List<Text>>
 
@@ -104,13 +105,20 @@ fn findings_for(ledger: Sheet, status: Str, verb: Str, listed: Sheet) -> List<Te
   times = Map.of(listed, row => (row[0], row[1]))
   ledger.filter(row => row[5] == status).map(row => {
     candidates = row[7].split_text(" | ").map(name => "{name} ({times[name]})").join(" and ")
-    "{row[0]}, line {row[1]}: the peak at {row[2]} (corrected to {row[4]}) {verb} {candidates}."
+    more = if status == "unresolved" and not row[7].has('|') { " and another compound" } else { "" }
+    place = "{row[0]}, line {row[1]}: the peak at {row[2]} (corrected to {row[4]})"
+    "{place} {verb} {candidates}{more}."
   })
 }
 
+fn has_area(peak: [Text]) -> Bool { peak[5] == "measured" or peak[5] == "confirmed" }
+
 // The report, the table and the ledger are written apart, and have to tell the same story.
 fn expect_outputs_agree(known: Str, peak_lists: [Text]) {
-  results = process(samples(peak_lists), compounds.parse(known), usual)
+  expect_results_agree(process(samples(peak_lists), compounds.parse(known), usual))
+}
+
+fn expect_results_agree(results: Batch) {
   (rows, ledger) = sheets_of(results)
   listed = csv.rows(tables.compound_list(results.catalog), ',')
   text = report.Report(results).full_text()
@@ -135,7 +143,7 @@ fn expect_outputs_agree(known: Str, peak_lists: [Text]) {
 
   expect counts == flawed.map(row => "{row[0]},{row[1]}")
 
-  measured = ledger.count(row => row[5] == "measured").with_commas()
+  measured = ledger.count(row => has_area(row)).with_commas()
   unassigned = ledger.count(row => row[5] == "unassigned").with_commas()
   expect text.lines()[0].ends_with(
     "{(ledger.size - 1).with_noun("peak", "peaks")}: {measured} measured, "
@@ -149,7 +157,7 @@ fn expect_outputs_agree(known: Str, peak_lists: [Text]) {
       naming = peaks.filter(peak => peak[6] == name or peak[7].split_text(" | ").has(name))
       expect match naming.map(peak => peak[5]) {
         [] => row[column] == "ND" or row[column] == "UNCORRECTED"
-        ["measured"] => row[column] == naming[0][3]
+        ["measured"] | ["confirmed"] => row[column] == naming[0][3]
         else => row[column]
           == if naming.any(peak => peak[5] == "unresolved") { "UNRESOLVED" } else { "DOUBTFUL" }
       }
@@ -712,5 +720,196 @@ test "the order of the rows in the list, or in a peak list, changes no cell" (se
     rng.shuffle(edit listed)
     rng.shuffle(edit peaks)
     expect cells_by_name(listed, peaks) == expected
+  }
+}
+
+// Each row is a verdict's sample, time, area and word.
+fn reviewed(known: Str, peak_lists: [Text], rows: Sheet) -> Batch {
+  listed = compounds.parse(known)
+  text = "sample,time,area,verdict\n" + rows.map(row => "{row.join(",")}\n").join("")
+  process(verdicts.apply(text, samples(peak_lists), listed), listed, usual)
+}
+
+data Review { known: Text, peak_lists: List<Text>, rows: Sheet }
+
+// Compounds and peaks crowd and tie around three references, which are sometimes lacking. Each peak
+// has its own area, and a verdict can name any compound from the same crowd.
+fn invent_review(edit rng: random.Rng) -> Review {
+  var known = "name,time,reference,min_area\n"
+  crowds = [2000, 4000, 6000]
+  sizes = crowds.map(_ => 1 + rng.below(4))
+  for crowd, center in crowds {
+    known.add("C{crowd}_0,{thousandths(center)},yes,500\n")
+    for at in 1..sizes[crowd] {
+      columns = if rng.below(10) == 0 { "yes," } else { "no," }
+      known.add("C{crowd}_{at},{thousandths(center + 40 * (rng.below(9) - 4))},{columns}\n")
+    }
+  }
+
+  var peak_lists = List<Text>(), rows: Sheet = []
+  for run in 0..1 + rng.below(3) {
+    var text = "time,area\n"
+    for crowd, center in crowds {
+      for at in 0..1 + rng.below(4) {
+        if rng.below(8) == 0 { continue }
+        offset = if at == 0 { 0 } else { 20 * (rng.below(17) - 8) }
+        time = "{thousandths(center + 100 * run + offset)}"
+        area = "{(if at == 0 { 900 } else { 10 }) + 10 * crowd + at}"
+        text.add("{time},{area}\n")
+        name = "C{crowd}_{if at == 0 { 0 } else { rng.below(sizes[crowd]) }}"
+        words: List<Text> = ["reject", "mixed", name, name]
+        if words.get(rng.below(12)) is some(word) { rows.push(["{run}", time, area, word]) }
+      }
+    }
+
+    peak_lists.push(text)
+  }
+
+  Review { known, peak_lists, rows }
+}
+
+// Returns reviews that are accepted. Like an analyst, it drops each verdict that's refused.
+fn accepted_reviews(seed: u64) -> List<Review> {
+  var rng = random.new(seed)
+  List.filled_by(10, _ => {
+    var review = invent_review(edit rng)
+    loop {
+      _ = review.results() catch e {
+        refused = review.rows.remove(e.line - 2)
+        expect refused[3].starts_with("C")
+        continue
+      }
+
+      return review
+    }
+  })
+}
+
+fn Review.results(self) -> Batch { reviewed(@known, @peak_lists, @rows) }
+
+fn time_in(cell: Str) -> Time {
+  quantities.parse_time(cell) else panic("the cell has a time")
+}
+
+test "every verdict is obeyed, and none loses a peak or reverses a run" (seed: u64) {
+  for review in accepted_reviews(seed) {
+    results = review.results()
+    expect_results_agree(results)
+    (rows, ledger) = sheets_of(results)
+    expect ledger.map(peak => peak[..4].join(","))
+      == outputs(review.known, review.peak_lists).1.map(peak => peak[..4].join(","))
+
+    for verdict in review.rows {
+      peak = ledger.first_where(each => each[0] == verdict[0] and each[3] == verdict[2])
+        else panic("no peak is lost")
+      row = rows.first_where(each => each[0] == verdict[0]) else panic("no run is lost")
+      columns = List.filled_by(row.size, at => at)[2..].filter(at => row[at] == verdict[2])
+      if verdict[3].starts_with("C") {
+        expect peak[5..].join(",") == "confirmed,{verdict[3]}," and peak[4] != ""
+        expect columns.map(at => rows[0][at]) == [verdict[3]]
+      } else {
+        expect columns.is_empty() and (peak[5] == "rejected") == (verdict[3] == "reject")
+      }
+    }
+
+    listed = Map.of(results.catalog.compounds, compound => (compound.name, compound.time))
+    for _, peaks in ledger.filter(peak => has_area(peak)).group_by(peak => peak[0]) {
+      expect peaks.all(early => peaks.all(late => {
+        time_in(early[2]) >= time_in(late[2]) or listed[early[6]] <= listed[late[6]]
+      }))
+    }
+  }
+}
+
+test "the rules still cover what the verdicts leave open" (seed: u64) {
+  for review in accepted_reviews(seed) {
+    results = review.results()
+    (rows, ledger) = sheets_of(results)
+    open = ledger[1..].filter(peak => peak[5] != "confirmed" and peak[5] != "rejected")
+    for run, row in rows[1..] {
+      for at, compound in results.catalog.compounds {
+        cell = row[2 + at]
+        is_lacking = results.runs[run].searches.any(search => {
+          search.reference == compound and not search.is_found()
+        })
+
+        if is_lacking { expect cell.to_float() is none and cell != "ND" }
+        for peak in open.filter(each => each[0] == row[0] and each[4] != "") {
+          if (time_in(peak[4]) - compound.time).abs() > 0.1 { continue }
+          expect cell != "ND"
+          if peak[5] == "measured" and peak[6] != compound.name {
+            expect cell.to_float() is not none or cell == "UNRESOLVED"
+          }
+        }
+      }
+    }
+
+    unassigned = open.filter(peak => peak[5] == "unassigned")
+    expect unassigned.all(a => unassigned.all(b => {
+      a[0] == b[0] or (time_in(a[4]) - time_in(b[4])).abs() > usual.tolerance
+    }))
+  }
+}
+
+test "a rerun with the same verdicts in any order, and their list, has the same results" (
+  seed: u64,
+) {
+  var rng = random.new(seed)
+  for review in accepted_reviews(seed) {
+    first = review.results()
+    var rows = copy review.rows
+    rng.shuffle(edit rows)
+    second = reviewed(tables.compound_list(first.catalog), review.peak_lists, rows)
+    expect second.discovered.is_empty() and sheets_of(second) == sheets_of(first)
+  }
+}
+
+test "a rejected peak is like a zero, and a mixed one only loses its measurement" (seed: u64) {
+  for review in accepted_reviews(seed) {
+    var peak_lists = copy review.peak_lists
+    for row in review.rows.filter(each => each[3] == "reject") {
+      run = row[0].to_int() else panic("a sample is named for its position")
+      peak_lists[run] = peak_lists[run].replace("\n{row[1]},{row[2]}\n", "\n{row[1]},0\n")
+    }
+
+    confirming = review.rows.filter(row => row[3].starts_with("C"))
+    plain = sheets_of(reviewed(review.known, peak_lists, confirming)).1
+    for at, peak in sheets_of(review.results()).1 {
+      word =
+        review.rows.first_where(row => row[0] == peak[0] and row[2] == peak[3]).map(row => row[3])
+      expect peak[4..].join(",")
+        == if word == "reject" {
+          "{plain[at][4]},rejected,,"
+        } else if word == "mixed" and plain[at][5] == "measured" {
+          "{plain[at][4]},unresolved,,{plain[at][6]}"
+        } else {
+          plain[at][4..].join(",")
+        }
+    }
+  }
+}
+
+test "true verdicts on a drifting instrument are accepted, and make no cell false" (seed: u64) {
+  var rng = random.new(seed)
+  truths = invent_compounds(edit rng).filter(truth => truth.is_listed)
+  var known = "name,time,reference\nIS1,2,yes\nIS2,15,yes\n"
+  for at, truth in truths { known.add("C{at},{thousandths(truth.time)},\n") }
+  peak_lists = List.filled_by(run_count, run => invent_peak_list(truths, run, edit rng))
+
+  // A merged peak's area ends in twice its run's number, so the first run's could pass for pure.
+  var rows: Sheet = []
+  for run in 1..run_count {
+    for peak in csv.rows(peak_lists[run], ',')[1..] {
+      if peak[1] == "1" or rng.below(2) == 0 { continue }
+      pure = truths.find_where(truth => truth.areas[run] == peak[1].to_int())
+      rows.push(["{run}", peak[0], peak[1], pure.map(at => "C{at}") else "mixed"])
+    }
+  }
+
+  for run, row in sheets_of(reviewed(known, peak_lists, rows)).0[1..] {
+    for at, truth in truths {
+      true_cell = truth.areas[run].map(amount => "{amount}") else "ND"
+      expect row[3 + at] == true_cell or row[3 + at] == "UNRESOLVED"
+    }
   }
 }

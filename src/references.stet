@@ -115,6 +115,14 @@ fn fit_together(a: Candidate, b: Candidate, limits: Limits) -> Bool {
   fits_stretch(b.expected - a.expected, b.observed - a.observed, limits)
 }
 
+// Every longest chain of the candidates that are left has all of the confirmed ones.
+fn fitting_confirmed(candidates: [Candidate], limits: Limits) -> List<Candidate> {
+  confirmed = candidates.filter(each => each.is_confirmed)
+  candidates.filter(each => {
+    each.is_confirmed or confirmed.all(other => fit_together(other, each, limits))
+  })
+}
+
 // Returns the length of the longest chain that ends at each candidate.
 fn chain_lengths(candidates: [Candidate], limits: Limits) -> List<Int> {
   var lengths = List<Int>()
@@ -249,11 +257,7 @@ fn search_among(
   claim rests_on(result, candidates, references)
 
   confirmed = candidates.filter(each => each.is_confirmed)
-  fitting = candidates.filter(each => {
-    each.is_confirmed or confirmed.all(other => fit_together(other, each, limits))
-  })
-
-  agreed = agreed_candidates(fitting, limits)
+  agreed = agreed_candidates(fitting_confirmed(candidates, limits), limits)
   List.filled_by(references.size, at => {
     if confirmed.first_where(each => each.reference == at) is some(given) {
       return Search { reference: references[at], sighting: :found(given.observed) }

@@ -96,13 +96,16 @@ test "halfway between a reference and an analyte, a peak looks like the earlier 
 
 type Tenths = Int where 0 <= it <= 20
 
-test "agrees with trying every subset" (points: List<(Tenths, Tenths)>) {
+test "agrees with trying every subset" (points: List<(Tenths, Tenths)>, choice: u8) {
   sorted = points.first_items(8).sorted()
-  candidates = sorted.map(((place, shift)) => Candidate {
+  var candidates = sorted.map(((place, shift)) => Candidate {
     reference: place,
     expected: Time(place),
     observed: Time(place) + Time.units(shift * 100_000),
   })
+
+  confirmed: Int? = if each(false, true) and sorted.size > 0 { choice % sorted.size } else { none }
+  if confirmed is some(at) { candidates[at].is_confirmed = true }
 
   var chains = List<List<Int>>()
   for mask in 0..(1 << sorted.size) {
@@ -112,12 +115,12 @@ test "agrees with trying every subset" (points: List<(Tenths, Tenths)>) {
       i >= j or (gap > 0 and (sorted[j].1 - sorted[i].1).abs() <= gap)
     }))
 
-    if is_chain { chains.push(chosen) }
+    if is_chain and not (confirmed is some(at) and not chosen.has(at)) { chains.push(chosen) }
   }
 
   longest = chains.map(chain => chain.size).max()
   chains.retain(chain => chain.size == longest)
-  expect agreed_candidates(candidates, usual)
+  expect agreed_candidates(fitting_confirmed(candidates, usual), usual)
     == chains[0].filter(at => chains.all(chain => chain.has(at))).map(at => candidates[at])
 }
 
