@@ -116,12 +116,13 @@ pub fn find_partners(
   among_named = pairing.certain_partners(spots, named, tolerance)
   List.filled_by(spots.size, at => {
     partner = try among_all[at]
+    if among_named[at] == partner { return some(partner) }
     spot = try spots[at]
     fits_a_named_one = catalog.near(spot.time, tolerance).any(other => {
       named[other] is some(place) and pairing.fits(spot, place, tolerance)
     })
 
-    if among_named[at] == partner or not fits_a_named_one { some(partner) } else { none }
+    if fits_a_named_one { none } else { some(partner) }
   })
 }
 
@@ -296,7 +297,7 @@ pub fn match_peaks(
     }
   }
 
-  paired = Set.of(partners.filter_map(partner => partner)).union(confirmed)
+  paired = Set.of(partners.filter_map(partner => partner) + confirmed.keys())
   outcomes: List<Outcome> = List.filled_by(peaks.size, at => match spots[at] {
     some(spot) => judge(
       partners[at],

@@ -298,7 +298,8 @@ pub fn locate(listed: Catalog, peaks: [Peak], limits: Limits, tolerance: Time) -
   candidates = find_candidates(references, peaks, limits)
 
   // A confirmed compound has its peak, so no other is taken for it.
-  neighbors = listed.without(runs.confirmed_positions(peaks, listed))
+  confirmed = runs.confirmed_positions(peaks, listed)
+  neighbors = if confirmed.is_empty() { listed } else { listed.without(confirmed) }
   var searches = search_among(candidates, references, neighbors, limits, tolerance)
 
   // A lacking reference's candidates may be anything, so they mustn't vouch for another's peak. The

@@ -9,8 +9,15 @@ pub type Ruling = confirmed(Compound) | rejected | mixed
 // `line` is in the file of verdicts.
 pub data Verdict { line: Size, ruling: Ruling }
 
-// `line` and `time_text` are as in the source file, so that a peak can be traced back to it.
-pub data Peak { line: Size, time: Time, time_text: Text, area: Area, verdict: Verdict? = none }
+// `line` and `time_text` are as in the source file, so that a peak can be traced back to it. Few
+// peaks have a verdict, so it's kept behind a pointer.
+pub data Peak {
+  line: Size,
+  time: Time,
+  time_text: Text,
+  area: Area,
+  verdict: Frozen<Verdict>? = none,
+}
 
 // Returns the compound that a verdict says this peak is.
 pub fn Peak.confirmed(self) -> read Compound? {
@@ -49,7 +56,9 @@ pub fn Run.find_peaks(self, time: Time, area: Area) -> List<Int> {
   List.filled_by(end - first, at => first + at).filter(at => @peaks[at].area.value == area.value)
 }
 
-pub fn Run.give_verdict(edit self, at: Int, verdict: Verdict) { @peaks[at].verdict = verdict }
+pub fn Run.give_verdict(edit self, at: Int, verdict: Verdict) {
+  @peaks[at].verdict = Frozen.of(verdict)
+}
 
 pub fn parse(sample: Str, text: Str) -> Run {
   peaks = sheets.read_rows(text, ["time", "area"]).map(row => Peak {

@@ -31,7 +31,7 @@ pub fn Strays.new(
     if spot is some(unpaired) and partners[at] is none { strays.times.push(unpaired.time) }
   }
 
-  paired = Set.of(partners.filter_map(partner => partner)).union(confirmed)
+  paired = Set.of(partners.filter_map(partner => partner) + confirmed.keys())
   for at, compound in listed.compounds {
     if not paired.has(at) {
       _ = strays.remove_nearest(compound.time, quantities.reach(tolerance))
