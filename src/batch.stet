@@ -1,6 +1,4 @@
 // Takes a batch of runs through each stage of the work.
-part proofs/batch
-
 import ./cells
 import ./compounds { Catalog, Compound }
 import ./confirmations
@@ -86,8 +84,30 @@ fn add_unknowns(sources: [Run], listed: Catalog, settings: Settings) -> Columns 
   }
 }
 
+fn match_run(source: Run, searches: [Search], catalog: Catalog, tolerance: Time) -> MatchedRun {
+  claim if runs.confirms_nothing(source.peaks) { succeeds }
+  claim if succeeds {
+    identical(result.source, source)
+      and identical(result.searches, searches)
+      and identical(result.correction, Correction(searches, tolerance))
+      and result.outcomes
+        == matching.match_peaks(source.peaks, result.correction, catalog, tolerance)
+  }
+
+  claim if succeeds { confirmations.are_corrected(source.peaks, result.correction) }
+
+  correction = Correction(searches, tolerance)
+  confirmations.check_order(source, searches)
+  confirmations.check_corrected(source, correction)
+  outcomes = matching.match_peaks(source.peaks, correction, catalog, tolerance)
+  MatchedRun { source, searches, correction, outcomes }
+}
+
 // Fails with the line of a verdict that can't be obeyed.
 pub fn process(sources: [Run], listed: Catalog, settings: Settings) -> Batch {
+  // A batch is only refused over a confirmed peak.
+  claim succeeds or any run in sources { not runs.confirms_nothing(run.peaks) }
+
   // No run is lost, and no peak is changed.
   claim if succeeds { result.runs.size == sources.size }
   claim if succeeds {
@@ -138,6 +158,44 @@ pub fn process(sources: [Run], listed: Catalog, settings: Settings) -> Batch {
           if run.outcomes[i] is :measured(a) and run.outcomes[j] is :measured(b) {
             early.time >= late.time or a < b
           }
+        }
+      }
+    }
+  }
+
+  // No verdict reverses that order.
+  claim if succeeds {
+    every run in result.runs {
+      every i, early in run.source.peaks {
+        every j, late in run.source.peaks {
+          if run.outcomes[i] is :measured(a) | :confirmed(a)
+              and run.outcomes[j] is :measured(b) | :confirmed(b) {
+            early.time >= late.time
+              or result.catalog.compounds[a].time <= result.catalog.compounds[b].time
+          }
+        }
+      }
+    }
+  }
+
+  // Every verdict is obeyed in the table.
+  claim if succeeds {
+    every run in result.runs {
+      if cells.from_outcomes(
+        run.source.peaks, run.outcomes, run.correction, result.catalog,
+      ) returns row {
+        cells.obeys_verdicts(row, run.source.peaks, run.outcomes, result.catalog)
+      }
+    }
+  }
+
+  // A confirmed peak is within the drift of its compound, and has a corrected time.
+  claim if succeeds {
+    every run in result.runs {
+      every peak in run.source.peaks {
+        if peak.confirmed() is some(compound) {
+          -settings.limits.drift <= peak.time - compound.time <= settings.limits.drift
+            and run.correction.correct(peak.time) is not none
         }
       }
     }
@@ -207,40 +265,48 @@ pub fn process(sources: [Run], listed: Catalog, settings: Settings) -> Batch {
     }
   }
 
-  for run in sources { confirmations.check_possible(run, settings.limits) }
+  // A confirmed reference is never lacking, and is found at its own peak.
+  claim if succeeds {
+    every run in result.runs {
+      every search in run.searches {
+        every peak in run.source.peaks {
+          if peak.is_confirmed_as(search.reference) { search.sighting == :found(peak.time) }
+        }
+      }
+    }
+  }
+
+  for at, run in sources {
+    invariant every done in sources[..at] {
+      confirmations.are_possible(done.peaks, settings.limits)
+    }
+
+    confirmations.check_possible(run, settings.limits)
+  }
 
   // The unknowns join the catalog before anything is decided, since one of them can hide in a
   // listed compound's peak, or pass for a missing reference.
   Columns { catalog, discovered, survey } = add_unknowns(sources, listed, settings)
-  corrections = survey.searches.map(each => Correction(each, settings.tolerance))
-  for at, run in sources {
-    confirmations.check_order(run, survey.searches[at])
-    confirmations.check_corrected(run, corrections[at])
-  }
-
-  matched = List.filled_by(sources.size, at => MatchedRun {
-    source: sources[at],
-    searches: survey.searches[at],
-    correction: corrections[at],
-    outcomes: matching.match_peaks(sources[at].peaks, corrections[at], catalog, settings.tolerance),
+  matched = List.filled_by(sources.size, at => {
+    match_run(sources[at], survey.searches[at], catalog, settings.tolerance)
   })
 
   prove every run in matched {
-    every own in 0..catalog.compounds.size {
-      if catalog.has_own_time(own) {
-        has_one_search_at_most(run.searches, catalog.compounds[own].time)
-      }
-    }
-  } by {
-    untied_column_has_one_search(run.searches, catalog, own)
+    confirmations.are_possible(run.source.peaks, settings.limits)
   }
 
   prove every run in matched {
-    every outcome in run.outcomes {
-      if outcome is :measured(own) {
-        catalog.has_own_time(own)
-          and not is_drift_unknown(run.searches, catalog.compounds[own].time)
-          and has_one_search_at_most(run.searches, catalog.compounds[own].time)
+    confirmations.are_corrected(run.source.peaks, run.correction)
+  }
+
+  prove every run in matched { matching.measures_alone(run.outcomes) }
+  prove every run in matched {
+    every i, peak in run.source.peaks {
+      if run.outcomes[i] is :measured(own) | :confirmed(own) {
+        peak.area.value != 0.0
+          and 0 <= own < catalog.compounds.size
+          and run.correction.covers(catalog.compounds[own].time)
+          and (peak.verdict is none or peak.is_confirmed_as(catalog.compounds[own]))
       }
     }
   }
@@ -249,6 +315,7 @@ pub fn process(sources: [Run], listed: Catalog, settings: Settings) -> Batch {
 }
 
 // A batch that's run again with the catalog that it gave has the same results, and no new unknown.
+// That its verdicts are accepted again is only tested.
 pub proof fn second_batch_agrees(sources: [Run], listed: Catalog, settings: Settings) {
   claim if process(sources, listed, settings) returns first
       and process(sources, first.catalog, settings) returns second {

@@ -34,6 +34,61 @@ pub spec fn may_be(peak: Peak, expected: Time, correction: Correction) -> Bool {
     and -correction.margin <= time - expected <= correction.margin
 }
 
+// Whether a compound that no peak names is known to be absent.
+pub spec fn can_rule_out(
+  expected: Time,
+  peaks: [Peak],
+  outcomes: [Outcome],
+  correction: Correction,
+) -> Bool {
+  correction.covers(expected)
+    and not correction.lacks_reference_at(expected)
+    and every i in 0..min(peaks.size, outcomes.size) {
+      not (outcomes[i] is :uncorrected and may_be(peaks[i], expected, correction))
+    }
+}
+
+// Returns what each compound's cell says if no peak names it.
+fn empty_cells(
+  peaks: [Peak],
+  outcomes: [Outcome],
+  correction: Correction,
+  catalog: Catalog,
+) -> List<Cell> {
+  require outcomes.size == peaks.size
+  claim result.size == catalog.compounds.size
+  claim every at, compound in catalog.compounds {
+    if can_rule_out(compound.time, peaks, outcomes, correction) {
+      result[at] is :not_detected
+    } else {
+      result[at] is :uncorrected
+    }
+  }
+
+  var cells: List<Cell> = catalog.compounds.map(compound => {
+    is_known = correction.covers(compound.time) and not correction.lacks_reference_at(compound.time)
+    if is_known { :not_detected } else { :uncorrected }
+  })
+
+  // A peak just inside an uncorrected stretch could be a compound just outside it. The reference
+  // between them names that compound too, unless it's confirmed.
+  for i, outcome in outcomes {
+    invariant every at, compound in catalog.compounds {
+      if can_rule_out(compound.time, peaks[..i], outcomes[..i], correction) {
+        cells[at] is :not_detected
+      } else {
+        cells[at] is :uncorrected
+      }
+    }
+
+    if outcome is :uncorrected and correction.project(peaks[i].time) is some(time) {
+      mark(edit cells, catalog.near(time, correction.margin), :uncorrected)
+    }
+  }
+
+  cells
+}
+
 // Returns a cell for each compound, from the outcome of each peak.
 pub fn from_outcomes(
   peaks: [Peak],
@@ -46,12 +101,7 @@ pub fn from_outcomes(
   claim every at in 0..result.size { is_justified(result[at], at, peaks, outcomes) }
   claim every at, compound in catalog.compounds {
     if result[at] is :not_detected | :uncorrected {
-      (result[at] is :not_detected)
-        == (correction.covers(compound.time)
-          and not correction.lacks_reference_at(compound.time)
-          and every i, peak in peaks {
-            not (outcomes[i] is :uncorrected and may_be(peak, compound.time, correction))
-          })
+      (result[at] is :not_detected) == can_rule_out(compound.time, peaks, outcomes, correction)
     }
   }
 
@@ -63,19 +113,7 @@ pub fn from_outcomes(
     }
   }
 
-  var cells: List<Cell> = catalog.compounds.map(compound => {
-    is_known = correction.covers(compound.time) and not correction.lacks_reference_at(compound.time)
-    if is_known { :not_detected } else { :uncorrected }
-  })
-
-  // A peak just inside an uncorrected stretch could be a compound just outside it. The reference
-  // between them names that compound too, unless it's confirmed.
-  for i, outcome in outcomes {
-    if outcome is :uncorrected and correction.project(peaks[i].time) is some(time) {
-      for at in catalog.near(time, correction.margin) { cells[at] = :uncorrected }
-    }
-  }
-
+  var cells = empty_cells(peaks, outcomes, correction, catalog)
   for i, outcome in outcomes {
     invariant every at in 0..cells.size { is_justified(cells[at], at, peaks, outcomes[..i]) }
     invariant if measures_alone(outcomes) {
@@ -89,7 +127,7 @@ pub fn from_outcomes(
     match outcome {
       :measured(at) | :confirmed(at) => cells[at] = :measured(peaks[i].area)
       :doubtful(at) => if cells[at] is not :unresolved { cells[at] = :doubtful }
-      :unresolved(several) => mark_unresolved(edit cells, several)
+      :unresolved(several) => mark(edit cells, several, :unresolved)
       :unassigned | :uncorrected | :zero_area | :rejected => {}
     }
   }
@@ -97,13 +135,13 @@ pub fn from_outcomes(
   cells
 }
 
-fn mark_unresolved(edit cells: List<Cell>, several: [Int]) {
+fn mark(edit cells: List<Cell>, several: [Int], word: Cell) {
   claim cells.size == (old cells).size
   claim every at, cell in cells {
-    if several.has(at) { cell is :unresolved } else { identical(cell, (old cells)[at]) }
+    if several.has(at) { identical(cell, word) } else { identical(cell, (old cells)[at]) }
   }
 
-  for at in several { cells[at] = :unresolved }
+  for at in several { cells[at] = word }
 }
 
 // An area is the whole area of a peak that was measured or confirmed as this compound. A cell is
@@ -132,4 +170,30 @@ pub spec fn shows(cell: Cell, outcome: Outcome, peak: Peak) -> Bool {
     :doubtful(_) => cell is :doubtful | :unresolved
     :unassigned | :uncorrected | :zero_area | :rejected => true
   }
+}
+
+// A confirmed peak's whole area is in its compound's cell. Every area is that of a peak which has
+// no verdict, or is confirmed as that very compound.
+pub spec fn obeys_verdicts(
+  row: [Cell],
+  peaks: [Peak],
+  outcomes: [Outcome],
+  catalog: Catalog,
+) -> Bool {
+  row.size == catalog.compounds.size
+    and outcomes.size == peaks.size
+    and (every i, peak in peaks {
+      peak.confirmed() is none
+        or (outcomes[i] is :confirmed(at)
+          and 0 <= at < row.size
+          and peak.is_confirmed_as(catalog.compounds[at])
+          and shows(row[at], outcomes[i], peak))
+    })
+    and every at, compound in catalog.compounds {
+      if row[at] is :measured(area) {
+        any peak in peaks {
+          identical(area, peak.area) and (peak.verdict is none or peak.is_confirmed_as(compound))
+        }
+      }
+    }
 }

@@ -40,14 +40,19 @@ pub fn Catalog.references(self) -> List<Compound> {
 }
 
 pub fn Catalog.without(self, positions: Set<Int>) -> Catalog {
+  claim every at, compound in @compounds {
+    positions.has(at) or any kept in result.compounds { identical(kept, compound) }
+  }
+
   kept = List.filled_by(@compounds.size, at => at).filter(at => not positions.has(at))
   Catalog(kept.map(at => @compounds[at]))
 }
 
-// No other compound is listed at the same time as this one.
-pub spec fn Catalog.has_own_time(self, at: Int) -> Bool {
-  0 <= at < @compounds.size
-    and every other, rival in @compounds { other == at or rival.time != @compounds[at].time }
+// No other compound is listed at the same time as this one, apart from the `confirmed` ones.
+pub spec fn Catalog.has_own_time(self, at: Int, confirmed: Set<Int>) -> Bool {
+  0 <= at < @compounds.size and every other, rival in @compounds {
+    other == at or confirmed.has(other) or rival.time != @compounds[at].time
+  }
 }
 
 // Returns the positions of the compounds that are expected within `reach` of `time`.
@@ -73,6 +78,8 @@ pub fn Catalog.near(self, time: Time, reach: Time) -> List<Int> {
 
 // Returns the position of a compound that has to be in the catalog.
 pub fn Catalog.position(self, compound: Compound) -> Int {
+  claim 0 <= result < @compounds.size and @compounds[result] == compound
+
   @near(compound.time, 0).first_where(at => @compounds[at] == compound)
     else panic("a compound never leaves the catalog")
 }

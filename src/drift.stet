@@ -27,6 +27,10 @@ pub fn Correction.new(searches: [Search], tolerance: Time) -> Correction {
   }
 
   claim result.margin == tolerance * 2
+  claim every time: Time {
+    result.lacks_reference_at(time)
+      == any search in searches { not search.is_found() and search.reference.time == time }
+  }
 
   // A found reference is corrected to exactly its listed time, and nothing else steers the drift.
   claim every anchor in result.anchors {

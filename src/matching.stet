@@ -33,10 +33,10 @@ pub spec fn names(outcome: Outcome, compound: Int) -> Bool {
   }
 }
 
-// No other peak names a compound that has been measured.
+// No other peak names a compound that has been measured or confirmed.
 pub spec fn measures_alone(outcomes: [Outcome]) -> Bool {
   every i in 0..outcomes.size {
-    if outcomes[i] is :measured(own) {
+    if outcomes[i] is :measured(own) | :confirmed(own) {
       every j in 0..outcomes.size { j == i or not names(outcomes[j], own) }
     }
   }
@@ -46,7 +46,7 @@ pub spec fn measures_alone(outcomes: [Outcome]) -> Bool {
 fn peak_spot(peak: Peak, correction: Correction) -> Spot? {
   // The claims about matching place a peak by this function, so it has to be the corrected time.
   claim result?.time
-    == if peak.area.value == 0.0 or peak.is_rejected() {
+    == if peak.area.value == 0.0 or peak.is_rejected() or peak.confirmed() is not none {
       none
     } else {
       correction.correct(peak.time)
@@ -55,9 +55,44 @@ fn peak_spot(peak: Peak, correction: Correction) -> Spot? {
   if peak.is_open() { correction.spot(try correction.correct(peak.time)) } else { none }
 }
 
+// Whether pairing a peak with a compound that's listed at `expected` would cross a confirmed peak.
+pub spec fn crosses(peak: Peak, expected: Time, other: Peak) -> Bool {
+  other.confirmed() is some(compound)
+    and ((peak.time < other.time and expected >= compound.time)
+      or (peak.time > other.time and expected <= compound.time))
+}
+
 // Places each peak, and keeps it from being paired across a confirmed one. A peak at a confirmed
 // one's very time is on neither side of it.
 pub fn peak_spots(peaks: [Peak], correction: Correction) -> List<Spot?> {
+  claim result.size == peaks.size
+  claim every i, peak in peaks {
+    match peak_spot(peak, correction) {
+      some(plain) =>
+        result[i] is some(spot) and spot.time == plain.time and spot.section == plain.section
+      none => result[i] is none
+    }
+  }
+
+  // A peak is kept from just the compounds that are across a confirmed one.
+  claim every i, peak in peaks {
+    every expected: Time {
+      if result[i] is some(spot) and not pairing.stays_between(spot, expected) {
+        any other in peaks { crosses(peak, expected, other) }
+      }
+    }
+  }
+
+  claim if runs.confirms_in_order(peaks) {
+    every i, peak in peaks {
+      every expected: Time {
+        if result[i] is some(spot) and pairing.stays_between(spot, expected) {
+          every other in peaks { not crosses(peak, expected, other) }
+        }
+      }
+    }
+  }
+
   // Each pair is a confirmed peak's time and its compound's.
   pins =
     peaks.filter_map(peak => peak.confirmed().map(compound => (peak.time, compound.time))).sorted()
@@ -104,7 +139,7 @@ pub fn find_partners(
     tolerance,
   )
   claim every each in result {
-    if each is some(partner) { catalog.has_own_time(partner) }
+    if each is some(partner) { catalog.has_own_time(partner, confirmed) }
   }
 
   expected = compound_spots(catalog, correction, confirmed)
@@ -141,12 +176,46 @@ fn judge(partner: Int?, spare: [Int], is_mixed: Bool) -> Outcome {
   }
 }
 
+// `paired` holds the compounds that have a peak of their own.
+fn judge_peak(
+  peak: Peak,
+  spot: Spot?,
+  partner: Int?,
+  paired: Set<Int>,
+  catalog: Catalog,
+  tolerance: Time,
+) -> Outcome {
+  claim if spot is some(place) {
+    every at: Int {
+      names(result, at)
+        == (partner == at
+          or (0 <= at < catalog.compounds.size
+            and not paired.has(at)
+            and -2 * tolerance <= place.time - catalog.compounds[at].time <= 2 * tolerance))
+    }
+  }
+
+  if spot is some(place) {
+    near = catalog.near(place.time, quantities.reach(tolerance))
+    return judge(partner, near.filter(compound => not paired.has(compound)), peak.is_mixed())
+  }
+
+  if peak.confirmed() is some(compound) { return :confirmed(catalog.position(compound)) }
+  if peak.is_rejected() {
+    :rejected
+  } else if peak.area.is_zero() {
+    :zero_area
+  } else {
+    :uncorrected
+  }
+}
+
 pub spec fn is_within(peak: Peak, correction: Correction, expected: Time, distance: Time) -> Bool {
   peak_spot(peak, correction) is some(spot) and -distance <= spot.time - expected <= distance
 }
 
 // The peak is the only one within the tolerance of the compound, which is the only one within its
-// reach, and no reference keeps them apart.
+// reach, and no reference or verdict keeps them apart.
 pub spec fn is_clear_match(
   peaks: [Peak],
   i: Int,
@@ -161,6 +230,10 @@ pub spec fn is_clear_match(
     and -tolerance <= spot.time - compound.time <= tolerance
     and correction.covers(compound.time)
     and not correction.separates(spot.time, compound.time)
+    and not correction.lacks_reference_at(compound.time)
+    and (every other in peaks {
+      not other.is_confirmed_as(compound) and not crosses(peak, compound.time, other)
+    })
     and (every j, rival in peaks {
       j == i or not is_within(rival, correction, compound.time, tolerance)
     })
@@ -191,6 +264,26 @@ pub fn match_peaks(
     }
   }
 
+  // Nor is a peak measured across a confirmed one.
+  claim if runs.confirms_in_order(peaks) {
+    every i, peak in peaks {
+      if result[i] is :measured(own) {
+        every other in peaks { not crosses(peak, catalog.compounds[own].time, other) }
+      }
+    }
+  }
+
+  // A peak is confirmed just if its verdict says so, and no other is offered for its compound.
+  claim every i, peak in peaks {
+    if result[i] is :confirmed(own) {
+      0 <= own < catalog.compounds.size and peak.is_confirmed_as(catalog.compounds[own])
+    } else {
+      peak.confirmed() is none
+    }
+  }
+
+  claim if runs.confirms_once_each(peaks) { measures_alone(result) }
+
   // A measured peak is within the tolerance of its compound, and no other peak is offered for it.
   claim every i in 0..peaks.size {
     if result[i] is :measured(own) {
@@ -212,9 +305,13 @@ pub fn match_peaks(
     if outcome is :measured(own) { correction.covers(catalog.compounds[own].time) }
   }
 
-  // Nor is one of two compounds that are listed at the same time.
+  // Nor is one of two compounds that are listed at the same time, unless the other is confirmed.
+  // Even then, a lacking reference isn't.
   claim every outcome in result {
-    if outcome is :measured(own) { catalog.has_own_time(own) }
+    if outcome is :measured(own) {
+      catalog.has_own_time(own, runs.confirmed_positions(peaks, catalog))
+        and not correction.lacks_reference_at(catalog.compounds[own].time)
+    }
   }
 
   // A peak names each compound that could hide in it, unless another peak accounts for that one. So
@@ -225,17 +322,18 @@ pub fn match_peaks(
         names(result[i], at) or any j in 0..peaks.size {
           j != i
             and names(result[j], at)
-            and is_within(peaks[j], correction, compound.time, tolerance)
+            and (result[j] is :confirmed(_)
+              or is_within(peaks[j], correction, compound.time, tolerance))
         }
       }
     }
   }
 
-  // Nothing is marked without cause. A peak only names compounds within its reach, and it takes two
-  // to make it unresolved, unless it's mixed.
+  // Nothing is marked without cause. An open peak only names compounds within its reach, and it
+  // takes two to make it unresolved, unless it's mixed.
   claim every i in 0..peaks.size {
     every at: Int {
-      if names(result[i], at) {
+      if names(result[i], at) and result[i] is not :confirmed(_) {
         0 <= at < catalog.compounds.size
           and is_within(peaks[i], correction, catalog.compounds[at].time, tolerance * 2)
       }
@@ -267,7 +365,8 @@ pub fn match_peaks(
   // time.
   claim every i, peak in peaks {
     (result[i] is :rejected) == peak.is_rejected()
-      and (result[i] is :zero_area) == (peak.area.value == 0.0 and not peak.is_rejected())
+      and (result[i] is :zero_area)
+        == (peak.area.value == 0.0 and not peak.is_rejected() and peak.confirmed() is none)
       and (result[i] is :uncorrected) == (peak.is_open() and correction.correct(peak.time) is none)
   }
 
@@ -295,21 +394,59 @@ pub fn match_peaks(
     if spots[i] is some(spot) and expected[at] is some(place) {
       drift.shares_section(correction, spot.time, place.time)
     }
+
+    prove not confirmed.has(at)
+    prove expected[at] is some(place) and place.time == catalog.compounds[at].time
+    prove spots[i] is some(spot) and pairing.stays_between(spot, catalog.compounds[at].time)
+    prove spots[i] is some(spot) and pairing.others_keep_away(expected, at, spot.time, tolerance)
+    prove pairing.others_keep_away(spots, i, catalog.compounds[at].time, tolerance)
+    prove pairing.is_clear_pair(spots, expected, i, at, tolerance)
+  }
+
+  prove every i in 0..peaks.size {
+    if partners[i] is some(own) {
+      0 <= own < catalog.compounds.size
+        and not confirmed.has(own)
+        and spots[i] is some(spot)
+        and pairing.stays_between(spot, catalog.compounds[own].time)
+    }
   }
 
   paired = Set.of(partners.filter_map(partner => partner) + confirmed.keys())
-  outcomes: List<Outcome> = List.filled_by(peaks.size, at => match spots[at] {
-    some(spot) => judge(
-      partners[at],
-      catalog.near(spot.time, quantities.reach(tolerance))
-        .filter(compound => not paired.has(compound)),
-      peaks[at].is_mixed(),
-    )
-    none if peaks[at].confirmed() is some(compound) => :confirmed(catalog.position(compound))
-    none if peaks[at].is_rejected() => :rejected
-    none if peaks[at].area.is_zero() => :zero_area
-    none => :uncorrected
+  prove every at: Int {
+    paired.has(at) == (confirmed.has(at) or any j in 0..peaks.size { partners[j] == at })
+  }
+
+  outcomes = List.filled_by(peaks.size, at => {
+    judge_peak(peaks[at], spots[at], partners[at], paired, catalog, tolerance)
   })
+
+  prove every j, peak in peaks {
+    match peak.confirmed() {
+      some(compound) => outcomes[j] == :confirmed(catalog.position(compound))
+      none => outcomes[j] is not :confirmed(_)
+    }
+  }
+
+  prove every j in 0..peaks.size {
+    every at: Int {
+      if outcomes[j] is not :confirmed(_) {
+        names(outcomes[j], at)
+          == (partners[j] == at
+            or (0 <= at < catalog.compounds.size
+              and not paired.has(at)
+              and is_within(peaks[j], correction, catalog.compounds[at].time, tolerance * 2)))
+      }
+    }
+  }
+
+  prove every j in 0..peaks.size {
+    if outcomes[j] is :measured(own) { partners[j] == own }
+  }
+
+  prove every j in 0..peaks.size {
+    if outcomes[j] is :confirmed(own) { confirmed.has(own) }
+  }
 
   prove every j in 0..peaks.size {
     if partners[j] is some(own) {
@@ -327,7 +464,7 @@ pub fn match_peaks(
 
   prove every at in 0..catalog.compounds.size {
     if paired.has(at) {
-      any j in 0..peaks.size { partners[j] == at }
+      any j in 0..peaks.size { partners[j] == at or outcomes[j] == :confirmed(at) }
     }
   }
 

@@ -9,10 +9,9 @@ import ./quantities { Time }
 // `before`.
 pub data Spot { section: Int, time: Time, after: Time? = none, before: Time? = none }
 
-// Whether pairing these two would cross no confirmed peak.
-pub spec fn stays_between(peak: Spot, compound: Spot) -> Bool {
-  not (peak.after is some(low) and compound.time <= low)
-    and not (peak.before is some(high) and compound.time >= high)
+// Whether a peak could have a compound that's listed at `time`, without crossing a confirmed one.
+pub spec fn stays_between(peak: Spot, time: Time) -> Bool {
+  not (peak.after is some(low) and time <= low) and not (peak.before is some(high) and time >= high)
 }
 
 // For each peak, the position of its compound.
@@ -34,7 +33,7 @@ pub spec fn all_fit(partners: [Int?], peaks: [Spot?], compounds: [Spot?], tolera
         and peaks[at] is some(peak)
         and compounds[partner] is some(compound)
         and -tolerance <= peak.time - compound.time <= tolerance
-        and stays_between(peak, compound)
+        and stays_between(peak, compound.time)
     }
   }
 }
@@ -66,7 +65,7 @@ pub spec fn is_clear_pair(
     and compounds.get(j) is some(some(compound))
     and peak.section == compound.section
     and -tolerance <= peak.time - compound.time <= tolerance
-    and stays_between(peak, compound)
+    and stays_between(peak, compound.time)
     and others_keep_away(peaks, i, compound.time, tolerance)
     and others_keep_away(compounds, j, peak.time, tolerance)
 }

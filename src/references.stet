@@ -76,14 +76,18 @@ fn could_be(peak: Peak, reference: Compound, limits: Limits) -> Bool {
 fn find_candidates(references: [Compound], peaks: [Peak], limits: Limits) -> List<Candidate> {
   claim every each in result {
     each.reference < references.size and any peak in peaks {
-      peak.time == each.observed and passes_for(peak, references[each.reference], limits)
+      peak.time == each.observed
+        and passes_for(peak, references[each.reference], limits)
+        and each.is_confirmed == (peak.confirmed() is not none)
     }
   }
 
   claim every at, reference in references {
     every peak in peaks {
       if passes_for(peak, reference, limits) {
-        any each in result { each.reference == at }
+        any each in result {
+          each.reference == at and each.is_confirmed == (peak.confirmed() is not none)
+        }
       }
     }
   }
@@ -246,6 +250,19 @@ spec fn rests_on(searches: [Search], candidates: [Candidate], references: [Compo
   }
 }
 
+// A reference that has a confirmed candidate is found at one.
+spec fn obeys(searches: [Search], candidates: [Candidate]) -> Bool {
+  every given in candidates {
+    if given.is_confirmed and searches.get(given.reference) is some(search) {
+      any each in candidates {
+        each.is_confirmed
+          and each.reference == given.reference
+          and search.sighting == :found(each.observed)
+      }
+    }
+  }
+}
+
 // Returns a search for each reference, going by just these candidates.
 fn search_among(
   candidates: [Candidate],
@@ -254,7 +271,7 @@ fn search_among(
   limits: Limits,
   tolerance: Time,
 ) -> List<Search> {
-  claim rests_on(result, candidates, references)
+  claim rests_on(result, candidates, references) and obeys(result, candidates)
 
   confirmed = candidates.filter(each => each.is_confirmed)
   agreed = agreed_candidates(fitting_confirmed(candidates, limits), limits)
@@ -294,6 +311,15 @@ pub fn locate(listed: Catalog, peaks: [Peak], limits: Limits, tolerance: Time) -
       == every peak in peaks { not passes_for(peak, search.reference, limits) }
   }
 
+  // A confirmed reference is found at its peak.
+  claim if runs.confirms_once_each(peaks) {
+    every search in result {
+      every peak in peaks {
+        if peak.is_confirmed_as(search.reference) { search.sighting == :found(peak.time) }
+      }
+    }
+  }
+
   references = listed.references()
   candidates = find_candidates(references, peaks, limits)
 
@@ -306,7 +332,7 @@ pub fn locate(listed: Catalog, peaks: [Peak], limits: Limits, tolerance: Time) -
   // others have to be found again without them, which can leave more lacking.
   var used_count = candidates.size
   loop {
-    invariant rests_on(searches, candidates, references)
+    invariant rests_on(searches, candidates, references) and obeys(searches, candidates)
 
     trusted = candidates.filter(each => searches[each.reference].is_found())
     if trusted.size == used_count { return searches }

@@ -24,6 +24,10 @@ pub fn Peak.confirmed(self) -> read Compound? {
   if @verdict is some(Verdict { ruling: :confirmed(compound), .. }) { compound } else { none }
 }
 
+pub spec fn Peak.is_confirmed_as(self, compound: Compound) -> Bool {
+  @confirmed() is some(own) and own == compound
+}
+
 pub fn Peak.is_rejected(self) -> Bool { @verdict is some(Verdict { ruling: :rejected, .. }) }
 
 pub fn Peak.is_mixed(self) -> Bool { @verdict is some(Verdict { ruling: :mixed, .. }) }
@@ -33,8 +37,36 @@ pub fn Peak.is_open(self) -> Bool {
   not @area.is_zero() and not @is_rejected() and @confirmed() is none
 }
 
+pub spec fn confirms_nothing(peaks: [Peak]) -> Bool {
+  every peak in peaks { peak.confirmed() is none }
+}
+
+pub spec fn confirms_once_each(peaks: [Peak]) -> Bool {
+  every i, a in peaks {
+    every j, b in peaks {
+      if a.confirmed() is some(x) and b.confirmed() is some(y) { i == j or x.name != y.name }
+    }
+  }
+}
+
+pub spec fn confirms_in_order(peaks: [Peak]) -> Bool {
+  every early in peaks {
+    every late in peaks {
+      if early.confirmed() is some(x) and late.confirmed() is some(y) {
+        early.time >= late.time or x.time <= y.time
+      }
+    }
+  }
+}
+
 // Returns the positions of the compounds that a verdict has given a peak.
 pub fn confirmed_positions(peaks: [Peak], catalog: Catalog) -> Set<Int> {
+  claim every at: Int {
+    result.has(at) == any peak in peaks {
+      peak.confirmed() is some(compound) and catalog.position(compound) == at
+    }
+  }
+
   Set.of(peaks.filter_map(peak => peak.confirmed().map(compound => catalog.position(compound))))
 }
 
@@ -51,9 +83,25 @@ pub fn Run.new(sample: Str, peaks: [Peak]) -> Run {
 
 // Returns the positions of the peaks that have this time and area.
 pub fn Run.find_peaks(self, time: Time, area: Area) -> List<Int> {
+  claim every at: Int {
+    result.has(at)
+      == (@peaks.get(at) is some(peak) and peak.time == time and peak.area.value == area.value)
+  }
+
   first = @peaks.partition_point(peak => peak.time < time)
   end = @peaks.partition_point(peak => peak.time <= time)
-  List.filled_by(end - first, at => first + at).filter(at => @peaks[at].area.value == area.value)
+  prove if first < @peaks.size { @peaks[first].time >= time }
+  prove if end < @peaks.size { @peaks[end].time > time }
+  var positions = List<Int>()
+  for at in first..end {
+    invariant every other: Int {
+      positions.has(other) == (first <= other < at and @peaks[other].area.value == area.value)
+    }
+
+    if @peaks[at].area.value == area.value { positions.push(at) }
+  }
+
+  positions
 }
 
 pub fn Run.give_verdict(edit self, at: Int, verdict: Verdict) {

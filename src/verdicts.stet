@@ -36,7 +36,24 @@ fn find_peak(row: Row, sources: [Run], by_sample: Map<Text, List<Int>>) -> (Int,
   only
 }
 
+// The two runs differ in nothing but their verdicts.
+spec fn has_same_peaks(a: Run, b: Run) -> Bool {
+  a.sample == b.sample and a.peaks.size == b.peaks.size and every at, peak in a.peaks {
+    other = b.peaks[at]
+    peak.line == other.line
+      and peak.time == other.time
+      and peak.time_text == other.time_text
+      and identical(peak.area, other.area)
+  }
+}
+
 pub fn apply(text: Str, take sources: List<Run>, listed: Catalog) -> List<Run> {
+  // No verdict loses a peak, or changes one.
+  claim if succeeds {
+    result.size == (old sources).size
+      and every at, run in result { has_same_peaks(run, (old sources)[at]) }
+  }
+
   named = Map.of(listed.compounds, compound => (unicode.name_key(compound.name), compound))
 
   // A cell is read without the spaces around it, which a file's name may have.
