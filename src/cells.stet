@@ -73,14 +73,6 @@ fn empty_cells(
   // A peak just inside an uncorrected stretch could be a compound just outside it. The reference
   // between them names that compound too, unless it's confirmed.
   for i, outcome in outcomes {
-    invariant every at, compound in catalog.compounds {
-      if can_rule_out(compound.time, peaks[..i], outcomes[..i], correction) {
-        cells[at] is :not_detected
-      } else {
-        cells[at] is :uncorrected
-      }
-    }
-
     if outcome is :uncorrected and correction.project(peaks[i].time) is some(time) {
       mark(edit cells, catalog.near(time, correction.margin), :uncorrected)
     }

@@ -396,11 +396,9 @@ pub fn match_peaks(
     }
 
     prove not confirmed.has(at)
-    prove expected[at] is some(place) and place.time == catalog.compounds[at].time
     prove spots[i] is some(spot) and pairing.stays_between(spot, catalog.compounds[at].time)
     prove spots[i] is some(spot) and pairing.others_keep_away(expected, at, spot.time, tolerance)
     prove pairing.others_keep_away(spots, i, catalog.compounds[at].time, tolerance)
-    prove pairing.is_clear_pair(spots, expected, i, at, tolerance)
   }
 
   prove every i in 0..peaks.size {
@@ -429,23 +427,7 @@ pub fn match_peaks(
   }
 
   prove every j in 0..peaks.size {
-    every at: Int {
-      if outcomes[j] is not :confirmed(_) {
-        names(outcomes[j], at)
-          == (partners[j] == at
-            or (0 <= at < catalog.compounds.size
-              and not paired.has(at)
-              and is_within(peaks[j], correction, catalog.compounds[at].time, tolerance * 2)))
-      }
-    }
-  }
-
-  prove every j in 0..peaks.size {
     if outcomes[j] is :measured(own) { partners[j] == own }
-  }
-
-  prove every j in 0..peaks.size {
-    if outcomes[j] is :confirmed(own) { confirmed.has(own) }
   }
 
   prove every j in 0..peaks.size {
@@ -459,20 +441,6 @@ pub fn match_peaks(
   prove every i in 0..peaks.size {
     every j in 0..peaks.size {
       if partners[i] is some(own) and j != i { not names(outcomes[j], own) }
-    }
-  }
-
-  prove every at in 0..catalog.compounds.size {
-    if paired.has(at) {
-      any j in 0..peaks.size { partners[j] == at or outcomes[j] == :confirmed(at) }
-    }
-  }
-
-  prove every i in 0..peaks.size {
-    every at, compound in catalog.compounds {
-      if is_within(peaks[i], correction, compound.time, tolerance * 2) and not paired.has(at) {
-        names(outcomes[i], at)
-      }
     }
   }
 

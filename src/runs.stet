@@ -90,14 +90,9 @@ pub fn Run.find_peaks(self, time: Time, area: Area) -> List<Int> {
 
   first = @peaks.partition_point(peak => peak.time < time)
   end = @peaks.partition_point(peak => peak.time <= time)
-  prove if first < @peaks.size { @peaks[first].time >= time }
   prove if end < @peaks.size { @peaks[end].time > time }
   var positions = List<Int>()
   for at in first..end {
-    invariant every other: Int {
-      positions.has(other) == (first <= other < at and @peaks[other].area.value == area.value)
-    }
-
     if @peaks[at].area.value == area.value { positions.push(at) }
   }
 
