@@ -265,6 +265,23 @@ pub fn process(sources: [Run], listed: Catalog, settings: Settings) -> Batch {
     }
   }
 
+  // Nor is it ever called undetected.
+  claim if succeeds {
+    every run in result.runs {
+      if cells.from_outcomes(
+        run.source.peaks, run.outcomes, run.correction, result.catalog,
+      ) returns row {
+        every at, compound in result.catalog.compounds {
+          every search in run.searches {
+            search.is_found()
+              or search.reference.time != compound.time
+              or row[at] is not :not_detected
+          }
+        }
+      }
+    }
+  }
+
   // A confirmed reference is never lacking, and is found at its own peak.
   claim if succeeds {
     every run in result.runs {
