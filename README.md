@@ -1,6 +1,6 @@
 # peaktable
 
-Turns an instrument's peak lists into one table of compounds by sample. It corrects each run's drift from reference peaks, matches the other peaks in order, and gives recurring unknowns their own columns. What it can't settle, it marks and reports.
+Turns an instrument's peak lists into one table of compounds by sample. It corrects each run's drift from reference peaks, matches the other peaks in order, and gives recurring unknowns their own columns. What it can't settle, it marks and reports, and your verdicts can settle it.
 
     stet build -o peaktable
     ./peaktable --compounds example/compounds.csv --out results example/runs/*.csv
@@ -16,7 +16,7 @@ results/table.csv then has:
 | Cell | Meaning |
 |-|-|
 | a number | The area of one peak, exactly as the instrument wrote it |
-| `ND` | Not detected: no peak could be this compound |
+| `ND` | Not detected: no peak could be this compound, given your verdicts |
 | `UNRESOLVED` | A peak here could cover this compound and another |
 | `DOUBTFUL` | A peak is a little too far away, or two peaks have a claim |
 | `UNCORRECTED` | The run lacks the references to say anything here, or they don't reach this far |
@@ -35,11 +35,60 @@ All files are comma-separated UTF-8 with a header. Other columns are ignored.
 
 The defaults suit times in minutes. Any unit works, if the files and the options share it.
 
+## Reviewing a batch
+The example left a merged peak in well2 and a split one in well3. Copy results/peaks.csv, add a `verdict` column, and fill in what the spectra show. example/verdicts.csv is such a copy, cut down to four rows:
+
+    sample,line,time,area,corrected_time,status,compound,candidates,verdict
+    well1,3,3.01,15.0,3.01,measured,benzene,,mixed
+    well2,3,5.27,55.3,5.039604,unresolved,,m-xylene | p-xylene,p-xylene
+    well3,3,2.88,7.1,2.98,doubtful,,benzene,reject
+    well3,4,2.93,8.4,3.03,doubtful,,benzene,
+
+Run the batch again, into a new folder. With the first batch's compounds.csv, a verdict can name its unknowns too.
+
+    ./peaktable --compounds results/compounds.csv --verdicts example/verdicts.csv --out reviewed example/runs/*.csv
+
+reviewed/table.csv then has:
+
+    sample,references_lacking,IS1,benzene,m-xylene,p-xylene,unknown_6.5,IS2
+    well1,0,1000,UNRESOLVED,20.5,30.1,4.2,900
+    well2,0,1010,ND,ND,55.3,6.8,905
+    well3,0,990,8.4,12.9,9.6,ND,898
+    well4,1,1002,UNCORRECTED,UNCORRECTED,UNCORRECTED,UNCORRECTED,UNCORRECTED
+
+The summary ends with the count of verdicts, and reviewed/report.txt lists them, each with its peak's line:
+
+    Verdicts: 3
+      well1, line 3: the peak at 3.01 is mixed.
+      well2, line 3: the peak at 5.27 is confirmed as p-xylene.
+      well3, line 3: the peak at 2.88 is rejected.
+
+Keep the file, and pass it to every rerun. It needs `sample`, `time`, `area` and `verdict`. A row names its peak by the instrument's time and area, compared as numbers. Rows with an empty verdict are ignored, and a verdict's case doesn't matter.
+
+| Verdict | Meaning | Effect |
+|-|-|-|
+| a name from `--compounds` | It's that compound and nothing else, whatever the tolerance says | The cell has its whole area. Its status is `confirmed`, and it counts as measured |
+| `reject` | It's none of the table's compounds | It's treated as if its area were 0, but keeps its area. Its status is `rejected` |
+| `mixed` | It holds more than one compound | It's treated as without a verdict, even as a reference. But where it would be measured, it's `unresolved` with that one candidate |
+
+- A confirmed peak is no other compound or reference, and doesn't count toward an unknown. No other peak is a candidate for its compound.
+- The rest are never paired across it: an earlier peak needs an earlier compound, and a later peak a later one. They can still be doubtful or unresolved across it.
+- A confirmed reference is found at that peak, whatever its `min_area` or neighbors, and corrects the drift. The other references have to fit it by `--stretch`.
+
+The batch is refused, with the verdict's file, line and reason, if:
+- its sample isn't in the batch, it fits no peak or several, or the peak has a verdict already
+- it's none of the three, or it's `reject` or `mixed` and a compound has that name
+- a compound is confirmed twice in a run, at a peak of area 0, or at one that's more than `--drift` from its listed time
+- two confirmed references don't fit `--stretch`
+- among a run's confirmed peaks and found references, an earlier peak has a later-listed compound
+- once the unknowns are found, a confirmed peak has no corrected time, or its compound is in an uncorrected stretch or beyond the references' reach. If a reference is lacking and you can see its peak, confirm that too
+
 ## When a run lacks a reference
 A reference is lacking if it's missing, or if its peak can't be identified. The run then says nothing about the stretch strictly between the nearest found references on either side of it. If one side has none, the stretch goes on to that end of the run.
 - The stretch's cells are `UNCORRECTED`, including the lacking reference's.
-- Its peaks are `uncorrected`, or `zero_area`. They have no corrected time, and don't count toward an unknown.
+- Its peaks are `uncorrected`, `zero_area` or `rejected`. They have no corrected time, and don't count toward an unknown.
 - The found references, even one between two lacking ones, and the rest of the run are matched as usual. So a peak there that could cover a compound just inside the stretch still makes that cell `UNRESOLVED` or `DOUBTFUL`.
+- Beside a confirmed reference, a compound just outside the stretch is `UNCORRECTED`, and not `ND`, if a peak just inside could be it.
 
 ## How far the references reach
 Where two or more references are found, a run reaches beyond the first and last of them by at most twice the listed time between those two. References at 5 and 7 reach from 1 to 11, inclusive.
@@ -50,54 +99,63 @@ Where two or more references are found, a run reaches beyond the first and last 
 ## Limits that remain
 These can still give a false area or a false `ND`, with no finding.
 - **A lone reference.** If a run has just one found reference, nothing checks its drift. Its `min_area` is trusted, and its shift is applied at any distance.
-- **A large peak that isn't a named compound's.** If a reference is missing, and an unknown or a one-off peak within `--drift` reaches its `min_area`, that peak is taken for it.
+- **A large peak that isn't a named compound's.** If a reference is missing, and an unknown or a one-off peak within `--drift` reaches its `min_area`, that peak is taken for it. So is a second peak of a compound that you've confirmed, unless you reject it.
 - **Large neighbors that agree.** If two references are both missing, and each has a compound that reaches its `min_area` about as far to the same side, the run looks like one that has drifted.
 
 ## Output
 `--out` has to be a new or empty folder. It gets:
 - **table.csv**, as above.
-- **peaks.csv**, with one row for every source peak: its line, time, area, corrected time and status, and its compound or the candidates for it. Besides `measured`, `unresolved`, `doubtful` and `uncorrected`, a status can be `unassigned` (an unknown that didn't recur) or `zero_area`.
-- **report.txt**, which lists the runs lacking references, merged peaks, doubtful matches and new unknowns.
+- **peaks.csv**, with one row for every source peak: its line, time, area, corrected time and status, and its compound or the candidates for it. Besides `measured`, `unresolved`, `doubtful` and `uncorrected`, a status can be `unassigned` (an unknown that didn't recur), `zero_area`, `confirmed` or `rejected`.
+- **report.txt**, which lists the runs lacking references, merged peaks, doubtful matches, new unknowns and, with `--verdicts`, the verdicts.
 - **compounds.csv**, which is your list with the new unknowns added. Pass it as the next batch's `--compounds`, and they keep their names.
 
-The exit code is 0 if the results were saved, even with findings, 2 for a bad option or input, and 3 if they couldn't be saved. 500 runs of 1,000 peaks take about a second.
+The exit code is 0 if the results were saved, even with findings, 2 for a bad option or input, and 3 if they couldn't be saved. 500 runs of 1,000 peaks take about a second, or two with a verdict on every peak.
 
 ## What's proved
-These hold for every batch, from the peaks and compounds that were read to the text of each cell. They don't rule out a panic, or a loop that never ends.
+These hold for every batch that isn't refused, from the peaks, compounds and verdicts that were read to the text of each cell. They don't rule out a panic, or a loop that never ends. An *open* peak is one that isn't zero, confirmed or rejected.
 
 **Drift**
-- Each listed reference is looked for in each run, and judged against all of the table's columns, including the new unknowns. It's only found at a peak that's within `--drift`, isn't zero and has its `min_area`, and it's only called missing if there's no such peak.
+- Each listed reference is looked for in each run, and judged against all of the table's columns, including the new unknowns. It's only found at a peak that's confirmed as it, or an open one that's within `--drift` and has its `min_area`, and it's only called missing if there's no such peak.
 - A found reference is corrected to exactly its listed time. Any other corrected time is on the straight line between the found references around it, or through the outermost two, to six places. A single reference gives a constant shift.
 - Correction never reverses two peaks, and a run with all its references has every peak corrected, up to twice the tolerance beyond their reach and no further.
 
+**Verdicts**
+- A confirmed peak's whole area is in its compound's cell. Any other area in the table is that of a peak with no verdict, so never a rejected or a mixed one's.
+- A peak is `confirmed` or `rejected` just if its verdict says so, and no other peak is marked with a confirmed compound.
+- A confirmed peak isn't zero, is within `--drift` of its compound and has a corrected time. A confirmed reference is found at that peak.
+- Of two peaks that have areas in the table, the earlier never has the later-listed compound, and no peak is measured across a confirmed one.
+- Reading the verdicts loses no peak, and changes no time or area.
+- Once its files are read, a batch is only refused if it confirms a peak.
+
 **Matching**
 - Measured peaks are in the same order as their compounds, by the instrument's own times, and no compound gets two.
-- A measured peak has a corrected time within the tolerance of its compound, and its area isn't zero. No other compound is listed at that compound's time.
-- If a compound is within twice the tolerance of a corrected peak that isn't zero, and no other peak within the tolerance accounts for it, the peak is marked with that compound. So a peak that could cover two is unresolved. No peak is marked with a compound that's further away.
-- A clear peak does get measured. That's a corrected peak that isn't zero, is the only one within the tolerance of a compound, and has no other compound within twice that. The compound has to be within the references' reach and outside any uncorrected stretch, and unless their times are the same, no found reference may be at either or between them.
+- A measured peak has a corrected time within the tolerance of its compound, and its area isn't zero. No other compound is listed at that compound's time, unless it's confirmed.
+- If a compound is within twice the tolerance of an open, corrected peak, and is neither confirmed nor accounted for by another peak within the tolerance, the peak is marked with that compound. So a peak that could cover two is unresolved. No open peak is marked with a compound that's further away.
+- A clear peak does get measured, or if it's mixed, is unresolved with that one candidate. That's an open, corrected peak that is the only such one within the tolerance of a compound, and has no other compound within twice that. The compound has to be within the references' reach and outside any uncorrected stretch, and unless their times are the same, no found reference may be at either or between them. Nor may the compound be confirmed, across a confirmed peak, or listed at a lacking reference's time.
 
 **The table and the ledger**
-- A measured peak's area is in its compound's cell, as the instrument wrote it, and no cell has any other area. None reads as zero.
+- A measured or confirmed peak's area is in its compound's cell, as the instrument wrote it, and no cell has any other area. None reads as zero.
 - All of a merged peak's compounds are `UNRESOLVED`. A doubtful peak's compound is `DOUBTFUL`, unless it's in a merged peak too. Neither word appears without such a peak.
-- A cell is only `ND` if no corrected peak that isn't zero is within twice the tolerance of its compound. Nor would a peak be that close if the references reached further.
-- Between a lacking reference and the nearest found one on either side, and beyond the references' reach, no cell is an area or `ND`, and no cell elsewhere is `UNCORRECTED`. A lacking reference never has an area.
+- A cell is only `ND` if no open, corrected peak is within twice the tolerance of its compound. Nor would an uncorrected one be that close by the found references' line.
+- Between a lacking reference and the nearest found one on either side, and beyond the references' reach, no cell is an area or `ND`. A cell elsewhere is only `UNCORRECTED` if an uncorrected peak would be that close, or a lacking reference is listed at its time. A lacking reference never has an area, and is never `ND`.
 - `references_lacking` counts every reference that wasn't found, for whatever reason.
 - A run's ledger has exactly one row for each peak, with its line, time and area unchanged, and the status, compound and candidates that the matching gave it.
 
 **Files**
 - The program only writes files by one save of a whole folder. Once the options are accepted, the exit code is 0 if that save succeeded, and only then.
 - A new unknown's time is in the range that the next batch accepts.
-- Running the same peaks and options again, with the list of compounds that they gave, has the same result for every peak and cell, and finds no new unknown. Writing that list to compounds.csv and reading it back is only tested.
+- Running the same peaks, verdicts and options again, with the list of compounds that they gave, has the same result for every peak and cell, and finds no new unknown. Writing that list to compounds.csv and reading it back is only tested. So is that the verdicts are accepted again, and that their order doesn't matter.
 
 ## What's checked as it runs
 - That the references in use are in order, that no sum of times overflows, and that the folder that's saved is `--out`.
 
 ## What's only tested
 - Reading the options and the files, handing each to the right stage, and writing the rows out as CSV, with the headers and the ledger's corrected times. That the folder appears whole and overwrites nothing, even after a crash.
-- Which of the peaks that could be a reference is taken for it, if any. The choice is compared with trying every possibility, and has to stand without the lacking references. That no neighbor which the peak looks like is overlooked is proved, but not the drift that it's judged by, nor which of the two checks applies.
-- Which peaks fall in an uncorrected stretch, and that a lacking reference at the very same time as a found one isn't `ND`.
+- That each row of the verdicts reaches the peak that it names, and that the batch is refused in just the cases above. That a rejected peak leaves the others as a zero would, and a mixed one as no verdict would. That a confirmed peak counts toward no unknown, and that the other references fit a confirmed one.
+- Which of the peaks that could be a reference is taken for it, if any. The choice is compared with trying every possibility, and has to stand without the lacking references. That no neighbor which the peak looks like is overlooked is proved, apart from the confirmed ones, but not the drift that it's judged by, nor which of the two checks applies.
+- Which peaks fall in an uncorrected stretch.
 - That order settles all that it can among close compounds, and no more, so that neither half of a split peak is picked as the compound. The pairing is compared with trying every possibility.
 - Finding and naming unknowns, and that no recurring peak is left unassigned.
 - That the order of the files changes no name or cell, and nor does the order of their rows.
 - The report. In drawn batches, its merged peaks and doubtful matches have to be just the ledger's, and its runs lacking references just those with a lacking reference, an `UNCORRECTED` cell or an `uncorrected` peak.
-- That the results are the true amounts. Whole batches are compared with a simulated instrument, whose drift is straight, or bends at each of four references that have a `min_area` and are sometimes lacking. Other drawn runs lose a reference that has large neighbors, or crowd both ends of the reach.
+- That the results are the true amounts. Whole batches are compared with a simulated instrument, whose drift is straight, or bends at each of four references that have a `min_area` and are sometimes lacking. Other drawn runs lose a reference that has large neighbors, crowd both ends of the reach, or have verdicts.

@@ -28,11 +28,10 @@ claim never uses Console except [cli.read, cli.report, io.write_stdout]
 
 // Turns an instrument's peak lists into one table of compounds by sample.
 data Options {
-  runs: RunFiles,       // a CSV file for each sample, with the columns time and area
+  runs: RunFiles,  // a CSV file for each sample, with the columns time and area
   compounds: cli.File,  // a CSV file of known compounds, with the columns name, time and reference
-  out: cli.File,        // a new or empty folder for the results
-  // a CSV file of your verdicts, with the columns sample, time, area and verdict
-  verdicts: cli.File?,
+  out: cli.File,  // a new or empty folder for the results
+  verdicts: cli.File?,  // a CSV file with the columns sample, time, area and verdict
   tolerance: Window = 0.05,  // how far a corrected peak may be from its compound
   drift: Window = 0.5,  // how far a reference may be from its listed time
   stretch: references.StretchPercent = 10,  // how much the time between references may change

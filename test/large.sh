@@ -38,3 +38,12 @@ grep -qx '500 runs, 500,500 peaks: 500,000 measured, 500 not assigned to any com
 grep -qx 'New unknowns: 490' summary
 tail -n +2 results/table.csv | cmp - expected
 [ "$(wc -l < results/peaks.csv)" -eq 500501 ]
+
+# The same batch has the same table if every peak that was measured is confirmed, and the rest are
+# rejected.
+awk -F, '{ print $0 "," (NR == 1 ? "verdict" : $7 == "" ? "reject" : $7) }' results/peaks.csv \
+  > verdicts.csv
+"$PROGRAM" -c results/compounds.csv -o reviewed --verdicts verdicts.csv runs/*.csv > summary
+grep -qx '500 runs, 500,500 peaks: 500,000 measured, 0 not assigned to any compound' summary
+grep -qx 'Verdicts: 500,500' summary
+cmp results/table.csv reviewed/table.csv

@@ -22,8 +22,18 @@ expect_text() {
 project=$(dirname "$0")/..
 known=$project/example/compounds.csv
 expect_exit 0 "$PROGRAM" --compounds "$known" --out results "$project"/example/runs/*.csv
-sed -n 's/^    \(sample,\|well\)/\1/p' "$project/README.md" | diff - results/table.csv
+shown_after() { sed -n "/$1/,/^[^ ]/s/^    //p" "$project/README.md"; }
+shown_after '^results.table.csv then has' | diff - results/table.csv
 expect_text results/report.txt 'well4: IS2 (8) is missing'
+
+# So does its review.
+verdicts=$project/example/verdicts.csv
+expect_exit 0 "$PROGRAM" --compounds results/compounds.csv --verdicts "$verdicts" --out reviewed \
+  "$project"/example/runs/*.csv
+shown_after 'cut down to four rows' | diff - "$verdicts"
+shown_after '^reviewed.table.csv then has' | diff - reviewed/table.csv
+tail -n 4 reviewed/report.txt > ending
+shown_after 'reviewed.report.txt lists them' | diff - ending
 
 expect_exit 3 "$PROGRAM" -c "$known" -o results "$project/example/runs/well1.csv"
 expect_text err 'it already exists'
