@@ -1,9 +1,8 @@
 # Notes
 
 ## Open questions about the spec
-- **Should a new unknown keep its column if it's only there because of a false reference?** Today it does, like any other. If two runs both lack IS1 at 2 (no `min_area`) and have an unknown at 2.45, the first look takes that for IS1, and B's peaks at 4 become `unknown_3.676`. IS1 is then found to be lacking, so no cell is false, but the column stays, with no area in it, and goes into compounds.csv. Dropping it would take an exception to the rule that an unknown keeps its column.
-- **Can a reference's peak still look like a neighbor that's confirmed at another peak?** Today it can't, since no other peak is a candidate for a confirmed compound, though the ticket also says that references are "sought as today". With IS1 at 2, A at 2.3 and peaks at 2.2 and 2.5, confirming the second as A lets the first be IS1. But if IS1 is missing and A is split, the half that has no verdict can pass for IS1, like any one-off peak. The other reading would refuse both batches.
-- **Should a peak be paired with a compound that's listed at a confirmed compound's very time?** Today only a peak at the confirmed peak's very time is, since an earlier peak needs an earlier compound and a later peak a later one. So if A and B are both listed at 5, and A is confirmed at 4.98, a peak at 5.02 leaves B doubtful until it has a verdict too. That holds even if B is a found reference.
+- **Should a compound be `ND` if only noise could be it?** Today it isn't, since rule 4 outranks "noise is left out of the matching": a trace of a compound looks just like a wiggle. With `--noise 50`, A at 3 and just a peak of area 7 there, A is `DOUBTFUL`. If that peak could cover two such compounds, both are `UNRESOLVED`, by rule 3. The peak is still `noise`, and the report doesn't list it, so a table can have those words while the summary counts no doubtful match or merged peak. Rejecting the peak gives `ND`. To have `ND` without that, rules 3 and 4 would need an exception.
+- **Can a verdict confirm a peak that's below `--noise`?** Today it can, even as a reference, since rule 11 outranks "never measured or taken for a reference". The peak is then `confirmed`, and isn't counted as noise. The other way to keep rule 11 would be to refuse the batch.
 
 ## Rules that must always hold
 1. Every source peak appears exactly once in peaks.csv, with its area unchanged.
@@ -19,8 +18,10 @@
 11. Every verdict is obeyed, or nothing is saved. A confirmed peak's whole area is in its compound's cell alone, and a rejected or mixed peak's is in none.
 12. No verdict loses a peak, changes an area or reverses a run's order.
 13. A rerun with the same verdicts, in any order, and the compounds.csv that they gave writes the same table.csv and peaks.csv.
+14. Noise never becomes an unknown's column.
+15. Without `--noise`, no peak is noise, and no output mentions it.
 
-A verdict is evidence, so rules 3, 4 and 6 cover what the verdicts leave open: the peaks that are neither confirmed nor rejected, and the compounds that aren't confirmed.
+A verdict is evidence, so rules 3, 4 and 6 cover what the verdicts leave open: the peaks that are neither confirmed nor rejected, and the compounds that aren't confirmed. Noise is no evidence that a compound is absent, so rules 3 and 4 cover it too, in the cells that would otherwise be `ND`. It doesn't recur in the sense of rule 6, and doesn't by itself have a run reported under rule 5.
 
 ## Other rules
 - A reference that isn't confirmed is found only if every fullest choice of peaks that fits `--drift`, `--stretch` and the confirmed references gives it the same peak, and still does without the lacking references. Nearness and size never break a tie.
@@ -40,7 +41,7 @@ A verdict is evidence, so rules 3, 4 and 6 cover what the verdicts leave open: t
 - Order never chooses between a named compound and an unknown: two peaks that both fit the named one are unresolved.
 - A second peak that recurs beside a compound becomes an unknown, so the runs that show only one peak there are unresolved.
 - An unknown recurs if enough runs have it within one tolerance. It's listed at its median time, and named for that time, with `_2` and so on if the name is taken. Any compound whose name starts with `unknown_` is treated as an unknown.
-- A new unknown keeps its column even if it makes a reference lacking in runs that it came from. So it may end up in fewer runs than `--min-runs`, or in none.
+- A new unknown keeps its column even if it makes a reference lacking in runs that it came from. So it may end up in fewer runs than `--min-runs`, or in none. That includes one that's only there because of a false reference: its column has no area, and still goes into compounds.csv.
 - The order of the rows in the list, or in a peak list, changes no cell.
 - Rows are in the order of the command line, and columns and each run's peaks in order of time. Times are rounded to six decimal places, and have to be between -1e9 and 1e9. No unknown is listed beyond that, so peaks that are corrected to there stay unassigned.
 - `--out` can't be `.` or a link, even to an empty folder, and the folder above it has to exist.
@@ -49,8 +50,14 @@ A verdict is evidence, so rules 3, 4 and 6 cover what the verdicts leave open: t
 - A verdict's sample has to match in case, but spaces around it don't count. Its time is rounded like any other. A row with an empty verdict still needs a cell for each heading.
 - A verdict can name an unknown that's in `--compounds`, but not one that this batch discovers.
 - A peak at a confirmed peak's very time is neither earlier nor later, so it can be paired on either side.
+- Only such a peak is paired with a compound that's listed at the confirmed compound's very time, even if that's a found reference. So if A and B are both listed at 5, and A is confirmed at 4.98, a peak at 5.02 leaves B doubtful until it has a verdict too.
+- A reference's peak never looks like a neighbor that's confirmed at another peak. With IS1 at 2, A at 2.3 and peaks at 2.2 and 2.5, confirming the second as A lets the first be IS1.
 - A confirmed compound accounts for no second peak, so one that recurs beside it becomes an unknown.
 - Two confirmed references that are listed at the same time never fit `--stretch`.
 - A compound beside a confirmed reference is `UNCORRECTED`, and not `ND`, if a peak just inside an uncorrected stretch could be it. That's a peak which the found references' line would put within twice the tolerance.
 - A peak of area 0 can be rejected, or called mixed, which leaves it `zero_area`. A rejected peak isn't counted as unassigned or uncorrected.
 - The report gives a verdict's peak by its line in the peak list, and a refusal gives the line in the verdicts' file. Of two verdicts that clash, it's the later line's, and names the other.
+- A peak below `--noise` that's rejected is `rejected`, and isn't counted as noise. One that's mixed is still `noise`.
+- Noise changes no cell but one that would be `ND`. Its candidates in peaks.csv are just the compounds that it keeps from being `ND`. Noise that has no corrected time has none, but can leave a compound beside a confirmed reference `UNCORRECTED`, like any peak.
+- Noise accounts for no compound. So if one of two close compounds only has noise, the other's peak could cover both, and is unresolved.
+- Areas, including `--noise`, are compared to about 16 digits, though every digit is written out.
