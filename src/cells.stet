@@ -120,7 +120,7 @@ pub fn from_outcomes(
       :measured(at) | :confirmed(at) => cells[at] = :measured(peaks[i].area)
       :doubtful(at) => if cells[at] is not :unresolved { cells[at] = :doubtful }
       :unresolved(several) => mark(edit cells, several, :unresolved)
-      :unassigned | :uncorrected | :zero_area | :rejected => {}
+      :unassigned | :uncorrected | :zero_area | :noise | :rejected => {}
     }
   }
 
@@ -160,7 +160,7 @@ pub spec fn shows(cell: Cell, outcome: Outcome, peak: Peak) -> Bool {
     :measured(_) | :confirmed(_) => cell is :measured(area) and identical(area, peak.area)
     :unresolved(_) => cell is :unresolved
     :doubtful(_) => cell is :doubtful | :unresolved
-    :unassigned | :uncorrected | :zero_area | :rejected => true
+    :unassigned | :uncorrected | :zero_area | :noise | :rejected => true
   }
 }
 

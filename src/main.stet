@@ -36,6 +36,7 @@ data Options {
   drift: Window = 0.5,  // how far a reference may be from its listed time
   stretch: references.StretchPercent = 10,  // how much the time between references may change
   min_runs: unknowns.RunCount?,  // runs that an unknown has to be in (by default 1 in 20, or 2)
+  noise: NoiseLimit?,  // set aside the peaks that have a smaller area than this
 }
 
 Options is cli.Cli {
@@ -45,10 +46,12 @@ Options is cli.Cli {
   verdicts as "--verdicts FILE",
   tolerance as "-t --tolerance TIME",
   drift as "--drift TIME",
-  stretch as "--stretch PERCENT"
+  stretch as "--stretch PERCENT",
+  noise as "--noise AREA"
 }
 
 type Window = Time where 0 < it <= quantities.max_time
+type NoiseLimit = F64 where it > 0.0, "has to be a number above 0"
 type RunFiles = List<cli.File> where it.size > 0, "name at least one peak list"
 
 type Failure = bad_input(Text) | write_failed(Text)
@@ -98,6 +101,10 @@ fn run(options: Options) {
   var sources = read_runs(options.runs)
   if options.verdicts is some(file) {
     sources = read_sheet(file, text => verdicts.apply(text, sources, listed))
+  }
+
+  if options.noise is some(limit) {
+    for edit source in sources { source.set_noise_aside(limit) }
   }
 
   settings = batch.Settings {

@@ -807,6 +807,94 @@ test "a file with no verdict only adds an empty section" with scenarios {
   })
 }
 
+// The references have no min_area, so only --noise keeps a small peak from being taken for one.
+fn run_with_noise(arguments: Str, limit: Str = "50") -> CommandResult {
+  write_file(
+    "known.csv",
+    "name,time,reference,min_area\nIS1,2,yes,\nA,3,no,\nB,5,no,\nIS2,8,yes,\n",
+  )
+  run_command("-c known.csv -o out --noise {limit} {arguments}")
+}
+
+test "noise that recurs only becomes an unknown without the option" with scenarios {
+  with_tool(() => {
+    write_peaks("one", "2,1000 3,150 4,7 6.5,80 8,900")
+    write_peaks("two", "2.1,1010 4.1,9 5.1,200 6.6,90 8.1,905")
+    expect run_with_noise("one.csv two.csv")
+      == summary("2 runs, 10 peaks: 8", lacking: 0, new_unknowns: 1)
+    expect has_line("table.csv", "sample,references_lacking,IS1,A,B,unknown_6.5,IS2")
+    expect table_rows() == "one,0,1000,150,ND,80,900 two,0,1010,ND,200,90,905"
+    expect has_line("peaks.csv", "two,3,4.1,9,4,noise,,")
+
+    expect run_command("-c known.csv -o plain one.csv two.csv")
+      == summary("2 runs, 10 peaks: 10", lacking: 0, new_unknowns: 2)
+  })
+}
+
+test "noise is above 0 and below the limit, compared as numbers" with scenarios {
+  with_tool(() => {
+    write_peaks("edge", "2,1000 3,5e1 3.5,49.99 4,0 4.5,50 8,900")
+    expect run_with_noise("edge.csv", limit: each("50", "5e1", "050.0"))
+      == summary("1 run, 6 peaks: 3", lacking: 0, unassigned: 1)
+    expect table_rows() == "edge,0,1000,5e1,ND,900"
+    expect has_line("peaks.csv", "edge,4,3.5,49.99,3.5,noise,,")
+    expect has_line("peaks.csv", "edge,5,4,0,4,zero_area,,")
+    expect has_line("peaks.csv", "edge,6,4.5,50,4.5,unassigned,,")
+  })
+}
+
+test "noise doesn't compete with a larger peak" with scenarios {
+  with_tool(() => {
+    write_peaks("beside", "2,1000 2.98,4 3.03,150 5,200 8,900")
+    expect run_with_noise("beside.csv", limit: "12.5") == summary("1 run, 5 peaks: 4", lacking: 0)
+    expect table_rows() == "beside,0,1000,150,200,900"
+    expect has_line("peaks.csv", "beside,3,2.98,4,2.98,noise,,")
+  })
+}
+
+test "noise doesn't crowd a reference, and isn't taken for one" with scenarios {
+  with_tool(() => {
+    write_peaks("crowded", "2,1000 2.2,3 3,150 8,900")
+    write_peaks("faint", "2,1000 3,150 4,6 8,20")
+    expect run_with_noise("crowded.csv faint.csv") == summary("2 runs, 8 peaks: 4", lacking: 1)
+    expect table_rows() == "crowded,0,1000,150,ND,900 faint,1,1000,U,U,U"
+    expect has_line("peaks.csv", "faint,5,8,20,,noise,,")
+    expect has_line(
+      "report.txt",
+      "  faint: IS2 (8) is missing. The other references were used, which left 1 peak uncorrected.",
+    )
+  })
+}
+
+test "noise beyond the references' reach doesn't get its run listed" with scenarios {
+  with_tool(() => {
+    write_peaks("late", "2,1000 3,150 8,900 25,5")
+    expect run_with_noise("late.csv") == summary("1 run, 4 peaks: 3", lacking: 0)
+    expect has_line("peaks.csv", "late,5,25,5,,noise,,")
+  })
+}
+
+test "a verdict on a small peak is obeyed, even as a reference" with scenarios {
+  with_tool(() => {
+    write_peaks("x", "2,1000 3,7 4,8 5,9 8,20")
+    write_verdicts("x,3,7,A x,4,8,mixed x,5,9,reject x,8,20,IS2")
+    expect run_with_noise("--verdicts verdicts.csv x.csv").exit_code == 0
+    expect table_rows() == "x,0,1000,7,ND,20"
+    expect has_line("peaks.csv", "x,3,3,7,3,confirmed,A,")
+    expect has_line("peaks.csv", "x,4,4,8,4,noise,,")
+    expect has_line("peaks.csv", "x,5,5,9,5,rejected,,")
+  })
+}
+
+test "the limit for noise has to be a number above 0" with scenarios {
+  with_tool(() => {
+    limit = each("0", "-0", "0.0e3", "-5", "some", "1,200", "nan", "inf", "1e999", "")
+    refused = run_command("-c known.csv -o out --noise={limit} a.csv")
+    expect refused.exit_code == 2 and refused.stdout == "" and refused.stderr.contains("--noise")
+    expect read_file("out/peaks.csv") is none
+  })
+}
+
 fn expect_refusal(arguments: Str, message: Str) {
   expect run_command("-c known.csv -o out {arguments}")
     == CommandResult { exit_code: 2, stderr: "peaktable: {message}\n" }

@@ -14,6 +14,7 @@ pub type Outcome =
   | unassigned             // It can't be any compound in the catalog.
   | uncorrected
   | zero_area
+  | noise     // It's too small to be matched.
   | rejected  // The analyst says that it's none of the catalog's compounds.
 
 // The compounds that a peak might be, if it isn't settled.
@@ -21,7 +22,13 @@ pub fn Outcome.candidates(self) -> List<Int> {
   match self {
     :unresolved(several) => several
     :doubtful(only) => [only]
-    :measured(_) | :confirmed(_) | :unassigned | :uncorrected | :zero_area | :rejected => []
+    :measured(_)
+      | :confirmed(_)
+      | :unassigned
+      | :uncorrected
+      | :zero_area
+      | :noise
+      | :rejected => []
   }
 }
 
@@ -29,7 +36,7 @@ pub spec fn names(outcome: Outcome, compound: Int) -> Bool {
   match outcome {
     :measured(only) | :confirmed(only) | :doubtful(only) => only == compound
     :unresolved(several) => several.has(compound)
-    :unassigned | :uncorrected | :zero_area | :rejected => false
+    :unassigned | :uncorrected | :zero_area | :noise | :rejected => false
   }
 }
 
@@ -46,11 +53,14 @@ pub spec fn measures_alone(outcomes: [Outcome]) -> Bool {
 fn peak_spot(peak: Peak, correction: Correction) -> Spot? {
   // The claims about matching place a peak by this function, so it has to be the corrected time.
   claim result?.time
-    == if peak.area.value == 0.0 or peak.is_rejected() or peak.confirmed() is not none {
-      none
-    } else {
-      correction.correct(peak.time)
-    }
+    == if peak.area.value == 0.0
+        or peak.is_noise()
+        or peak.is_rejected()
+        or peak.confirmed() is not none {
+          none
+        } else {
+          correction.correct(peak.time)
+        }
 
   if peak.is_open() { correction.spot(try correction.correct(peak.time)) } else { none }
 }
@@ -205,6 +215,8 @@ fn judge_peak(
     :rejected
   } else if peak.area.is_zero() {
     :zero_area
+  } else if peak.is_noise() {
+    :noise
   } else {
     :uncorrected
   }
@@ -293,10 +305,14 @@ pub fn match_peaks(
     }
   }
 
-  // A zero is never a measurement, and nor is a mixed peak, or one that couldn't be corrected.
+  // A zero is never a measurement, and nor is noise, a mixed peak or one that couldn't be
+  // corrected.
   claim every i, peak in peaks {
     if result[i] is :measured(_) {
-      peak.area.value != 0.0 and not peak.is_mixed() and correction.correct(peak.time) is not none
+      peak.area.value != 0.0
+        and not peak.is_noise()
+        and not peak.is_mixed()
+        and correction.correct(peak.time) is not none
     }
   }
 
@@ -361,12 +377,13 @@ pub fn match_peaks(
     }
   }
 
-  // A peak is only left out of the matching for its verdict, or for having no area or corrected
-  // time.
+  // A peak is only left out of the matching for its verdict, for being noise, or for having no area
+  // or corrected time.
   claim every i, peak in peaks {
     (result[i] is :rejected) == peak.is_rejected()
       and (result[i] is :zero_area)
         == (peak.area.value == 0.0 and not peak.is_rejected() and peak.confirmed() is none)
+      and (result[i] is :noise) == peak.is_noise()
       and (result[i] is :uncorrected) == (peak.is_open() and correction.correct(peak.time) is none)
   }
 

@@ -61,6 +61,7 @@ pub spec fn passes_for(peak: Peak, reference: Compound, limits: Limits) -> Bool 
   if peak.confirmed() is some(compound) { return compound == reference }
   reference.time - limits.drift <= peak.time <= reference.time + limits.drift
     and peak.area.value != 0.0
+    and not peak.is_noise()
     and not peak.is_rejected()
     and not (reference.role is :reference(some(least)) and peak.area.value < least.value)
 }

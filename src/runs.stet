@@ -17,6 +17,7 @@ pub data Peak {
   time_text: Text,
   area: Area,
   verdict: Frozen<Verdict>? = none,
+  is_small: Bool = false,  // Its area is below the batch's limit for noise.
 }
 
 // Returns the compound that a verdict says this peak is.
@@ -32,9 +33,14 @@ pub fn Peak.is_rejected(self) -> Bool { @verdict is some(Verdict { ruling: :reje
 
 pub fn Peak.is_mixed(self) -> Bool { @verdict is some(Verdict { ruling: :mixed, .. }) }
 
+// A verdict that settles a peak is obeyed, however small the peak is.
+pub fn Peak.is_noise(self) -> Bool {
+  @is_small and not @area.is_zero() and not @is_rejected() and @confirmed() is none
+}
+
 // Whether it's left to the program to say which compound this peak is.
 pub fn Peak.is_open(self) -> Bool {
-  not @area.is_zero() and not @is_rejected() and @confirmed() is none
+  not @area.is_zero() and not @is_small and not @is_rejected() and @confirmed() is none
 }
 
 pub spec fn confirms_nothing(peaks: [Peak]) -> Bool {
@@ -101,6 +107,10 @@ pub fn Run.find_peaks(self, time: Time, area: Area) -> List<Int> {
 
 pub fn Run.give_verdict(edit self, at: Int, verdict: Verdict) {
   @peaks[at].verdict = Frozen.of(verdict)
+}
+
+pub fn Run.set_noise_aside(edit self, limit: F64) {
+  for edit peak in @peaks { peak.is_small = peak.area.value < limit }
 }
 
 pub fn parse(sample: Str, text: Str) -> Run {

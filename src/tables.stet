@@ -40,6 +40,7 @@ fn status(outcome: Outcome) -> Str {
     :unassigned => "unassigned"
     :uncorrected => "uncorrected"
     :zero_area => "zero_area"
+    :noise => "noise"
     :rejected => "rejected"
   }
 }
@@ -80,6 +81,7 @@ spec fn tells(row: LedgerRow, outcome: Outcome, catalog: Catalog) -> Bool {
     :unassigned => told == ("unassigned", "", "")
     :uncorrected => told == ("uncorrected", "", "")
     :zero_area => told == ("zero_area", "", "")
+    :noise => told == ("noise", "", "")
     :rejected => told == ("rejected", "", "")
   }
 }
