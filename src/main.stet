@@ -118,6 +118,7 @@ fn run(options: Options) {
   }
 
   var findings = Report(results)
+  if options.noise is not none { findings.add_noise(results) }
   if options.verdicts is not none { findings.add_verdicts(results) }
   save_results(options.out, [
     ("table.csv", tables.compound_table(results)),

@@ -816,12 +816,23 @@ fn run_with_noise(arguments: Str, limit: Str = "50") -> CommandResult {
   run_command("-c known.csv -o out --noise {limit} {arguments}")
 }
 
+fn noise_summary(
+  totals: Str,
+  noise: Int,
+  lacking: Int = 0,
+  unassigned: Int = 0,
+  new_unknowns: Int = 0,
+) -> CommandResult {
+  plain = summary(totals, lacking, unassigned, new_unknowns)
+  CommandResult { stdout: "{plain.stdout}Noise peaks: {noise}\n" }
+}
+
 test "noise that recurs only becomes an unknown without the option" with scenarios {
   with_tool(() => {
     write_peaks("one", "2,1000 3,150 4,7 6.5,80 8,900")
     write_peaks("two", "2.1,1010 4.1,9 5.1,200 6.6,90 8.1,905")
     expect run_with_noise("one.csv two.csv")
-      == summary("2 runs, 10 peaks: 8", lacking: 0, new_unknowns: 1)
+      == noise_summary("2 runs, 10 peaks: 8", noise: 2, new_unknowns: 1)
     expect has_line("table.csv", "sample,references_lacking,IS1,A,B,unknown_6.5,IS2")
     expect table_rows() == "one,0,1000,150,ND,80,900 two,0,1010,ND,200,90,905"
     expect has_line("peaks.csv", "two,3,4.1,9,4,noise,,")
@@ -835,7 +846,7 @@ test "noise is above 0 and below the limit, compared as numbers" with scenarios 
   with_tool(() => {
     write_peaks("edge", "2,1000 3,5e1 3.5,49.99 4,0 4.5,50 8,900")
     expect run_with_noise("edge.csv", limit: each("50", "5e1", "050.0"))
-      == summary("1 run, 6 peaks: 3", lacking: 0, unassigned: 1)
+      == noise_summary("1 run, 6 peaks: 3", noise: 1, unassigned: 1)
     expect table_rows() == "edge,0,1000,5e1,ND,900"
     expect has_line("peaks.csv", "edge,4,3.5,49.99,3.5,noise,,")
     expect has_line("peaks.csv", "edge,5,4,0,4,zero_area,,")
@@ -846,7 +857,8 @@ test "noise is above 0 and below the limit, compared as numbers" with scenarios 
 test "noise doesn't compete with a larger peak" with scenarios {
   with_tool(() => {
     write_peaks("beside", "2,1000 2.98,4 3.03,150 5,200 8,900")
-    expect run_with_noise("beside.csv", limit: "12.5") == summary("1 run, 5 peaks: 4", lacking: 0)
+    expect run_with_noise("beside.csv", limit: "12.5")
+      == noise_summary("1 run, 5 peaks: 4", noise: 1)
     expect table_rows() == "beside,0,1000,150,200,900"
     expect has_line("peaks.csv", "beside,3,2.98,4,2.98,noise,,")
   })
@@ -856,7 +868,8 @@ test "noise doesn't crowd a reference, and isn't taken for one" with scenarios {
   with_tool(() => {
     write_peaks("crowded", "2,1000 2.2,3 3,150 8,900")
     write_peaks("faint", "2,1000 3,150 4,6 8,20")
-    expect run_with_noise("crowded.csv faint.csv") == summary("2 runs, 8 peaks: 4", lacking: 1)
+    expect run_with_noise("crowded.csv faint.csv")
+      == noise_summary("2 runs, 8 peaks: 4", noise: 3, lacking: 1)
     expect table_rows() == "crowded,0,1000,150,ND,900 faint,1,1000,U,U,U"
     expect has_line("peaks.csv", "faint,5,8,20,,noise,,")
     expect has_line(
@@ -869,8 +882,38 @@ test "noise doesn't crowd a reference, and isn't taken for one" with scenarios {
 test "noise beyond the references' reach doesn't get its run listed" with scenarios {
   with_tool(() => {
     write_peaks("late", "2,1000 3,150 8,900 25,5")
-    expect run_with_noise("late.csv") == summary("1 run, 4 peaks: 3", lacking: 0)
+    expect run_with_noise("late.csv") == noise_summary("1 run, 4 peaks: 3", noise: 1)
     expect has_line("peaks.csv", "late,5,25,5,,noise,,")
+  })
+}
+
+test "noise is counted before the verdicts, and isn't listed" with scenarios {
+  with_tool(() => {
+    write_peaks("one", "2,1000 3,150 4,7 5.07,200 8,900")
+    write_verdicts("one,5.07,200,B")
+    counts = noise_summary("1 run, 5 peaks: 4", noise: 1).stdout
+    expect run_with_noise("--verdicts verdicts.csv one.csv")
+      == CommandResult { stdout: "{counts}Verdicts: 1\n" }
+    expect read_file("out/report.txt")?.cut_text("New unknowns: 0\n\n").1 == """
+      Noise peaks: 1
+
+      Verdicts: 1
+        one, line 5: the peak at 5.07 is confirmed as B.
+
+      """
+  })
+}
+
+test "a limit that no peak is below only adds a count of 0" with scenarios {
+  with_tool(() => {
+    plain = run_command("-c known.csv -o plain a.csv b.csv c.csv")
+    expect run_command("-c known.csv -o out --noise 3 a.csv b.csv c.csv").stdout
+      == "{plain.stdout}Noise peaks: 0\n"
+    expect read_file("out/report.txt")
+      == read_file("plain/report.txt").map(text => "{text}\nNoise peaks: 0\n")
+    for name in ["table.csv", "peaks.csv", "compounds.csv"] {
+      expect read_file("out/{name}") == read_file("plain/{name}")
+    }
   })
 }
 
@@ -878,7 +921,8 @@ test "a verdict on a small peak is obeyed, even as a reference" with scenarios {
   with_tool(() => {
     write_peaks("x", "2,1000 3,7 4,8 5,9 8,20")
     write_verdicts("x,3,7,A x,4,8,mixed x,5,9,reject x,8,20,IS2")
-    expect run_with_noise("--verdicts verdicts.csv x.csv").exit_code == 0
+    expect run_with_noise("--verdicts verdicts.csv x.csv").stdout
+      == noise_summary("1 run, 5 peaks: 3", noise: 1).stdout + "Verdicts: 4\n"
     expect table_rows() == "x,0,1000,7,ND,20"
     expect has_line("peaks.csv", "x,3,3,7,3,confirmed,A,")
     expect has_line("peaks.csv", "x,4,4,8,4,noise,,")

@@ -7,7 +7,8 @@ import ./quantities { format_time }
 import ./references { Search }
 import ./runs { Peak, Ruling }
 
-data Section { title: Text, findings: List<Text> }
+// `unlisted` is how many more the heading counts than are listed below it.
+data Section { title: Text, findings: List<Text> = [], unlisted: Int = 0 }
 
 pub type Report { totals: Text, sections: List<Section> }
 
@@ -150,13 +151,19 @@ pub fn Report.new(results: Batch) -> Report {
   }
 }
 
+// There's too much noise to list, so it's only counted.
+pub fn Report.add_noise(edit self, results: Batch) {
+  unlisted = results.runs.sum(run => run.outcomes.count(outcome => outcome is :noise))
+  @sections.push(Section { title: "Noise peaks", unlisted })
+}
+
 // Ends the report with the batch's verdicts, in the ledger's order.
 pub fn Report.add_verdicts(edit self, results: Batch) {
   findings = results.runs.flat_map(run => verdict_findings(run))
   @sections.push(Section { title: "Verdicts", findings })
 }
 
-fn Section.heading(self) -> Text { "{@title}: {@findings.size.with_commas()}\n" }
+fn Section.heading(self) -> Text { "{@title}: {(@findings.size + @unlisted).with_commas()}\n" }
 
 // Has just the counts, for the terminal.
 pub fn Report.summary(self) -> Text {
