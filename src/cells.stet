@@ -34,7 +34,12 @@ pub spec fn may_be(peak: Peak, expected: Time, correction: Correction) -> Bool {
     and -correction.margin <= time - expected <= correction.margin
 }
 
-// Whether a compound that no peak names is known to be absent.
+// Whether a peak has an area and no verdict that settles it, but couldn't be corrected.
+pub fn is_cut_off(peak: Peak, outcome: Outcome, correction: Correction) -> Bool {
+  outcome is :uncorrected or (outcome is :noise and correction.correct(peak.time) is none)
+}
+
+// Whether the run's drift is known well enough to say that a compound is absent.
 pub spec fn can_rule_out(
   expected: Time,
   peaks: [Peak],
@@ -44,7 +49,7 @@ pub spec fn can_rule_out(
   correction.covers(expected)
     and not correction.lacks_reference_at(expected)
     and every i in 0..min(peaks.size, outcomes.size) {
-      not (outcomes[i] is :uncorrected and may_be(peaks[i], expected, correction))
+      not (is_cut_off(peaks[i], outcomes[i], correction) and may_be(peaks[i], expected, correction))
     }
 }
 
@@ -73,7 +78,8 @@ fn empty_cells(
   // A peak just inside an uncorrected stretch could be a compound just outside it. The reference
   // between them names that compound too, unless it's confirmed.
   for i, outcome in outcomes {
-    if outcome is :uncorrected and correction.project(peaks[i].time) is some(time) {
+    if is_cut_off(peaks[i], outcome, correction)
+        and correction.project(peaks[i].time) is some(time) {
       mark(edit cells, catalog.near(time, correction.margin), :uncorrected)
     }
   }
@@ -81,8 +87,8 @@ fn empty_cells(
   cells
 }
 
-// Returns a cell for each compound, from the outcome of each peak.
-pub fn from_outcomes(
+// Returns a cell for each compound, before noise casts doubt on any.
+pub fn from_matches(
   peaks: [Peak],
   outcomes: [Outcome],
   correction: Correction,
@@ -121,6 +127,41 @@ pub fn from_outcomes(
       :doubtful(at) => if cells[at] is not :unresolved { cells[at] = :doubtful }
       :unresolved(several) => mark(edit cells, several, :unresolved)
       :unassigned | :uncorrected | :zero_area | :noise | :rejected => {}
+    }
+  }
+
+  cells
+}
+
+// Returns the compounds that a noise peak could be, and that no other peak could. `matched` is from
+// `from_matches`.
+pub fn noise_candidates(
+  peak: Peak,
+  matched: [Cell],
+  correction: Correction,
+  catalog: Catalog,
+) -> List<Int> {
+  time = correction.correct(peak.time) else return []
+  catalog.near(time, correction.margin).filter(at => matched[at] is :not_detected)
+}
+
+// Returns a cell for each compound, from the outcome of each peak. A trace of a compound looks just
+// like noise, so a compound that noise could be isn't called undetected.
+pub fn from_outcomes(
+  peaks: [Peak],
+  outcomes: [Outcome],
+  correction: Correction,
+  catalog: Catalog,
+) -> List<Cell> {
+  require outcomes.size == peaks.size
+
+  matched = from_matches(peaks, outcomes, correction, catalog)
+  var cells = matched
+  for i, outcome in outcomes {
+    if outcome is not :noise { continue }
+    match noise_candidates(peaks[i], matched, correction, catalog) {
+      [only] => if cells[only] is not :unresolved { cells[only] = :doubtful }
+      several => mark(edit cells, several, :unresolved)
     }
   }
 

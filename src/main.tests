@@ -917,6 +917,61 @@ test "a limit that no peak is below only adds a count of 0" with scenarios {
   })
 }
 
+test "a compound that only noise could be is doubtful, until the noise is rejected" with scenarios {
+  with_tool(() => {
+    (time, verdict, cell, ending) = each(
+      ("3", "", "DOUBTFUL", "noise,,A"),
+      ("2.9", "", "DOUBTFUL", "noise,,A"),
+      ("3.1", "mixed", "DOUBTFUL", "noise,,A"),
+      ("3.100001", "", "ND", "noise,,"),
+      ("3", "reject", "ND", "rejected,,"),
+    )
+
+    write_peaks("x", "2,1000 {time},7 8,900")
+    write_verdicts("x,{time},7,{verdict}")
+    printed = run_with_noise("--verdicts verdicts.csv x.csv").stdout
+    expect table_rows() == "x,0,1000,{cell},ND,900"
+    expect has_line("peaks.csv", "x,3,{time},7,{time},{ending}")
+    expect printed.contains("Doubtful matches: 0\n")
+  })
+}
+
+test "noise that could cover two compounds is unresolved, but changes only an ND" with scenarios {
+  with_tool(() => {
+    (others, cells, candidates) = each(
+      ("", "UNRESOLVED,UNRESOLVED", "B | C"),
+      ("4.91,6 5.17,6", "UNRESOLVED,UNRESOLVED", "B | C"),
+      ("4.96,60", "60,DOUBTFUL", "C"),
+      ("4.92,60", "DOUBTFUL,DOUBTFUL", "C"),
+      ("5,60", "UNRESOLVED,UNRESOLVED", ""),
+      ("5,60 5.08,70", "60,70", ""),
+    )
+
+    write_compounds("IS1,2 B,5 C,5.08 IS2,8")
+    write_peaks("x", "2,1000 5.04,7 8,900 {others}")
+    expect run_command("-c known.csv -o out --noise 50 x.csv").exit_code == 0
+    expect table_rows() == "x,0,1000,{cells},900"
+    expect has_line("peaks.csv", "x,3,5.04,7,5.04,noise,,{candidates}")
+  })
+}
+
+test "noise at either side of an uncorrected stretch's edge gives no false ND" with scenarios {
+  with_tool(() => {
+    (peaks, cell) = each(
+      ("2.25,15", "U"),
+      ("2.250001,15", "ND"),
+      ("2.15,15", "DOUBTFUL"),
+      ("2.15,15 2.25,15", "U"),
+    )
+
+    write_compounds("A,1.95 IS1,2 B,2.04 IS2,5 IS3,8")
+    write_peaks("x", "2.2,1000 {peaks} 8.2,900")
+    write_verdicts("x,2.2,1000,IS1")
+    expect review("--noise 50 x.csv").exit_code == 0
+    expect table_rows() == "x,1,{cell},1000,U,U,900"
+  })
+}
+
 test "a verdict on a small peak is obeyed, even as a reference" with scenarios {
   with_tool(() => {
     write_peaks("x", "2,1000 3,7 4,8 5,9 8,20")

@@ -58,8 +58,8 @@ data LedgerRow {
 
 LedgerRow is csv.Csv
 
-// Only a measured or a confirmed peak has a compound, and only an unresolved or a doubtful one has
-// candidates.
+// Only a measured or a confirmed peak has a compound, and only an unresolved one, a doubtful one or
+// noise has candidates.
 spec fn tells(row: LedgerRow, outcome: Outcome, catalog: Catalog) -> Bool {
   told = (row.status, row.compound, row.candidates)
   match outcome {
@@ -81,7 +81,7 @@ spec fn tells(row: LedgerRow, outcome: Outcome, catalog: Catalog) -> Bool {
     :unassigned => told == ("unassigned", "", "")
     :uncorrected => told == ("uncorrected", "", "")
     :zero_area => told == ("zero_area", "", "")
-    :noise => told == ("noise", "", "")
+    :noise => row.status == "noise" and row.compound == ""
     :rejected => told == ("rejected", "", "")
   }
 }
@@ -97,9 +97,16 @@ fn ledger_rows(run: MatchedRun, catalog: Catalog) -> List<LedgerRow> {
 
   claim every at, outcome in run.outcomes { tells(result[at], outcome, catalog) }
 
+  matched = cells.from_matches(run.source.peaks, run.outcomes, run.correction, catalog)
   List.filled_by(run.source.peaks.size, at => {
     peak = run.source.peaks[at]
     outcome = run.outcomes[at]
+    candidates = if outcome is :noise {
+      cells.noise_candidates(peak, matched, run.correction, catalog)
+    } else {
+      outcome.candidates()
+    }
+
     LedgerRow {
       sample: run.source.sample,
       line: peak.line,
@@ -112,7 +119,7 @@ fn ledger_rows(run: MatchedRun, catalog: Catalog) -> List<LedgerRow> {
       } else {
         ""
       },
-      candidates: outcome.candidates().map(each => catalog.compounds[each].name).join(" | "),
+      candidates: candidates.map(each => catalog.compounds[each].name).join(" | "),
     }
   })
 }
