@@ -113,6 +113,9 @@ fn findings_for(ledger: Sheet, status: Str, verb: Str, listed: Sheet) -> List<Te
 
 fn has_area(peak: [Text]) -> Bool { peak[5] == "measured" or peak[5] == "confirmed" }
 
+// Noise shows that it could cover two compounds by its candidates alone.
+fn is_merged(peak: [Text]) -> Bool { peak[5] == "unresolved" or peak[7].has('|') }
+
 // The report, the table and the ledger are written apart, and have to tell the same story.
 fn expect_outputs_agree(known: Str, peak_lists: [Text]) {
   expect_results_agree(process(samples(peak_lists), compounds.parse(known), usual))
@@ -159,7 +162,7 @@ fn expect_results_agree(results: Batch) {
         [] => row[column] == "ND" or row[column] == "UNCORRECTED"
         ["measured"] | ["confirmed"] => row[column] == naming[0][3]
         else => row[column]
-          == if naming.any(peak => peak[5] == "unresolved") { "UNRESOLVED" } else { "DOUBTFUL" }
+          == if naming.any(peak => is_merged(peak)) { "UNRESOLVED" } else { "DOUBTFUL" }
       }
     }
   }
@@ -724,13 +727,18 @@ test "the order of the rows in the list, or in a peak list, changes no cell" (se
 }
 
 // Each row is a verdict's sample, time, area and word.
-fn reviewed(known: Str, peak_lists: [Text], rows: Sheet) -> Batch {
+fn reviewed(known: Str, peak_lists: [Text], rows: Sheet, noise: F64? = none) -> Batch {
   listed = compounds.parse(known)
   text = "sample,time,area,verdict\n" + rows.map(row => "{row.join(",")}\n").join("")
-  process(verdicts.apply(text, samples(peak_lists), listed), listed, usual)
+  var sources = verdicts.apply(text, samples(peak_lists), listed)
+  if noise is some(limit) {
+    for edit source in sources { source.set_noise_aside(limit) }
+  }
+
+  process(sources, listed, usual)
 }
 
-data Review { known: Text, peak_lists: List<Text>, rows: Sheet }
+data Review { known: Text, peak_lists: List<Text>, rows: Sheet, noise: F64? = none }
 
 // Compounds and peaks crowd and tie around three references, which are sometimes lacking. Each peak
 // has its own area, and a verdict can name any compound from the same crowd.
@@ -768,11 +776,16 @@ fn invent_review(edit rng: random.Rng) -> Review {
   Review { known, peak_lists, rows }
 }
 
-// Returns reviews that are accepted. Like an analyst, it drops each verdict that's refused.
+// Returns reviews that are accepted. Like an analyst, it drops each verdict that's refused. The
+// last few have a limit for noise, which falls among the small peaks or the large ones.
 fn accepted_reviews(seed: u64) -> List<Review> {
   var rng = random.new(seed)
-  List.filled_by(10, _ => {
+  List.filled_by(16, at => {
     var review = invent_review(edit rng)
+    if at >= 10 {
+      review.noise = F64(rng.below(30) + if at < 15 { 11 } else { 895 })
+    }
+
     loop {
       _ = review.results() catch e {
         refused = review.rows.remove(e.line - 2)
@@ -785,7 +798,7 @@ fn accepted_reviews(seed: u64) -> List<Review> {
   })
 }
 
-fn Review.results(self) -> Batch { reviewed(@known, @peak_lists, @rows) }
+fn Review.results(self) -> Batch { reviewed(@known, @peak_lists, @rows, @noise) }
 
 fn time_in(cell: Str) -> Time {
   quantities.parse_time(cell) else panic("the cell has a time")
@@ -859,7 +872,7 @@ test "a rerun with the same verdicts in any order, and their list, has the same 
     first = review.results()
     var rows = copy review.rows
     rng.shuffle(edit rows)
-    second = reviewed(tables.compound_list(first.catalog), review.peak_lists, rows)
+    second = reviewed(tables.compound_list(first.catalog), review.peak_lists, rows, review.noise)
     expect second.discovered.is_empty() and sheets_of(second) == sheets_of(first)
   }
 }
@@ -873,7 +886,7 @@ test "a rejected peak is like a zero, and a mixed one only loses its measurement
     }
 
     confirming = review.rows.filter(row => row[3].starts_with("C"))
-    plain = sheets_of(reviewed(review.known, peak_lists, confirming)).1
+    plain = sheets_of(reviewed(review.known, peak_lists, confirming, review.noise)).1
     for at, peak in sheets_of(review.results()).1 {
       word =
         review.rows.first_where(row => row[0] == peak[0] and row[2] == peak[3]).map(row => row[3])
@@ -910,6 +923,89 @@ test "true verdicts on a drifting instrument are accepted, and make no cell fals
     for at, truth in truths {
       true_cell = truth.areas[run].map(amount => "{amount}") else "ND"
       expect row[3 + at] == true_cell or row[3 + at] == "UNRESOLVED"
+    }
+  }
+}
+
+test "noise is like a zero, except that a compound which it could be isn't ND" (seed: u64) {
+  for review in accepted_reviews(seed) {
+    limit = review.noise else continue
+    (rows, ledger) = sheets_of(review.results())
+
+    var peak_lists = copy review.peak_lists, kept = copy review.rows
+    for peak in ledger[1..] {
+      is_settled = kept.any(row => row[0] == peak[0] and row[2] == peak[3] and row[3] != "mixed")
+      is_small = peak[3].to_float() is some(area) and area < limit
+      expect (peak[5] == "noise") == (is_small and not is_settled)
+      if peak[5] != "noise" { continue }
+      run = peak[0].to_int() else panic("a sample is named for its position")
+      peak_lists[run] = peak_lists[run].replace("\n{peak[2]},{peak[3]}\n", "\n{peak[2]},0\n")
+      kept.retain(row => row[0] != peak[0] or row[2] != peak[3])
+    }
+
+    plain = reviewed(review.known, peak_lists, kept)
+    (plain_rows, plain_ledger) = sheets_of(plain)
+    expect rows[0] == plain_rows[0]
+    for at, peak in ledger {
+      expect if peak[5] == "noise" {
+        peak[4] == plain_ledger[at][4]
+      } else {
+        peak == plain_ledger[at]
+      }
+    }
+
+    for run, row in rows[1..] {
+      noise = ledger.filter(peak => peak[0] == row[0] and peak[5] == "noise")
+      for at, compound in plain.catalog.compounds {
+        (cell, plain_cell) = (row[2 + at], plain_rows[run + 1][2 + at])
+        near =
+          noise.filter(peak => peak[4] != "" and (time_in(peak[4]) - compound.time).abs() <= 0.1)
+        expect noise.filter(peak => peak[7].split_text(" | ").has(compound.name))
+          == if plain_cell == "ND" and cell != "UNCORRECTED" { near } else { [] }
+
+        if plain_cell != "ND" {
+          expect cell == plain_cell
+        } else if cell == "UNCORRECTED" {
+          expect noise.any(peak => peak[4] == "")
+        } else {
+          expect (cell == "ND") == near.is_empty()
+        }
+      }
+    }
+  }
+}
+
+// The limit falls among the compounds' own areas, so some of what's set aside is a real trace.
+test "on a noisy instrument, noise makes no column and no cell false" (seed: u64) {
+  var rng = random.new(seed)
+  truths = invent_compounds(edit rng)
+  var known = "name,time,reference\nIS1,2,yes\nIS2,15,yes\n"
+  for at, truth in truths {
+    if truth.is_listed { known.add("C{at},{thousandths(truth.time)},\n") }
+  }
+
+  peak_lists = List.filled_by(run_count, run => {
+    wiggles = List.filled_by(40, _ => "{thousandths(rng.below(18_000))},{2 + rng.below(998)}\n")
+    invent_peak_list(truths, run, edit rng).replace(",1\n", ",{reference_area}\n")
+      + wiggles.join("")
+  })
+
+  limit = 1000 * (1 + rng.below(20))
+  results = reviewed(known, peak_lists, [], F64(limit))
+  expect_results_agree(results)
+
+  expected = truths.filter(truth => truth.is_listed or truth.areas.count(a => a is not none) >= 2)
+  expect results.catalog.compounds.size == expected.size + 2
+  for run, row in sheets_of(results).0[1..] {
+    for at, truth in expected {
+      cell = row[at + if truth.is_listed { 3 } else { 4 }]
+      area = truth.areas[run]
+      stands_alone = truths.count(other => (other.time - truth.time).abs() < 160) == 1
+      if stands_alone and area is some(amount) and amount >= limit {
+        expect cell == "{amount}"
+      } else if cell != "DOUBTFUL" and cell != "UNRESOLVED" {
+        expect cell == (area.map(amount => "{amount}") else "ND")
+      }
     }
   }
 }
