@@ -235,6 +235,29 @@ pub fn process(sources: [Run], listed: Catalog, settings: Settings) -> Batch {
     }
   }
 
+  // Nor is it undetected if noise is within reach of it, and no area in the table is noise's.
+  claim if succeeds {
+    every run in result.runs {
+      if cells.from_outcomes(
+        run.source.peaks, run.outcomes, run.correction, result.catalog,
+      ) returns row {
+        every at, compound in result.catalog.compounds {
+          match row[at] {
+            :measured(area) => any peak in run.source.peaks {
+              identical(area, peak.area) and not peak.is_noise()
+            }
+            :not_detected => every peak in run.source.peaks {
+              if peak.is_noise() and run.correction.correct(peak.time) is some(time) {
+                not (-2 * settings.tolerance <= time - compound.time <= 2 * settings.tolerance)
+              }
+            }
+            :unresolved | :doubtful | :uncorrected => true
+          }
+        }
+      }
+    }
+  }
+
   // Nothing is measured or called undetected where a lacking reference leaves the drift unknown, or
   // beyond the reach of the found ones.
   claim if succeeds {

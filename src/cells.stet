@@ -133,6 +133,18 @@ pub fn from_matches(
   cells
 }
 
+// Whether a peak is noise, and has a corrected time within reach of a listed one.
+pub spec fn is_noise_near(
+  peak: Peak,
+  outcome: Outcome,
+  expected: Time,
+  correction: Correction,
+) -> Bool {
+  outcome is :noise
+    and correction.correct(peak.time) is some(time)
+    and -correction.margin <= time - expected <= correction.margin
+}
+
 // Returns the compounds that a noise peak could be, and that no other peak could. `matched` is from
 // `from_matches`.
 pub fn noise_candidates(
@@ -141,8 +153,50 @@ pub fn noise_candidates(
   correction: Correction,
   catalog: Catalog,
 ) -> List<Int> {
+  require matched.size == catalog.compounds.size
+  claim every at: Int {
+    result.has(at)
+      == (0 <= at < matched.size
+        and matched[at] is :not_detected
+        and is_noise_near(peak, :noise, catalog.compounds[at].time, correction))
+  }
+
+  claim result.size < 2 or result[0] != result[1]
+
   time = correction.correct(peak.time) else return []
   catalog.near(time, correction.margin).filter(at => matched[at] is :not_detected)
+}
+
+// Noise only changes an ND, and does so just if it could be that compound. The cell is unresolved
+// just if one noise peak could be several such compounds.
+pub spec fn shows_noise(
+  row: [Cell],
+  matched: [Cell],
+  peaks: [Peak],
+  outcomes: [Outcome],
+  correction: Correction,
+  catalog: Catalog,
+) -> Bool {
+  row.size == matched.size == catalog.compounds.size
+    and outcomes.size <= peaks.size
+    and every at, compound in catalog.compounds {
+      if matched[at] is :not_detected {
+        row[at] is :not_detected | :doubtful | :unresolved
+          and (row[at] is not :not_detected) == (any i, outcome in outcomes {
+            is_noise_near(peaks[i], outcome, compound.time, correction)
+          })
+          and (row[at] is :unresolved) == (any i, outcome in outcomes {
+            is_noise_near(peaks[i], outcome, compound.time, correction)
+              and any other, rival in catalog.compounds {
+                other != at
+                  and matched[other] is :not_detected
+                  and is_noise_near(peaks[i], outcome, rival.time, correction)
+              }
+          })
+      } else {
+        identical(row[at], matched[at])
+      }
+    }
 }
 
 // Returns a cell for each compound, from the outcome of each peak. A trace of a compound looks just
@@ -154,10 +208,21 @@ pub fn from_outcomes(
   catalog: Catalog,
 ) -> List<Cell> {
   require outcomes.size == peaks.size
+  claim from_matches(peaks, outcomes, correction, catalog) returns _
+  claim shows_noise(
+    result,
+    from_matches(peaks, outcomes, correction, catalog),
+    peaks,
+    outcomes,
+    correction,
+    catalog,
+  )
 
   matched = from_matches(peaks, outcomes, correction, catalog)
   var cells = matched
   for i, outcome in outcomes {
+    invariant shows_noise(cells, matched, peaks, outcomes[..i], correction, catalog)
+
     if outcome is not :noise { continue }
     match noise_candidates(peaks[i], matched, correction, catalog) {
       [only] => if cells[only] is not :unresolved { cells[only] = :doubtful }

@@ -58,6 +58,7 @@ pub spec fn Catalog.has_own_time(self, at: Int, confirmed: Set<Int>) -> Bool {
 // Returns the positions of the compounds that are expected within `reach` of `time`.
 pub fn Catalog.near(self, time: Time, reach: Time) -> List<Int> {
   claim every at in result { 0 <= at < @compounds.size }
+  claim every i, at in result { at == result[0] + i }
   claim every at, compound in @compounds {
     result.has(at) == (time - reach <= compound.time <= time + reach)
   }

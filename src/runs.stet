@@ -110,6 +110,16 @@ pub fn Run.give_verdict(edit self, at: Int, verdict: Verdict) {
 }
 
 pub fn Run.set_noise_aside(edit self, limit: F64) {
+  // No peak is lost or changed, and a peak is noise just if it's in range and has no final verdict.
+  claim @sample == old @sample and @peaks.size == (old @peaks).size
+  claim every at, peak in @peaks {
+    identical(peak, Peak { ..(old @peaks)[at], is_small: peak.is_small })
+      and peak.is_noise()
+        == (peak.area.value != 0.0
+          and peak.area.value < limit
+          and (peak.verdict is none or peak.is_mixed()))
+  }
+
   for edit peak in @peaks { peak.is_small = peak.area.value < limit }
 }
 
