@@ -38,6 +38,18 @@ fn Survey.new(sources: [Run], catalog: Catalog, settings: Settings) -> Survey {
     -quantities.max_time <= compound.time <= quantities.max_time
   }
 
+  // Each unknown is at the corrected time of a peak that isn't noise, zero, confirmed or rejected.
+  claim every compound in result.recurring {
+    any at, run in sources {
+      any peak in run.peaks {
+        peak.is_open()
+          and not peak.is_noise()
+          and Correction(result.searches[at], settings.tolerance).correct(peak.time)
+            == compound.time
+      }
+    }
+  }
+
   tolerance = settings.tolerance
   searches = sources.map(run => references.locate(catalog, run.peaks, settings.limits, tolerance))
   strays = List.filled_by(sources.size, at => {
@@ -45,6 +57,15 @@ fn Survey.new(sources: [Run], catalog: Catalog, settings: Settings) -> Survey {
   })
 
   Survey { searches, recurring: unknowns.discover(strays, catalog, tolerance, settings.min_runs) }
+}
+
+spec fn is_found_by(
+  unknown: Compound,
+  sources: [Run],
+  catalog: Catalog,
+  settings: Settings,
+) -> Bool {
+  any each in Survey(sources, catalog, settings).recurring { identical(each, unknown) }
 }
 
 // `discovered` is in order of time, and `survey` is by the whole `catalog`.
@@ -61,6 +82,10 @@ fn add_unknowns(sources: [Run], listed: Catalog, settings: Settings) -> Columns 
     -quantities.max_time <= compound.time <= quantities.max_time
   }
 
+  claim every compound in result.discovered {
+    any earlier: Catalog { is_found_by(compound, sources, earlier, settings) }
+  }
+
   claim identical(result.survey, Survey(sources, result.catalog, settings))
   claim result.survey.recurring.is_empty()
   claim if Survey(sources, listed, settings).recurring.is_empty() {
@@ -70,6 +95,10 @@ fn add_unknowns(sources: [Run], listed: Catalog, settings: Settings) -> Columns 
   var catalog = listed, discovered = List<Compound>()
   loop {
     invariant is_permutation(catalog.compounds, listed.compounds + discovered)
+    invariant every compound in discovered {
+      any earlier: Catalog { is_found_by(compound, sources, earlier, settings) }
+    }
+
     invariant if Survey(sources, listed, settings).recurring.is_empty() {
       identical(catalog, listed) and discovered.is_empty()
     }
@@ -79,6 +108,7 @@ fn add_unknowns(sources: [Run], listed: Catalog, settings: Settings) -> Columns 
       return Columns { catalog, discovered: discovered.sorted_by(each => each.time), survey }
     }
 
+    prove every compound in survey.recurring { is_found_by(compound, sources, catalog, settings) }
     catalog = Catalog(catalog.compounds + survey.recurring)
     discovered.extend(survey.recurring)
   }
@@ -141,6 +171,13 @@ pub fn process(sources: [Run], listed: Catalog, settings: Settings) -> Batch {
 
   claim if succeeds and Survey(sources, listed, settings).recurring.is_empty() {
     identical(result.catalog, listed) and result.discovered.is_empty()
+  }
+
+  // Each new unknown was found by a survey, and so isn't made of noise.
+  claim if succeeds {
+    every compound in result.discovered {
+      any earlier: Catalog { is_found_by(compound, sources, earlier, settings) }
+    }
   }
 
   // The next batch can read each new unknown's time.

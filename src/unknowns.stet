@@ -15,6 +15,16 @@ pub fn default_min_runs(run_count: Size) -> RunCount { max(run_count.ceil_div(20
 // The corrected times of one run's peaks that no compound accounts for, in order.
 pub type Strays { times: List<Time> }
 
+pub spec fn is_stray(all_strays: [Strays], time: Time) -> Bool {
+  any strays in all_strays { strays.times.has(time) }
+}
+
+spec fn are_left_of(left: [Strays], all_strays: [Strays]) -> Bool {
+  every strays in left {
+    every time in strays.times { is_stray(all_strays, time) }
+  }
+}
+
 // Each listed compound accounts for at most one peak. So if a second peak keeps turning up beside
 // it, that gets an identity, and a run that shows only one of the two is then unresolved.
 pub fn Strays.new(
@@ -23,6 +33,10 @@ pub fn Strays.new(
   listed: Catalog,
   tolerance: Time,
 ) -> Strays {
+  claim every time in result.times {
+    any peak in peaks { peak.is_open() and correction.correct(peak.time) == time }
+  }
+
   spots = matching.peak_spots(peaks, correction)
   confirmed = runs.confirmed_positions(peaks, listed)
   partners = matching.find_partners(spots, confirmed, correction, listed, tolerance)
@@ -47,6 +61,9 @@ fn Strays.first_between(self, low: Time, high: Time) -> Time? {
 }
 
 fn Strays.remove_nearest(edit self, target: Time, reach: Time) -> Time? {
+  claim every time in @times { (old @times).has(time) }
+  claim if result is some(time) { (old @times).has(time) }
+
   next = @times.partition_point(time => time < target)
   neighbors = [next - 1, next].filter(at => 0 <= at < @times.size)
   nearest = try neighbors.min_by(at => (@times[at] - target).abs())
@@ -54,7 +71,11 @@ fn Strays.remove_nearest(edit self, target: Time, reach: Time) -> Time? {
 }
 
 // Of two middle values this takes the lower, since their mean may be where no peak has ever been.
-fn median(times: [Time]) -> Time { times.sorted()[(times.size - 1) / 2] }
+fn median(times: [Time]) -> Time {
+  claim times.has(result)
+
+  times.sorted()[(times.size - 1) / 2]
+}
 
 // Returns a (run, time) for each stray that starts a window with `min_runs` strays or more. The
 // fullest windows come first, so that an outlier can't pull an identity away from its cluster.
@@ -78,15 +99,26 @@ fn recurring_times(
   tolerance: Time,
   min_runs: RunCount,
 ) -> List<Time> {
+  claim every time in result { is_stray(old all_strays, time) }
+
   var found = List<Time>()
   for (run, start) in window_starts(all_strays, tolerance, min_runs) {
+    invariant are_left_of(all_strays, old all_strays)
+    invariant every time in found { is_stray(old all_strays, time) }
+
     // Each turn removes at least the stray at the center, so this ends.
     while all_strays[run].first_between(start, start) is not none {
+      invariant are_left_of(all_strays, old all_strays)
+      invariant every time in found { is_stray(old all_strays, time) }
+
       agreeing = all_strays.filter_map(strays => strays.first_between(start, start + tolerance))
       if agreeing.size < min_runs { break }
       center = median(agreeing)
       var members = List<Time>()
       for edit strays in all_strays {
+        invariant are_left_of(all_strays, old all_strays)
+        invariant every time in members { is_stray(old all_strays, time) }
+
         if strays.remove_nearest(center, quantities.reach(tolerance)) is some(time) {
           members.push(time)
         }
@@ -120,6 +152,9 @@ pub fn discover(
   tolerance: Time,
   min_runs: RunCount,
 ) -> List<Compound> {
+  // An unknown is listed at the very time of one of the strays.
+  claim every compound in result { is_stray(old all_strays, compound.time) }
+
   // The next batch has to be able to read each one's time from compounds.csv.
   claim every compound in result { -quantities.max_time <= compound.time <= quantities.max_time }
 
