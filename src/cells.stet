@@ -114,6 +114,8 @@ pub fn from_matches(
   var cells = empty_cells(peaks, outcomes, correction, catalog)
   for i, outcome in outcomes {
     invariant every at in 0..cells.size { is_justified(cells[at], at, peaks, outcomes[..i]) }
+
+    // No later peak undoes what an earlier one made of its cells.
     invariant if measures_alone(outcomes) {
       every done in 0..i {
         every at, cell in cells {

@@ -104,11 +104,9 @@ fn recurring_times(
   var found = List<Time>()
   for (run, start) in window_starts(all_strays, tolerance, min_runs) {
     invariant are_left_of(all_strays, old all_strays)
-    invariant every time in found { is_stray(old all_strays, time) }
 
     // Each turn removes at least the stray at the center, so this ends.
     while all_strays[run].first_between(start, start) is not none {
-      invariant are_left_of(all_strays, old all_strays)
       invariant every time in found { is_stray(old all_strays, time) }
 
       agreeing = all_strays.filter_map(strays => strays.first_between(start, start + tolerance))
@@ -116,7 +114,6 @@ fn recurring_times(
       center = median(agreeing)
       var members = List<Time>()
       for edit strays in all_strays {
-        invariant are_left_of(all_strays, old all_strays)
         invariant every time in members { is_stray(old all_strays, time) }
 
         if strays.remove_nearest(center, quantities.reach(tolerance)) is some(time) {
