@@ -35,7 +35,7 @@ pub spec fn may_be(peak: Peak, expected: Time, correction: Correction) -> Bool {
 }
 
 // Whether a peak has an area and no verdict that settles it, but couldn't be corrected.
-pub fn is_cut_off(peak: Peak, outcome: Outcome, correction: Correction) -> Bool {
+fn is_cut_off(peak: Peak, outcome: Outcome, correction: Correction) -> Bool {
   outcome is :uncorrected or (outcome is :noise and correction.correct(peak.time) is none)
 }
 
@@ -49,7 +49,10 @@ pub spec fn can_rule_out(
   correction.covers(expected)
     and not correction.lacks_reference_at(expected)
     and every i in 0..min(peaks.size, outcomes.size) {
-      not (is_cut_off(peaks[i], outcomes[i], correction) and may_be(peaks[i], expected, correction))
+      if may_be(peaks[i], expected, correction) {
+        outcomes[i] is not :uncorrected
+          and (outcomes[i] is not :noise or correction.correct(peaks[i].time) is not none)
+      }
     }
 }
 
