@@ -18,7 +18,7 @@ results/table.csv then has:
 | a number | The area of one peak, exactly as the instrument wrote it |
 | `ND` | Not detected: no peak could be this compound, given your verdicts |
 | `UNRESOLVED` | A peak here could cover this compound and another |
-| `DOUBTFUL` | A peak is a little too far away, or two peaks have a claim |
+| `DOUBTFUL` | A peak is a little too far away, two peaks have a claim, or only noise could be it |
 | `UNCORRECTED` | The run lacks the references to say anything here, or they don't reach this far |
 
 ## Input
@@ -31,9 +31,29 @@ All files are comma-separated UTF-8 with a header. Other columns are ignored.
 | `--tolerance` | 0.05 | How far a corrected peak may be from its compound. A compound up to twice as far could still hide in it |
 | `--drift` | 0.5 | How far a reference may be from its listed time |
 | `--stretch` | 10 | By what percentage the time between two references may change |
-| `--min-runs` | 1 run in 20, and at least 2 | How many runs an unknown has to be in to get a column. Raise it if noise is becoming compounds |
+| `--min-runs` | 1 run in 20, and at least 2 | How many runs an unknown has to be in to get a column. Raise it, or use `--noise`, if noise is becoming compounds |
+| `--noise` | none | The area below which a peak is set aside as noise |
 
 The defaults suit times in minutes. Any unit works, if the files and the options share it.
+
+## Setting noise aside
+Baseline wiggles recur by chance, crowd the references and make good peaks doubtful. With `--noise AREA`, a peak is noise if its area is more than 0 and less than AREA, which has to be a number above 0.
+
+    ./peaktable --compounds example/compounds.csv --noise 8 --out quiet example/runs/*.csv
+
+The unknown is gone, and so is the smaller half of well3's split peak. quiet/table.csv has:
+
+    sample,references_lacking,IS1,benzene,m-xylene,p-xylene,IS2
+    well1,0,1000,15.0,20.5,30.1,900
+    well2,0,1010,ND,UNRESOLVED,UNRESOLVED,905
+    well3,0,990,8.4,12.9,9.6,898
+    well4,1,1002,UNCORRECTED,UNCORRECTED,UNCORRECTED,UNCORRECTED
+
+- Noise is never measured or taken for a reference, doesn't count toward an unknown, and doesn't compete with a larger peak. So keep AREA below your references' areas, or they'll be missing.
+- Its status in peaks.csv is `noise`, with its corrected time if it has one.
+- It counts among the summary's peaks, but not as unassigned or uncorrected, and noise beyond the references' reach doesn't get its run listed. The summary and the report have a line `Noise peaks: N` after the new unknowns. The report doesn't list them.
+- **A compound that only noise could be isn't `ND`,** since a trace of it would look the same. If noise is within twice the tolerance of a compound that would be `ND`, the cell is `DOUBTFUL`, or `UNRESOLVED` if one peak could cover two such compounds. The summary doesn't count those. To find the peak, look for the compound among the candidates in peaks.csv. If you reject it, the cell is `ND`.
+- A verdict comes first: a peak that's confirmed or rejected isn't noise, however small it is. A mixed one still is.
 
 ## Reviewing a batch
 The example left a merged peak in well2 and a split one in well3. Copy results/peaks.csv, add a `verdict` column, and fill in what the spectra show. example/verdicts.csv is such a copy, cut down to four rows:
@@ -86,7 +106,7 @@ The batch is refused, with the verdict's file, line and reason, if:
 ## When a run lacks a reference
 A reference is lacking if it's missing, or if its peak can't be identified. The run then says nothing about the stretch strictly between the nearest found references on either side of it. If one side has none, the stretch goes on to that end of the run.
 - The stretch's cells are `UNCORRECTED`, including the lacking reference's.
-- Its peaks are `uncorrected`, `zero_area` or `rejected`. They have no corrected time, and don't count toward an unknown.
+- Its peaks are `uncorrected`, `zero_area`, `noise` or `rejected`. They have no corrected time, and don't count toward an unknown.
 - The found references, even one between two lacking ones, and the rest of the run are matched as usual. So a peak there that could cover a compound just inside the stretch still makes that cell `UNRESOLVED` or `DOUBTFUL`.
 - Beside a confirmed reference, a compound just outside the stretch is `UNCORRECTED`, and not `ND`, if a peak just inside could be it.
 
@@ -105,14 +125,14 @@ These can still give a false area or a false `ND`, with no finding.
 ## Output
 `--out` has to be a new or empty folder. It gets:
 - **table.csv**, as above.
-- **peaks.csv**, with one row for every source peak: its line, time, area, corrected time and status, and its compound or the candidates for it. Besides `measured`, `unresolved`, `doubtful` and `uncorrected`, a status can be `unassigned` (an unknown that didn't recur), `zero_area`, `confirmed` or `rejected`.
-- **report.txt**, which lists the runs lacking references, merged peaks, doubtful matches, new unknowns and, with `--verdicts`, the verdicts.
+- **peaks.csv**, with one row for every source peak: its line, time, area, corrected time and status, and its compound or the candidates for it. Besides `measured`, `unresolved`, `doubtful` and `uncorrected`, a status can be `unassigned` (an unknown that didn't recur), `zero_area`, `noise`, `confirmed` or `rejected`.
+- **report.txt**, which lists the runs lacking references, merged peaks, doubtful matches, new unknowns and, with `--verdicts`, the verdicts. With `--noise`, it counts the noise.
 - **compounds.csv**, which is your list with the new unknowns added. Pass it as the next batch's `--compounds`, and they keep their names.
 
 The exit code is 0 if the results were saved, even with findings, 2 for a bad option or input, and 3 if they couldn't be saved. 500 runs of 1,000 peaks take about a second, or two with a verdict on every peak.
 
 ## What's proved
-These hold for every batch that isn't refused, from the peaks, compounds and verdicts that were read to the text of each cell. They don't rule out a panic, or a loop that never ends. An *open* peak is one that isn't zero, confirmed or rejected.
+These hold for every batch that isn't refused, from the peaks, compounds and verdicts that were read to the text of each cell. They don't rule out a panic, or a loop that never ends. An *open* peak is one that isn't zero, noise, confirmed or rejected.
 
 **Drift**
 - Each listed reference is looked for in each run, and judged against all of the table's columns, including the new unknowns. It's only found at a peak that's confirmed as it, or an open one that's within `--drift` and has its `min_area`, and it's only called missing if there's no such peak.
@@ -127,6 +147,12 @@ These hold for every batch that isn't refused, from the peaks, compounds and ver
 - Reading the verdicts loses no peak, and changes no time or area.
 - Once its files are read, a batch is only refused if it confirms a peak.
 
+**Noise**
+- Setting noise aside loses no peak, and changes no time, area or verdict. A peak is `noise` just if its area is below the limit and isn't zero, and it's neither confirmed nor rejected.
+- No area in the table is noise's, and no reference is found at noise.
+- Each new unknown is listed at the time that an open peak was corrected to when the unknown was found. So noise alone never makes a column.
+- Once the other peaks are matched, corrected noise changes just the `ND` cells within twice the tolerance of it. Such a cell is `UNRESOLVED` if one noise peak is that close to it and to another of them, and otherwise `DOUBTFUL`.
+
 **Matching**
 - Measured peaks are in the same order as their compounds, by the instrument's own times, and no compound gets two.
 - A measured peak has a corrected time within the tolerance of its compound, and its area isn't zero. No other compound is listed at that compound's time, unless it's confirmed.
@@ -135,11 +161,11 @@ These hold for every batch that isn't refused, from the peaks, compounds and ver
 
 **The table and the ledger**
 - A measured or confirmed peak's area is in its compound's cell, as the instrument wrote it, and no cell has any other area. None reads as zero.
-- All of a merged peak's compounds are `UNRESOLVED`. A doubtful peak's compound is `DOUBTFUL`, unless it's in a merged peak too. Neither word appears without such a peak.
-- A cell is only `ND` if no open, corrected peak is within twice the tolerance of its compound. Nor would an uncorrected one be that close by the found references' line.
-- Between a lacking reference and the nearest found one on either side, and beyond the references' reach, no cell is an area or `ND`. A cell elsewhere is only `UNCORRECTED` if an uncorrected peak would be that close, or a lacking reference is listed at its time. A lacking reference never has an area, and is never `ND`.
+- All of a merged peak's compounds are `UNRESOLVED`. A doubtful peak's compound is `DOUBTFUL`, unless it's in a merged peak too. Neither word appears without such a peak, or noise as above.
+- A cell is only `ND` if no corrected peak that's open or noise is within twice the tolerance of its compound. Nor would one with no corrected time be that close by the found references' line.
+- Between a lacking reference and the nearest found one on either side, and beyond the references' reach, no cell is an area or `ND`. A cell elsewhere is only `UNCORRECTED` if such a peak with no corrected time would be that close, or a lacking reference is listed at its time. A lacking reference never has an area, and is never `ND`.
 - `references_lacking` counts every reference that wasn't found, for whatever reason.
-- A run's ledger has exactly one row for each peak, with its line, time and area unchanged, and the status, compound and candidates that the matching gave it.
+- A run's ledger has exactly one row for each peak, with its line, time and area unchanged, and the status, compound and candidates that the matching gave it. Noise's candidates are only tested.
 
 **Files**
 - The program only writes files by one save of a whole folder. Once the options are accepted, the exit code is 0 if that save succeeded, and only then.
@@ -152,10 +178,11 @@ These hold for every batch that isn't refused, from the peaks, compounds and ver
 ## What's only tested
 - Reading the options and the files, handing each to the right stage, and writing the rows out as CSV, with the headers and the ledger's corrected times. That the folder appears whole and overwrites nothing, even after a crash.
 - That each row of the verdicts reaches the peak that it names, and that the batch is refused in just the cases above. That a rejected peak leaves the others as a zero would, and a mixed one as no verdict would. That a confirmed peak counts toward no unknown, and that the other references fit a confirmed one.
+- That noise leaves the other peaks and the columns as a zero would, that it's counted, and that no peak is noise without the option.
 - Which of the peaks that could be a reference is taken for it, if any. The choice is compared with trying every possibility, and has to stand without the lacking references. That no neighbor which the peak looks like is overlooked is proved, apart from the confirmed ones, but not the drift that it's judged by, nor which of the two checks applies.
 - Which peaks fall in an uncorrected stretch.
 - That order settles all that it can among close compounds, and no more, so that neither half of a split peak is picked as the compound. The pairing is compared with trying every possibility.
 - Finding and naming unknowns, and that no recurring peak is left unassigned.
 - That the order of the files changes no name or cell, and nor does the order of their rows.
 - The report. In drawn batches, its merged peaks and doubtful matches have to be just the ledger's, and its runs lacking references just those with a lacking reference, an `UNCORRECTED` cell or an `uncorrected` peak.
-- That the results are the true amounts. Whole batches are compared with a simulated instrument, whose drift is straight, or bends at each of four references that have a `min_area` and are sometimes lacking. Other drawn runs lose a reference that has large neighbors, crowd both ends of the reach, or have verdicts.
+- That the results are the true amounts. Whole batches are compared with a simulated instrument, whose drift is straight, or bends at each of four references that have a `min_area` and are sometimes lacking. Other drawn runs lose a reference that has large neighbors, crowd both ends of the reach, or have verdicts or noise.

@@ -47,3 +47,17 @@ awk -F, '{ print $0 "," (NR == 1 ? "verdict" : $7 == "" ? "reject" : $7) }' resu
 grep -qx '500 runs, 500,500 peaks: 500,000 measured, 0 not assigned to any compound' summary
 grep -qx 'Verdicts: 500,500' summary
 cmp results/table.csv reviewed/table.csv
+
+# It also has the same table with 40 more wiggles in each run, wherever they fall, if they're noise.
+awk 'BEGIN {
+  for (run = 100; run < 600; run++) {
+    file = "runs/" run ".csv"
+    for (wiggle = 0; wiggle < 40; wiggle++) printf "%.4f,%d\n", 252 * rand(), 1 + wiggle >> file
+    close(file)
+  }
+}'
+
+"$PROGRAM" -c known.csv -o quiet --noise 50 runs/*.csv > summary
+grep -qx '500 runs, 520,500 peaks: 500,000 measured, 0 not assigned to any compound' summary
+grep -qx 'Noise peaks: 20,500' summary
+cmp results/table.csv quiet/table.csv

@@ -26,6 +26,9 @@ shown_after() { sed -n "/$1/,/^[^ ]/s/^    //p" "$project/README.md"; }
 shown_after '^results.table.csv then has' | diff - results/table.csv
 expect_text results/report.txt 'well4: IS2 (8) is missing'
 
+expect_exit 0 "$PROGRAM" --compounds "$known" --noise 8 --out quiet "$project"/example/runs/*.csv
+shown_after 'quiet.table.csv has' | diff - quiet/table.csv
+
 # So does its review.
 verdicts=$project/example/verdicts.csv
 expect_exit 0 "$PROGRAM" --compounds results/compounds.csv --verdicts "$verdicts" --out reviewed \
