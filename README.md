@@ -132,10 +132,14 @@ These can still give a false area or a false `ND`, with no finding.
 The exit code is 0 if the results were saved, even with findings, 2 for a bad option or input, and 3 if they couldn't be saved. 500 runs of 1,000 peaks take about a second, or two with a verdict on every peak.
 
 ## What's proved
-These hold for every batch that isn't refused, from the peaks, compounds and verdicts that were read to the text of each cell. They don't rule out a panic, or a loop that never ends. An *open* peak is one that isn't zero, noise, confirmed or rejected.
+These hold for every batch that isn't refused, from the peaks, compounds and verdicts that were read to the text of each cell. They don't rule out a panic, or a loop that never ends.
+
+**They all take the found references on trust.** It isn't proved that the right peak is taken for a reference, or that a clear one is found at all, unless you confirm it. A wrong one shifts the run's corrected times, and can give a false area or a false `ND` that meets every rule below. "Limits that remain" and REVIEWS.md have such cases.
+
+An *open* peak is one that isn't zero, noise, confirmed or rejected. A peak is *marked* with a compound if peaks.csv gives that as its compound or one of its candidates.
 
 **Drift**
-- Each listed reference is looked for in each run, and judged against all of the table's columns, including the new unknowns. It's only found at a peak that's confirmed as it, or an open one that's within `--drift` and has its `min_area`, and it's only called missing if there's no such peak.
+- Each listed reference is looked for in each run. It's only found at a peak that's confirmed as it, or an open one that's within `--drift` and has its `min_area`. It's only called missing if there's no such peak.
 - A found reference is corrected to exactly its listed time. Any other corrected time is on the straight line between the found references around it, or through the outermost two, to six places. A single reference gives a constant shift.
 - Correction never reverses two peaks, and a run with all its references has every peak corrected, up to twice the tolerance beyond their reach and no further.
 
@@ -145,25 +149,30 @@ These hold for every batch that isn't refused, from the peaks, compounds and ver
 - A confirmed peak isn't zero, is within `--drift` of its compound and has a corrected time. A confirmed reference is found at that peak.
 - Of two peaks that have areas in the table, the earlier never has the later-listed compound, and no peak is measured across a confirmed one.
 - Reading the verdicts loses no peak, and changes no time or area.
-- Once its files are read, a batch is only refused if it confirms a peak.
+- Once the files are read and each verdict has found its peak, a batch that confirms no peak is never refused.
 
 **Noise**
 - Setting noise aside loses no peak, and changes no time, area or verdict. A peak is `noise` just if its area is below the limit and isn't zero, and it's neither confirmed nor rejected.
 - No area in the table is noise's, and no reference is found at noise.
-- Each new unknown is listed at the time that an open peak was corrected to when the unknown was found. So noise alone never makes a column.
+- Noise alone never makes a column: each new unknown's time comes from an open peak. That noise doesn't count toward `--min-runs` is only tested.
 - Once the other peaks are matched, corrected noise changes just the `ND` cells within twice the tolerance of it. Such a cell is `UNRESOLVED` if one noise peak is that close to it and to another of them, and otherwise `DOUBTFUL`.
 
 **Matching**
 - Measured peaks are in the same order as their compounds, by the instrument's own times, and no compound gets two.
 - A measured peak has a corrected time within the tolerance of its compound, and its area isn't zero. No other compound is listed at that compound's time, unless it's confirmed.
-- If a compound is within twice the tolerance of an open, corrected peak, and is neither confirmed nor accounted for by another peak within the tolerance, the peak is marked with that compound. So a peak that could cover two is unresolved. No open peak is marked with a compound that's further away.
-- A clear peak does get measured, or if it's mixed, is unresolved with that one candidate. That's an open, corrected peak that is the only such one within the tolerance of a compound, and has no other compound within twice that. The compound has to be within the references' reach and outside any uncorrected stretch, and unless their times are the same, no found reference may be at either or between them. Nor may the compound be confirmed, across a confirmed peak, or listed at a lacking reference's time.
+- An open, corrected peak is marked with every compound within twice the tolerance. It can only leave one out if that's confirmed, or if another peak within the tolerance is marked with it. That other peak may itself be unresolved, so it isn't proved that a measured peak hides no neighbor.
+- No open peak is marked with a compound that's further away, and one that's marked with two compounds is unresolved.
+- A clear peak does get measured, or if it's mixed, is unresolved with that one candidate. A peak is clear if:
+  - it's the only open, corrected peak within the tolerance of a compound, and no other compound is within twice the tolerance of it
+  - that compound is within the references' reach and outside any uncorrected stretch, and isn't confirmed, across a confirmed peak or listed at a lacking reference's time
+  - no found reference is at the peak, at the compound or between them, unless the two have the same time
 
 **The table and the ledger**
 - A measured or confirmed peak's area is in its compound's cell, as the instrument wrote it, and no cell has any other area. None reads as zero.
 - All of a merged peak's compounds are `UNRESOLVED`. A doubtful peak's compound is `DOUBTFUL`, unless it's in a merged peak too. Neither word appears without such a peak, or noise as above.
-- A cell is only `ND` if no corrected peak that's open or noise is within twice the tolerance of its compound. Nor would one with no corrected time be that close by the found references' line.
-- Between a lacking reference and the nearest found one on either side, and beyond the references' reach, no cell is an area or `ND`. A cell elsewhere is only `UNCORRECTED` if such a peak with no corrected time would be that close, or a lacking reference is listed at its time. A lacking reference never has an area, and is never `ND`.
+- A cell is only `ND` if no open peak or noise is within twice the tolerance of its compound. A peak with no corrected time is placed by the found references' line for this.
+- No cell is an area or `ND` between a lacking reference and the nearest found one on either side, or beyond the references' reach. Nor is the lacking reference's own.
+- Elsewhere, a cell is only `UNCORRECTED` if a peak with no corrected time keeps it from being `ND`, or a lacking reference is listed at its time.
 - `references_lacking` counts every reference that wasn't found, for whatever reason.
 - A run's ledger has exactly one row for each peak, with its line, time and area unchanged, and the status, compound and candidates that the matching gave it. Noise's candidates are only tested.
 
@@ -179,7 +188,7 @@ These hold for every batch that isn't refused, from the peaks, compounds and ver
 - Reading the options and the files, handing each to the right stage, and writing the rows out as CSV, with the headers and the ledger's corrected times. That the folder appears whole and overwrites nothing, even after a crash.
 - That each row of the verdicts reaches the peak that it names, and that the batch is refused in just the cases above. That a rejected peak leaves the others as a zero would, and a mixed one as no verdict would. That a confirmed peak counts toward no unknown, and that the other references fit a confirmed one.
 - That noise leaves the other peaks and the columns as a zero would, that it's counted, and that no peak is noise without the option.
-- Which of the peaks that could be a reference is taken for it, if any. The choice is compared with trying every possibility, and has to stand without the lacking references. That no neighbor which the peak looks like is overlooked is proved, apart from the confirmed ones, but not the drift that it's judged by, nor which of the two checks applies.
+- Which of the peaks that could be a reference is taken for it, if any. The choice is compared with trying every possibility, and has to stand without the lacking references. That a peak which looks like a neighbor, listed or newly discovered, is refused. The search for such a neighbor is proved, but not that it's run on the right time and compounds, or that its answer is obeyed.
 - Which peaks fall in an uncorrected stretch.
 - That order settles all that it can among close compounds, and no more, so that neither half of a split peak is picked as the compound. The pairing is compared with trying every possibility.
 - Finding and naming unknowns, and that no recurring peak is left unassigned.
