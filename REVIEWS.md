@@ -1,5 +1,41 @@
 # Reviews
 
+## 2027-01-09, second review: unknowns and the command line
+Three bugs, each of which gives a false area with exit 0 and no finding for that run. The code is as in the review below, whose two bugs and eight gaps are still open. A peak is written `time,area`. Unless it says otherwise, the list is IS1 2 and IS2 8, each with `min_area` 500, every run also has `2,1000` and `8,900`, and options have their defaults.
+
+### What was tried
+- 75,000 simulated batches, compared with what the samples really held: close compounds, named and not, and steady unknowns among one-off peaks. That found bugs 1 and 2. With compounds well apart, no one-offs and a scatter of up to half the tolerance, no recurring compound had a wrong cell.
+- Crowded batches, of up to 500 runs of 1,000 peaks in 30 minutes, with 40 references, `--min-runs 1`, or a tolerance of 0.001 or 0.5. The slowest took 5 seconds.
+- Repeated options, their other spellings and their limits. `--out` with a long name, a final slash, or a link in its path.
+- CR line endings, cells of several lines, quotes and commas in names, and unknowns at negative times.
+- Carrying compounds.csv into a review and a later batch.
+
+### Bugs
+1. **Two stray peaks split a steady unknown between two columns.**
+   - Input: the runs `6.48,5 6.5,800` and `6.5,810 6.52,6`.
+   - Right answer: the peak that's at exactly 6.5 in both runs has one identity (SPEC.md, rule 6). Either 800 and 810 are in one column, or the cells are marked. They're marked if the list has a named compound at 6.5.
+   - Seen: `unknown_6.48` has **5 and 810**, and `unknown_6.5` has **800 and 6**. All the peaks are `measured`, with no merged peak or doubtful match. Pairing close compounds by order allows this, but rule 6 comes first.
+   - It's the same if `unknown_6.5` is already listed. Add 38 runs of `6.5,805`, and those four cells are still wrong, and in the only two runs that aren't reported.
+   - It's common. In batches of 20 runs with 20 steady unknowns in 30 minutes, it hit 100 of 1,000 batches with 3 one-off peaks a run, and 667 with 10. `--noise` only sets aside those that are small enough.
+2. **An earlier one-off peak takes an unknown's cell, and the recurring peak is left unassigned.**
+   - Input: the runs `6.45,5 6.501,800` and `6.5,790`.
+   - Right answer: 800 and 790, which are 0.001 apart, share a column, or the cells are marked. By rule 6 no recurring peak is unassigned. The mirror image, `6.499,800 6.55,5` and `6.5,790`, does give 800 and 790.
+   - Seen: the one column is `unknown_6.45`, with **5** and 790. The peak of 800 is `unassigned`, and there's no merged peak or doubtful match.
+   - With three runs, `6.5,800`, `6.42,1 6.499,801` and `6.41,2 6.45,3 6.501,802`, the peak that's in all of them gets no column at its own time. `unknown_6.45` has 801 and **3**, and 802 is `unassigned`.
+3. **If `--verdicts` is given twice, the first file is dropped without a word.**
+   - Input: add A 3 and B 5 to the list. a.csv has `3,15 5,20`. v1.csv has the verdict `a,3,15,reject`, and v2.csv has `a,5,20,reject`. Pass `--verdicts v1.csv --verdicts v2.csv`, as after two rounds of review.
+   - Right answer: A and B are both `ND`, or exit 2. By rule 11, every verdict is obeyed or nothing is saved.
+   - Seen: exit 0, and **A is 15**, the rejected peak's area. The only sign is `Verdicts: 1`. A repeated `--compounds` is accepted too.
+
+### For the owner to decide
+1. **A stray peak beside a merged one gets it measured.** With A 5 and B 5.08, the run `5.04,500 5.12,3` gives A 500 and B 3, with no finding. That's the rule about order, but the first peak is halfway between the two, and could cover both. Should order settle this when a peak fits both compounds?
+2. **A false unknown outlives its review.** With A 3, two runs of `2.98,7 3.03,8` and three of `3,15` give `unknown_3.03`, and A is `UNRESOLVED` in all five. Reject the two peaks at 2.98, and rerun with the batch's compounds.csv, as README.md shows. A is still `UNRESOLVED` in all five, and so is a clean peak at 3 in a later batch. With the original list, the same verdicts measure all five. Should README.md say to delete such a row?
+3. **Rejecting an impurity in one run can get it measured in another.** With A 5, two runs of `5,20 5.04,300` and one of `5.04,310` are all `UNRESOLVED`. Reject the first run's peak at 5.04, and rerun with the original list. The unknown no longer recurs, and the third run has A 310, with no finding. Should a rejected peak still cast doubt on other runs?
+4. **A peak that's in every run can have no column.** With A 5, one run of `5,20 5.07,300` and 99 of `5.07,300` give no unknown. A is `DOUBTFUL` 99 times, and the first run's peak at 5.07 is `unassigned`, which README.md calls "an unknown that didn't recur". Does it recur in the sense of rule 6?
+5. **A misspelled `min_area` heading is ignored,** like any other column. With the heading `Min Area`, and A 3 and B 5, a run of just `2,1000 3,15 5,20 8.4,3` gives IS2 3 and B `ND`, and lacks no reference. Spelled right, the run is reported. Should the report name the list's unused columns? compounds.csv drops them too.
+6. **Ditto marks in an unused column swallow a peak.** Under `time,area,note`, the rows `3,15,"` and `5,20,"` are one row of valid CSV. So the peak at 5 isn't in peaks.csv, and B 5 is `ND`. Should a peak list's cell be allowed to span lines?
+7. **A file can be a run by mistake.** A run and a link to it are two samples, so each of its one-off peaks becomes an unknown. The verdicts' own file is accepted as a run too, as when `*.csv` matches it, and gets a row in the table. Should either be refused?
+
 ## 2027-01-09, after `--noise`
 Two small bugs, neither of which changes a cell, and some gaps that can. Below, a peak is written `time,area`, and options have their defaults.
 
