@@ -183,18 +183,69 @@ fn table_rows() -> Text {
   table_text.lines()[1..].join(" ").replace("UNCORRECTED", "U")
 }
 
-// For a batch that has no merged peaks or doubtful matches.
-fn summary(totals: Str, lacking: Int, unassigned: Int = 0, new_unknowns: Int = 0) -> CommandResult {
+fn summary(
+  totals: Str,
+  lacking: Int,
+  unassigned: Int = 0,
+  new_unknowns: Int = 0,
+  merged: Int = 0,
+  doubtful: Int = 0,
+) -> CommandResult {
   CommandResult {
     stdout: """
       {totals} measured, {unassigned} not assigned to any compound
       Runs lacking references: {lacking}
-      Merged peaks, left unresolved: 0
-      Doubtful matches: 0
+      Merged peaks, left unresolved: {merged}
+      Doubtful matches: {doubtful}
       New unknowns: {new_unknowns}
 
       """,
   }
+}
+
+test "two stray peaks don't split a steady unknown between two columns" with scenarios {
+  with_tool(() => {
+    (listed, new_unknowns) = each(("", 2), ("unknown_6.5,6.5", 1))
+    write_compounds("IS1,2 {listed} IS2,8")
+    write_peaks("a", "2,1000 6.48,5 6.5,800 8,900")
+    write_peaks("b", "2,1000 6.5,810 6.52,6 8,900")
+    printed = run_command("-c known.csv -o out a.csv b.csv")
+    expect table_rows() == "a,0,1000,UNRESOLVED,UNRESOLVED,900 b,0,1000,UNRESOLVED,UNRESOLVED,900"
+    expect printed
+      == summary("2 runs, 8 peaks: 4", lacking: 0, new_unknowns: new_unknowns, merged: 4)
+  })
+}
+
+test "a one-off peak doesn't take an unknown's cell" with scenarios {
+  with_tool(() => {
+    write_compounds("IS1,2 IS2,8")
+    write_peaks("a", "2,1000 6.45,5 6.501,800 8,900")
+    write_peaks("b", "2,1000 6.5,790 8,900")
+    printed = run_command("-c known.csv -o out a.csv b.csv")
+    expect table_rows() == "a,0,1000,DOUBTFUL,900 b,0,1000,790,900"
+    expect printed == summary("2 runs, 7 peaks: 5", lacking: 0, new_unknowns: 1, doubtful: 2)
+    expect has_line("peaks.csv", "a,3,6.45,5,6.45,doubtful,,unknown_6.45")
+    expect has_line("peaks.csv", "a,4,6.501,800,6.501,doubtful,,unknown_6.45")
+  })
+}
+
+test "only an unknown has rivals, and only as far as twice the tolerance" with scenarios {
+  with_tool(() => {
+    write_compounds(
+      "IS1,2 IS2,8 A,3 B,3.04 unknown_4,4 unknown_4.08,4.08 C,5 unknown_5.08,5.08 unknown_6.5,6.5"
+    )
+    write_peaks("edge", "2,1000 6.5,800 6.6,5 8,900")
+    write_peaks(
+      "clear",
+      "2,1000 3,10 3.04,20 3.12,4 4,30 4.08,40 5.04,50 5.09,60 6.399,5 6.5,800 8,900",
+    )
+    printed = run_command("-c known.csv -o out edge.csv clear.csv")
+    expect table_rows()
+      == "edge,0,1000,ND,ND,ND,ND,ND,ND,DOUBTFUL,900 clear,0,1000,10,20,30,40,50,60,800,900"
+    expect printed == summary("2 runs, 15 peaks: 11", lacking: 0, unassigned: 2, doubtful: 2)
+    expect has_line("peaks.csv", "clear,5,3.12,4,3.12,unassigned,,")
+    expect has_line("peaks.csv", "clear,10,6.399,5,6.399,unassigned,,")
+  })
 }
 
 test "a doubtful peak on either side doesn't hide that a compound is in a merged one"
