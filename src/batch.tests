@@ -691,6 +691,27 @@ test "no peak that recurs is left unassigned" (seed: u64) {
   }
 }
 
+// Every run has the steady peak, whose area is 800, and some have one-off peaks around it.
+test "among one-off peaks, a steady unknown has at most one column, and shares it with none" (
+  seed: u64,
+) {
+  var rng = random.new(seed)
+  for _ in 0..20 {
+    known = "name,time,reference\nIS,2,yes\n{if rng.below(2) == 0 { "unknown_5,5," } else { "" }}"
+    peak_lists = List.filled_by(2 + rng.below(6), _ => {
+      one_offs = List.filled_by(rng.below(3), _ => "{thousandths(4850 + rng.below(301))},5\n")
+      "time,area\n2,900\n5,800\n" + one_offs.join("")
+    })
+
+    ledger = outputs(known, peak_lists).1
+    steady = ledger.filter(peak => peak[3] == "800")
+    expect steady.all(peak => peak[5] != "unassigned")
+
+    column = steady.first_where(peak => has_area(peak)).map(peak => peak[6]) else continue
+    expect ledger.filter(peak => peak[6] == column) == steady.filter(peak => has_area(peak))
+  }
+}
+
 test "a batch that's run again with its own list of compounds has the same results" (seed: u64) {
   for (listed, sources) in smeared_batches(seed) + batches_crowding_references(seed) {
     first = process(sources, listed, usual)

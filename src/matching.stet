@@ -1,5 +1,5 @@
 // Decides what each peak in a run is.
-import ./compounds { Catalog }
+import ./compounds { Catalog, Compound }
 import ./drift { Correction }
 import ./pairing { Partners, Spot }
 import ./quantities { Time }
@@ -226,6 +226,37 @@ pub spec fn is_within(peak: Peak, correction: Correction, expected: Time, distan
   peak_spot(peak, correction) is some(spot) and -distance <= spot.time - expected <= distance
 }
 
+pub spec fn is_away_from_named(
+  peak: Peak,
+  correction: Correction,
+  catalog: Catalog,
+  tolerance: Time,
+) -> Bool {
+  every compound in catalog.compounds {
+    compound.role is :unknown or not is_within(peak, correction, compound.time, tolerance)
+  }
+}
+
+// Whether the compound is an unknown, and a peak other than the one at `i` could as well be it.
+pub spec fn has_rival(
+  peaks: [Peak],
+  i: Int,
+  compound: Compound,
+  correction: Correction,
+  catalog: Catalog,
+  tolerance: Time,
+) -> Bool {
+  compound.role is :unknown and any j, peak in peaks {
+    j != i
+      and ((is_within(peak, correction, compound.time, tolerance)
+          and is_away_from_named(peak, correction, catalog, tolerance))
+        or (is_within(peak, correction, compound.time, tolerance * 2)
+          and every other in catalog.compounds {
+            not is_within(peak, correction, other.time, tolerance)
+          }))
+  }
+}
+
 // The peak is the only one within the tolerance of the compound, which is the only one within its
 // reach, and no reference or verdict keeps them apart.
 pub spec fn is_clear_match(
@@ -302,6 +333,25 @@ pub fn match_peaks(
       0 <= own < catalog.compounds.size
         and is_within(peaks[i], correction, catalog.compounds[own].time, tolerance)
         and every j in 0..peaks.size { j == i or not names(result[j], own) }
+    }
+  }
+
+  // No peak is measured as an unknown while it has a rival.
+  claim every i in 0..peaks.size {
+    if result[i] is :measured(own) {
+      not has_rival(peaks, i, catalog.compounds[own], correction, catalog, tolerance)
+    }
+  }
+
+  // So away from the named compounds, a peak is never measured if it fits a second unknown, whose
+  // column it might get in the next run. A verdict can rule the second out.
+  claim every i, peak in peaks {
+    if result[i] is :measured(own) and is_away_from_named(peak, correction, catalog, tolerance) {
+      every at, compound in catalog.compounds {
+        at == own
+          or runs.confirmed_positions(peaks, catalog).has(at)
+          or not is_within(peak, correction, compound.time, tolerance)
+      }
     }
   }
 
