@@ -20,6 +20,7 @@
 13. A rerun with the same verdicts, in any order, and the compounds.csv that they gave writes the same table.csv and peaks.csv.
 14. Noise never becomes an unknown's column.
 15. Without `--noise`, no peak is noise, and no output mentions it.
+16. No peak is measured as an unknown while it has a rival, as README.md defines one.
 
 A verdict is evidence, so rules 3, 4 and 6 cover what the verdicts leave open: the peaks that are neither confirmed nor rejected, and the compounds that aren't confirmed. Noise is no evidence that a compound is absent, so rules 3 and 4 cover it too, in the cells that would otherwise be `ND`. It doesn't recur in the sense of rule 6, and doesn't by itself have a run reported under rule 5.
 
@@ -37,8 +38,10 @@ A verdict is evidence, so rules 3, 4 and 6 cover what the verdicts leave open: t
 - A run's line in the report only gives its reach if that left a cell or a peak uncorrected which no lacking reference had cut off already.
 - Overlap is judged by time alone: a peak could cover any compound within twice the tolerance that has no peak of its own. So if one of two close compounds is really absent, the other is still unresolved.
 - A row with an area of 0 is no detection. It stays in peaks.csv, is never matched, and isn't counted among the peaks left uncorrected.
-- Two close compounds are both measured if order leaves only one way to pair them with peaks. Peaks or compounds with the very same time have no order.
+- Two close compounds are both measured if order leaves only one way to pair them with peaks, unless one is an unknown whose peak has a rival. Peaks or compounds with the very same time have no order.
 - Order never chooses between a named compound and an unknown: two peaks that both fit the named one are unresolved.
+- A rival is placed by its corrected time, so a peak that has none is no rival. A mixed peak can be one, and can have one.
+- In the rule about rivals, a reference is a named compound, and a column counts even if it's confirmed, uncorrected or has another peak in that run.
 - A second peak that recurs beside a compound becomes an unknown, so the runs that show only one peak there are unresolved.
 - An unknown recurs if enough runs have it within one tolerance. It's listed at its median time, and named for that time, with `_2` and so on if the name is taken. Any compound whose name starts with `unknown_` is treated as an unknown.
 - A new unknown keeps its column even if it makes a reference lacking in runs that it came from. So it may end up in fewer runs than `--min-runs`, or in none. That includes one that's only there because of a false reference: its column has no area, and still goes into compounds.csv.

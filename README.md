@@ -36,6 +36,15 @@ All files are comma-separated UTF-8 with a header. Other columns are ignored.
 
 The defaults suit times in minutes. Any unit works, if the files and the options share it.
 
+## Unknowns and their rivals
+An unknown's time is worked out from the peaks, and times can't say which of two close peaks is a stray. So a peak isn't measured as an unknown, new or listed, if it has a *rival*. That's another peak of the run that isn't zero, noise, confirmed or rejected, and whose corrected time is either:
+- within the tolerance of the unknown, and of no named compound, or
+- within twice the tolerance of the unknown, and within the tolerance of no column at all.
+
+The limits are inclusive. The unknown then has no peak of its own in that run, so its peak is doubtful or unresolved, like any other that could be it, even a named compound's. With `unknown_6.5`, peaks at 6.5 and 6.6 are both doubtful. Named compounds have no rivals, and rivals don't change which unknowns are discovered.
+
+**The cost is that two unknowns within the tolerance of each other stay unresolved** until you name them in the list or give verdicts. To name one, give it a name that doesn't start with `unknown_`. Without that, they're only both measured in a run where each one's peak is more than the tolerance from the other unknown.
+
 ## Setting noise aside
 Baseline wiggles recur by chance, crowd the references and make good peaks doubtful. With `--noise AREA`, a peak is noise if its area is more than 0 and less than AREA, which has to be a number above 0.
 
@@ -160,10 +169,12 @@ An *open* peak is one that isn't zero, noise, confirmed or rejected. A peak is *
 **Matching**
 - Measured peaks are in the same order as their compounds, by the instrument's own times, and no compound gets two.
 - A measured peak has a corrected time within the tolerance of its compound, and its area isn't zero. No other compound is listed at that compound's time, unless it's confirmed.
+- No peak is measured as an unknown while it has a rival. A measured peak that's within the tolerance of no named compound is within the tolerance of no second unknown either, unless that's confirmed.
 - An open, corrected peak is marked with every compound within twice the tolerance. It can only leave one out if that's confirmed, or if another peak within the tolerance is marked with it. That other peak may itself be unresolved, so it isn't proved that a measured peak hides no neighbor.
 - No open peak is marked with a compound that's further away, and one that's marked with two compounds is unresolved.
 - A clear peak does get measured, or if it's mixed, is unresolved with that one candidate. A peak is clear if:
   - it's the only open, corrected peak within the tolerance of a compound, and no other compound is within twice the tolerance of it
+  - it has no rival, if that compound is an unknown
   - that compound is within the references' reach and outside any uncorrected stretch, and isn't confirmed, across a confirmed peak or listed at a lacking reference's time
   - no found reference is at the peak, at the compound or between them, unless the two have the same time
 
@@ -191,7 +202,7 @@ An *open* peak is one that isn't zero, noise, confirmed or rejected. A peak is *
 - Which of the peaks that could be a reference is taken for it, if any. The choice is compared with trying every possibility, and has to stand without the lacking references. That a peak which looks like a neighbor, listed or newly discovered, is refused. The search for such a neighbor is proved, but not that it's run on the right time and compounds, or that its answer is obeyed.
 - Which peaks fall in an uncorrected stretch.
 - That order settles all that it can among close compounds, and no more, so that neither half of a split peak is picked as the compound. The pairing is compared with trying every possibility.
-- Finding and naming unknowns, and that no recurring peak is left unassigned.
+- Finding and naming unknowns, and that no recurring peak is left unassigned. That a steady unknown among one-off peaks keeps to one column, and shares it with none of them.
 - That the order of the files changes no name or cell, and nor does the order of their rows.
 - The report. In drawn batches, its merged peaks and doubtful matches have to be just the ledger's, and its runs lacking references just those with a lacking reference, an `UNCORRECTED` cell or an `uncorrected` peak.
 - That the results are the true amounts. Whole batches are compared with a simulated instrument, whose drift is straight, or bends at each of four references that have a `min_area` and are sometimes lacking. Other drawn runs lose a reference that has large neighbors, crowd both ends of the reach, or have verdicts or noise.

@@ -722,6 +722,37 @@ test "a confirmed peak doesn't count toward an unknown, but one beside it does" 
   })
 }
 
+test "only an open peak is a rival, and a confirmed peak has none" with scenarios {
+  with_tool(() => {
+    (area, options, verdict, cells) = each(
+      (5, "", "", "DOUBTFUL,ND"),
+      (5, "", "x,6.58,5,mixed", "DOUBTFUL,ND"),
+      (5, "", "x,6.5,800,mixed", "DOUBTFUL,ND"),
+      (0, "", "", "800,ND"),
+      (5, "--noise 50", "", "800,ND"),
+      (5, "", "x,6.58,5,reject", "800,ND"),
+      (5, "", "x,6.58,5,A", "800,5"),
+      (5, "", "x,6.5,800,unknown_6.5", "800,ND"),
+    )
+
+    write_compounds("IS1,2 unknown_6.5,6.5 A,7 IS2,8")
+    write_peaks("x", "2,1000 6.5,800 6.58,{area} 8,900")
+    write_verdicts(verdict)
+    expect review("{options} x.csv").exit_code == 0
+    expect table_rows() == "x,0,1000,{cells},900"
+  })
+}
+
+test "a verdict on one of two close unknowns lets the other be measured" with scenarios {
+  with_tool(() => {
+    write_compounds("IS1,2 unknown_6.48,6.48 unknown_6.5,6.5 IS2,8")
+    write_peaks("x", "2,1000 6.48,5 6.5,800 8,900")
+    write_verdicts(each("x,6.48,5,unknown_6.48", "x,6.5,800,unknown_6.5"))
+    expect review("x.csv").exit_code == 0
+    expect table_rows() == "x,0,1000,5,800,900"
+  })
+}
+
 test "a verdict finds a reference that's too small, or that has a twin" with scenarios {
   with_tool(() => {
     write_compounds("IS1,2 A,3 IS2,5 B,5.25 IS3,8")

@@ -171,6 +171,77 @@ pub fn find_partners(
   })
 }
 
+spec fn is_near(time: Time, compound: Compound, distance: Time) -> Bool {
+  -distance <= time - compound.time <= distance
+}
+
+pub spec fn fits_no_named(time: Time, catalog: Catalog, tolerance: Time) -> Bool {
+  every compound in catalog.compounds {
+    compound.role is :unknown or not is_near(time, compound, tolerance)
+  }
+}
+
+// Whether an open peak at `time` keeps any other peak from being measured as the compound.
+pub spec fn is_rival(time: Time, compound: Compound, catalog: Catalog, tolerance: Time) -> Bool {
+  fits_no_column = every other in catalog.compounds { not is_near(time, other, tolerance) }
+  compound.role is :unknown
+    and ((is_near(time, compound, tolerance) and fits_no_named(time, catalog, tolerance))
+      or (is_near(time, compound, tolerance * 2) and fits_no_column))
+}
+
+// Returns the unknowns for which an open peak at `time` is a rival.
+fn contested_unknowns(time: Time, catalog: Catalog, tolerance: Time) -> List<Int> {
+  claim every at, compound in catalog.compounds {
+    result.has(at) == is_rival(time, compound, catalog, tolerance)
+  }
+
+  fitting = catalog.near(time, tolerance)
+  if fitting.any(at => catalog.compounds[at].role is not :unknown) { return [] }
+  if not fitting.is_empty() { return fitting }
+  catalog.near(time, quantities.reach(tolerance))
+    .filter(at => catalog.compounds[at].role is :unknown)
+}
+
+// An unknown may have been placed by a stray peak, and times can't say which peak that is. So it
+// has no peak of its own in a run where that peak has a rival.
+fn unrivaled_partners(
+  partners: [Int?],
+  spots: [Spot?],
+  catalog: Catalog,
+  tolerance: Time,
+) -> Partners {
+  require partners.size == spots.size
+  claim result.size == partners.size
+  claim every i, each in result { each is none or each == partners[i] }
+  claim every i, each in partners {
+    if each is some(own) and catalog.compounds.get(own) is some(compound) {
+      (result[i] is none) == any j, other in spots {
+        other is some(spot)
+          and partners[j] != own
+          and is_rival(spot.time, compound, catalog, tolerance)
+      }
+    }
+  }
+
+  var rivaled = Set<Int>()
+  for i, each in spots {
+    invariant every at, compound in catalog.compounds {
+      rivaled.has(at) == any j in 0..i {
+        spots[j] is some(spot)
+          and partners[j] != at
+          and is_rival(spot.time, compound, catalog, tolerance)
+      }
+    }
+
+    spot = each else continue
+    rivaled.extend(
+      contested_unknowns(spot.time, catalog, tolerance).filter(at => partners[i] != at)
+    )
+  }
+
+  partners.map(each => if each is some(partner) and rivaled.has(partner) { none } else { each })
+}
+
 // `spare` holds the compounds within the peak's reach that have no peak of their own.
 fn judge(partner: Int?, spare: [Int], is_mixed: Bool) -> Outcome {
   claim every compound: Int {
@@ -226,18 +297,7 @@ pub spec fn is_within(peak: Peak, correction: Correction, expected: Time, distan
   peak_spot(peak, correction) is some(spot) and -distance <= spot.time - expected <= distance
 }
 
-pub spec fn is_away_from_named(
-  peak: Peak,
-  correction: Correction,
-  catalog: Catalog,
-  tolerance: Time,
-) -> Bool {
-  every compound in catalog.compounds {
-    compound.role is :unknown or not is_within(peak, correction, compound.time, tolerance)
-  }
-}
-
-// Whether the compound is an unknown, and a peak other than the one at `i` could as well be it.
+// Whether an open peak other than the one at `i` is a rival for the compound.
 pub spec fn has_rival(
   peaks: [Peak],
   i: Int,
@@ -246,19 +306,15 @@ pub spec fn has_rival(
   catalog: Catalog,
   tolerance: Time,
 ) -> Bool {
-  compound.role is :unknown and any j, peak in peaks {
+  any j, peak in peaks {
     j != i
-      and ((is_within(peak, correction, compound.time, tolerance)
-          and is_away_from_named(peak, correction, catalog, tolerance))
-        or (is_within(peak, correction, compound.time, tolerance * 2)
-          and every other in catalog.compounds {
-            not is_within(peak, correction, other.time, tolerance)
-          }))
+      and peak_spot(peak, correction) is some(spot)
+      and is_rival(spot.time, compound, catalog, tolerance)
   }
 }
 
 // The peak is the only one within the tolerance of the compound, which is the only one within its
-// reach, and no reference or verdict keeps them apart.
+// reach, and no reference, verdict or rival keeps them apart.
 pub spec fn is_clear_match(
   peaks: [Peak],
   i: Int,
@@ -277,11 +333,12 @@ pub spec fn is_clear_match(
     and (every other in peaks {
       not other.is_confirmed_as(compound) and not crosses(peak, compound.time, other)
     })
-    and (every j, rival in peaks {
-      j == i or not is_within(rival, correction, compound.time, tolerance)
+    and not has_rival(peaks, i, compound, correction, catalog, tolerance)
+    and (every j, other in peaks {
+      j == i or not is_within(other, correction, compound.time, tolerance)
     })
-    and every other, rival in catalog.compounds {
-      other == at or not (-2 * tolerance <= spot.time - rival.time <= 2 * tolerance)
+    and every other, neighbor in catalog.compounds {
+      other == at or not (-2 * tolerance <= spot.time - neighbor.time <= 2 * tolerance)
     }
 }
 
@@ -346,11 +403,13 @@ pub fn match_peaks(
   // So away from the named compounds, a peak is never measured if it fits a second unknown, whose
   // column it might get in the next run. A verdict can rule the second out.
   claim every i, peak in peaks {
-    if result[i] is :measured(own) and is_away_from_named(peak, correction, catalog, tolerance) {
+    if result[i] is :measured(own)
+        and peak_spot(peak, correction) is some(spot)
+        and fits_no_named(spot.time, catalog, tolerance) {
       every at, compound in catalog.compounds {
         at == own
           or runs.confirmed_positions(peaks, catalog).has(at)
-          or not is_within(peak, correction, compound.time, tolerance)
+          or not is_near(spot.time, compound, tolerance)
       }
     }
   }
@@ -439,7 +498,7 @@ pub fn match_peaks(
 
   spots = peak_spots(peaks, correction)
   confirmed = runs.confirmed_positions(peaks, catalog)
-  partners = find_partners(spots, confirmed, correction, catalog, tolerance)
+  by_order = find_partners(spots, confirmed, correction, catalog, tolerance)
 
   // The spots are in the peaks' order, so a clear match is a pair that `find_partners` has to make.
   prove every i in 0..peaks.size {
@@ -453,7 +512,7 @@ pub fn match_peaks(
   prove every i in 0..peaks.size {
     every at in 0..catalog.compounds.size {
       if is_in_order(peaks) and is_clear_match(peaks, i, catalog, at, correction, tolerance) {
-        partners[i] == at
+        by_order[i] == at
       }
     }
   } by {
@@ -466,6 +525,14 @@ pub fn match_peaks(
     prove spots[i] is some(spot) and pairing.stays_between(spot, catalog.compounds[at].time)
     prove spots[i] is some(spot) and pairing.others_keep_away(expected, at, spot.time, tolerance)
     prove pairing.others_keep_away(spots, i, catalog.compounds[at].time, tolerance)
+  }
+
+  partners = unrivaled_partners(by_order, spots, catalog, tolerance)
+  prove every i in 0..peaks.size {
+    if by_order[i] is some(own) {
+      (partners[i] is none)
+        == has_rival(peaks, i, catalog.compounds[own], correction, catalog, tolerance)
+    }
   }
 
   prove every i in 0..peaks.size {

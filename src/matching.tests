@@ -48,5 +48,27 @@ test "a reference keeps the peak that it was found by" {
 test "an unknown doesn't settle which of two peaks is a named compound" {
   expect outcomes("A,5 unknown_x,5.04", "4.99 5.04") == "A+unknown_x A+unknown_x"
   expect outcomes("A,5 unknown_x,5.08", "5 5.08") == "A unknown_x"
-  expect outcomes("unknown_x,5 unknown_y,5.04", "5 5.04") == "unknown_x unknown_y"
+}
+
+test "order doesn't choose between two unknowns for a peak that fits both" {
+  expect outcomes("unknown_x,5 unknown_y,5.05", "5 5.05")
+    == "unknown_x+unknown_y unknown_x+unknown_y"
+  expect outcomes("unknown_x,5 unknown_y,5.050001", "5 5.050001") == "unknown_x unknown_y"
+  expect outcomes("unknown_x,5 unknown_y,5.04", "4.96 5.08") == "unknown_x unknown_y"
+}
+
+test "a peak that fits no column is an unknown's rival up to twice the tolerance away" {
+  expect outcomes("unknown_x,5", each("4.9 5", "5 5.050001", "5 5.1")) == "unknown_x? unknown_x?"
+  expect outcomes("unknown_x,5", "4.899999 5 5.100001") == "unassigned unknown_x unassigned"
+  expect outcomes("unknown_x,5 A,5.15", "5 5.1") == "unknown_x A"
+  expect outcomes("unknown_x,5 A,5.150001", "5 5.1") == "unknown_x? unknown_x+A"
+}
+
+test "a peak that fits a named compound or a reference is no rival" {
+  expect outcomes("A,5 unknown_x,5.08", "5.05 5.09") == "A unknown_x"
+  expect outcomes("unknown_x,1.04", "1.04") == "unknown_x"
+}
+
+test "an unknown that has a rival could hide in a neighbor's peak" {
+  expect outcomes("A,5 unknown_x,5.08", "5 5.08 5.16") == "A+unknown_x unknown_x? unknown_x?"
 }
