@@ -1094,6 +1094,53 @@ test "bad input is refused, and nothing is written" with scenarios {
   })
 }
 
+fn expect_repeat_refused(arguments: Str, option: Str) {
+  refused = run_command(arguments)
+  expect refused.exit_code == 2 and refused.stdout == ""
+  expect refused.stderr.contains("{option} was given twice")
+  expect read_file("out/peaks.csv") is none
+}
+
+test "a second file of verdicts is refused, and doesn't replace the first" with scenarios {
+  with_tool(() => {
+    write_compounds("IS1,2 A,3 B,5 IS2,8")
+    write_peaks("a", "2,1000 3,15 5,20 8,900")
+    write_file("v1.csv", "sample,time,area,verdict\na,3,15,reject\n")
+    write_file("v2.csv", "sample,time,area,verdict\na,5,20,reject\n")
+    expect_repeat_refused(
+      "-c known.csv -o out --verdicts v1.csv --verdicts v2.csv a.csv",
+      "--verdicts",
+    )
+    expect_repeat_refused("-c known.csv -o out -t 0.02 --tolerance 0.05 a.csv", "--tolerance")
+  })
+}
+
+test "any option that's given twice is refused, in any spelling, even with one value"
+    with scenarios {
+  with_tool(() => {
+    (name, letter, value) = each(
+      ("--compounds", "-c", "known.csv"),
+      ("--out", "-o", "out"),
+      ("--verdicts", "", "verdicts.csv"),
+      ("--tolerance", "-t", "0.05"),
+      ("--drift", "", "0.5"),
+      ("--stretch", "", "10"),
+      ("--min-runs", "", "2"),
+      ("--noise", "", "50"),
+    )
+
+    write_verdicts("")
+    var spellings: List<Text> = ["{name} {value}", "{name}={value}"]
+    if not letter.is_empty() { spellings.extend(["{letter} {value}", "{letter}{value}"]) }
+    others = ["-c known.csv", "-o out"].filter(other => other != "{letter} {value}").join(" ")
+    for first in spellings {
+      for second in spellings {
+        expect_repeat_refused("{first} {others} a.csv {second}", name)
+      }
+    }
+  })
+}
+
 test "a verdict for a peak that has since changed is refused" with scenarios {
   with_tool(() => {
     write_compounds(close_pair)
