@@ -21,6 +21,7 @@
 14. Noise never becomes an unknown's column.
 15. Without `--noise`, no peak is noise, and no output mentions it.
 16. No peak is measured as an unknown while it has a rival, as README.md defines one.
+17. No file that's given by an option is silently ignored.
 
 A verdict is evidence, so rules 3, 4 and 6 cover what the verdicts leave open: the peaks that are neither confirmed nor rejected, and the compounds that aren't confirmed. Noise is no evidence that a compound is absent, so rules 3 and 4 cover it too, in the cells that would otherwise be `ND`. It doesn't recur in the sense of rule 6, and doesn't by itself have a run reported under rule 5.
 

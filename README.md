@@ -34,7 +34,7 @@ All files are comma-separated UTF-8 with a header. Other columns are ignored.
 | `--min-runs` | 1 run in 20, and at least 2 | How many runs an unknown has to be in to get a column. Raise it, or use `--noise`, if noise is becoming compounds |
 | `--noise` | none | The area below which a peak is set aside as noise |
 
-The defaults suit times in minutes. Any unit works, if the files and the options share it.
+The defaults suit times in minutes. Any unit works, if the files and the options share it. An option that's given twice is refused, in any spelling and even with the same value. So keep all of a batch's verdicts in one file.
 
 ## Unknowns and their rivals
 An unknown's time is worked out from the peaks, and times can't say which of two close peaks is a stray. So a peak isn't measured as an unknown, new or listed, if it has a *rival*. That's another peak of the run that isn't zero, noise, confirmed or rejected, and whose corrected time is either:

@@ -142,7 +142,7 @@ fn main() -> u8 {
   claim file_trees.save_tree_with.calls.size <= 1
   claim cli.read failed _ or (result == 0) == (file_trees.save_tree_with returned _)
 
-  options = cli.read<Options>("peaktable") catch e { return cli.report(e) }
+  options = cli.read<Options>("peaktable", reject_repeats: true) catch e { return cli.report(e) }
   run(options) catch failure {
     return match failure {
       :bad_input(message) => report_error(2, message)
