@@ -1094,6 +1094,32 @@ test "bad input is refused, and nothing is written" with scenarios {
   })
 }
 
+test "a list with a misspelled min_area heading is refused" with scenarios {
+  with_tool(() => {
+    write_file(
+      "known.csv",
+      "name,time,reference,Min Area\nIS1,2,yes,500\nIS2,8,yes,500\nA,3,no,\nB,5,no,\n",
+    )
+    write_peaks("a", "2,1000 3,15 5,20 8.4,3")
+    expect_refusal(
+      "a.csv",
+      `known.csv: line 1: the header has "Min Area", but no "min_area" column`,
+    )
+  })
+}
+
+test "a list that has min_area can have another heading about areas" with scenarios {
+  with_tool(() => {
+    write_file(
+      "known.csv",
+      "name,time,reference,min_area,Typical Area\nIS1,2,yes,500,100\nIS2,8,yes,500,100\nA,3,no,,100\nB,5,no,,100\n",
+    )
+    write_peaks("a", "2,1000 3,15 5,20 8.4,3")
+    expect run_command("-c known.csv -o out a.csv") == summary("1 run, 4 peaks: 1", lacking: 1)
+    expect table_rows() == "a,1,1000,U,U,U"
+  })
+}
+
 fn expect_repeat_refused(arguments: Str, option: Str) {
   refused = run_command(arguments)
   expect refused.exit_code == 2 and refused.stdout == ""
