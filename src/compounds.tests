@@ -27,3 +27,34 @@ expect parse_rows(each("", "A,2,no,")) fails InvalidSheet {
   message: `no compound has "yes" in the reference column`,
   ..,
 }
+
+table Fragment | text: Str {
+  min          | "min"
+  capitals     | "MIN"
+  underscore   | "_"
+  space        | " "
+  hard_space   | "\u{a0}"
+  unit         | "(µV·s)"
+}
+
+test "a list's only column about areas is obeyed or refused, whatever it's called" (
+  before: List<Fragment>,
+  after: List<Fragment>,
+) {
+  word = each("area", "Area", "AREA", "aReA")
+  heading = before.map(part => part.text).join("") + word + after.map(part => part.text).join("")
+  catalog = parse("name,{heading},time,reference,note\nIS,500,2,yes,") catch e {
+    expect e.line == 1
+      and e.message.contains("\"{heading.trim()}\"")
+      and e.message.contains("\"min_area\"")
+    return
+  }
+
+  expect catalog.compounds[0].has_min_area()
+}
+
+expect parse("name,time,reference,{each("MIN_AREA", " Min_Area ")}\nIS,2,yes,5").compounds[0]
+  .has_min_area()
+
+expect not parse("name,time,reference,{each("min_aera", "minimum", "")}\nIS,2,yes,5").compounds[0]
+  .has_min_area()
