@@ -25,6 +25,7 @@ results/table.csv then has:
 All files are comma-separated UTF-8 with a header. Other columns are ignored.
 - **A peak list** has `time` and `area`. Its file's name, less the extension, is the sample's name.
 - **The list of compounds** has `name`, the expected `time`, and `reference` (`yes` or `no`). References should be in every sample, and bracket the rest. A reference may have a `min_area`, below which no peak is taken for it. Give it one if you can: otherwise another peak within `--drift` of it may leave it unidentified, or pass for it when it's missing. Set it above any area that such a peak could have. A peak that reaches it is only refused if, by the nearest other reference's drift, it's within twice the tolerance of a named compound and further than that from the reference.
+- **A list with no `min_area` column** is refused if one of its headings contains "area", in any case, as `Min Area` does. Other misspellings, such as `min_aera`, aren't caught: that column is ignored, and the references have no `min_area`.
 
 | Option | Default | Meaning |
 |-|-|-|

@@ -97,7 +97,8 @@ fn parse_role(row: Row) -> Role {
 
 pub fn parse(text: Str) -> Catalog {
   var names = Set.of(reserved_names)
-  rows = sheets.read_rows(text, ["name", "time", "reference"], optional: ["min_area"])
+  min_area = sheets.OptionalColumn { name: "min_area", keyword: "area" }
+  rows = sheets.read_rows(text, ["name", "time", "reference"], optional: [min_area])
   compounds = rows.map(row => {
     name = row.text("name")
     if name.is_empty() { fail row.invalid_cell("name", "filled in") }

@@ -41,7 +41,7 @@ test "a list's only column about areas is obeyed or refused, whatever it's calle
   before: List<Fragment>,
   after: List<Fragment>,
 ) {
-  word = each("area", "Area", "AREA", "aReA")
+  word = each("area", "Area", "AREA", "aReA", "Min_Area")
   heading = before.map(part => part.text).join("") + word + after.map(part => part.text).join("")
   catalog = parse("name,{heading},time,reference,note\nIS,500,2,yes,") catch e {
     expect e.line == 1

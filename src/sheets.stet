@@ -7,18 +7,33 @@ pub data InvalidSheet { line: Size, message: Text }
 
 pub type Row { pub readonly line: Size, cells: Map<Text, Text> }
 
+// If this column is left out, a heading that contains `keyword`, in any case, is taken for a
+// misspelling of it. Both are in lower case.
+pub data OptionalColumn { name: Text, keyword: Text }
+
+fn check_spelling(column: OptionalColumn, headings: [Text], line: Size) {
+  if headings.any(heading => heading.lower_ascii() == column.name) { return }
+  suspects = headings.filter(heading => heading.lower_ascii().contains(column.keyword))
+  if suspects.is_empty() { return }
+  quoted = suspects.map(heading => "\"{heading}\"").join(" and ")
+  fail InvalidSheet { line, message: "the header has {quoted}, but no \"{column.name}\" column" }
+}
+
 // Returns the rows below the header, which has to name all of the `required` columns. An `optional`
 // one that it leaves out reads as empty, and any other is ignored.
-pub fn read_rows(text: Str, required: [Text], optional: [Text] = []) -> List<Row> {
+pub fn read_rows(text: Str, required: [Text], optional: [OptionalColumn] = []) -> List<Row> {
   var rows = List<Row>()
   {
     var reader = csv.reader(text, ',')
-    header = if reader.next() { reader.row.map(name => name.trim().lower_ascii()) } else { [] }
+    headings = if reader.next() { reader.row.map(name => Text(name.trim())) } else { [] }
+    header = headings.map(heading => heading.lower_ascii())
     if required.first_where(name => not header.has(name)) is some(missing) {
       fail InvalidSheet { line: reader.line, message: "the header has no \"{missing}\" column" }
     }
 
-    used = required + optional
+    for column in optional { check_spelling(column, headings, reader.line) }
+
+    used = required + optional.map(column => column.name)
     if used.any(name => header.count(each => each == name) > 1) {
       fail csv.ParseError { line: reader.line, kind: :duplicate_column }
     }
