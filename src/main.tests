@@ -901,12 +901,15 @@ fn run_with_noise(arguments: Str, limit: Str = "50") -> CommandResult {
 fn noise_summary(
   totals: Str,
   noise: Int,
+  cells: Int = 0,
   lacking: Int = 0,
   unassigned: Int = 0,
   new_unknowns: Int = 0,
 ) -> CommandResult {
   plain = summary(totals, lacking, unassigned, new_unknowns)
-  CommandResult { stdout: "{plain.stdout}Noise peaks: {noise}\n" }
+  CommandResult {
+    stdout: "{plain.stdout}Noise peaks: {noise}\nCells that only noise could fill: {cells}\n",
+  }
 }
 
 test "noise that recurs only becomes an unknown without the option" with scenarios {
@@ -979,6 +982,8 @@ test "noise is counted before the verdicts, and isn't listed" with scenarios {
     expect read_file("out/report.txt")?.cut_text("New unknowns: 0\n\n").1 == """
       Noise peaks: 1
 
+      Cells that only noise could fill: 0
+
       Verdicts: 1
         one, line 5: the peak at 5.07 is confirmed as B.
 
@@ -986,13 +991,13 @@ test "noise is counted before the verdicts, and isn't listed" with scenarios {
   })
 }
 
-test "a limit that no peak is below only adds a count of 0" with scenarios {
+test "a limit that no peak is below only adds two counts of 0" with scenarios {
   with_tool(() => {
     plain = run_command("-c known.csv -o plain a.csv b.csv c.csv")
     expect run_command("-c known.csv -o out --noise 3 a.csv b.csv c.csv").stdout
-      == "{plain.stdout}Noise peaks: 0\n"
-    expect read_file("out/report.txt")
-      == read_file("plain/report.txt").map(text => "{text}\nNoise peaks: 0\n")
+      == "{plain.stdout}Noise peaks: 0\nCells that only noise could fill: 0\n"
+    expect read_file("out/report.txt") == read_file("plain/report.txt")
+      .map(text => "{text}\nNoise peaks: 0\n\nCells that only noise could fill: 0\n")
     for name in ["table.csv", "peaks.csv", "compounds.csv"] {
       expect read_file("out/{name}") == read_file("plain/{name}")
     }
@@ -1015,6 +1020,7 @@ test "a compound that only noise could be is doubtful, until the noise is reject
     expect table_rows() == "x,0,1000,{cell},ND,900"
     expect has_line("peaks.csv", "x,3,{time},7,{time},{ending}")
     expect printed.contains("Doubtful matches: 0\n")
+    expect printed.contains("only noise could fill: {if cell == "ND" { 0 } else { 1 }}\n")
   })
 }
 
@@ -1034,6 +1040,27 @@ test "noise that could cover two compounds is unresolved, but changes only an ND
     expect run_command("-c known.csv -o out --noise 50 x.csv").exit_code == 0
     expect table_rows() == "x,0,1000,{cells},900"
     expect has_line("peaks.csv", "x,3,5.04,7,5.04,noise,,{candidates}")
+  })
+}
+
+test "each cell that only noise could fill is reported, with its peaks" with scenarios {
+  with_tool(() => {
+    write_compounds(close_pair)
+    write_peaks("trace", "2,1000 3,7 8,900")
+    write_peaks("several", "2,1000 2.98,6 3.02,9 5.04,8 7,3 8,900")
+    write_peaks("beside", "2,1000 3,150 3.02,7 8,900")
+    printed = run_command("-c known.csv -o out --noise 50 trace.csv several.csv beside.csv")
+    expect printed == noise_summary("3 runs, 13 peaks: 7", noise: 6, cells: 4)
+    expect read_file("out/report.txt")?.cut_text("New unknowns: 0\n\n").1 == """
+      Noise peaks: 6
+
+      Cells that only noise could fill: 4
+        trace: A (3) could be the noise at 3 (line 3).
+        several: A (3) could be the noise at 2.98 (line 3) or 3.02 (line 4).
+        several: B (5) could be the noise at 5.04 (line 5).
+        several: C (5.08) could be the noise at 5.04 (line 5).
+
+      """
   })
 }
 
