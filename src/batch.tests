@@ -124,7 +124,9 @@ fn expect_outputs_agree(known: Str, peak_lists: [Text]) {
 fn expect_results_agree(results: Batch) {
   (rows, ledger) = sheets_of(results)
   listed = csv.rows(tables.compound_list(results.catalog), ',')
-  text = report.Report(results).full_text()
+  var findings = report.Report(results)
+  findings.add_noise(results)
+  text = findings.full_text()
 
   expect section(text, "Merged peaks, left unresolved")
     == findings_for(ledger, "unresolved", "could cover", listed)
@@ -153,11 +155,27 @@ fn expect_results_agree(results: Batch) {
       + "{unassigned} not assigned to any compound"
   )
 
+  var noisy_cells = List<Text>()
   for row in rows[1..] {
     peaks = ledger.filter(peak => peak[0] == row[0])
+    doubts = text.lines().filter(line => {
+      (line.starts_with("  {row[0]}, ") or line.starts_with("  {row[0]}: "))
+        and line.contains(" could ")
+    })
+
     for column in 2..row.size {
       name = rows[0][column]
+      compound = "{name} ({listed[column - 1][1]})"
+      if row[column] == "DOUBTFUL" or row[column] == "UNRESOLVED" {
+        expect doubts.any(line => line.contains(" {compound}"))
+      }
+
       naming = peaks.filter(peak => peak[6] == name or peak[7].split_text(" | ").has(name))
+      noise = naming.filter(peak => peak[5] == "noise").map(peak => "{peak[2]} (line {peak[1]})")
+      if not noise.is_empty() {
+        noisy_cells.push("{row[0]}: {compound} could be the noise at {noise.join(" or ")}.")
+      }
+
       expect match naming.map(peak => peak[5]) {
         [] => row[column] == "ND" or row[column] == "UNCORRECTED"
         ["measured"] | ["confirmed"] => row[column] == naming[0][3]
@@ -166,6 +184,8 @@ fn expect_results_agree(results: Batch) {
       }
     }
   }
+
+  expect section(text, "Cells that only noise could fill") == noisy_cells
 }
 
 test "the report and the table say just what the ledger does" (
