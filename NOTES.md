@@ -1,7 +1,7 @@
 # Notes
 
 ## Open questions about the spec
-- **Should a compound be `ND` if only noise could be it?** Today it isn't, since rule 4 outranks "noise is left out of the matching": a trace of a compound looks just like a wiggle. With `--noise 50`, A at 3 and just a peak of area 7 there, A is `DOUBTFUL`. If that peak could cover two such compounds, both are `UNRESOLVED`, by rule 3. The peak is still `noise`, and the report doesn't list it, so a table can have those words while the summary counts no doubtful match or merged peak. Rejecting the peak gives `ND`. To have `ND` without that, rules 3 and 4 would need an exception.
+- **Should a compound be `ND` if only noise could be it?** Today it isn't, since rule 4 outranks "noise is left out of the matching": a trace of a compound looks just like a wiggle. With `--noise 50`, A at 3 and just a peak of area 7 there, A is `DOUBTFUL`. If that peak could cover two such compounds, both are `UNRESOLVED`, by rule 3. The peak is still `noise`, and the report lists the cell. Rejecting the peak gives `ND`. To have `ND` without that, rules 3 and 4 would need an exception.
 - **Can a verdict confirm a peak that's below `--noise`?** Today it can, even as a reference, since rule 11 outranks "never measured or taken for a reference". The peak is then `confirmed`, and isn't counted as noise. The other way to keep rule 11 would be to refuse the batch.
 
 ## Rules that must always hold
@@ -22,6 +22,7 @@
 15. Without `--noise`, no peak is noise, and no output mentions it.
 16. No peak is measured as an unknown while it has a rival, as README.md defines one.
 17. No file that's given by an option is silently ignored.
+18. Every `DOUBTFUL` or `UNRESOLVED` cell is accounted for in the report.
 
 A verdict is evidence, so rules 3, 4 and 6 cover what the verdicts leave open: the peaks that are neither confirmed nor rejected, and the compounds that aren't confirmed. Noise is no evidence that a compound is absent, so rules 3 and 4 cover it too, in the cells that would otherwise be `ND`. It doesn't recur in the sense of rule 6, and doesn't by itself have a run reported under rule 5.
 
@@ -63,5 +64,6 @@ A verdict is evidence, so rules 3, 4 and 6 cover what the verdicts leave open: t
 - The report gives a verdict's peak by its line in the peak list, and a refusal gives the line in the verdicts' file. Of two verdicts that clash, it's the later line's, and names the other.
 - A peak below `--noise` that's rejected is `rejected`, and isn't counted as noise. One that's mixed is still `noise`.
 - Noise changes no cell but one that would be `ND`. Its candidates in peaks.csv are just the compounds that it keeps from being `ND`. Noise that has no corrected time has none, but can leave a compound beside a confirmed reference `UNCORRECTED`, like any peak.
+- The cells that only noise could fill are listed in the table's order, and each one's peaks by the instrument's time. A cell that noise leaves `UNCORRECTED` isn't among them.
 - Noise accounts for no compound. So if one of two close compounds only has noise, the other's peak could cover both, and is unresolved.
 - Areas, including `--noise`, are compared to about 16 digits, though every digit is written out.

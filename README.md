@@ -61,8 +61,9 @@ The unknown is gone, and so is the smaller half of well3's split peak. quiet/tab
 
 - Noise is never measured or taken for a reference, doesn't count toward an unknown, and doesn't compete with a larger peak. So keep AREA below your references' areas, or they'll be missing.
 - Its status in peaks.csv is `noise`, with its corrected time if it has one.
-- It counts among the summary's peaks, but not as unassigned or uncorrected, and noise beyond the references' reach doesn't get its run listed. The summary and the report have a line `Noise peaks: N` after the new unknowns. The report doesn't list them.
-- **A compound that only noise could be isn't `ND`,** since a trace of it would look the same. If noise is within twice the tolerance of a compound that would be `ND`, the cell is `DOUBTFUL`, or `UNRESOLVED` if one peak could cover two such compounds. The summary doesn't count those. To find the peak, look for the compound among the candidates in peaks.csv. If you reject it, the cell is `ND`.
+- It counts among the summary's peaks, but not as unassigned or uncorrected, and noise beyond the references' reach doesn't get its run listed. The summary and the report have a line `Noise peaks: N` after the new unknowns.
+- **A compound that only noise could be isn't `ND`,** since a trace of it would look the same. If noise is within twice the tolerance of a compound that would be `ND`, the cell is `DOUBTFUL`, or `UNRESOLVED` if one peak could cover two such compounds. If you reject that noise, the cell is `ND`.
+- The next line, `Cells that only noise could fill: N`, counts those cells, which add nothing to the merged peaks or doubtful matches. The report lists each with every noise peak that could be it, as in `well5: benzene (3) could be the noise at 2.98 (line 3) or 3.02 (line 4).`
 - A verdict comes first: a peak that's confirmed or rejected isn't noise, however small it is. A mixed one still is.
 
 ## Reviewing a batch
@@ -136,7 +137,7 @@ These can still give a false area or a false `ND`, with no finding.
 `--out` has to be a new or empty folder. It gets:
 - **table.csv**, as above.
 - **peaks.csv**, with one row for every source peak: its line, time, area, corrected time and status, and its compound or the candidates for it. Besides `measured`, `unresolved`, `doubtful` and `uncorrected`, a status can be `unassigned` (an unknown that didn't recur), `zero_area`, `noise`, `confirmed` or `rejected`.
-- **report.txt**, which lists the runs lacking references, merged peaks, doubtful matches, new unknowns and, with `--verdicts`, the verdicts. With `--noise`, it counts the noise.
+- **report.txt**, which lists the runs lacking references, merged peaks, doubtful matches, new unknowns and, with `--verdicts`, the verdicts. With `--noise`, it counts the noise, and lists the cells that only noise could fill.
 - **compounds.csv**, which is your list with the new unknowns added. Pass it as the next batch's `--compounds`, and they keep their names.
 
 The exit code is 0 if the results were saved, even with findings, 2 for a bad option or input, and 3 if they couldn't be saved. 500 runs of 1,000 peaks take about a second, or two with a verdict on every peak.
@@ -166,6 +167,7 @@ An *open* peak is one that isn't zero, noise, confirmed or rejected. A peak is *
 - No area in the table is noise's, and no reference is found at noise.
 - Noise alone never makes a column: each new unknown's time comes from an open peak. That noise doesn't count toward `--min-runs` is only tested.
 - Once the other peaks are matched, corrected noise changes just the `ND` cells within twice the tolerance of it. Such a cell is `UNRESOLVED` if one noise peak is that close to it and to another of them, and otherwise `DOUBTFUL`.
+- The search for the cells that only noise could fill finds just those cells, each with just the noise that's within twice the tolerance. Any other `DOUBTFUL` or `UNRESOLVED` cell has a doubtful or unresolved peak that's marked with its compound. Writing them in the report is only tested.
 
 **Matching**
 - Measured peaks are in the same order as their compounds, by the instrument's own times, and no compound gets two.
@@ -205,5 +207,5 @@ An *open* peak is one that isn't zero, noise, confirmed or rejected. A peak is *
 - That order settles all that it can among close compounds, and no more, so that neither half of a split peak is picked as the compound. The pairing is compared with trying every possibility.
 - Finding and naming unknowns, and that no recurring peak is left unassigned. That a steady unknown among one-off peaks keeps to one column, and shares it with none of them.
 - That the order of the files changes no name or cell, and nor does the order of their rows.
-- The report. In drawn batches, its merged peaks and doubtful matches have to be just the ledger's, and its runs lacking references just those with a lacking reference, an `UNCORRECTED` cell or an `uncorrected` peak.
+- The report. In drawn batches, its merged peaks and doubtful matches have to be just the ledger's, and its runs lacking references just those with a lacking reference, an `UNCORRECTED` cell or an `uncorrected` peak. Each `DOUBTFUL` or `UNRESOLVED` cell has to have a line, and the cells that only noise could fill have to be just the ledger's candidates for noise.
 - That the results are the true amounts. Whole batches are compared with a simulated instrument, whose drift is straight, or bends at each of four references that have a `min_area` and are sometimes lacking. Other drawn runs lose a reference that has large neighbors, crowd both ends of the reach, or have verdicts or noise.

@@ -238,6 +238,69 @@ pub fn from_outcomes(
   cells
 }
 
+// Returns, for each compound, the positions of the noise peaks that keep its cell from being ND.
+pub fn noise_in_cells(
+  peaks: [Peak],
+  outcomes: [Outcome],
+  correction: Correction,
+  catalog: Catalog,
+) -> List<List<Int>> {
+  require outcomes.size == peaks.size
+  claim result.size == catalog.compounds.size
+  claim if from_matches(peaks, outcomes, correction, catalog) returns matched {
+    every at, compound in catalog.compounds {
+      every i: Int {
+        result[at].has(i)
+          == (0 <= i < peaks.size
+            and matched[at] is :not_detected
+            and is_noise_near(peaks[i], outcomes[i], compound.time, correction))
+      }
+    }
+  }
+
+  // A cell is doubtful or unresolved just if it has such noise, or such a peak names its compound.
+  claim if from_outcomes(peaks, outcomes, correction, catalog) returns row {
+    every at, cell in row {
+      if cell is :doubtful | :unresolved {
+        not result[at].is_empty() or any outcome in outcomes {
+          outcome is :doubtful(_) | :unresolved(_) and names(outcome, at)
+        }
+      } else {
+        result[at].is_empty()
+      }
+    }
+  }
+
+  matched = from_matches(peaks, outcomes, correction, catalog)
+  var noise = List.filled(matched.size, List<Int>())
+  for i, outcome in outcomes {
+    invariant every at, compound in catalog.compounds {
+      every done: Int {
+        noise[at].has(done)
+          == (0 <= done < i
+            and matched[at] is :not_detected
+            and is_noise_near(peaks[done], outcomes[done], compound.time, correction))
+      }
+    }
+
+    if outcome is not :noise { continue }
+    add_to_each(edit noise, noise_candidates(peaks[i], matched, correction, catalog), i)
+  }
+
+  noise
+}
+
+fn add_to_each(edit lists: List<List<Int>>, several: [Int], item: Int) {
+  claim lists.size == (old lists).size
+  claim every at, list in lists {
+    every each: Int {
+      list.has(each) == ((old lists)[at].has(each) or (each == item and several.has(at)))
+    }
+  }
+
+  for at in several { lists[at].push(item) }
+}
+
 fn mark(edit cells: List<Cell>, several: [Int], word: Cell) {
   claim cells.size == (old cells).size
   claim every at, cell in cells {

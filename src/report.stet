@@ -106,6 +106,20 @@ fn name_peak(run: MatchedRun, peak: Peak) -> Text {
   "{run.source.sample}, line {peak.line}: the peak at {peak.time_text}"
 }
 
+// Returns a line for each of the run's cells that would be ND but for noise.
+fn noise_findings(run: MatchedRun, catalog: Catalog) -> List<Text> {
+  peaks = run.source.peaks
+  var findings = List<Text>()
+  for at, noise in cells.noise_in_cells(peaks, run.outcomes, run.correction, catalog) {
+    if noise.is_empty() { continue }
+    places = noise.map(i => "{peaks[i].time_text} (line {peaks[i].line})").join(" or ")
+    compound = catalog.compounds[at].describe()
+    findings.push("{run.source.sample}: {compound} could be the noise at {places}.")
+  }
+
+  findings
+}
+
 fn describe_ruling(ruling: Ruling) -> Text {
   match ruling {
     :confirmed(compound) => "confirmed as {compound.name}"
@@ -151,10 +165,13 @@ pub fn Report.new(results: Batch) -> Report {
   }
 }
 
-// There's too much noise to list, so it's only counted.
+// There's too much noise to list, so it's only counted, unless it leaves a cell open.
 pub fn Report.add_noise(edit self, results: Batch) {
   unlisted = results.runs.sum(run => run.outcomes.count(outcome => outcome is :noise))
   @sections.push(Section { title: "Noise peaks", unlisted })
+
+  findings = results.runs.flat_map(run => noise_findings(run, results.catalog))
+  @sections.push(Section { title: "Cells that only noise could fill", findings })
 }
 
 // Ends the report with the batch's verdicts, in the ledger's order.
