@@ -1,8 +1,7 @@
 # Notes
 
 ## Open questions about the spec
-- **Should a compound be `ND` if only noise could be it?** Today it isn't, since rule 4 outranks "noise is left out of the matching": a trace of a compound looks just like a wiggle. With `--noise 50`, A at 3 and just a peak of area 7 there, A is `DOUBTFUL`. If that peak could cover two such compounds, both are `UNRESOLVED`, by rule 3. The peak is still `noise`, and the report lists the cell. Rejecting the peak gives `ND`. To have `ND` without that, rules 3 and 4 would need an exception.
-- **Can a verdict confirm a peak that's below `--noise`?** Today it can, even as a reference, since rule 11 outranks "never measured or taken for a reference". The peak is then `confirmed`, and isn't counted as noise. The other way to keep rule 11 would be to refuse the batch.
+- **Should a peak be a rival if the only column that it fits already has its peak?** Today it isn't, since the rule says "no column at all". That column can be a reference or a confirmed compound, and then a one-off peak can still take an unknown's cell, with no finding. With IS1 at 2, the runs `1.91,5 1.961,80` and `1.96,79` (each peak is `time,area`) give `unknown_1.91` 5 and 79. The peak of 80 is within the tolerance of IS1, so it's no rival, and is unassigned. If it recurs in the sense of rule 6, such columns shouldn't count.
 
 ## Rules that must always hold
 1. Every source peak appears exactly once in peaks.csv, with its area unchanged.
@@ -62,6 +61,8 @@ A verdict is evidence, so rules 3, 4 and 6 cover what the verdicts leave open: t
 - A compound beside a confirmed reference is `UNCORRECTED`, and not `ND`, if a peak just inside an uncorrected stretch could be it. That's a peak which the found references' line would put within twice the tolerance.
 - A peak of area 0 can be rejected, or called mixed, which leaves it `zero_area`. A rejected peak isn't counted as unassigned or uncorrected.
 - The report gives a verdict's peak by its line in the peak list, and a refusal gives the line in the verdicts' file. Of two verdicts that clash, it's the later line's, and names the other.
+- A compound that only noise could be isn't `ND`, since a trace of it would look the same. It's `DOUBTFUL`, or `UNRESOLVED` if that peak could cover two such compounds. The peak is still `noise`, and rejecting it gives `ND`.
+- A verdict can confirm a peak that's below `--noise`, even as a reference. The peak is then `confirmed`, and isn't counted as noise.
 - A peak below `--noise` that's rejected is `rejected`, and isn't counted as noise. One that's mixed is still `noise`.
 - Noise changes no cell but one that would be `ND`. Its candidates in peaks.csv are just the compounds that it keeps from being `ND`. Noise that has no corrected time has none, but can leave a compound beside a confirmed reference `UNCORRECTED`, like any peak.
 - The cells that only noise could fill are listed in the table's order, and each one's peaks by the instrument's time. A cell that noise leaves `UNCORRECTED` isn't among them.

@@ -132,6 +132,7 @@ These can still give a false area or a false `ND`, with no finding.
 - **A lone reference.** If a run has just one found reference, nothing checks its drift. Its `min_area` is trusted, and its shift is applied at any distance.
 - **A large peak that isn't a named compound's.** If a reference is missing, and an unknown or a one-off peak within `--drift` reaches its `min_area`, that peak is taken for it. So is a second peak of a compound that you've confirmed, unless you reject it.
 - **Large neighbors that agree.** If two references are both missing, and each has a compound that reaches its `min_area` about as far to the same side, the run looks like one that has drifted.
+- **An unknown beside a reference or a confirmed compound.** A peak within the tolerance of one of those is no rival, even though that compound has its own peak. So a one-off peak can take the unknown's cell, and leave the true one unassigned.
 
 ## Output
 `--out` has to be a new or empty folder. It gets:

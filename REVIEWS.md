@@ -1,4 +1,5 @@
 # Reviews
+Each review describes the program as it then was. The second review's three bugs and its gap 5, and the first review's gap 7, have since been dealt with as README.md says.
 
 ## 2027-01-09, second review: unknowns and the command line
 Three bugs, each of which gives a false area with exit 0 and no finding for that run. The code is as in the review below, whose two bugs and eight gaps are still open. A peak is written `time,area`. Unless it says otherwise, the list is IS1 2 and IS2 8, each with `min_area` 500, every run also has `2,1000` and `8,900`, and options have their defaults.
