@@ -1,27 +1,19 @@
 # Notes
 
-## Open questions about the spec
-- **Should a peak be a rival if the only column that it fits already has its peak?** Today it isn't, since the rule says "no column at all". That column can be a reference or a confirmed compound, and then a one-off peak can still take an unknown's cell, with no finding. With IS1 at 2, the runs `1.91,5 1.961,80` and `1.96,79` (each peak is `time,area`) give `unknown_1.91` 5 and 79. The peak of 80 is within the tolerance of IS1, so it's no rival, and is unassigned. If it recurs in the sense of rule 6, such columns shouldn't count.
-
 ## Rules that must always hold
-1. Every source peak appears exactly once in peaks.csv, with its area unchanged.
-2. Matching never reverses the order of a run's peaks.
+1. Every source peak appears exactly once in peaks.csv, with its area unchanged, whatever its verdict.
+2. Neither the matching nor a verdict ever reverses the order of a run's peaks.
 3. A peak that could cover two compounds is marked unresolved. Its area is never divided, or given to one of them.
 4. An undetected compound is never written as zero, and is only called undetected if no peak could be it, also at the edge of the references' reach.
-5. Where the drift couldn't be corrected, nothing is measured or called undetected, and the run is reported. That includes everything between a lacking reference and the nearest found one on either side.
-6. An unknown that recurs has the same identity in every run, whatever order the files are given in. No recurring peak within the range of times is left unassigned.
-7. No existing file is overwritten, and the results appear whole or not at all.
-8. A reference that the report calls lacking in a run never has an area in that run's row.
-9. Running the same peak lists and options again with the compounds.csv that they gave writes the same table.csv and peaks.csv, and finds no new unknown.
-10. No compound beyond the reach of a run's references has an area or `ND`.
-11. Every verdict is obeyed, or nothing is saved. A confirmed peak's whole area is in its compound's cell alone, and a rejected or mixed peak's is in none.
-12. No verdict loses a peak, changes an area or reverses a run's order.
-13. A rerun with the same verdicts, in any order, and the compounds.csv that they gave writes the same table.csv and peaks.csv.
-14. Noise never becomes an unknown's column.
-15. Without `--noise`, no peak is noise, and no output mentions it.
-16. No peak is measured as an unknown while it has a rival, as README.md defines one.
-17. No file that's given by an option is silently ignored.
-18. Every `DOUBTFUL` or `UNRESOLVED` cell is accounted for in the report.
+5. Where the drift couldn't be corrected, no compound has an area or `ND`, and the run is reported. That covers a lacking reference, everything between it and the nearest found one on either side, and everything beyond the references' reach.
+6. An unknown that recurs has the same identity in every run, whatever order the files are given in, and no recurring peak within the range of times is left unassigned. The exception is that a peak within the tolerance of a reference or a confirmed compound is no rival. So beside one of those, a steady unknown can be split between two columns, or lose its cell to a one-off peak.
+7. No peak is measured as an unknown while it has a rival, as README.md defines one.
+8. Noise never becomes an unknown's column.
+9. Every verdict is obeyed, or nothing is saved. A confirmed peak's whole area is in its compound's cell alone, and a rejected or mixed peak's is in none.
+10. Every `DOUBTFUL` or `UNRESOLVED` cell is accounted for in the report.
+11. Running a batch again with the compounds.csv that it gave, and the same peak lists, options and verdicts, writes the same table.csv and peaks.csv, and finds no new unknown. The verdicts can be in any order.
+12. No file that's given by an option is silently ignored.
+13. No existing file is overwritten, and the results appear whole or not at all.
 
 A verdict is evidence, so rules 3, 4 and 6 cover what the verdicts leave open: the peaks that are neither confirmed nor rejected, and the compounds that aren't confirmed. Noise is no evidence that a compound is absent, so rules 3 and 4 cover it too, in the cells that would otherwise be `ND`. It doesn't recur in the sense of rule 6, and doesn't by itself have a run reported under rule 5.
 
