@@ -14,7 +14,7 @@ const inputs: List<(Text, Text)> = [
   ("c.csv", "time,area\n1.9,1002\n2.88,7\n2.93,8\n5.9,902\n8.9,41\n"),
 ]
 
-fn with_tool(scene: fn()) {
+pub fn with_tool(scene: fn()) {
   scenarios.run(main, autostart: false, () => {
     for (name, text) in inputs { write_file(name, text) }
     scene()
