@@ -1,5 +1,5 @@
 // Takes a batch of runs through each stage of the work.
-import ./cells
+import ./cells { Cell, Settled }
 import ./compounds { Catalog, Compound }
 import ./confirmations
 import ./drift { Correction }
@@ -11,11 +11,14 @@ import ./unknowns
 
 pub data Settings { limits: references.Limits, tolerance: Time, min_runs: unknowns.RunCount }
 
+// A run's result, which the table, the ledger and the report only write out. It has an outcome for
+// each peak, and its `row` has a cell for each compound.
 pub data MatchedRun {
   source: Run,
   searches: List<Search>,
   correction: Correction,
   outcomes: List<Outcome>,
+  row: List<Cell>,
 } where outcomes.size == source.peaks.size
 
 // `catalog` has the listed compounds and the `discovered` ones.
@@ -120,8 +123,15 @@ fn match_run(source: Run, searches: [Search], catalog: Catalog, tolerance: Time)
     identical(result.source, source)
       and identical(result.searches, searches)
       and identical(result.correction, Correction(searches, tolerance))
-      and result.outcomes
-        == matching.match_peaks(source.peaks, result.correction, catalog, tolerance)
+      and identical(
+        Settled { outcomes: result.outcomes, row: result.row },
+        cells.settle(
+          source.peaks,
+          matching.match_peaks(source.peaks, result.correction, catalog, tolerance),
+          result.correction,
+          catalog,
+        ),
+      )
   }
 
   claim if succeeds { confirmations.are_corrected(source.peaks, result.correction) }
@@ -129,8 +139,9 @@ fn match_run(source: Run, searches: [Search], catalog: Catalog, tolerance: Time)
   correction = Correction(searches, tolerance)
   confirmations.check_order(source, searches)
   confirmations.check_corrected(source, correction)
-  outcomes = matching.match_peaks(source.peaks, correction, catalog, tolerance)
-  MatchedRun { source, searches, correction, outcomes }
+  matches = matching.match_peaks(source.peaks, correction, catalog, tolerance)
+  Settled { outcomes, row } = cells.settle(source.peaks, matches, correction, catalog)
+  MatchedRun { source, searches, correction, outcomes, row }
 }
 
 // Fails with the line of a verdict that can't be obeyed.
@@ -158,8 +169,16 @@ pub fn process(sources: [Run], listed: Catalog, settings: Settings) -> Batch {
         references.locate(result.catalog, run.source.peaks, settings.limits, settings.tolerance),
       )
         and identical(run.correction, Correction(run.searches, settings.tolerance))
-        and run.outcomes == matching.match_peaks(
-          run.source.peaks, run.correction, result.catalog, settings.tolerance,
+        and identical(
+          Settled { outcomes: run.outcomes, row: run.row },
+          cells.settle(
+            run.source.peaks,
+            matching.match_peaks(
+              run.source.peaks, run.correction, result.catalog, settings.tolerance,
+            ),
+            run.correction,
+            result.catalog,
+          ),
         )
     }
   }
@@ -218,11 +237,7 @@ pub fn process(sources: [Run], listed: Catalog, settings: Settings) -> Batch {
   // Every verdict is obeyed in the table.
   claim if succeeds {
     every run in result.runs {
-      if cells.from_outcomes(
-        run.source.peaks, run.outcomes, run.correction, result.catalog,
-      ) returns row {
-        cells.obeys_verdicts(row, run.source.peaks, run.outcomes, result.catalog)
-      }
+      cells.obeys_verdicts(run.row, run.source.peaks, run.outcomes, result.catalog)
     }
   }
 
@@ -241,13 +256,9 @@ pub fn process(sources: [Run], listed: Catalog, settings: Settings) -> Batch {
   // A measured peak's area reaches its cell, and a merged peak's compounds are all unresolved.
   claim if succeeds {
     every run in result.runs {
-      if cells.from_outcomes(
-        run.source.peaks, run.outcomes, run.correction, result.catalog,
-      ) returns row {
-        every i, outcome in run.outcomes {
-          every at, cell in row {
-            if names(outcome, at) { cells.shows(cell, outcome, run.source.peaks[i]) }
-          }
+      every i, outcome in run.outcomes {
+        every at, cell in run.row {
+          if names(outcome, at) { cells.shows(cell, outcome, i) }
         }
       }
     }
@@ -256,17 +267,13 @@ pub fn process(sources: [Run], listed: Catalog, settings: Settings) -> Batch {
   // No cell's text is a zero, and a compound is only undetected if no peak is within reach of it.
   claim if succeeds {
     every run in result.runs {
-      if cells.from_outcomes(
-        run.source.peaks, run.outcomes, run.correction, result.catalog,
-      ) returns row {
-        every at, compound in result.catalog.compounds {
-          match row[at] {
-            :measured(area) => area.text.to_float() is some(number) and number != 0.0
-            :not_detected => every peak in run.source.peaks {
-              not matching.is_within(peak, run.correction, compound.time, settings.tolerance * 2)
-            }
-            :unresolved | :doubtful | :uncorrected => true
+      every at, compound in result.catalog.compounds {
+        match run.row[at] {
+          :measured(i) => run.source.peaks[i].area.text.to_float() is some(number) and number != 0.0
+          :not_detected => every peak in run.source.peaks {
+            not matching.is_within(peak, run.correction, compound.time, settings.tolerance * 2)
           }
+          :unresolved | :doubtful | :uncorrected => true
         }
       }
     }
@@ -275,21 +282,15 @@ pub fn process(sources: [Run], listed: Catalog, settings: Settings) -> Batch {
   // Nor is it undetected if noise is within reach of it, and no area in the table is noise's.
   claim if succeeds {
     every run in result.runs {
-      if cells.from_outcomes(
-        run.source.peaks, run.outcomes, run.correction, result.catalog,
-      ) returns row {
-        every at, compound in result.catalog.compounds {
-          match row[at] {
-            :measured(area) => any peak in run.source.peaks {
-              identical(area, peak.area) and not peak.is_noise()
+      every at, compound in result.catalog.compounds {
+        match run.row[at] {
+          :measured(i) => not run.source.peaks[i].is_noise()
+          :not_detected => every peak in run.source.peaks {
+            if peak.is_noise() and run.correction.correct(peak.time) is some(time) {
+              not (-2 * settings.tolerance <= time - compound.time <= 2 * settings.tolerance)
             }
-            :not_detected => every peak in run.source.peaks {
-              if peak.is_noise() and run.correction.correct(peak.time) is some(time) {
-                not (-2 * settings.tolerance <= time - compound.time <= 2 * settings.tolerance)
-              }
-            }
-            :unresolved | :doubtful | :uncorrected => true
           }
+          :unresolved | :doubtful | :uncorrected => true
         }
       }
     }
@@ -299,14 +300,10 @@ pub fn process(sources: [Run], listed: Catalog, settings: Settings) -> Batch {
   // beyond the reach of the found ones.
   claim if succeeds {
     every run in result.runs {
-      if cells.from_outcomes(
-        run.source.peaks, run.outcomes, run.correction, result.catalog,
-      ) returns row {
-        every at, compound in result.catalog.compounds {
-          if row[at] is :measured(_) | :not_detected {
-            not is_drift_unknown(run.searches, compound.time)
-              and not is_beyond_reach(run.searches, compound.time, 0)
-          }
+      every at, compound in result.catalog.compounds {
+        if run.row[at] is :measured(_) | :not_detected {
+          not is_drift_unknown(run.searches, compound.time)
+            and not is_beyond_reach(run.searches, compound.time, 0)
         }
       }
     }
@@ -328,15 +325,11 @@ pub fn process(sources: [Run], listed: Catalog, settings: Settings) -> Batch {
   // Nor is it ever called undetected.
   claim if succeeds {
     every run in result.runs {
-      if cells.from_outcomes(
-        run.source.peaks, run.outcomes, run.correction, result.catalog,
-      ) returns row {
-        every at, compound in result.catalog.compounds {
-          every search in run.searches {
-            search.is_found()
-              or search.reference.time != compound.time
-              or row[at] is not :not_detected
-          }
+      every at, compound in result.catalog.compounds {
+        every search in run.searches {
+          search.is_found()
+            or search.reference.time != compound.time
+            or run.row[at] is not :not_detected
         }
       }
     }

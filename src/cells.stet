@@ -2,25 +2,26 @@
 import ./compounds { Catalog }
 import ./drift { Correction }
 import ./matching { Outcome, measures_alone, names }
-import ./quantities { Area, Time }
+import ./quantities { Time }
 import ./runs { Peak }
 
-pub type Cell = measured(Area) | not_detected | unresolved | doubtful | uncorrected
+// `measured` has the position of the peak whose area it shows.
+pub type Cell = measured(Int) | not_detected | unresolved | doubtful | uncorrected
 
 // The words are README.md's, which a database may rely on.
-pub spec fn reads_as(cell: Cell, text: Str) -> Bool {
-  if cell is :measured(area) { return text == area.text }
+pub spec fn reads_as(cell: Cell, peaks: [Peak], text: Str) -> Bool {
+  if cell is :measured(i) { return peaks.get(i) is some(peak) and text == peak.area.text }
   (text == "ND" and cell is :not_detected)
     or (text == "UNRESOLVED" and cell is :unresolved)
     or (text == "DOUBTFUL" and cell is :doubtful)
     or (text == "UNCORRECTED" and cell is :uncorrected)
 }
 
-pub fn Cell.text(self) -> Str {
-  claim reads_as(self, result)
+pub fn Cell.text(self, peaks: [Peak]) -> Str {
+  claim reads_as(self, peaks, result)
 
   match self {
-    :measured(area) => area.text
+    :measured(i) => peaks[i].area.text
     :not_detected => "ND"
     :unresolved => "UNRESOLVED"
     :doubtful => "DOUBTFUL"
@@ -36,7 +37,7 @@ pub spec fn may_be(peak: Peak, expected: Time, correction: Correction) -> Bool {
 
 // Whether a peak has an area and no verdict that settles it, but couldn't be corrected.
 fn is_cut_off(peak: Peak, outcome: Outcome, correction: Correction) -> Bool {
-  outcome is :uncorrected or (outcome is :noise and correction.correct(peak.time) is none)
+  outcome is :uncorrected or (outcome is :noise(_) and correction.correct(peak.time) is none)
 }
 
 // Whether the run's drift is known well enough to say that a compound is absent.
@@ -51,7 +52,7 @@ pub spec fn can_rule_out(
     and every i in 0..min(peaks.size, outcomes.size) {
       if may_be(peaks[i], expected, correction) {
         outcomes[i] is not :uncorrected
-          and (outcomes[i] is not :noise or correction.correct(peaks[i].time) is not none)
+          and (outcomes[i] is not :noise(_) or correction.correct(peaks[i].time) is not none)
       }
     }
 }
@@ -91,7 +92,7 @@ fn empty_cells(
 }
 
 // Returns a cell for each compound, before noise casts doubt on any.
-pub fn from_matches(
+fn from_matches(
   peaks: [Peak],
   outcomes: [Outcome],
   correction: Correction,
@@ -99,7 +100,7 @@ pub fn from_matches(
 ) -> List<Cell> {
   require outcomes.size == peaks.size
   claim result.size == catalog.compounds.size
-  claim every at in 0..result.size { is_justified(result[at], at, peaks, outcomes) }
+  claim every at in 0..result.size { is_justified(result[at], at, outcomes) }
   claim every at, compound in catalog.compounds {
     if result[at] is :not_detected | :uncorrected {
       (result[at] is :not_detected) == can_rule_out(compound.time, peaks, outcomes, correction)
@@ -109,29 +110,29 @@ pub fn from_matches(
   claim if measures_alone(outcomes) {
     every i, outcome in outcomes {
       every at, cell in result {
-        if names(outcome, at) { shows(cell, outcome, peaks[i]) }
+        if names(outcome, at) { shows(cell, outcome, i) }
       }
     }
   }
 
   var cells = empty_cells(peaks, outcomes, correction, catalog)
   for i, outcome in outcomes {
-    invariant every at in 0..cells.size { is_justified(cells[at], at, peaks, outcomes[..i]) }
+    invariant every at in 0..cells.size { is_justified(cells[at], at, outcomes[..i]) }
 
     // No later peak undoes what an earlier one made of its cells.
     invariant if measures_alone(outcomes) {
       every done in 0..i {
         every at, cell in cells {
-          if names(outcomes[done], at) { shows(cell, outcomes[done], peaks[done]) }
+          if names(outcomes[done], at) { shows(cell, outcomes[done], done) }
         }
       }
     }
 
     match outcome {
-      :measured(at) | :confirmed(at) => cells[at] = :measured(peaks[i].area)
+      :measured(at) | :confirmed(at) => cells[at] = :measured(i)
       :doubtful(at) => if cells[at] is not :unresolved { cells[at] = :doubtful }
       :unresolved(several) => mark(edit cells, several, :unresolved)
-      :unassigned | :uncorrected | :zero_area | :noise | :rejected => {}
+      :unassigned | :uncorrected | :zero_area | :noise(_) | :rejected => {}
     }
   }
 
@@ -145,14 +146,14 @@ pub spec fn is_noise_near(
   expected: Time,
   correction: Correction,
 ) -> Bool {
-  outcome is :noise
+  outcome is :noise(_)
     and correction.correct(peak.time) is some(time)
     and -correction.margin <= time - expected <= correction.margin
 }
 
 // Returns the compounds that a noise peak could be, and that no other peak could. `matched` is from
 // `from_matches`.
-pub fn noise_candidates(
+fn noise_candidates(
   peak: Peak,
   matched: [Cell],
   correction: Correction,
@@ -163,7 +164,7 @@ pub fn noise_candidates(
     result.has(at)
       == (0 <= at < matched.size
         and matched[at] is :not_detected
-        and is_noise_near(peak, :noise, catalog.compounds[at].time, correction))
+        and is_noise_near(peak, :noise([]), catalog.compounds[at].time, correction))
   }
 
   claim result.size < 2 or result[0] != result[1]
@@ -204,90 +205,110 @@ pub spec fn shows_noise(
     }
 }
 
-// Returns a cell for each compound, from the outcome of each peak. A trace of a compound looks just
-// like noise, so a compound that noise could be isn't called undetected.
-pub fn from_outcomes(
-  peaks: [Peak],
-  outcomes: [Outcome],
-  correction: Correction,
-  catalog: Catalog,
-) -> List<Cell> {
-  require outcomes.size == peaks.size
-  claim from_matches(peaks, outcomes, correction, catalog) returns _
-  claim shows_noise(
-    result,
-    from_matches(peaks, outcomes, correction, catalog),
-    peaks,
-    outcomes,
-    correction,
-    catalog,
-  )
-
-  matched = from_matches(peaks, outcomes, correction, catalog)
-  var cells = matched
-  for i, outcome in outcomes {
-    invariant shows_noise(cells, matched, peaks, outcomes[..i], correction, catalog)
-
-    if outcome is not :noise { continue }
-    match noise_candidates(peaks[i], matched, correction, catalog) {
-      [only] => if cells[only] is not :unresolved { cells[only] = :doubtful }
-      several => mark(edit cells, several, :unresolved)
-    }
-  }
-
-  cells
+// Whether a peak is noise that has this compound among its candidates.
+pub spec fn is_noise_for(outcome: Outcome, compound: Int) -> Bool {
+  outcome is :noise(several) and several.has(compound)
 }
 
-// Returns, for each compound, the positions of the noise peaks that keep its cell from being ND.
-pub fn noise_in_cells(
+// The last word on one run: an outcome for each peak, and a cell for each compound.
+pub data Settled { outcomes: List<Outcome>, row: List<Cell> }
+
+// Fills a run's cells from what the matching made of its peaks. A trace of a compound looks just
+// like noise, so a compound that noise could be isn't called undetected, and becomes its candidate.
+pub fn settle(
   peaks: [Peak],
-  outcomes: [Outcome],
+  take outcomes: List<Outcome>,
   correction: Correction,
   catalog: Catalog,
-) -> List<List<Int>> {
+) -> Settled {
   require outcomes.size == peaks.size
-  claim result.size == catalog.compounds.size
-  claim if from_matches(peaks, outcomes, correction, catalog) returns matched {
-    every at, compound in catalog.compounds {
-      every i: Int {
-        result[at].has(i)
-          == (0 <= i < peaks.size
-            and matched[at] is :not_detected
-            and is_noise_near(peaks[i], outcomes[i], compound.time, correction))
-      }
-    }
-  }
+  spec matches = old outcomes
+  claim from_matches(peaks, matches, correction, catalog) returns _
+  spec without_noise = from_matches(peaks, matches, correction, catalog)
+  claim shows_noise(result.row, without_noise, peaks, matches, correction, catalog)
+
+  // No outcome changes, except that noise gets just the compounds that it keeps from being ND.
+  claim differ_only_in_noise(result.outcomes, matches)
+  claim has_noise_candidates(result.outcomes, without_noise, peaks, correction, catalog)
 
   // A cell is doubtful or unresolved just if it has such noise, or such a peak names its compound.
-  claim if from_outcomes(peaks, outcomes, correction, catalog) returns row {
-    every at, cell in row {
-      if cell is :doubtful | :unresolved {
-        not result[at].is_empty() or any outcome in outcomes {
-          outcome is :doubtful(_) | :unresolved(_) and names(outcome, at)
-        }
-      } else {
-        result[at].is_empty()
+  claim every at, cell in result.row {
+    if cell is :doubtful | :unresolved {
+      any outcome in result.outcomes {
+        is_noise_for(outcome, at)
+          or (outcome is :doubtful(_) | :unresolved(_) and names(outcome, at))
       }
+    } else {
+      every outcome in result.outcomes { not is_noise_for(outcome, at) }
     }
   }
 
   matched = from_matches(peaks, outcomes, correction, catalog)
-  var noise = List.filled(matched.size, List<Int>())
-  for i, outcome in outcomes {
-    invariant every at, compound in catalog.compounds {
-      every done: Int {
-        noise[at].has(done)
-          == (0 <= done < i
+  var row = matched
+  for i, peak in peaks {
+    invariant shows_noise(row, matched, peaks, matches[..i], correction, catalog)
+    invariant differ_only_in_noise(outcomes, matches)
+    invariant has_noise_candidates(outcomes[..i], matched, peaks, correction, catalog)
+
+    if outcomes[i] is not :noise(_) { continue }
+    candidates = noise_candidates(peak, matched, correction, catalog)
+    match candidates {
+      [only] => if row[only] is not :unresolved { row[only] = :doubtful }
+      several => mark(edit row, several, :unresolved)
+    }
+
+    outcomes[i] = :noise(candidates)
+  }
+
+  Settled { outcomes, row }
+}
+
+pub spec fn differ_only_in_noise(outcomes: [Outcome], matches: [Outcome]) -> Bool {
+  outcomes.size == matches.size and every i, outcome in outcomes {
+    if matches[i] is :noise(_) { outcome is :noise(_) } else { identical(outcome, matches[i]) }
+  }
+}
+
+pub spec fn has_noise_candidates(
+  outcomes: [Outcome],
+  matched: [Cell],
+  peaks: [Peak],
+  correction: Correction,
+  catalog: Catalog,
+) -> Bool {
+  matched.size == catalog.compounds.size
+    and outcomes.size <= peaks.size
+    and every i, outcome in outcomes {
+      every at: Int {
+        is_noise_for(outcome, at)
+          == (0 <= at < matched.size
             and matched[at] is :not_detected
-            and is_noise_near(peaks[done], outcomes[done], compound.time, correction))
+            and is_noise_near(peaks[i], outcome, catalog.compounds[at].time, correction))
+      }
+    }
+}
+
+// Returns, for each compound, the positions of the noise peaks that have it as a candidate.
+pub fn noise_by_compound(outcomes: [Outcome], catalog: Catalog) -> List<List<Int>> {
+  claim result.size == catalog.compounds.size
+  claim every at, noise in result {
+    every i: Int {
+      noise.has(i) == (0 <= i < outcomes.size and is_noise_for(outcomes[i], at))
+    }
+  }
+
+  var lists = List.filled(catalog.compounds.size, List<Int>())
+  for i, outcome in outcomes {
+    invariant every at, noise in lists {
+      every done: Int {
+        noise.has(done) == (0 <= done < i and is_noise_for(outcomes[done], at))
       }
     }
 
-    if outcome is not :noise { continue }
-    add_to_each(edit noise, noise_candidates(peaks[i], matched, correction, catalog), i)
+    if outcome is :noise(candidates) { add_to_each(edit lists, candidates, i) }
   }
 
-  noise
+  lists
 }
 
 fn add_to_each(edit lists: List<List<Int>>, several: [Int], item: Int) {
@@ -313,12 +334,9 @@ fn mark(edit cells: List<Cell>, several: [Int], word: Cell) {
 // An area is the whole area of a peak that was measured or confirmed as this compound. A cell is
 // only unresolved or doubtful if a peak is, and only says anything else if no peak names the
 // compound.
-pub spec fn is_justified(cell: Cell, compound: Int, peaks: [Peak], outcomes: [Outcome]) -> Bool {
+pub spec fn is_justified(cell: Cell, compound: Int, outcomes: [Outcome]) -> Bool {
   match cell {
-    :measured(area) => any i in 0..min(peaks.size, outcomes.size) {
-      (outcomes[i] == :measured(compound) or outcomes[i] == :confirmed(compound))
-        and identical(area, peaks[i].area)
-    }
+    :measured(i) => outcomes.get(i) is some(:measured(own) | :confirmed(own)) and own == compound
     :unresolved => any outcome in outcomes {
       outcome is :unresolved(_) and names(outcome, compound)
     }
@@ -327,14 +345,14 @@ pub spec fn is_justified(cell: Cell, compound: Int, peaks: [Peak], outcomes: [Ou
   }
 }
 
-// What a peak makes of the cell of each compound that it names. A merged peak outranks a doubtful
-// one, whichever comes first.
-pub spec fn shows(cell: Cell, outcome: Outcome, peak: Peak) -> Bool {
+// What the peak at `i` makes of the cell of each compound that it names. A merged peak outranks a
+// doubtful one, whichever comes first.
+pub spec fn shows(cell: Cell, outcome: Outcome, i: Int) -> Bool {
   match outcome {
-    :measured(_) | :confirmed(_) => cell is :measured(area) and identical(area, peak.area)
+    :measured(_) | :confirmed(_) => cell == :measured(i)
     :unresolved(_) => cell is :unresolved
     :doubtful(_) => cell is :doubtful | :unresolved
-    :unassigned | :uncorrected | :zero_area | :noise | :rejected => true
+    :unassigned | :uncorrected | :zero_area | :noise(_) | :rejected => true
   }
 }
 
@@ -353,13 +371,11 @@ pub spec fn obeys_verdicts(
         or (outcomes[i] is :confirmed(at)
           and 0 <= at < row.size
           and peak.is_confirmed_as(catalog.compounds[at])
-          and shows(row[at], outcomes[i], peak))
+          and shows(row[at], outcomes[i], i))
     })
     and every at, compound in catalog.compounds {
-      if row[at] is :measured(area) {
-        any peak in peaks {
-          identical(area, peak.area) and (peak.verdict is none or peak.is_confirmed_as(compound))
-        }
+      if row[at] is :measured(i) {
+        peaks.get(i) is some(peak) and (peak.verdict is none or peak.is_confirmed_as(compound))
       }
     }
 }

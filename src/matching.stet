@@ -14,29 +14,24 @@ pub type Outcome =
   | unassigned             // It can't be any compound in the catalog.
   | uncorrected
   | zero_area
-  | noise     // It's too small to be matched.
-  | rejected  // The analyst says that it's none of the catalog's compounds.
+  | noise(List<Int>)  // It's too small to be matched, but keeps these from being ND.
+  | rejected          // The analyst says that it's none of the catalog's compounds.
 
 // The compounds that a peak might be, if it isn't settled.
 pub fn Outcome.candidates(self) -> List<Int> {
   match self {
-    :unresolved(several) => several
+    :unresolved(several) | :noise(several) => several
     :doubtful(only) => [only]
-    :measured(_)
-      | :confirmed(_)
-      | :unassigned
-      | :uncorrected
-      | :zero_area
-      | :noise
-      | :rejected => []
+    :measured(_) | :confirmed(_) | :unassigned | :uncorrected | :zero_area | :rejected => []
   }
 }
 
+// Whether the matching gave a peak this compound, or offered it. Noise takes no part in that.
 pub spec fn names(outcome: Outcome, compound: Int) -> Bool {
   match outcome {
     :measured(only) | :confirmed(only) | :doubtful(only) => only == compound
     :unresolved(several) => several.has(compound)
-    :unassigned | :uncorrected | :zero_area | :noise | :rejected => false
+    :unassigned | :uncorrected | :zero_area | :noise(_) | :rejected => false
   }
 }
 
@@ -287,7 +282,7 @@ fn judge_peak(
   } else if peak.area.is_zero() {
     :zero_area
   } else if peak.is_noise() {
-    :noise
+    :noise([])
   } else {
     :uncorrected
   }
@@ -348,7 +343,8 @@ pub spec fn is_in_order(peaks: [Peak]) -> Bool {
   }
 }
 
-// Returns an outcome for each peak. They have to be in order of time.
+// Returns an outcome for each peak. They have to be in order of time. Noise's candidates depend on
+// what all the other peaks leave undetected, so they're left to `cells.settle`.
 pub fn match_peaks(
   peaks: [Peak],
   correction: Correction,
@@ -492,7 +488,7 @@ pub fn match_peaks(
     (result[i] is :rejected) == peak.is_rejected()
       and (result[i] is :zero_area)
         == (peak.area.value == 0.0 and not peak.is_rejected() and peak.confirmed() is none)
-      and (result[i] is :noise) == peak.is_noise()
+      and (result[i] is :noise(_)) == peak.is_noise()
       and (result[i] is :uncorrected) == (peak.is_open() and correction.correct(peak.time) is none)
   }
 

@@ -56,8 +56,7 @@ fn lacking_references(run: MatchedRun) -> Text? {
 // Returns none unless the references' reach is the reason that a cell or a peak is uncorrected.
 fn short_reach(run: MatchedRun, catalog: Catalog) -> Text? {
   (low, high) = try run.correction.reach()
-  row = cells.from_outcomes(run.source.peaks, run.outcomes, run.correction, catalog)
-  has_lost_cell = any at, cell in row {
+  has_lost_cell = any at, cell in run.row {
     time = catalog.compounds[at].time
     cell is :uncorrected and run.correction.is_shielded(time) and not run.correction.covers(time)
   }
@@ -110,7 +109,7 @@ fn name_peak(run: MatchedRun, peak: Peak) -> Text {
 fn noise_findings(run: MatchedRun, catalog: Catalog) -> List<Text> {
   peaks = run.source.peaks
   var findings = List<Text>()
-  for at, noise in cells.noise_in_cells(peaks, run.outcomes, run.correction, catalog) {
+  for at, noise in cells.noise_by_compound(run.outcomes, catalog) {
     if noise.is_empty() { continue }
     places = noise.map(i => "{peaks[i].time_text} (line {peaks[i].line})").join(" or ")
     compound = catalog.compounds[at].describe()
@@ -167,7 +166,7 @@ pub fn Report.new(results: Batch) -> Report {
 
 // There's too much noise to list, so it's only counted, unless it leaves a cell open.
 pub fn Report.add_noise(edit self, results: Batch) {
-  unlisted = results.runs.sum(run => run.outcomes.count(outcome => outcome is :noise))
+  unlisted = results.runs.sum(run => run.outcomes.count(outcome => outcome is :noise(_)))
   @sections.push(Section { title: "Noise peaks", unlisted })
 
   findings = results.runs.flat_map(run => noise_findings(run, results.catalog))

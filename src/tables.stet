@@ -8,26 +8,21 @@ import ./matching { Outcome }
 import ./quantities { format_time }
 
 // Returns the text of one run's row: its sample, how many references it lacks, and then its cells.
-fn table_row(run: MatchedRun, catalog: Catalog) -> List<Text> {
-  claim result.size == 2 + catalog.compounds.size and result[0] == run.source.sample
+fn table_row(run: MatchedRun) -> List<Text> {
+  claim result.size == 2 + run.row.size and result[0] == run.source.sample
   claim result[1] == signed_decimal(run.searches.count(search => search.sighting is not :found(_)))
-  claim if cells.from_outcomes(
-    run.source.peaks, run.outcomes, run.correction, catalog,
-  ) returns row {
-    every at, cell in row { cells.reads_as(cell, result[2 + at]) }
-  }
+  claim every at, cell in run.row { cells.reads_as(cell, run.source.peaks, result[2 + at]) }
 
   lacking = run.searches.count(search => not search.is_found())
-  row = cells.from_outcomes(run.source.peaks, run.outcomes, run.correction, catalog)
   labels: List<Text> = [run.source.sample, "{lacking}"]
-  labels + row.map(cell => Text(cell.text()))
+  labels + run.row.map(cell => Text(cell.text(run.source.peaks)))
 }
 
 // Has a row for each sample and a column for each compound.
 pub fn compound_table(results: Batch) -> Text {
   var writer = csv.Writer.for_programs(',', line_ending: :lf)
   writer.write_row(compounds.reserved_names + results.catalog.compounds.map(each => each.name))
-  for run in results.runs { writer.write_row(table_row(run, results.catalog)) }
+  for run in results.runs { writer.write_row(table_row(run)) }
   writer.take_text()
 }
 
@@ -40,7 +35,7 @@ fn status(outcome: Outcome) -> Str {
     :unassigned => "unassigned"
     :uncorrected => "uncorrected"
     :zero_area => "zero_area"
-    :noise => "noise"
+    :noise(_) => "noise"
     :rejected => "rejected"
   }
 }
@@ -81,7 +76,9 @@ spec fn tells(row: LedgerRow, outcome: Outcome, catalog: Catalog) -> Bool {
     :unassigned => told == ("unassigned", "", "")
     :uncorrected => told == ("uncorrected", "", "")
     :zero_area => told == ("zero_area", "", "")
-    :noise => row.status == "noise" and row.compound == ""
+    :noise(several) => row.status == "noise"
+      and row.compound == ""
+      and row.candidates == several.map(at => catalog.compounds.get(at)?.name else "").join(" | ")
     :rejected => told == ("rejected", "", "")
   }
 }
@@ -97,16 +94,9 @@ fn ledger_rows(run: MatchedRun, catalog: Catalog) -> List<LedgerRow> {
 
   claim every at, outcome in run.outcomes { tells(result[at], outcome, catalog) }
 
-  matched = cells.from_matches(run.source.peaks, run.outcomes, run.correction, catalog)
   List.filled_by(run.source.peaks.size, at => {
     peak = run.source.peaks[at]
     outcome = run.outcomes[at]
-    candidates = if outcome is :noise {
-      cells.noise_candidates(peak, matched, run.correction, catalog)
-    } else {
-      outcome.candidates()
-    }
-
     LedgerRow {
       sample: run.source.sample,
       line: peak.line,
@@ -119,7 +109,7 @@ fn ledger_rows(run: MatchedRun, catalog: Catalog) -> List<LedgerRow> {
       } else {
         ""
       },
-      candidates: candidates.map(each => catalog.compounds[each].name).join(" | "),
+      candidates: outcome.candidates().map(each => catalog.compounds[each].name).join(" | "),
     }
   })
 }
