@@ -355,27 +355,3 @@ pub spec fn shows(cell: Cell, outcome: Outcome, i: Int) -> Bool {
     :unassigned | :uncorrected | :zero_area | :noise(_) | :rejected => true
   }
 }
-
-// A confirmed peak's whole area is in its compound's cell. Every area is that of a peak which has
-// no verdict, or is confirmed as that very compound.
-pub spec fn obeys_verdicts(
-  row: [Cell],
-  peaks: [Peak],
-  outcomes: [Outcome],
-  catalog: Catalog,
-) -> Bool {
-  row.size == catalog.compounds.size
-    and outcomes.size == peaks.size
-    and (every i, peak in peaks {
-      peak.confirmed() is none
-        or (outcomes[i] is :confirmed(at)
-          and 0 <= at < row.size
-          and peak.is_confirmed_as(catalog.compounds[at])
-          and shows(row[at], outcomes[i], i))
-    })
-    and every at, compound in catalog.compounds {
-      if row[at] is :measured(i) {
-        peaks.get(i) is some(peak) and (peak.verdict is none or peak.is_confirmed_as(compound))
-      }
-    }
-}
