@@ -1,4 +1,6 @@
-// Decides what each peak in a run is.
+// Decides what each peak in a run is. The rules that its claims name are in rules/matching.stet.
+part rules/matching, proofs/matching
+
 import ./compounds { Catalog, Compound }
 import ./drift { Correction }
 import ./pairing { Partners, Spot }
@@ -35,15 +37,6 @@ pub spec fn names(outcome: Outcome, compound: Int) -> Bool {
   }
 }
 
-// No other peak names a compound that has been measured or confirmed.
-pub spec fn measures_alone(outcomes: [Outcome]) -> Bool {
-  every i in 0..outcomes.size {
-    if outcomes[i] is :measured(own) | :confirmed(own) {
-      every j in 0..outcomes.size { j == i or not names(outcomes[j], own) }
-    }
-  }
-}
-
 // Returns none for a peak that can't be matched.
 fn peak_spot(peak: Peak, correction: Correction) -> Spot? {
   // The claims about matching place a peak by this function, so it has to be the corrected time.
@@ -58,13 +51,6 @@ fn peak_spot(peak: Peak, correction: Correction) -> Spot? {
         }
 
   if peak.is_open() { correction.spot(try correction.correct(peak.time)) } else { none }
-}
-
-// Whether pairing a peak with a compound that's listed at `expected` would cross a confirmed peak.
-pub spec fn crosses(peak: Peak, expected: Time, other: Peak) -> Bool {
-  other.confirmed() is some(compound)
-    and ((peak.time < other.time and expected >= compound.time)
-      or (peak.time > other.time and expected <= compound.time))
 }
 
 // Places each peak, and keeps it from being paired across a confirmed one. A peak at a confirmed
@@ -166,22 +152,52 @@ pub fn find_partners(
   })
 }
 
-spec fn is_near(time: Time, compound: Compound, distance: Time) -> Bool {
-  -distance <= time - compound.time <= distance
+// A run's peaks, paired with compounds. `spots` and `partners` have an item for each peak, and
+// `confirmed` has the compounds that a verdict has given one.
+pub type Lineup {
+  pub readonly spots: List<Spot?>,
+  pub readonly partners: Partners,
+  confirmed: Set<Int>,
 }
+  claim @partners.size == @spots.size and pairing.keeps_order(@partners)
+  claim every i, partner in @partners { partner is none or @spots[i] is not none }
 
-pub spec fn fits_no_named(time: Time, catalog: Catalog, tolerance: Time) -> Bool {
-  every compound in catalog.compounds {
-    compound.role is :unknown or not is_near(time, compound, tolerance)
+// Returns the compounds that have a peak of their own.
+pub fn Lineup.paired(self) -> Set<Int> {
+  claim every at: Int {
+    result.has(at) == (@confirmed.has(at) or any j in 0..@partners.size { @partners[j] == at })
   }
+
+  Set.of(@partners.filter_map(partner => partner) + @confirmed.keys())
 }
 
-// Whether an open peak at `time` keeps any other peak from being measured as the compound.
-pub spec fn is_rival(time: Time, compound: Compound, catalog: Catalog, tolerance: Time) -> Bool {
-  fits_no_column = every other in catalog.compounds { not is_near(time, other, tolerance) }
-  compound.role is :unknown
-    and ((is_near(time, compound, tolerance) and fits_no_named(time, catalog, tolerance))
-      or (is_near(time, compound, tolerance * 2) and fits_no_column))
+// Makes the pairs that order leaves no doubt about.
+pub fn line_up(peaks: [Peak], correction: Correction, catalog: Catalog, tolerance: Time) -> Lineup {
+  claim identical(result.spots, peak_spots(peaks, correction))
+  claim identical(result.confirmed, runs.confirmed_positions(peaks, catalog))
+  claim every i, peak in peaks {
+    if result.partners[i] is some(own) {
+      0 <= own < catalog.compounds.size
+        and not result.confirmed.has(own)
+        and is_within(peak, correction, catalog.compounds[own].time, tolerance)
+        and result.spots[i] is some(spot)
+        and pairing.stays_between(spot, catalog.compounds[own].time)
+    }
+  }
+
+  claim every i in 0..peaks.size {
+    every at in 0..catalog.compounds.size {
+      if is_in_order(peaks) and is_clear_match(peaks, i, catalog, at, correction, tolerance) {
+        result.partners[i] == at
+      }
+    }
+  }
+
+  spots = peak_spots(peaks, correction)
+  confirmed = runs.confirmed_positions(peaks, catalog)
+  partners = find_partners(spots, confirmed, correction, catalog, tolerance)
+  proof clear_matches_are_clear_pairs(peaks, spots, confirmed, correction, catalog, tolerance)
+  Lineup { spots, partners, confirmed }
 }
 
 // Returns the unknowns for which an open peak at `time` is a rival.
@@ -199,25 +215,19 @@ fn contested_unknowns(time: Time, catalog: Catalog, tolerance: Time) -> List<Int
 
 // An unknown may have been placed by a stray peak, and times can't say which peak that is. So it
 // has no peak of its own in a run where that peak has a rival.
-fn unrivaled_partners(
-  partners: [Int?],
-  spots: [Spot?],
-  catalog: Catalog,
-  tolerance: Time,
-) -> Partners {
-  require partners.size == spots.size
-  claim result.size == partners.size
-  claim every i, each in result { each is none or each == partners[i] }
-  claim every i, each in partners {
+fn unpair_rivaled(take lineup: Lineup, catalog: Catalog, tolerance: Time) -> Lineup {
+  spec given = old lineup
+  claim identical(result.spots, given.spots) and identical(result.confirmed, given.confirmed)
+  claim every i, each in result.partners { each is none or each == given.partners[i] }
+  claim every i, each in given.partners {
     if each is some(own) and catalog.compounds.get(own) is some(compound) {
-      (result[i] is none) == any j, other in spots {
-        other is some(spot)
-          and partners[j] != own
-          and is_rival(spot.time, compound, catalog, tolerance)
+      (result.partners[i] is none) == any j, other in given.spots {
+        j != i and other is some(spot) and is_rival(spot.time, compound, catalog, tolerance)
       }
     }
   }
 
+  Lineup { spots, partners, confirmed } = take lineup
   var rivaled = Set<Int>()
   for i, each in spots {
     invariant every at, compound in catalog.compounds {
@@ -234,7 +244,8 @@ fn unrivaled_partners(
     )
   }
 
-  partners.map(each => if each is some(partner) and rivaled.has(partner) { none } else { each })
+  kept = partners.map(each => if each is some(own) and rivaled.has(own) { none } else { each })
+  Lineup { spots, partners: kept, confirmed }
 }
 
 // `spare` holds the compounds within the peak's reach that have no peak of their own.
@@ -288,59 +299,55 @@ fn judge_peak(
   }
 }
 
-pub spec fn is_within(peak: Peak, correction: Correction, expected: Time, distance: Time) -> Bool {
-  peak_spot(peak, correction) is some(spot) and -distance <= spot.time - expected <= distance
-}
-
-// Whether an open peak other than the one at `i` is a rival for the compound.
-pub spec fn has_rival(
-  peaks: [Peak],
-  i: Int,
-  compound: Compound,
-  correction: Correction,
-  catalog: Catalog,
-  tolerance: Time,
-) -> Bool {
-  any j, peak in peaks {
-    j != i
-      and peak_spot(peak, correction) is some(spot)
-      and is_rival(spot.time, compound, catalog, tolerance)
+fn judge_peaks(peaks: [Peak], lineup: Lineup, catalog: Catalog, tolerance: Time) -> List<Outcome> {
+  require lineup.spots.size == peaks.size
+  claim result.size == peaks.size
+  claim every i, outcome in result {
+    if outcome is :measured(own) { lineup.partners[i] == own }
   }
-}
 
-// The peak is the only one within the tolerance of the compound, which is the only one within its
-// reach, and no reference, verdict or rival keeps them apart.
-pub spec fn is_clear_match(
-  peaks: [Peak],
-  i: Int,
-  catalog: Catalog,
-  at: Int,
-  correction: Correction,
-  tolerance: Time,
-) -> Bool {
-  peaks.get(i) is some(peak)
-    and catalog.compounds.get(at) is some(compound)
-    and peak_spot(peak, correction) is some(spot)
-    and -tolerance <= spot.time - compound.time <= tolerance
-    and correction.covers(compound.time)
-    and not correction.separates(spot.time, compound.time)
-    and not correction.lacks_reference_at(compound.time)
-    and (every other in peaks {
-      not other.is_confirmed_as(compound) and not crosses(peak, compound.time, other)
-    })
-    and not has_rival(peaks, i, compound, correction, catalog, tolerance)
-    and (every j, other in peaks {
-      j == i or not is_within(other, correction, compound.time, tolerance)
-    })
-    and every other, neighbor in catalog.compounds {
-      other == at or not (-2 * tolerance <= spot.time - neighbor.time <= 2 * tolerance)
+  claim every i, partner in lineup.partners {
+    if partner is some(own) { names(result[i], own) }
+  }
+
+  claim every i, peak in peaks {
+    match peak.confirmed() {
+      some(compound) =>
+        lineup.spots[i] is not none or result[i] == :confirmed(catalog.position(compound))
+      none => result[i] is not :confirmed(_)
     }
-}
-
-pub spec fn is_in_order(peaks: [Peak]) -> Bool {
-  every i in 0..peaks.size {
-    every j in i..peaks.size { peaks[i].time <= peaks[j].time }
   }
+
+  // A compound that's near a peak is marked on it, or else has a peak of its own.
+  claim every i, each in lineup.spots {
+    every at, compound in catalog.compounds {
+      if each is some(spot) and is_near(spot.time, compound, tolerance * 2) {
+        names(result[i], at)
+          or lineup.confirmed.has(at)
+          or any j in 0..peaks.size { j != i and lineup.partners[j] == at }
+      }
+    }
+  }
+
+  // A paired peak that's near no other compound is measured, unless it's mixed.
+  claim every i, peak in peaks {
+    if lineup.spots[i] is some(spot)
+        and lineup.partners[i] is some(own)
+        and every at, compound in catalog.compounds {
+          at == own or not is_near(spot.time, compound, tolerance * 2)
+        } {
+      if peak.is_mixed() {
+        result[i] is :unresolved([only]) and only == own
+      } else {
+        result[i] == :measured(own)
+      }
+    }
+  }
+
+  paired = lineup.paired()
+  List.filled_by(peaks.size, at => {
+    judge_peak(peaks[at], lineup.spots[at], lineup.partners[at], paired, catalog, tolerance)
+  })
 }
 
 // Returns an outcome for each peak. They have to be in order of time. Noise's candidates depend on
@@ -352,227 +359,17 @@ pub fn match_peaks(
   tolerance: Time,
 ) -> List<Outcome> {
   claim result.size == peaks.size
-
-  // Order is never reversed, and no compound is measured twice.
-  claim every i in 0..peaks.size {
-    every j in i + 1..peaks.size {
-      if result[i] is :measured(a) and result[j] is :measured(b) { a < b }
-    }
-  }
-
-  // Nor is a peak measured across a confirmed one.
-  claim if runs.confirms_in_order(peaks) {
-    every i, peak in peaks {
-      if result[i] is :measured(own) {
-        every other in peaks { not crosses(peak, catalog.compounds[own].time, other) }
-      }
-    }
-  }
-
-  // A peak is confirmed just if its verdict says so, and no other is offered for its compound.
-  claim every i, peak in peaks {
-    if result[i] is :confirmed(own) {
-      0 <= own < catalog.compounds.size and peak.is_confirmed_as(catalog.compounds[own])
-    } else {
-      peak.confirmed() is none
-    }
-  }
-
+  claim keeps_order(result, peaks, catalog)
+  claim sets_aside_with_cause(result, peaks, correction, catalog)
   claim if runs.confirms_once_each(peaks) { measures_alone(result) }
+  claim measures_with_cause(result, peaks, correction, catalog, tolerance)
+  claim heeds_rivals(result, peaks, correction, catalog, tolerance)
+  claim splits_no_unknown(result, peaks, correction, catalog, tolerance)
+  claim marks_every_overlap(result, peaks, correction, catalog, tolerance)
+  claim marks_with_cause(result, peaks, correction, catalog, tolerance)
+  claim measures_clear_peaks(result, peaks, correction, catalog, tolerance)
 
-  // A measured peak is within the tolerance of its compound, and no other peak is offered for it.
-  claim every i in 0..peaks.size {
-    if result[i] is :measured(own) {
-      0 <= own < catalog.compounds.size
-        and is_within(peaks[i], correction, catalog.compounds[own].time, tolerance)
-        and every j in 0..peaks.size { j == i or not names(result[j], own) }
-    }
-  }
-
-  // No peak is measured as an unknown while it has a rival.
-  claim every i in 0..peaks.size {
-    if result[i] is :measured(own) {
-      not has_rival(peaks, i, catalog.compounds[own], correction, catalog, tolerance)
-    }
-  }
-
-  // So away from the named compounds, a peak is never measured if it fits a second unknown, whose
-  // column it might get in the next run. A verdict can rule the second out.
-  claim every i, peak in peaks {
-    if result[i] is :measured(own)
-        and peak_spot(peak, correction) is some(spot)
-        and fits_no_named(spot.time, catalog, tolerance) {
-      every at, compound in catalog.compounds {
-        at == own
-          or runs.confirmed_positions(peaks, catalog).has(at)
-          or not is_near(spot.time, compound, tolerance)
-      }
-    }
-  }
-
-  // A zero is never a measurement, and nor is noise, a mixed peak or one that couldn't be
-  // corrected.
-  claim every i, peak in peaks {
-    if result[i] is :measured(_) {
-      peak.area.value != 0.0
-        and not peak.is_noise()
-        and not peak.is_mixed()
-        and correction.correct(peak.time) is not none
-    }
-  }
-
-  // Nor is a compound measured in a part of the run that isn't covered.
-  claim every outcome in result {
-    if outcome is :measured(own) { correction.covers(catalog.compounds[own].time) }
-  }
-
-  // Nor is one of two compounds that are listed at the same time, unless the other is confirmed.
-  // Even then, a lacking reference isn't.
-  claim every outcome in result {
-    if outcome is :measured(own) {
-      catalog.has_own_time(own, runs.confirmed_positions(peaks, catalog))
-        and not correction.lacks_reference_at(catalog.compounds[own].time)
-    }
-  }
-
-  // A peak names each compound that could hide in it, unless another peak accounts for that one. So
-  // a peak that could cover two compounds is unresolved, since no other outcome names two.
-  claim every i in 0..peaks.size {
-    every at, compound in catalog.compounds {
-      if is_within(peaks[i], correction, compound.time, tolerance * 2) {
-        names(result[i], at) or any j in 0..peaks.size {
-          j != i
-            and names(result[j], at)
-            and (result[j] is :confirmed(_)
-              or is_within(peaks[j], correction, compound.time, tolerance))
-        }
-      }
-    }
-  }
-
-  // Nothing is marked without cause. An open peak only names compounds within its reach, and it
-  // takes two to make it unresolved, unless it's mixed.
-  claim every i in 0..peaks.size {
-    every at: Int {
-      if names(result[i], at) and result[i] is not :confirmed(_) {
-        0 <= at < catalog.compounds.size
-          and is_within(peaks[i], correction, catalog.compounds[at].time, tolerance * 2)
-      }
-    }
-  }
-
-  claim every i, outcome in result {
-    if outcome is :unresolved(several) {
-      several.size >= if peaks[i].is_mixed() { 1 } else { 2 }
-    }
-  }
-
-  // A clear peak does get measured, unless it's mixed.
-  claim if is_in_order(peaks) {
-    every i in 0..peaks.size {
-      every at in 0..catalog.compounds.size {
-        if is_clear_match(peaks, i, catalog, at, correction, tolerance) {
-          if peaks[i].is_mixed() {
-            result[i] is :unresolved([only]) and only == at
-          } else {
-            result[i] == :measured(at)
-          }
-        }
-      }
-    }
-  }
-
-  // A peak is only left out of the matching for its verdict, for being noise, or for having no area
-  // or corrected time.
-  claim every i, peak in peaks {
-    (result[i] is :rejected) == peak.is_rejected()
-      and (result[i] is :zero_area)
-        == (peak.area.value == 0.0 and not peak.is_rejected() and peak.confirmed() is none)
-      and (result[i] is :noise(_)) == peak.is_noise()
-      and (result[i] is :uncorrected) == (peak.is_open() and correction.correct(peak.time) is none)
-  }
-
-  spots = peak_spots(peaks, correction)
-  confirmed = runs.confirmed_positions(peaks, catalog)
-  by_order = find_partners(spots, confirmed, correction, catalog, tolerance)
-
-  // The spots are in the peaks' order, so a clear match is a pair that `find_partners` has to make.
-  prove every i in 0..peaks.size {
-    every j in i + 1..peaks.size {
-      if is_in_order(peaks) and spots[i] is some(a) and spots[j] is some(b) { a.time <= b.time }
-    }
-  } by {
-    drift.keeps_order(correction, peaks[i].time, peaks[j].time)
-  }
-
-  prove every i in 0..peaks.size {
-    every at in 0..catalog.compounds.size {
-      if is_in_order(peaks) and is_clear_match(peaks, i, catalog, at, correction, tolerance) {
-        by_order[i] == at
-      }
-    }
-  } by {
-    spec expected = compound_spots(catalog, correction, confirmed)
-    if spots[i] is some(spot) and expected[at] is some(place) {
-      drift.shares_section(correction, spot.time, place.time)
-    }
-
-    prove not confirmed.has(at)
-    prove spots[i] is some(spot) and pairing.stays_between(spot, catalog.compounds[at].time)
-    prove spots[i] is some(spot) and pairing.others_keep_away(expected, at, spot.time, tolerance)
-    prove pairing.others_keep_away(spots, i, catalog.compounds[at].time, tolerance)
-  }
-
-  partners = unrivaled_partners(by_order, spots, catalog, tolerance)
-  prove every i in 0..peaks.size {
-    if by_order[i] is some(own) {
-      (partners[i] is none)
-        == has_rival(peaks, i, catalog.compounds[own], correction, catalog, tolerance)
-    }
-  }
-
-  prove every i in 0..peaks.size {
-    if partners[i] is some(own) {
-      0 <= own < catalog.compounds.size
-        and not confirmed.has(own)
-        and spots[i] is some(spot)
-        and pairing.stays_between(spot, catalog.compounds[own].time)
-    }
-  }
-
-  paired = Set.of(partners.filter_map(partner => partner) + confirmed.keys())
-  prove every at: Int {
-    paired.has(at) == (confirmed.has(at) or any j in 0..peaks.size { partners[j] == at })
-  }
-
-  outcomes = List.filled_by(peaks.size, at => {
-    judge_peak(peaks[at], spots[at], partners[at], paired, catalog, tolerance)
-  })
-
-  prove every j, peak in peaks {
-    match peak.confirmed() {
-      some(compound) => outcomes[j] == :confirmed(catalog.position(compound))
-      none => outcomes[j] is not :confirmed(_)
-    }
-  }
-
-  prove every j in 0..peaks.size {
-    if outcomes[j] is :measured(own) { partners[j] == own }
-  }
-
-  prove every j in 0..peaks.size {
-    if partners[j] is some(own) {
-      names(outcomes[j], own)
-        and is_within(peaks[j], correction, catalog.compounds[own].time, tolerance)
-    }
-  }
-
-  // With this step, it's quick to prove that no other peak names a measured compound.
-  prove every i in 0..peaks.size {
-    every j in 0..peaks.size {
-      if partners[i] is some(own) and j != i { not names(outcomes[j], own) }
-    }
-  }
-
-  outcomes
+  by_order = line_up(peaks, correction, catalog, tolerance)
+  unrivaled = unpair_rivaled(by_order, catalog, tolerance)
+  judge_peaks(peaks, unrivaled, catalog, tolerance)
 }
