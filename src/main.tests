@@ -248,6 +248,35 @@ test "only an unknown has rivals, and only as far as twice the tolerance" with s
   })
 }
 
+test "a rival doesn't change which unknowns are discovered" with scenarios {
+  with_tool(() => {
+    // The peak at 2.06 has a rival, but it's still the listed unknown's, so it's no new one.
+    write_compounds("IS1,2 unknown_2.02,2.02 IS2,8")
+    for sample in ["a", "b"] { write_peaks(sample, "1.99,5 2,1000 2.06,80 2.11,6 8,900") }
+    expect run_command("-c known.csv -o out a.csv b.csv").exit_code == 0
+    expect has_line(
+      "table.csv",
+      "sample,references_lacking,unknown_1.99,IS1,unknown_2.02,unknown_2.11,IS2",
+    )
+  })
+}
+
+test "beside a reference or a confirmed compound, no peak is a rival, so an unknown can be split"
+    with scenarios {
+  with_tool(() => {
+    (listed, peak, rows, first) =
+      each(("IS1,2", "", "", ""), ("IS1,1 A,2", "1,700", "a,2,1000,A b,2,1000,A", "700,"))
+
+    write_compounds("{listed} IS2,8")
+    write_peaks("a", "{peak} 1.96,5 1.97,80 2,1000 8,900")
+    write_peaks("b", "{peak} 1.97,81 1.98,6 2,1000 8,900")
+    write_verdicts(rows)
+    expect review("a.csv b.csv").exit_code == 0
+    expect read_file("out/table.csv")?.contains(",unknown_1.96,unknown_1.97,") == true
+    expect table_rows() == "a,0,{first}5,80,1000,900 b,0,{first}81,6,1000,900"
+  })
+}
+
 test "a doubtful peak on either side doesn't hide that a compound is in a merged one"
     with scenarios {
   with_tool(() => {

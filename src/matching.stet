@@ -55,7 +55,7 @@ fn peak_spot(peak: Peak, correction: Correction) -> Spot? {
 
 // Places each peak, and keeps it from being paired across a confirmed one. A peak at a confirmed
 // one's very time is on neither side of it.
-pub fn peak_spots(peaks: [Peak], correction: Correction) -> List<Spot?> {
+fn peak_spots(peaks: [Peak], correction: Correction) -> List<Spot?> {
   claim result.size == peaks.size
   claim every i, peak in peaks {
     match peak_spot(peak, correction) {
@@ -112,9 +112,18 @@ fn compound_spots(catalog: Catalog, correction: Correction, confirmed: Set<Int>)
   })
 }
 
+// Whether the pairing could give this peak to a named compound. Unlike `includes_named`, it leaves
+// out one that's across a reference or a confirmed peak, or is confirmed or uncorrected itself. The
+// peak could never be measured as that one, so it's no reason to keep the peak from an unknown.
+fn could_pair_with_named(spot: Spot, named: [Spot?], catalog: Catalog, tolerance: Time) -> Bool {
+  catalog.near(spot.time, tolerance).any(at => {
+    named[at] is some(place) and pairing.fits(spot, place, tolerance)
+  })
+}
+
 // Order can't choose between a named compound and an unknown beside it. The unknown's place was
 // worked out from the same peaks, so that would only be the nearest-peak guess in disguise.
-pub fn find_partners(
+fn find_partners(
   spots: [Spot?],
   confirmed: Set<Int>,
   correction: Correction,
@@ -143,12 +152,11 @@ pub fn find_partners(
   List.filled_by(spots.size, at => {
     partner = try among_all[at]
     if among_named[at] == partner { return some(partner) }
-    spot = try spots[at]
-    fits_a_named_one = catalog.near(spot.time, tolerance).any(other => {
-      named[other] is some(place) and pairing.fits(spot, place, tolerance)
-    })
-
-    if fits_a_named_one { none } else { some(partner) }
+    if could_pair_with_named(try spots[at], named, catalog, tolerance) {
+      none
+    } else {
+      some(partner)
+    }
   })
 }
 
@@ -171,7 +179,8 @@ pub fn Lineup.paired(self) -> Set<Int> {
   Set.of(@partners.filter_map(partner => partner) + @confirmed.keys())
 }
 
-// Makes the pairs that order leaves no doubt about.
+// Makes the pairs that order leaves no doubt about. Both the matching and the search for unknowns
+// start from this, but only the matching goes on to heed rivals.
 pub fn line_up(peaks: [Peak], correction: Correction, catalog: Catalog, tolerance: Time) -> Lineup {
   claim identical(result.spots, peak_spots(peaks, correction))
   claim identical(result.confirmed, runs.confirmed_positions(peaks, catalog))
@@ -200,6 +209,14 @@ pub fn line_up(peaks: [Peak], correction: Correction, catalog: Catalog, toleranc
   Lineup { spots, partners, confirmed }
 }
 
+// Whether any of these compounds, which are within the tolerance of a peak, is a named one. Unlike
+// `could_pair_with_named`, it goes by time alone, as the rule about rivals does. So even a
+// reference or a confirmed compound keeps the peak from being a rival, which is the exception in
+// NOTES.md's rule 6.
+fn includes_named(fitting: [Int], catalog: Catalog) -> Bool {
+  fitting.any(at => catalog.compounds[at].role is not :unknown)
+}
+
 // Returns the unknowns for which an open peak at `time` is a rival.
 fn contested_unknowns(time: Time, catalog: Catalog, tolerance: Time) -> List<Int> {
   claim every at, compound in catalog.compounds {
@@ -207,7 +224,7 @@ fn contested_unknowns(time: Time, catalog: Catalog, tolerance: Time) -> List<Int
   }
 
   fitting = catalog.near(time, tolerance)
-  if fitting.any(at => catalog.compounds[at].role is not :unknown) { return [] }
+  if includes_named(fitting, catalog) { return [] }
   if not fitting.is_empty() { return fitting }
   catalog.near(time, quantities.reach(tolerance))
     .filter(at => catalog.compounds[at].role is :unknown)

@@ -37,15 +37,15 @@ pub fn Strays.new(
     any peak in peaks { peak.is_open() and correction.correct(peak.time) == time }
   }
 
-  spots = matching.peak_spots(peaks, correction)
-  confirmed = runs.confirmed_positions(peaks, listed)
-  partners = matching.find_partners(spots, confirmed, correction, listed, tolerance)
+  // Rivals are left out on purpose, so that they don't change which unknowns are discovered. A
+  // rival keeps an unknown from being measured, but the unknown still accounts for its peak.
+  lineup = matching.line_up(peaks, correction, listed, tolerance)
   var strays = Strays { times: [] }
-  for at, spot in spots {
-    if spot is some(unpaired) and partners[at] is none { strays.times.push(unpaired.time) }
+  for at, spot in lineup.spots {
+    if spot is some(unpaired) and lineup.partners[at] is none { strays.times.push(unpaired.time) }
   }
 
-  paired = Set.of(partners.filter_map(partner => partner) + confirmed.keys())
+  paired = lineup.paired()
   for at, compound in listed.compounds {
     if not paired.has(at) {
       _ = strays.remove_nearest(compound.time, quantities.reach(tolerance))
