@@ -134,7 +134,8 @@ fn match_run(source: Run, searches: [Search], catalog: Catalog, settings: Settin
   confirmations.check_order(source, searches)
   confirmations.check_corrected(source, correction)
   matches = matching.match_peaks(source.peaks, correction, catalog, settings.tolerance)
-  Settled { outcomes, row } = cells.settle(source.peaks, matches, correction, catalog)
+  Settled { outcomes, row } =
+    cells.settle(source.peaks, matches, correction, catalog, settings.tolerance)
   MatchedRun { source, searches, correction, outcomes, row }
 }
 

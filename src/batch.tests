@@ -201,7 +201,7 @@ test "a compound that keeps arriving a little late is doubtful, and not a new un
   expect outputs("name,time,reference\nIS,2,yes\nA,5,\n", [peaks, peaks]).0[1][2..].join(",") == row
 }
 
-test "peaks that recur just beyond another unknown's reach get a column of their own" {
+test "peaks that recur just too far from another unknown get a column of their own" {
   peak_lists = ["5.03 5.29", "5.15 5.2", "5.11 5.16", "5.06", "5.1", "5.26", "5.2"].map(times => {
     "time,area\n2,900\n" + times.words().map(time => "{time},15\n").join("")
   })

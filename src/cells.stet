@@ -29,10 +29,9 @@ pub fn Cell.text(self, peaks: [Peak]) -> Str {
   }
 }
 
-// Whether the found references' line would put a peak within reach of a listed time.
-pub spec fn may_be(peak: Peak, expected: Time, correction: Correction) -> Bool {
-  correction.project(peak.time) is some(time)
-    and -correction.margin <= time - expected <= correction.margin
+// Whether the found references' line would put a peak within twice the tolerance of a listed time.
+pub spec fn may_be(peak: Peak, expected: Time, correction: Correction, tolerance: Time) -> Bool {
+  correction.project(peak.time) is some(time) and -2 * tolerance <= time - expected <= 2 * tolerance
 }
 
 // Whether a peak has an area and no verdict that settles it, but couldn't be corrected.
@@ -46,11 +45,12 @@ pub spec fn can_rule_out(
   peaks: [Peak],
   outcomes: [Outcome],
   correction: Correction,
+  tolerance: Time,
 ) -> Bool {
   correction.covers(expected)
     and not correction.lacks_reference_at(expected)
     and every i in 0..min(peaks.size, outcomes.size) {
-      if may_be(peaks[i], expected, correction) {
+      if may_be(peaks[i], expected, correction, tolerance) {
         outcomes[i] is not :uncorrected
           and (outcomes[i] is not :noise(_) or correction.correct(peaks[i].time) is not none)
       }
@@ -63,11 +63,12 @@ fn empty_cells(
   outcomes: [Outcome],
   correction: Correction,
   catalog: Catalog,
+  tolerance: Time,
 ) -> List<Cell> {
   require outcomes.size == peaks.size
   claim result.size == catalog.compounds.size
   claim every at, compound in catalog.compounds {
-    if can_rule_out(compound.time, peaks, outcomes, correction) {
+    if can_rule_out(compound.time, peaks, outcomes, correction, tolerance) {
       result[at] is :not_detected
     } else {
       result[at] is :uncorrected
@@ -84,7 +85,7 @@ fn empty_cells(
   for i, outcome in outcomes {
     if is_cut_off(peaks[i], outcome, correction)
         and correction.project(peaks[i].time) is some(time) {
-      mark(edit cells, catalog.near(time, correction.margin), :uncorrected)
+      mark(edit cells, catalog.near(time, quantities.hiding_distance(tolerance)), :uncorrected)
     }
   }
 
@@ -97,13 +98,15 @@ fn from_matches(
   outcomes: [Outcome],
   correction: Correction,
   catalog: Catalog,
+  tolerance: Time,
 ) -> List<Cell> {
   require outcomes.size == peaks.size
   claim result.size == catalog.compounds.size
   claim every at in 0..result.size { is_justified(result[at], at, outcomes) }
   claim every at, compound in catalog.compounds {
     if result[at] is :not_detected | :uncorrected {
-      (result[at] is :not_detected) == can_rule_out(compound.time, peaks, outcomes, correction)
+      (result[at] is :not_detected)
+        == can_rule_out(compound.time, peaks, outcomes, correction, tolerance)
     }
   }
 
@@ -115,7 +118,7 @@ fn from_matches(
     }
   }
 
-  var cells = empty_cells(peaks, outcomes, correction, catalog)
+  var cells = empty_cells(peaks, outcomes, correction, catalog, tolerance)
   for i, outcome in outcomes {
     invariant every at in 0..cells.size { is_justified(cells[at], at, outcomes[..i]) }
 
@@ -139,16 +142,17 @@ fn from_matches(
   cells
 }
 
-// Whether a peak is noise, and has a corrected time within reach of a listed one.
+// Whether a peak is noise, and has a corrected time within twice the tolerance of `expected`.
 pub spec fn is_noise_near(
   peak: Peak,
   outcome: Outcome,
   expected: Time,
   correction: Correction,
+  tolerance: Time,
 ) -> Bool {
   outcome is :noise(_)
     and correction.correct(peak.time) is some(time)
-    and -correction.margin <= time - expected <= correction.margin
+    and -2 * tolerance <= time - expected <= 2 * tolerance
 }
 
 // Returns the compounds that a noise peak could be, and that no other peak could. `matched` is from
@@ -158,19 +162,21 @@ fn noise_candidates(
   matched: [Cell],
   correction: Correction,
   catalog: Catalog,
+  tolerance: Time,
 ) -> List<Int> {
   require matched.size == catalog.compounds.size
   claim every at: Int {
     result.has(at)
       == (0 <= at < matched.size
         and matched[at] is :not_detected
-        and is_noise_near(peak, :noise([]), catalog.compounds[at].time, correction))
+        and is_noise_near(peak, :noise([]), catalog.compounds[at].time, correction, tolerance))
   }
 
   claim result.size < 2 or result[0] != result[1]
 
   time = correction.correct(peak.time) else return []
-  catalog.near(time, correction.margin).filter(at => matched[at] is :not_detected)
+  catalog.near(time, quantities.hiding_distance(tolerance))
+    .filter(at => matched[at] is :not_detected)
 }
 
 // Noise only changes an ND, and does so just if it could be that compound. The cell is unresolved
@@ -182,6 +188,7 @@ pub spec fn shows_noise(
   outcomes: [Outcome],
   correction: Correction,
   catalog: Catalog,
+  tolerance: Time,
 ) -> Bool {
   row.size == matched.size == catalog.compounds.size
     and outcomes.size <= peaks.size
@@ -189,14 +196,14 @@ pub spec fn shows_noise(
       if matched[at] is :not_detected {
         row[at] is :not_detected | :doubtful | :unresolved
           and (row[at] is not :not_detected) == (any i, outcome in outcomes {
-            is_noise_near(peaks[i], outcome, compound.time, correction)
+            is_noise_near(peaks[i], outcome, compound.time, correction, tolerance)
           })
           and (row[at] is :unresolved) == (any i, outcome in outcomes {
-            is_noise_near(peaks[i], outcome, compound.time, correction)
-              and any other, rival in catalog.compounds {
+            is_noise_near(peaks[i], outcome, compound.time, correction, tolerance)
+              and any other, neighbor in catalog.compounds {
                 other != at
                   and matched[other] is :not_detected
-                  and is_noise_near(peaks[i], outcome, rival.time, correction)
+                  and is_noise_near(peaks[i], outcome, neighbor.time, correction, tolerance)
               }
           })
       } else {
@@ -220,16 +227,17 @@ pub fn settle(
   take outcomes: List<Outcome>,
   correction: Correction,
   catalog: Catalog,
+  tolerance: Time,
 ) -> Settled {
   require outcomes.size == peaks.size
   spec matches = old outcomes
-  claim from_matches(peaks, matches, correction, catalog) returns _
-  spec without_noise = from_matches(peaks, matches, correction, catalog)
-  claim shows_noise(result.row, without_noise, peaks, matches, correction, catalog)
+  claim from_matches(peaks, matches, correction, catalog, tolerance) returns _
+  spec without_noise = from_matches(peaks, matches, correction, catalog, tolerance)
+  claim shows_noise(result.row, without_noise, peaks, matches, correction, catalog, tolerance)
 
   // No outcome changes, except that noise gets just the compounds that it keeps from being ND.
   claim differ_only_in_noise(result.outcomes, matches)
-  claim has_noise_candidates(result.outcomes, without_noise, peaks, correction, catalog)
+  claim has_noise_candidates(result.outcomes, without_noise, peaks, correction, catalog, tolerance)
 
   // A cell is doubtful or unresolved just if it has such noise, or such a peak names its compound.
   claim every at, cell in result.row {
@@ -243,15 +251,15 @@ pub fn settle(
     }
   }
 
-  matched = from_matches(peaks, outcomes, correction, catalog)
+  matched = from_matches(peaks, outcomes, correction, catalog, tolerance)
   var row = matched
   for i, peak in peaks {
-    invariant shows_noise(row, matched, peaks, matches[..i], correction, catalog)
+    invariant shows_noise(row, matched, peaks, matches[..i], correction, catalog, tolerance)
     invariant differ_only_in_noise(outcomes, matches)
-    invariant has_noise_candidates(outcomes[..i], matched, peaks, correction, catalog)
+    invariant has_noise_candidates(outcomes[..i], matched, peaks, correction, catalog, tolerance)
 
     if outcomes[i] is not :noise(_) { continue }
-    candidates = noise_candidates(peak, matched, correction, catalog)
+    candidates = noise_candidates(peak, matched, correction, catalog, tolerance)
     match candidates {
       [only] => if row[only] is not :unresolved { row[only] = :doubtful }
       several => mark(edit row, several, :unresolved)
@@ -275,6 +283,7 @@ pub spec fn has_noise_candidates(
   peaks: [Peak],
   correction: Correction,
   catalog: Catalog,
+  tolerance: Time,
 ) -> Bool {
   matched.size == catalog.compounds.size
     and outcomes.size <= peaks.size
@@ -283,7 +292,7 @@ pub spec fn has_noise_candidates(
         is_noise_for(outcome, at)
           == (0 <= at < matched.size
             and matched[at] is :not_detected
-            and is_noise_near(peaks[i], outcome, catalog.compounds[at].time, correction))
+            and is_noise_near(peaks[i], outcome, catalog.compounds[at].time, correction, tolerance))
       }
     }
 }

@@ -13,6 +13,7 @@ pub const unknown_prefix = "unknown_"
 // its `min_area` is never taken for it.
 pub type Role = reference(min_area: Area?) | analyte | unknown
 
+// `time` is when it's expected. That's called its listed time, even for a new unknown.
 pub data Compound { name: Text, time: Time, role: Role }
 
 pub fn Compound.describe(self) -> Text { "{@name} ({format_time(@time)})" }
@@ -24,6 +25,7 @@ pub fn Compound.has_min_area(self) -> Bool {
   @role is :reference(some(least)) and not least.is_zero()
 }
 
+// A `listed` catalog is just the user's list. Any other may have the batch's new unknowns too.
 pub type Catalog { pub readonly compounds: List<Compound> }
   claim every i in 0..@compounds.size {
     every j in i..@compounds.size { @compounds[i].time <= @compounds[j].time }
@@ -50,23 +52,23 @@ pub fn Catalog.without(self, positions: Set<Int>) -> Catalog {
 
 // No other compound is listed at the same time as this one, apart from the `confirmed` ones.
 pub spec fn Catalog.has_own_time(self, at: Int, confirmed: Set<Int>) -> Bool {
-  0 <= at < @compounds.size and every other, rival in @compounds {
-    other == at or confirmed.has(other) or rival.time != @compounds[at].time
+  0 <= at < @compounds.size and every other, neighbor in @compounds {
+    other == at or confirmed.has(other) or neighbor.time != @compounds[at].time
   }
 }
 
-// Returns the positions of the compounds that are expected within `reach` of `time`.
-pub fn Catalog.near(self, time: Time, reach: Time) -> List<Int> {
+// Returns the positions of the compounds that are expected within `distance` of `time`.
+pub fn Catalog.near(self, time: Time, distance: Time) -> List<Int> {
   claim every at in result { 0 <= at < @compounds.size }
   claim every i, at in result { at == result[0] + i }
   claim every at, compound in @compounds {
-    result.has(at) == (time - reach <= compound.time <= time + reach)
+    result.has(at) == (time - distance <= compound.time <= time + distance)
   }
 
-  first = @compounds.partition_point(compound => compound.time < time - reach)
-  end = @compounds.partition_point(compound => compound.time <= time + reach)
-  prove if first < @compounds.size { @compounds[first].time >= time - reach }
-  prove if end < @compounds.size { @compounds[end].time > time + reach }
+  first = @compounds.partition_point(compound => compound.time < time - distance)
+  end = @compounds.partition_point(compound => compound.time <= time + distance)
+  prove if first < @compounds.size { @compounds[first].time >= time - distance }
+  prove if end < @compounds.size { @compounds[end].time > time + distance }
   var positions = List<Int>()
   for at in first..end {
     invariant every other: Int { positions.has(other) == (first <= other < at) }

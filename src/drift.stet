@@ -10,7 +10,7 @@ data Anchor { observed: Time, expected: Time }
 
 // `lacking` has the listed time of each reference that wasn't found. `margin` is how far
 // beyond the references' reach a peak is still corrected.
-pub type Correction { anchors: List<Anchor>, lacking: List<Time>, pub readonly margin: Time }
+pub type Correction { anchors: List<Anchor>, lacking: List<Time>, margin: Time }
   where every i in 1..anchors.size {
     anchors[i - 1].observed < anchors[i].observed and anchors[i - 1].expected < anchors[i].expected
   }
@@ -53,8 +53,8 @@ pub fn Correction.new(searches: [Search], tolerance: Time) -> Correction {
       :missing | :uncertain(_) | :lookalike(_, _) => none
     }),
     lacking: searches.filter(search => not search.is_found()).map(search => search.reference.time),
-    // A compound at the very limit still needs every peak that could be it.
-    margin: quantities.reach(tolerance),
+    // A compound at the very end of the reach still needs every peak that it could hide in.
+    margin: quantities.hiding_distance(tolerance),
   }
 
   prove every time: Time {

@@ -226,7 +226,7 @@ fn contested_unknowns(time: Time, catalog: Catalog, tolerance: Time) -> List<Int
   fitting = catalog.near(time, tolerance)
   if includes_named(fitting, catalog) { return [] }
   if not fitting.is_empty() { return fitting }
-  catalog.near(time, quantities.reach(tolerance))
+  catalog.near(time, quantities.hiding_distance(tolerance))
     .filter(at => catalog.compounds[at].role is :unknown)
 }
 
@@ -265,7 +265,7 @@ fn unpair_rivaled(take lineup: Lineup, catalog: Catalog, tolerance: Time) -> Lin
   Lineup { spots, partners: kept, confirmed }
 }
 
-// `spare` holds the compounds within the peak's reach that have no peak of their own.
+// `spare` holds the compounds that could hide in the peak, and have no peak of their own.
 fn judge(partner: Int?, spare: [Int], is_mixed: Bool) -> Outcome {
   claim every compound: Int {
     names(result, compound) == (partner == compound or spare.has(compound))
@@ -300,7 +300,7 @@ fn judge_peak(
   }
 
   if spot is some(place) {
-    near = catalog.near(place.time, quantities.reach(tolerance))
+    near = catalog.near(place.time, quantities.hiding_distance(tolerance))
     return judge(partner, near.filter(compound => not paired.has(compound)), peak.is_mixed())
   }
 

@@ -49,7 +49,7 @@ pub spec fn is_in_order(spots: [Spot?]) -> Bool {
 // No other spot has the same time as this one.
 pub spec fn is_untied(spots: [Spot?], at: Int) -> Bool {
   spots.get(at) is some(some(spot)) and every other in 0..spots.size {
-    if other != at and spots[other] is some(rival) { rival.time != spot.time }
+    if other != at and spots[other] is some(neighbor) { neighbor.time != spot.time }
   }
 }
 

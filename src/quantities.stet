@@ -17,7 +17,7 @@ pub fn format_time(time: Time) -> Text { time.text().without_trailing_zeros() }
 
 // How far from a peak a compound can be and still be hidden in it. The compound may arrive a
 // tolerance away from its listed time, and two arrivals a tolerance apart can't be told apart.
-pub fn reach(tolerance: Time) -> Time { tolerance * 2 }
+pub fn hiding_distance(tolerance: Time) -> Time { tolerance * 2 }
 
 // Only `text` is ever written out, so no digit of an area can change. `value` is for comparisons.
 pub type Area { pub readonly text: Text, pub readonly value: F64 }

@@ -155,8 +155,8 @@ fn agreed_candidates(candidates: [Candidate], limits: Limits) -> List<Candidate>
   longest = ending_at.max() else return []
   var at_position = List.filled(longest, List<Candidate>())
   for at, candidate in candidates {
-    invariant every rivals in at_position {
-      every each in rivals { candidates.has(each) }
+    invariant every choices in at_position {
+      every each in choices { candidates.has(each) }
     }
 
     if ending_at[at] + starting_at[at] - 1 == longest {
@@ -164,7 +164,7 @@ fn agreed_candidates(candidates: [Candidate], limits: Limits) -> List<Candidate>
     }
   }
 
-  at_position.filter(rivals => rivals.size == 1).map(rivals => rivals[0])
+  at_position.filter(choices => choices.size == 1).map(choices => choices[0])
 }
 
 // If a reference is missing, a neighbor's peak may be alone in its window. So the peak is refused
@@ -173,7 +173,7 @@ fn check_neighbors(
   chosen: Candidate,
   agreed: [Candidate],
   reference: Compound,
-  listed: Catalog,
+  catalog: Catalog,
   tolerance: Time,
 ) -> Sighting {
   others = agreed.filter(other => other.reference != chosen.reference)
@@ -187,9 +187,9 @@ fn check_neighbors(
   }
 
   suspect = if reference.has_min_area() {
-    named_neighbor(time, reference, listed, tolerance)
+    named_neighbor(time, reference, catalog, tolerance)
   } else {
-    likelier_neighbor(time, reference, listed)
+    likelier_neighbor(time, reference, catalog)
   }
 
   match suspect {
@@ -203,15 +203,15 @@ spec fn distance(a: Time, b: Time) -> Int { max(a.units - b.units, b.units - a.u
 // Returns a compound that a peak at `time` looks more like than it does `reference`. That can be
 // another reference, whose own peak may have been too small to be taken for it. It's never one
 // that's listed at the same time, since the peak shows the same drift whichever it is.
-fn likelier_neighbor(time: Time, reference: Compound, listed: Catalog) -> Compound? {
+fn likelier_neighbor(time: Time, reference: Compound, catalog: Catalog) -> Compound? {
   spec own_distance = distance(reference.time, time)
   claim match result {
     some(neighbor) =>
-      not listed.compounds.has(reference) or distance(neighbor.time, time) <= own_distance
-    none => every other in listed.compounds { distance(other.time, time) >= own_distance }
+      not catalog.compounds.has(reference) or distance(neighbor.time, time) <= own_distance
+    none => every other in catalog.compounds { distance(other.time, time) >= own_distance }
   }
 
-  likeliest = try listed.compounds.min_by(compound => {
+  likeliest = try catalog.compounds.min_by(compound => {
     ((compound.time - time).abs(), compound.time, compound.is_reference())
   })
 
@@ -222,21 +222,21 @@ fn likelier_neighbor(time: Time, reference: Compound, listed: Catalog) -> Compou
 
 // A peak that has a reference's min_area takes more to refuse. This returns the nearest named
 // compound that a peak at `time` could be, if the peak is too far away to be `reference`.
-fn named_neighbor(time: Time, reference: Compound, listed: Catalog, tolerance: Time) -> Compound? {
+fn named_neighbor(time: Time, reference: Compound, catalog: Catalog, tolerance: Time) -> Compound? {
   spec limit = 2 * tolerance.units
   claim match result {
     some(neighbor) => distance(reference.time, time) > limit
       and neighbor.role is not :unknown
       and distance(neighbor.time, time) <= limit
-    none => distance(reference.time, time) <= limit or every other in listed.compounds {
+    none => distance(reference.time, time) <= limit or every other in catalog.compounds {
       other.role is :unknown or distance(other.time, time) > limit
     }
   }
 
-  reach = quantities.reach(tolerance)
-  if (reference.time - time).abs() <= reach { return none }
-  listed.compounds
-    .filter(compound => compound.role is not :unknown and (compound.time - time).abs() <= reach)
+  furthest = quantities.hiding_distance(tolerance)
+  if (reference.time - time).abs() <= furthest { return none }
+  catalog.compounds
+    .filter(compound => compound.role is not :unknown and (compound.time - time).abs() <= furthest)
     .min_by(compound => (compound.time - time).abs())
 }
 
@@ -268,7 +268,7 @@ spec fn obeys(searches: [Search], candidates: [Candidate]) -> Bool {
 fn search_among(
   candidates: [Candidate],
   references: [Compound],
-  listed: Catalog,
+  catalog: Catalog,
   limits: Limits,
   tolerance: Time,
 ) -> List<Search> {
@@ -283,7 +283,7 @@ fn search_among(
 
     nearby = candidates.filter(each => each.reference == at).map(each => each.observed)
     sighting: Sighting = match agreed.first_where(each => each.reference == at) {
-      some(chosen) => check_neighbors(chosen, agreed, references[at], listed, tolerance)
+      some(chosen) => check_neighbors(chosen, agreed, references[at], catalog, tolerance)
       none if nearby.is_empty() => :missing
       none => :uncertain(nearby)
     }
@@ -293,8 +293,8 @@ fn search_among(
 }
 
 // Returns a search for each reference, in order of time.
-pub fn locate(listed: Catalog, peaks: [Peak], limits: Limits, tolerance: Time) -> List<Search> {
-  spec wanted = listed.compounds.filter(compound => compound.role is :reference(_))
+pub fn locate(catalog: Catalog, peaks: [Peak], limits: Limits, tolerance: Time) -> List<Search> {
+  spec wanted = catalog.compounds.filter(compound => compound.role is :reference(_))
   claim result.size == wanted.size
   claim every at, search in result { identical(search.reference, wanted[at]) }
 
@@ -321,12 +321,12 @@ pub fn locate(listed: Catalog, peaks: [Peak], limits: Limits, tolerance: Time) -
     }
   }
 
-  references = listed.references()
+  references = catalog.references()
   candidates = find_candidates(references, peaks, limits)
 
   // A confirmed compound has its peak, so no other is taken for it.
-  confirmed = runs.confirmed_positions(peaks, listed)
-  neighbors = if confirmed.is_empty() { listed } else { listed.without(confirmed) }
+  confirmed = runs.confirmed_positions(peaks, catalog)
+  neighbors = if confirmed.is_empty() { catalog } else { catalog.without(confirmed) }
   var searches = search_among(candidates, references, neighbors, limits, tolerance)
 
   // A lacking reference's candidates may be anything, so they mustn't vouch for another's peak. The

@@ -1,4 +1,4 @@
-// Gives an identity to each peak that recurs across runs and isn't a listed compound.
+// Gives an identity to each peak that recurs across runs and has no column yet.
 import unicode
 import ./compounds { Catalog, Compound }
 import ./drift { Correction }
@@ -25,12 +25,12 @@ spec fn are_left_of(left: [Strays], all_strays: [Strays]) -> Bool {
   }
 }
 
-// Each listed compound accounts for at most one peak. So if a second peak keeps turning up beside
-// it, that gets an identity, and a run that shows only one of the two is then unresolved.
+// Each compound in the catalog accounts for at most one peak. So if a second peak keeps turning up
+// beside it, that gets an identity, and a run that shows only one of the two is then unresolved.
 pub fn Strays.new(
   peaks: [Peak],
   correction: Correction,
-  listed: Catalog,
+  catalog: Catalog,
   tolerance: Time,
 ) -> Strays {
   claim every time in result.times {
@@ -39,16 +39,16 @@ pub fn Strays.new(
 
   // Rivals are left out on purpose, so that they don't change which unknowns are discovered. A
   // rival keeps an unknown from being measured, but the unknown still accounts for its peak.
-  lineup = matching.line_up(peaks, correction, listed, tolerance)
+  lineup = matching.line_up(peaks, correction, catalog, tolerance)
   var strays = Strays { times: [] }
   for at, spot in lineup.spots {
     if spot is some(unpaired) and lineup.partners[at] is none { strays.times.push(unpaired.time) }
   }
 
   paired = lineup.paired()
-  for at, compound in listed.compounds {
+  for at, compound in catalog.compounds {
     if not paired.has(at) {
-      _ = strays.remove_nearest(compound.time, quantities.reach(tolerance))
+      _ = strays.remove_nearest(compound.time, quantities.hiding_distance(tolerance))
     }
   }
 
@@ -60,14 +60,14 @@ fn Strays.first_between(self, low: Time, high: Time) -> Time? {
   if time <= high { time } else { none }
 }
 
-fn Strays.remove_nearest(edit self, target: Time, reach: Time) -> Time? {
+fn Strays.remove_nearest(edit self, target: Time, distance: Time) -> Time? {
   claim every time in @times { (old @times).has(time) }
   claim if result is some(time) { (old @times).has(time) }
 
   next = @times.partition_point(time => time < target)
   neighbors = [next - 1, next].filter(at => 0 <= at < @times.size)
   nearest = try neighbors.min_by(at => (@times[at] - target).abs())
-  if (@times[nearest] - target).abs() <= reach { @times.remove(nearest) } else { none }
+  if (@times[nearest] - target).abs() <= distance { @times.remove(nearest) } else { none }
 }
 
 // Of two middle values this takes the lower, since their mean may be where no peak has ever been.
@@ -116,7 +116,7 @@ fn recurring_times(
       for edit strays in all_strays {
         invariant every time in members { is_stray(old all_strays, time) }
 
-        if strays.remove_nearest(center, quantities.reach(tolerance)) is some(time) {
+        if strays.remove_nearest(center, quantities.hiding_distance(tolerance)) is some(time) {
           members.push(time)
         }
       }
@@ -145,7 +145,7 @@ fn free_name(time: Time, edit used: Set<Text>) -> Text {
 // Returns the new compounds, given each run's strays.
 pub fn discover(
   take all_strays: List<Strays>,
-  listed: Catalog,
+  catalog: Catalog,
   tolerance: Time,
   min_runs: RunCount,
 ) -> List<Compound> {
@@ -155,7 +155,7 @@ pub fn discover(
   // The next batch has to be able to read each one's time from compounds.csv.
   claim every compound in result { -quantities.max_time <= compound.time <= quantities.max_time }
 
-  var used = Set.of(listed.compounds.map(compound => unicode.name_key(compound.name)))
+  var used = Set.of(catalog.compounds.map(compound => unicode.name_key(compound.name)))
   recurring_times(all_strays, tolerance, min_runs)
     .filter(time => time.abs() <= quantities.max_time)
     .map(time => Compound { name: free_name(time, edit used), time, role: :unknown })

@@ -49,7 +49,7 @@ spec fn keeps_run_rules(run: MatchedRun, catalog: Catalog, settings: Settings) -
 spec fn comes_from_stages(run: MatchedRun, catalog: Catalog, settings: Settings) -> Bool {
   peaks = run.source.peaks
   matches = matching.match_peaks(peaks, run.correction, catalog, settings.tolerance)
-  settled = cells.settle(peaks, matches, run.correction, catalog)
+  settled = cells.settle(peaks, matches, run.correction, catalog, settings.tolerance)
   identical(run.searches, references.locate(catalog, peaks, settings.limits, settings.tolerance))
     and identical(run.correction, Correction(run.searches, settings.tolerance))
     and identical(run.outcomes, settled.outcomes)

@@ -224,8 +224,8 @@ spec fn measures_clear_peaks(
   }
 }
 
-// The peak is the only one within the tolerance of the compound, which is the only one within its
-// reach, and no reference, verdict or rival keeps them apart.
+// The peak is the only one within the tolerance of the compound, which is the only one that could
+// hide in it, and no reference, verdict or rival keeps them apart.
 pub spec fn is_clear_match(
   peaks: [Peak],
   i: Int,
