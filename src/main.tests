@@ -2,27 +2,17 @@
 import server/scenarios {
   CommandResult, check_all_or_nothing, check_concurrent, read_file, run_command, write_file,
 }
-
-// Run a is clean. Run b is late, and has B and C merged. Run c has A split and lacks IS3.
-const inputs: List<(Text, Text)> = [
-  (
-    "known.csv",
-    "name,time,reference\nIS1,2,yes\nA,3,\nB,5,\nC,5.08,\nIS2,6,yes\nD,9,\nIS3,12,yes\n",
-  ),
-  ("a.csv", "time,area\n12,800\n2.0,1000.0\n3.01,1.50e1\n5,20\n5.08,30\n6,900\n9,0\n"),
-  ("b.csv", "time,area\n2.2,1001\n5.24,55\n6.2,901\n7.7,3\n9.2,40\n12.2,801\n"),
-  ("c.csv", "time,area\n1.9,1002\n2.88,7\n2.93,8\n5.9,902\n8.9,41\n"),
-]
-
-pub fn with_tool(scene: fn()) {
-  scenarios.run(main, autostart: false, () => {
-    for (name, text) in inputs { write_file(name, text) }
-    scene()
-  })
+import ./command/helpers {
+  close_pair, expect_refusal, has_line, review, summary, table_rows, write_compounds, write_peaks,
+  write_three_runs, write_verdicts,
 }
+
+// Runs a scene on an empty machine, where `run_command` runs the real main.
+pub fn with_tool(scene: fn()) { scenarios.run(main, autostart: false, () => scene()) }
 
 test "the table has only measurements, and the ledger has every peak" with scenarios {
   with_tool(() => {
+    write_three_runs()
     expect run_command("-c known.csv -o out a.csv b.csv c.csv").exit_code == 0
     expect read_file("out/table.csv") == """
       sample,references_lacking,IS1,A,B,C,IS2,D,IS3
@@ -59,6 +49,7 @@ test "the table has only measurements, and the ledger has every peak" with scena
 
 test "merged peaks, doubtful matches and lacking references are reported" with scenarios {
   with_tool(() => {
+    write_three_runs()
     write_file("d.csv", "time,area\n2,1003\n6,903\n7.52,4\n12,803\n")
     expect run_command("-c known.csv -o out a.csv b.csv c.csv d.csv") == CommandResult {
       stdout: """
@@ -93,6 +84,7 @@ test "merged peaks, doubtful matches and lacking references are reported" with s
 
 test "the options change the windows" with scenarios {
   with_tool(() => {
+    write_three_runs()
     expect run_command("-c known.csv -o out --drift 0.15 -t 0.01 b.csv c.csv").exit_code == 0
     expect read_file("out/table.csv")?.lines().last_items(2).join("\n") == """
       b,3,UNCORRECTED,UNCORRECTED,UNCORRECTED,UNCORRECTED,UNCORRECTED,UNCORRECTED,UNCORRECTED
@@ -165,44 +157,6 @@ test "an unknown that other runs show beside a compound isn't measured as part o
   })
 }
 
-// Each reference is written as "name,time" and starts with IS. It's given a min_area of 500.
-fn write_compounds(rows: Str) {
-  lines =
-    rows.words().map(row => if row.starts_with("IS") { "{row},yes,500\n" } else { "{row},no,\n" })
-  write_file("known.csv", "name,time,reference,min_area\n" + lines.join(""))
-}
-
-// Each peak is written as "time,area".
-fn write_peaks(sample: Str, peaks: Str) {
-  write_file("{sample}.csv", "time,area\n{peaks.replace(" ", "\n")}\n")
-}
-
-// Returns the table's rows, with U for UNCORRECTED.
-fn table_rows() -> Text {
-  table_text = read_file("out/table.csv") else panic("the table was saved")
-  table_text.lines()[1..].join(" ").replace("UNCORRECTED", "U")
-}
-
-fn summary(
-  totals: Str,
-  lacking: Int,
-  unassigned: Int = 0,
-  new_unknowns: Int = 0,
-  merged: Int = 0,
-  doubtful: Int = 0,
-) -> CommandResult {
-  CommandResult {
-    stdout: """
-      {totals} measured, {unassigned} not assigned to any compound
-      Runs lacking references: {lacking}
-      Merged peaks, left unresolved: {merged}
-      Doubtful matches: {doubtful}
-      New unknowns: {new_unknowns}
-
-      """,
-  }
-}
-
 test "two stray peaks don't split a steady unknown between two columns" with scenarios {
   with_tool(() => {
     (listed, new_unknowns) = each(("", 2), ("unknown_6.5,6.5", 1))
@@ -211,8 +165,7 @@ test "two stray peaks don't split a steady unknown between two columns" with sce
     write_peaks("b", "2,1000 6.5,810 6.52,6 8,900")
     printed = run_command("-c known.csv -o out a.csv b.csv")
     expect table_rows() == "a,0,1000,UNRESOLVED,UNRESOLVED,900 b,0,1000,UNRESOLVED,UNRESOLVED,900"
-    expect printed
-      == summary("2 runs, 8 peaks: 4", lacking: 0, new_unknowns: new_unknowns, merged: 4)
+    expect printed == summary("2 runs, 8 peaks: 4", new_unknowns: new_unknowns, merged: 4)
   })
 }
 
@@ -223,7 +176,7 @@ test "a one-off peak doesn't take an unknown's cell" with scenarios {
     write_peaks("b", "2,1000 6.5,790 8,900")
     printed = run_command("-c known.csv -o out a.csv b.csv")
     expect table_rows() == "a,0,1000,DOUBTFUL,900 b,0,1000,790,900"
-    expect printed == summary("2 runs, 7 peaks: 5", lacking: 0, new_unknowns: 1, doubtful: 2)
+    expect printed == summary("2 runs, 7 peaks: 5", new_unknowns: 1, doubtful: 2)
     expect has_line("peaks.csv", "a,3,6.45,5,6.45,doubtful,,unknown_6.45")
     expect has_line("peaks.csv", "a,4,6.501,800,6.501,doubtful,,unknown_6.45")
   })
@@ -242,7 +195,7 @@ test "only an unknown has rivals, and only as far as twice the tolerance" with s
     printed = run_command("-c known.csv -o out edge.csv clear.csv")
     expect table_rows()
       == "edge,0,1000,ND,ND,ND,ND,ND,ND,DOUBTFUL,900 clear,0,1000,10,20,30,40,50,60,800,900"
-    expect printed == summary("2 runs, 15 peaks: 11", lacking: 0, unassigned: 2, doubtful: 2)
+    expect printed == summary("2 runs, 15 peaks: 11", unassigned: 2, doubtful: 2)
     expect has_line("peaks.csv", "clear,5,3.12,4,3.12,unassigned,,")
     expect has_line("peaks.csv", "clear,10,6.399,5,6.399,unassigned,,")
   })
@@ -328,7 +281,7 @@ test "a min_area is trusted over an unknown" with scenarios {
   with_tool(() => {
     write_compounds("IS1,2 unknown_2.3,2.3 B,4 IS2,8")
     write_peaks("bend", "2.3,1000 4.2,20 8,900")
-    expect run_command("-c known.csv -o out bend.csv") == summary("1 run, 3 peaks: 3", lacking: 0)
+    expect run_command("-c known.csv -o out bend.csv") == summary("1 run, 3 peaks: 3")
     expect table_rows() == "bend,0,1000,ND,20,900"
   })
 }
@@ -337,7 +290,7 @@ test "a min_area is trusted if there's no other reference to go by" with scenari
   with_tool(() => {
     write_compounds("IS1,2 A,2.3")
     write_peaks("lone", "2.3,1000 2.6,15")
-    expect run_command("-c known.csv -o out lone.csv") == summary("1 run, 2 peaks: 2", lacking: 0)
+    expect run_command("-c known.csv -o out lone.csv") == summary("1 run, 2 peaks: 2")
     expect table_rows() == "lone,0,1000,15"
   })
 }
@@ -494,7 +447,7 @@ test "a middle reference with just its min_area isn't lacking" with scenarios {
   with_tool(() => {
     write_compounds(three_references)
     write_peaks("x", "2,1000 3,15 5.02,500 6,20 8,900")
-    expect run_command("-c known.csv -o out x.csv") == summary("1 run, 5 peaks: 5", lacking: 0)
+    expect run_command("-c known.csv -o out x.csv") == summary("1 run, 5 peaks: 5")
     expect table_rows() == "x,0,1000,15,500,20,900"
   })
 }
@@ -617,47 +570,14 @@ test "a run is only listed for its reach if that leaves a cell or a peak uncorre
   })
 }
 
-const close_pair = "IS1,2 A,3 B,5 C,5.08 IS2,8"
-
-// Each verdict is written as "sample,time,area,verdict".
-fn write_verdicts(rows: Str) {
-  write_file("verdicts.csv", "sample,time,area,verdict\n{rows.replace(" ", "\n")}\n")
-}
-
-fn review(files: Str) -> CommandResult {
-  run_command("-c known.csv -o out --verdicts verdicts.csv {files}")
-}
-
-// For a batch with verdicts that lacks no reference and has no new unknown.
-fn review_summary(
-  totals: Str,
-  verdict_count: Int,
-  unassigned: Int = 0,
-  merged: Int = 0,
-  doubtful: Int = 0,
-) -> CommandResult {
-  CommandResult {
-    stdout: """
-      {totals} measured, {unassigned} not assigned to any compound
-      Runs lacking references: 0
-      Merged peaks, left unresolved: {merged}
-      Doubtful matches: {doubtful}
-      New unknowns: 0
-      Verdicts: {verdict_count}
-
-      """,
-  }
-}
-
-fn has_line(file: Str, line: Str) -> Bool { read_file("out/{file}")?.lines().has(line) == true }
-
 test "a rejected peak keeps its area, but is no compound and no unknown" with scenarios {
   with_tool(() => {
     write_compounds(close_pair)
     write_peaks("split", "2,1000 2.98,7.1 3.03,8.4 6.5,4 8,900")
     write_peaks("other", "2,1001 3,9 6.5,5 8,901")
     write_verdicts("split,2.98,7.1,reject other,3,9,reject other,6.5,5,reject")
-    expect review("split.csv other.csv") == review_summary("2 runs, 9 peaks: 5", 3, unassigned: 1)
+    expect review("split.csv other.csv")
+      == summary("2 runs, 9 peaks: 5", unassigned: 1, verdicts: 3)
     expect table_rows() == "split,0,1000,8.4,ND,ND,900 other,0,1001,ND,ND,ND,901"
     expect has_line("peaks.csv", "split,3,2.98,7.1,2.98,rejected,,")
   })
@@ -681,7 +601,7 @@ test "a mixed peak is never measured, but still corrects the drift" with scenari
     write_compounds(close_pair)
     write_peaks("both", "2.1,1000 3.1,15 5.1,20 5.18,30 8.1,900")
     write_verdicts("both,3.1,15,mixed both,8.1,900,mixed")
-    expect review("both.csv") == review_summary("1 run, 5 peaks: 3", 2, merged: 2)
+    expect review("both.csv") == summary("1 run, 5 peaks: 3", merged: 2, verdicts: 2)
     expect table_rows() == "both,0,1000,UNRESOLVED,20,30,UNRESOLVED"
     expect has_line("peaks.csv", "both,3,3.1,15,3,unresolved,,A")
     expect has_line("report.txt", "  both, line 3: the peak at 3.1 is mixed.")
@@ -722,7 +642,7 @@ test "an annotated copy of the ledger confirms a merged peak as one compound" wi
         """,
     )
 
-    expect review("one.csv") == review_summary("1 run, 3 peaks: 3", 1)
+    expect review("one.csv") == summary("1 run, 3 peaks: 3", verdicts: 1)
     expect table_rows() == "one,0,1010,ND,ND,55.30,905"
     expect has_line("peaks.csv", "one,3,5.270,55.30,5.039604,confirmed,C,")
     expect has_line("report.txt", "  one, line 3: the peak at 5.270 is confirmed as C.")
@@ -734,7 +654,7 @@ test "a confirmed compound has no other candidate, whatever the tolerance says" 
     write_compounds("IS1,2 A,3 IS2,8")
     write_peaks("x", "2,1000 3,7 3.5,15 8,900")
     write_verdicts("x,3.5,15,a")
-    expect review("x.csv") == review_summary("1 run, 4 peaks: 3", 1, unassigned: 1)
+    expect review("x.csv") == summary("1 run, 4 peaks: 3", unassigned: 1, verdicts: 1)
     expect table_rows() == "x,0,1000,15,900"
   })
 }
@@ -788,7 +708,7 @@ test "a verdict finds a reference that's too small, or that has a twin" with sce
     write_peaks("low", "2,1000 3,15 5.02,310 5.27,20 8,900")
     write_peaks("twin", "2,1000 3,16 5.02,600 5.25,950 8,900")
     write_verdicts("low,5.02,310,IS2 twin,5.25,950,B")
-    expect review("low.csv twin.csv") == review_summary("2 runs, 10 peaks: 10", 2)
+    expect review("low.csv twin.csv") == summary("2 runs, 10 peaks: 10", verdicts: 2)
     expect table_rows() == "low,0,1000,15,310,20,900 twin,0,1000,16,600,950,900"
     expect has_line("peaks.csv", "low,4,5.02,310,5,confirmed,IS2,")
   })
@@ -800,7 +720,7 @@ test "a confirmed reference is found whatever it looks like, and corrects the dr
     write_compounds("IS1,2 A,2.3 B,5 IS2,8")
     write_peaks("x", "2,700 2.3,1500 5.15,20 8,900")
     write_verdicts("x,2.3,1500,IS1")
-    expect review("x.csv") == review_summary("1 run, 4 peaks: 3", 1, unassigned: 1)
+    expect review("x.csv") == summary("1 run, 4 peaks: 3", unassigned: 1, verdicts: 1)
     expect table_rows() == "x,0,1500,ND,20,900"
   })
 }
@@ -827,7 +747,7 @@ test "a reference's peak doesn't look like a neighbor that's confirmed at anothe
     )
     write_peaks("x", "2.25,1000 2.5,600 8,900")
     write_verdicts("x,2.5,600,A")
-    expect review("x.csv") == review_summary("1 run, 3 peaks: 3", 1)
+    expect review("x.csv") == summary("1 run, 3 peaks: 3", verdicts: 1)
     expect table_rows() == "x,0,1000,600,900"
   })
 }
@@ -840,7 +760,7 @@ test "a peak can be doubtful across a confirmed one, but isn't paired" with scen
     write_compounds(close_pair)
     write_peaks("across", "2,1000 5.04,11 {late},12 8,900")
     write_verdicts("across,{verdict}")
-    expect review("across.csv") == review_summary("1 run, 4 peaks: 3", 1, doubtful: 1)
+    expect review("across.csv") == summary("1 run, 4 peaks: 3", doubtful: 1, verdicts: 1)
     expect table_rows() == "across,0,1000,ND,{row},900"
   })
 }
@@ -895,6 +815,7 @@ test "a lacking reference at a confirmed one's time has no area, and isn't ND" w
 
 test "the report ends with the verdicts, in the ledger's order" with scenarios {
   with_tool(() => {
+    write_three_runs()
     write_verdicts("a,12,800,reject a,3.01,15,reject b,7.7,3,reject a,5,20,")
     expect review("b.csv a.csv").stdout.ends_with("New unknowns: 0\nVerdicts: 3\n")
     expect read_file("out/report.txt")?.cut_text("New unknowns: 0\n\n").1 == """
@@ -909,6 +830,7 @@ test "the report ends with the verdicts, in the ledger's order" with scenarios {
 
 test "a file with no verdict only adds an empty section" with scenarios {
   with_tool(() => {
+    write_three_runs()
     write_verdicts("")
     plain = run_command("-c known.csv -o plain a.csv b.csv c.csv")
     expect review("a.csv b.csv c.csv").stdout == "{plain.stdout}Verdicts: 0\n"
@@ -919,48 +841,30 @@ test "a file with no verdict only adds an empty section" with scenarios {
 }
 
 // The references have no min_area, so only --noise keeps a small peak from being taken for one.
-fn run_with_noise(arguments: Str, limit: Str = "50") -> CommandResult {
-  write_file(
-    "known.csv",
-    "name,time,reference,min_area\nIS1,2,yes,\nA,3,no,\nB,5,no,\nIS2,8,yes,\n",
-  )
-  run_command("-c known.csv -o out --noise {limit} {arguments}")
-}
-
-fn noise_summary(
-  totals: Str,
-  noise: Int,
-  cells: Int = 0,
-  lacking: Int = 0,
-  unassigned: Int = 0,
-  new_unknowns: Int = 0,
-) -> CommandResult {
-  plain = summary(totals, lacking, unassigned, new_unknowns)
-  CommandResult {
-    stdout: "{plain.stdout}Noise peaks: {noise}\nCells that only noise could fill: {cells}\n",
-  }
-}
+const without_min_areas = "name,time,reference,min_area\nIS1,2,yes,\nA,3,no,\nB,5,no,\nIS2,8,yes,\n"
 
 test "noise that recurs only becomes an unknown without the option" with scenarios {
   with_tool(() => {
+    write_file("known.csv", without_min_areas)
     write_peaks("one", "2,1000 3,150 4,7 6.5,80 8,900")
     write_peaks("two", "2.1,1010 4.1,9 5.1,200 6.6,90 8.1,905")
-    expect run_with_noise("one.csv two.csv")
-      == noise_summary("2 runs, 10 peaks: 8", noise: 2, new_unknowns: 1)
+    expect run_command("-c known.csv -o out --noise 50 one.csv two.csv")
+      == summary("2 runs, 10 peaks: 8", new_unknowns: 1, noise: 2)
     expect has_line("table.csv", "sample,references_lacking,IS1,A,B,unknown_6.5,IS2")
     expect table_rows() == "one,0,1000,150,ND,80,900 two,0,1010,ND,200,90,905"
     expect has_line("peaks.csv", "two,3,4.1,9,4,noise,,")
 
     expect run_command("-c known.csv -o plain one.csv two.csv")
-      == summary("2 runs, 10 peaks: 10", lacking: 0, new_unknowns: 2)
+      == summary("2 runs, 10 peaks: 10", new_unknowns: 2)
   })
 }
 
 test "noise is above 0 and below the limit, compared as numbers" with scenarios {
   with_tool(() => {
+    write_file("known.csv", without_min_areas)
     write_peaks("edge", "2,1000 3,5e1 3.5,49.99 4,0 4.5,50 8,900")
-    expect run_with_noise("edge.csv", limit: each("50", "5e1", "050.0"))
-      == noise_summary("1 run, 6 peaks: 3", noise: 1, unassigned: 1)
+    expect run_command("-c known.csv -o out --noise {each("50", "5e1", "050.0")} edge.csv")
+      == summary("1 run, 6 peaks: 3", unassigned: 1, noise: 1)
     expect table_rows() == "edge,0,1000,5e1,ND,900"
     expect has_line("peaks.csv", "edge,4,3.5,49.99,3.5,noise,,")
     expect has_line("peaks.csv", "edge,5,4,0,4,zero_area,,")
@@ -970,9 +874,10 @@ test "noise is above 0 and below the limit, compared as numbers" with scenarios 
 
 test "noise doesn't compete with a larger peak" with scenarios {
   with_tool(() => {
+    write_file("known.csv", without_min_areas)
     write_peaks("beside", "2,1000 2.98,4 3.03,150 5,200 8,900")
-    expect run_with_noise("beside.csv", limit: "12.5")
-      == noise_summary("1 run, 5 peaks: 4", noise: 1)
+    expect run_command("-c known.csv -o out --noise 12.5 beside.csv")
+      == summary("1 run, 5 peaks: 4", noise: 1)
     expect table_rows() == "beside,0,1000,150,200,900"
     expect has_line("peaks.csv", "beside,3,2.98,4,2.98,noise,,")
   })
@@ -980,10 +885,11 @@ test "noise doesn't compete with a larger peak" with scenarios {
 
 test "noise doesn't crowd a reference, and isn't taken for one" with scenarios {
   with_tool(() => {
+    write_file("known.csv", without_min_areas)
     write_peaks("crowded", "2,1000 2.2,3 3,150 8,900")
     write_peaks("faint", "2,1000 3,150 4,6 8,20")
-    expect run_with_noise("crowded.csv faint.csv")
-      == noise_summary("2 runs, 8 peaks: 4", noise: 3, lacking: 1)
+    expect run_command("-c known.csv -o out --noise 50 crowded.csv faint.csv")
+      == summary("2 runs, 8 peaks: 4", lacking: 1, noise: 3)
     expect table_rows() == "crowded,0,1000,150,ND,900 faint,1,1000,U,U,U"
     expect has_line("peaks.csv", "faint,5,8,20,,noise,,")
     expect has_line(
@@ -995,19 +901,20 @@ test "noise doesn't crowd a reference, and isn't taken for one" with scenarios {
 
 test "noise beyond the references' reach doesn't get its run listed" with scenarios {
   with_tool(() => {
+    write_file("known.csv", without_min_areas)
     write_peaks("late", "2,1000 3,150 8,900 25,5")
-    expect run_with_noise("late.csv") == noise_summary("1 run, 4 peaks: 3", noise: 1)
+    expect run_command("-c known.csv -o out --noise 50 late.csv")
+      == summary("1 run, 4 peaks: 3", noise: 1)
     expect has_line("peaks.csv", "late,5,25,5,,noise,,")
   })
 }
 
 test "noise is counted before the verdicts, and isn't listed" with scenarios {
   with_tool(() => {
+    write_file("known.csv", without_min_areas)
     write_peaks("one", "2,1000 3,150 4,7 5.07,200 8,900")
     write_verdicts("one,5.07,200,B")
-    counts = noise_summary("1 run, 5 peaks: 4", noise: 1).stdout
-    expect run_with_noise("--verdicts verdicts.csv one.csv")
-      == CommandResult { stdout: "{counts}Verdicts: 1\n" }
+    expect review("--noise 50 one.csv") == summary("1 run, 5 peaks: 4", noise: 1, verdicts: 1)
     expect read_file("out/report.txt")?.cut_text("New unknowns: 0\n\n").1 == """
       Noise peaks: 1
 
@@ -1022,6 +929,7 @@ test "noise is counted before the verdicts, and isn't listed" with scenarios {
 
 test "a limit that no peak is below only adds two counts of 0" with scenarios {
   with_tool(() => {
+    write_three_runs()
     plain = run_command("-c known.csv -o plain a.csv b.csv c.csv")
     expect run_command("-c known.csv -o out --noise 3 a.csv b.csv c.csv").stdout
       == "{plain.stdout}Noise peaks: 0\nCells that only noise could fill: 0\n"
@@ -1043,9 +951,10 @@ test "a compound that only noise could be is doubtful, until the noise is reject
       ("3", "reject", "ND", "rejected,,"),
     )
 
+    write_file("known.csv", without_min_areas)
     write_peaks("x", "2,1000 {time},7 8,900")
     write_verdicts("x,{time},7,{verdict}")
-    printed = run_with_noise("--verdicts verdicts.csv x.csv").stdout
+    printed = review("--noise 50 x.csv").stdout
     expect table_rows() == "x,0,1000,{cell},ND,900"
     expect has_line("peaks.csv", "x,3,{time},7,{time},{ending}")
     expect printed.contains("Doubtful matches: 0\n")
@@ -1079,7 +988,7 @@ test "each cell that only noise could fill is reported, with its peaks" with sce
     write_peaks("several", "2,1000 2.98,6 3.02,9 5.04,8 7,3 8,900")
     write_peaks("beside", "2,1000 3,150 3.02,7 8,900")
     printed = run_command("-c known.csv -o out --noise 50 trace.csv several.csv beside.csv")
-    expect printed == noise_summary("3 runs, 13 peaks: 7", noise: 6, cells: 4)
+    expect printed == summary("3 runs, 13 peaks: 7", noise: 6, noisy_cells: 4)
     expect read_file("out/report.txt")?.cut_text("New unknowns: 0\n\n").1 == """
       Noise peaks: 6
 
@@ -1112,10 +1021,10 @@ test "noise at either side of an uncorrected stretch's edge gives no false ND" w
 
 test "a verdict on a small peak is obeyed, even as a reference" with scenarios {
   with_tool(() => {
+    write_file("known.csv", without_min_areas)
     write_peaks("x", "2,1000 3,7 4,8 5,9 8,20")
     write_verdicts("x,3,7,A x,4,8,mixed x,5,9,reject x,8,20,IS2")
-    expect run_with_noise("--verdicts verdicts.csv x.csv").stdout
-      == noise_summary("1 run, 5 peaks: 3", noise: 1).stdout + "Verdicts: 4\n"
+    expect review("--noise 50 x.csv") == summary("1 run, 5 peaks: 3", noise: 1, verdicts: 4)
     expect table_rows() == "x,0,1000,7,ND,20"
     expect has_line("peaks.csv", "x,3,3,7,3,confirmed,A,")
     expect has_line("peaks.csv", "x,4,4,8,4,noise,,")
@@ -1125,6 +1034,7 @@ test "a verdict on a small peak is obeyed, even as a reference" with scenarios {
 
 test "the limit for noise has to be a number above 0" with scenarios {
   with_tool(() => {
+    write_three_runs()
     limit = each("0", "-0", "0.0e3", "-5", "some", "1,200", "nan", "inf", "1e999", "")
     refused = run_command("-c known.csv -o out --noise={limit} a.csv")
     expect refused.exit_code == 2 and refused.stdout == "" and refused.stderr.contains("--noise")
@@ -1132,14 +1042,9 @@ test "the limit for noise has to be a number above 0" with scenarios {
   })
 }
 
-fn expect_refusal(arguments: Str, message: Str) {
-  expect run_command("-c known.csv -o out {arguments}")
-    == CommandResult { exit_code: 2, stderr: "peaktable: {message}\n" }
-  expect read_file("out/peaks.csv") is none
-}
-
 test "bad input is refused, and nothing is written" with scenarios {
   with_tool(() => {
+    write_three_runs()
     write_file("bad.csv", "time,area\n1,2\n3,-4\n")
     expect_refusal("a.csv x.csv", "x.csv: no such file or folder")
     expect_refusal("a.csv ./a.csv", `./a.csv: there's already a sample called "a"`)
@@ -1200,6 +1105,7 @@ test "a second file of verdicts is refused, and doesn't replace the first" with 
 test "any option that's given twice is refused, in any spelling, even with one value"
     with scenarios {
   with_tool(() => {
+    write_three_runs()
     (name, letter, value) = each(
       ("--compounds", "-c", "known.csv"),
       ("--out", "-o", "out"),
@@ -1327,6 +1233,7 @@ test "a peak isn't confirmed where the drift is unknown" with scenarios {
 
 test "no existing file is overwritten" with scenarios {
   with_tool(() => {
+    write_three_runs()
     expect run_command("-c known.csv -o out a.csv").exit_code == 0
     before = (read_file("out/peaks.csv"), read_file("b.csv"))
     expect run_command("-c known.csv -o {each("out", "b.csv", ".")} b.csv").exit_code == 3
@@ -1335,11 +1242,17 @@ test "no existing file is overwritten" with scenarios {
 }
 
 test "whatever fails, the results are whole or absent" with scenarios {
-  with_tool(() => check_all_or_nothing("-c known.csv -o out a.csv b.csv"))
+  with_tool(() => {
+    write_three_runs()
+    check_all_or_nothing("-c known.csv -o out a.csv b.csv")
+  })
 }
 
 test "two batches that race for one folder aren't mixed" with scenarios {
-  with_tool(() => check_concurrent("-c known.csv -o out a.csv", "-c known.csv -o out b.csv", busy: [
-    "in progress",
-  ]))
+  with_tool(() => {
+    write_three_runs()
+    check_concurrent("-c known.csv -o out a.csv", "-c known.csv -o out b.csv", busy: [
+      "in progress",
+    ])
+  })
 }
