@@ -12,7 +12,9 @@ pub fn write_three_runs() {
   write_peaks("c", "1.9,1002 2.88,7 2.93,8 5.9,902 8.9,41")
 }
 
+// Two lists for `write_compounds`.
 pub const close_pair = "IS1,2 A,3 B,5 C,5.08 IS2,8"
+pub const three_references = "IS1,2 A,3 IS2,5 B,6 IS3,8"
 
 // Each compound is written as "name,time". One that starts with IS is a reference, and is given a
 // min_area of 500.
