@@ -1,33 +1,27 @@
-// These tests go from the text of the inputs to the text of the outputs, and judge only that.
+// These tests run whole batches, most of them drawn at random. They mostly judge the outputs' text,
+// but look in the Batch for what that doesn't show, such as which references were found.
 import csv
 import random
+import ./batches/agreement { expect_results_agree }
+import ./batches/outputs {
+  LedgerRow, Outputs, expect_nothing_recurs, outputs_of, results_of, samples, thousandths, usual,
+}
 import ./report
 import ./tables
 import ./verdicts
 
 type Sheet = List<List<Text>>
 
-const usual = Settings {
-  limits: references.Limits { drift: 0.5, stretch: 10 },
-  tolerance: 0.05,
-  min_runs: 2,
-}
-
-// Each sample is named for its position.
-fn samples(peak_lists: [Text]) -> List<Run> {
-  List.filled_by(peak_lists.size, at => runs.parse("{at}", peak_lists[at]))
-}
-
 // Returns table.csv and peaks.csv.
 fn sheets_of(results: Batch) -> (Sheet, Sheet) {
   (csv.rows(tables.compound_table(results), ','), csv.rows(tables.peak_ledger(results), ','))
 }
 
-fn outputs(known: Str, peak_lists: [Text]) -> (Sheet, Sheet) {
-  sheets_of(process(samples(peak_lists), compounds.parse(known), usual))
+fn both_sheets(known: Str, peak_lists: [Text]) -> (Sheet, Sheet) {
+  sheets_of(results_of(known, peak_lists))
 }
 
-fn thousandths(count: Int) -> Time { Time.units(count * 1000) }
+fn has_area(peak: [Text]) -> Bool { peak[5] == "measured" or peak[5] == "confirmed" }
 
 table Amount | text: Str {
   zero       | "0.0"
@@ -59,146 +53,44 @@ test "the rules hold for crowded, tied and unsorted peaks" (
   places: List<Place>,
   crowded: List<CrowdedRun>,
 ) {
-  known = crowded_compounds(places)
   peak_lists = crowded.map(run => run.peak_list())
-  (results, ledger) = outputs(known, peak_lists)
-  expect results.size == crowded.size + 1
+  written = outputs_of(crowded_compounds(places), peak_lists)
+  expect written.rows.size == crowded.size
   for at, run in crowded {
-    rows = ledger.filter(row => row[0] == "{at}")
-    expect rows.sorted_by(row => row[1].to_int() else 0).map(row => "{row[2]},{row[3]}")
+    peaks = written.peaks_of("{at}")
+    expect peaks.sorted_by(peak => peak.line).map(peak => "{peak.time},{peak.area}")
       == peak_lists[at].lines()[1..].map(line => Text(line))
 
     // The columns are in order of time, so the measured peaks have to fill them from left to right.
     var in_table = List<(Text, Text)>()
-    for column in 2..results[0].size {
-      cell = results[at + 1][column]
-      name = results[0][column]
+    for column, name in written.columns {
+      cell = written.rows[at].cells[column]
       if cell.to_float() is some(area) {
         expect area > 0.0
         in_table.push((name, cell))
       }
 
-      if cell == "ND" {
-        expect not rows.any(row => row[7].split_text(" | ").has(name))
-      }
-
+      if cell == "ND" { expect not peaks.any(peak => peak.has_candidate(name)) }
       if not run.has_first and not run.has_last { expect cell == "UNCORRECTED" }
     }
 
-    measured = rows.filter(row => row[5] == "measured").sorted_by(row => row[2].to_float() else 0.0)
-    expect measured.map(row => (row[6], row[3])) == in_table
+    measured = peaks.filter(peak => peak.status == "measured").sorted_by(peak => peak.observed())
+    expect measured.map(peak => (peak.compound, peak.area)) == in_table
   }
-}
-
-// Returns the findings under one of the report's headings, which has to count them.
-fn section(report_text: Str, title: Str) -> List<Text> {
-  lines = report_text.lines()
-  start = lines.find_where(line => line.starts_with("{title}: ")) else panic("it has every heading")
-  below = lines[start + 1..]
-  findings = below[..below.find_where(line => line.is_empty()) else below.size]
-  expect lines[start] == "{title}: {findings.size.with_commas()}"
-  findings.map(line => Text(line.trim()))
-}
-
-// Returns what the report should say of each of the ledger's peaks that has this status.
-fn findings_for(ledger: Sheet, status: Str, verb: Str, listed: Sheet) -> List<Text> {
-  times = Map.of(listed, row => (row[0], row[1]))
-  ledger.filter(row => row[5] == status).map(row => {
-    candidates = row[7].split_text(" | ").map(name => "{name} ({times[name]})").join(" and ")
-    more = if status == "unresolved" and not row[7].has('|') { " and another compound" } else { "" }
-    place = "{row[0]}, line {row[1]}: the peak at {row[2]} (corrected to {row[4]})"
-    "{place} {verb} {candidates}{more}."
-  })
-}
-
-fn has_area(peak: [Text]) -> Bool { peak[5] == "measured" or peak[5] == "confirmed" }
-
-// Noise shows that it could cover two compounds by its candidates alone.
-fn is_merged(peak: [Text]) -> Bool { peak[5] == "unresolved" or peak[7].has('|') }
-
-// The report, the table and the ledger are written apart, and have to tell the same story.
-fn expect_outputs_agree(known: Str, peak_lists: [Text]) {
-  expect_results_agree(process(samples(peak_lists), compounds.parse(known), usual))
-}
-
-fn expect_results_agree(results: Batch) {
-  (rows, ledger) = sheets_of(results)
-  listed = csv.rows(tables.compound_list(results.catalog), ',')
-  var findings = report.Report(results)
-  findings.add_noise(results)
-  text = findings.full_text()
-
-  expect section(text, "Merged peaks, left unresolved")
-    == findings_for(ledger, "unresolved", "could cover", listed)
-  expect section(text, "Doubtful matches") == findings_for(ledger, "doubtful", "could be", listed)
-  expect section(text, "New unknowns")
-    == listed.filter(row => row[0].starts_with("unknown_")).map(row => "{row[0]} ({row[1]})")
-
-  // A run is listed once if any of it is uncorrected, with each reference that it lacks.
-  flawed = rows[1..].filter(row => {
-    row[1] != "0"
-      or row.has("UNCORRECTED")
-      or ledger.any(peak => peak[0] == row[0] and peak[5] == "uncorrected")
-  })
-
-  counts = section(text, "Runs lacking references").map(line => {
-    lacking = if line.contains(": The references only") { 0 } else { line.split(';').count() }
-    "{line.cut(':').0},{lacking}"
-  })
-
-  expect counts == flawed.map(row => "{row[0]},{row[1]}")
-
-  measured = ledger.count(row => has_area(row)).with_commas()
-  unassigned = ledger.count(row => row[5] == "unassigned").with_commas()
-  expect text.lines()[0].ends_with(
-    "{(ledger.size - 1).with_noun("peak", "peaks")}: {measured} measured, "
-      + "{unassigned} not assigned to any compound"
-  )
-
-  var noisy_cells = List<Text>()
-  for row in rows[1..] {
-    peaks = ledger.filter(peak => peak[0] == row[0])
-    doubts = text.lines().filter(line => {
-      (line.starts_with("  {row[0]}, ") or line.starts_with("  {row[0]}: "))
-        and line.contains(" could ")
-    })
-
-    for column in 2..row.size {
-      name = rows[0][column]
-      compound = "{name} ({listed[column - 1][1]})"
-      if row[column] == "DOUBTFUL" or row[column] == "UNRESOLVED" {
-        expect doubts.any(line => line.contains(" {compound}"))
-      }
-
-      naming = peaks.filter(peak => peak[6] == name or peak[7].split_text(" | ").has(name))
-      noise = naming.filter(peak => peak[5] == "noise").map(peak => "{peak[2]} (line {peak[1]})")
-      if not noise.is_empty() {
-        noisy_cells.push("{row[0]}: {compound} could be the noise at {noise.join(" or ")}.")
-      }
-
-      expect match naming.map(peak => peak[5]) {
-        [] => row[column] == "ND" or row[column] == "UNCORRECTED"
-        ["measured"] | ["confirmed"] => row[column] == naming[0][3]
-        else => row[column]
-          == if naming.any(peak => is_merged(peak)) { "UNRESOLVED" } else { "DOUBTFUL" }
-      }
-    }
-  }
-
-  expect section(text, "Cells that only noise could fill") == noisy_cells
 }
 
 test "the report and the table say just what the ledger does" (
   places: List<Place>,
   crowded: List<CrowdedRun>,
 ) {
-  expect_outputs_agree(crowded_compounds(places), crowded.map(run => run.peak_list()))
+  expect_results_agree(results_of(crowded_compounds(places), crowded.map(run => run.peak_list())))
 }
 
 test "a compound that keeps arriving a little late is doubtful, and not a new unknown" {
   (time, row) = each(("5.1", "900,DOUBTFUL"), ("5.100001", "900,ND,15"))
   peaks = "time,area\n2,900\n{time},15\n"
-  expect outputs("name,time,reference\nIS,2,yes\nA,5,\n", [peaks, peaks]).0[1][2..].join(",") == row
+  written = outputs_of("name,time,reference\nIS,2,yes\nA,5,\n", [peaks, peaks])
+  expect written.rows[0].cells.join(",") == row
 }
 
 test "peaks that recur just too far from another unknown get a column of their own" {
@@ -206,16 +98,19 @@ test "peaks that recur just too far from another unknown get a column of their o
     "time,area\n2,900\n" + times.words().map(time => "{time},15\n").join("")
   })
 
-  (rows, ledger) = outputs("name,time,reference\nIS,2,yes", peak_lists)
-  expect rows[0][3..].join(",") == "unknown_5.15,unknown_5.26"
-  expect ledger.filter(row => row[6] == "unknown_5.26").map(row => row[2]).join(" ") == "5.29 5.26"
+  written = outputs_of("name,time,reference\nIS,2,yes", peak_lists)
+  expect written.columns.join(",") == "IS,unknown_5.15,unknown_5.26"
+  expect written.ledger
+      .filter(peak => peak.compound == "unknown_5.26")
+      .map(peak => peak.time)
+      .join(" ")
+    == "5.29 5.26"
 }
 
 test "the ledger and the next batch's list keep all six places of a time" {
   peaks = "time,area\n2.000001,900\n4.123457,15\n"
-  results =
-    process(samples([peaks, peaks]), compounds.parse("name,time,reference\nIS,2,yes"), usual)
-  expect sheets_of(results).1[2][4] == "4.123456"
+  results = results_of("name,time,reference\nIS,2,yes", [peaks, peaks])
+  expect Outputs(results).ledger[1].corrected_time == "4.123456"
   expect compounds.parse(tables.compound_list(results.catalog)).compounds[1]
     == Compound { name: "unknown_4.123", time: 4.123456, role: :unknown }
 }
@@ -225,7 +120,8 @@ test "the next batch can read the list, even if a peak is corrected to beyond th
   listed = compounds.parse("name,time,reference\nIS,2,yes")
   results = process(samples([peaks, peaks]), listed, usual)
   expect compounds.parse(tables.compound_list(results.catalog)).compounds == listed.compounds
-  expect sheets_of(results).1[2][4..6].join(",") == "1000000000.2,unassigned"
+  expect Outputs(results).ledger[1]
+    is LedgerRow { corrected_time: "1000000000.2", status: "unassigned", .. }
 }
 
 // What a run has where a reference should be.
@@ -260,10 +156,10 @@ test "whichever references are lacking, just the stretches around them are uncor
     expected.push(if is_found[at] { "900" } else { "UNCORRECTED" })
   }
 
-  (results, ledger) = outputs(known, [peaks, peaks])
-  expect results[1][2..] == expected
-  for row in ledger[1..] {
-    expect (row[5] == "measured" and row[4] != "") or (row[5] == "uncorrected" and row[4] == "")
+  written = outputs_of(known, [peaks, peaks])
+  expect written.rows[0].cells == expected
+  for peak in written.ledger {
+    expect peak.status == if peak.is_corrected() { "measured" } else { "uncorrected" }
   }
 }
 
@@ -289,24 +185,23 @@ test "a run has results just as far as its references reach, and no false ND at 
     for time in found { text.add("{thousandths(delay + time * speed / 100)},900\n") }
     for time in peaks { text.add("{thousandths(delay + time * speed / 100)},15\n") }
 
-    expect_outputs_agree(known, [text])
-
-    results = process(samples([text]), compounds.parse(known), usual)
-    (rows, ledger) = sheets_of(results)
-    expect rows[1][1] == "{listed.size - found.size}"
+    results = results_of(known, [text])
+    expect_results_agree(results)
+    written = Outputs(results)
+    expect written.rows[0].references_lacking == "{listed.size - found.size}"
 
     // What a lacking reference at an end cuts off is uncorrected, whatever the reach.
     has_end = [listed[0] == first, listed.last() == last]
     var corrected = List<Int>(), is_cut_short = false
-    for at, row in ledger.filter(row => row[3] == "15") {
+    for at, peak in written.ledger.filter(peak => peak.area == "15") {
       is_open = has_end[if peaks[at] < first { 0 } else { 1 }]
       is_corrected = is_open and low - 100 <= peaks[at] <= high + 100
-      expect (row[5] != "uncorrected") == is_corrected and (row[4] != "") == is_corrected
+      expect (peak.status != "uncorrected") == is_corrected and peak.is_corrected() == is_corrected
       if is_corrected { corrected.push(peaks[at]) } else if is_open { is_cut_short = true }
     }
 
     for at, time in analytes {
-      cell = rows[1][rows[0].find("C{at}") else panic("each compound has a column")]
+      cell = written.cell(written.rows[0], "C{at}")
       is_open = has_end[if time < first { 0 } else { 1 }]
       if is_open and low <= time <= high {
         expect cell != "UNCORRECTED"
@@ -349,12 +244,12 @@ test "among crowded and tied references, a lacking one and its stretch never get
     text.add("{thousandths(4000 + 80 * place)},{if is_large { 900 } else { 5 }}\n")
   }
 
-  expect_outputs_agree(known, [text])
+  results = results_of(known, [text])
+  expect_results_agree(results)
 
-  results = process([runs.parse("a", text)], compounds.parse(known), usual)
   findings = report.Report(results).full_text()
-  row = csv.rows(tables.compound_table(results), ',')[1][2..]
-  lacking_line = findings.lines().first_where(line => line.starts_with("  a: ")) else ""
+  row = Outputs(results).rows[0].cells
+  lacking_line = findings.lines().first_where(line => line.starts_with("  0: ")) else ""
   columns = results.catalog.compounds
   is_lacking = columns.map(each => each.is_reference() and lacking_line.contains(" {each.name} ("))
   found = List
@@ -428,7 +323,7 @@ test "a drifting instrument never yields a false measurement or a false absence"
   }
 
   results =
-    outputs(known, List.filled_by(run_count, run => invent_peak_list(truths, run, edit rng))).0
+    both_sheets(known, List.filled_by(run_count, run => invent_peak_list(truths, run, edit rng))).0
   expected = truths.filter(truth => truth.is_listed or truth.areas.count(a => a is not none) >= 2)
   columns = List
     .filled_by(results[0].size, at => at)
@@ -556,7 +451,7 @@ test "a drift that bends at each reference never yields a false measurement or a
 ) {
   var rng = random.new(seed)
   bent = invent_bent_batch(edit rng)
-  rows = outputs(bent.known, bent.peak_lists).0
+  rows = both_sheets(bent.known, bent.peak_lists).0
   expected = bent.truths.filter(truth => truth.is_listed or bent.shows_twice(truth))
   columns =
     List.filled_by(rows[0].size, at => at)[2..].group_by(at => rows[0][at].starts_with("IS"))
@@ -607,10 +502,10 @@ test "however large a lost reference's neighbors are, no cell is false" (seed: u
       }
     }
 
-    row = outputs(known, [peaks]).0[1]
-    expect row[1] != "0"
+    row = outputs_of(known, [peaks]).rows[0]
+    expect row.references_lacking != "0"
     for at, true_cell in true_cells {
-      expect row[2 + at] == true_cell or row[2 + at] == "UNCORRECTED"
+      expect row.cells[at] == true_cell or row.cells[at] == "UNCORRECTED"
     }
   }
 }
@@ -700,14 +595,7 @@ fn batches_crowding_references(seed: u64) -> List<(Catalog, List<Run>)> {
 
 test "no peak that recurs is left unassigned" (seed: u64) {
   for (listed, sources) in smeared_batches(seed) + batches_crowding_references(seed) {
-    unassigned = sheets_of(process(sources, listed, usual)).1
-      .filter(row => row[5] == "unassigned")
-      .map(row => (row[0], quantities.parse_time(row[4]) else panic("it has a corrected time")))
-    for (sample, time) in unassigned {
-      expect unassigned.all(((other, other_time)) => {
-        other == sample or (other_time - time).abs() > usual.tolerance
-      })
-    }
+    expect_nothing_recurs(Outputs(process(sources, listed, usual)).with_status("unassigned"))
   }
 }
 
@@ -723,12 +611,12 @@ test "among one-off peaks, a steady unknown has at most one column, and shares i
       "time,area\n2,900\n5,800\n" + one_offs.join("")
     })
 
-    ledger = outputs(known, peak_lists).1
-    steady = ledger.filter(peak => peak[3] == "800")
-    expect steady.all(peak => peak[5] != "unassigned")
+    ledger = outputs_of(known, peak_lists).ledger
+    steady = ledger.filter(peak => peak.area == "800")
+    expect steady.all(peak => peak.status != "unassigned")
 
-    column = steady.first_where(peak => has_area(peak)).map(peak => peak[6]) else continue
-    expect ledger.filter(peak => peak[6] == column) == steady.filter(peak => has_area(peak))
+    column = steady.first_where(peak => peak.has_area()).map(peak => peak.compound) else continue
+    expect ledger.filter(peak => peak.compound == column) == steady.filter(peak => peak.has_area())
   }
 }
 
@@ -737,15 +625,18 @@ test "a batch that's run again with its own list of compounds has the same resul
     first = process(sources, listed, usual)
     second = process(sources, compounds.parse(tables.compound_list(first.catalog)), usual)
     expect second.discovered.is_empty()
-    expect sheets_of(second) == sheets_of(first)
+    expect Outputs(second) == Outputs(first)
   }
 }
 
 // Returns each cell of a batch of two like runs, by its heading.
 fn cells_by_name(listed: [Text], peaks: [Text]) -> Map<Text, Text> {
   text = "time,area\n" + peaks.join("")
-  rows = outputs("name,time,reference,min_area\n" + listed.join(""), [text, text]).0
-  Map.of_pairs(List.filled_by(rows[0].size, at => (rows[0][at], rows[1][at])))
+  written = outputs_of("name,time,reference,min_area\n" + listed.join(""), [text, text])
+  row = written.rows[0]
+  var by_name = Map.of(written.columns, name => (name, written.cell(row, name)))
+  by_name["references_lacking"] = row.references_lacking
+  by_name
 }
 
 test "the order of the rows in the list, or in a peak list, changes no cell" (seed: u64) {
@@ -851,7 +742,7 @@ test "every verdict is obeyed, and none loses a peak or reverses a run" (seed: u
     expect_results_agree(results)
     (rows, ledger) = sheets_of(results)
     expect ledger.map(peak => peak[..4].join(","))
-      == outputs(review.known, review.peak_lists).1.map(peak => peak[..4].join(","))
+      == both_sheets(review.known, review.peak_lists).1.map(peak => peak[..4].join(","))
 
     for verdict in review.rows {
       peak = ledger.first_where(each => each[0] == verdict[0] and each[3] == verdict[2])
