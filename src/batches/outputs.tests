@@ -7,6 +7,7 @@ import /src/quantities { Time }
 import /src/references
 import /src/runs { Run }
 import /src/tables
+import /src/verdicts
 
 pub const usual = Settings {
   limits: references.Limits { drift: 0.5, stretch: 10 },
@@ -23,6 +24,21 @@ pub fn samples(peak_lists: [Text]) -> List<Run> {
 
 pub fn results_of(known: Str, peak_lists: [Text]) -> Batch {
   batch.process(samples(peak_lists), compounds.parse(known), usual)
+}
+
+// A row of the verdicts. `run` is its sample's position.
+pub data VerdictRow { run: Int, time: Text, area: Text, word: Text }
+
+pub fn reviewed(known: Str, peak_lists: [Text], rows: [VerdictRow], noise: F64? = none) -> Batch {
+  listed = compounds.parse(known)
+  lines = rows.map(row => "{row.run},{row.time},{row.area},{row.word}\n")
+  var sources =
+    verdicts.apply("sample,time,area,verdict\n" + lines.join(""), samples(peak_lists), listed)
+  if noise is some(limit) {
+    for edit source in sources { source.set_noise_aside(limit) }
+  }
+
+  batch.process(sources, listed, usual)
 }
 
 // A row of peaks.csv. It's declared apart from the program's own, so that it checks the headings.
