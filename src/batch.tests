@@ -1,6 +1,6 @@
 // These tests run whole batches, most of them drawn at random. They mostly judge the outputs' text,
-// but look in the Batch for what that doesn't show, such as which references were found.
-import csv
+// but some look at the Batch too, for its columns' times or its new unknowns. batches/ has their
+// helpers, and the tests that use a simulated instrument, verdicts or noise.
 import random
 import ./batches/agreement { expect_results_agree }
 import ./batches/instrument { invent_bent_batch }
@@ -9,20 +9,6 @@ import ./batches/outputs {
 }
 import ./report
 import ./tables
-import ./verdicts
-
-type Sheet = List<List<Text>>
-
-// Returns table.csv and peaks.csv.
-fn sheets_of(results: Batch) -> (Sheet, Sheet) {
-  (csv.rows(tables.compound_table(results), ','), csv.rows(tables.peak_ledger(results), ','))
-}
-
-fn both_sheets(known: Str, peak_lists: [Text]) -> (Sheet, Sheet) {
-  sheets_of(results_of(known, peak_lists))
-}
-
-fn has_area(peak: [Text]) -> Bool { peak[5] == "measured" or peak[5] == "confirmed" }
 
 table Amount | text: Str {
   zero       | "0.0"
@@ -445,229 +431,5 @@ test "the order of the rows in the list, or in a peak list, changes no cell" (se
     rng.shuffle(edit listed)
     rng.shuffle(edit peaks)
     expect cells_by_name(listed, peaks) == expected
-  }
-}
-
-// Each row is a verdict's sample, time, area and word.
-fn reviewed(known: Str, peak_lists: [Text], rows: Sheet, noise: F64? = none) -> Batch {
-  listed = compounds.parse(known)
-  text = "sample,time,area,verdict\n" + rows.map(row => "{row.join(",")}\n").join("")
-  var sources = verdicts.apply(text, samples(peak_lists), listed)
-  if noise is some(limit) {
-    for edit source in sources { source.set_noise_aside(limit) }
-  }
-
-  process(sources, listed, usual)
-}
-
-data Review { known: Text, peak_lists: List<Text>, rows: Sheet, noise: F64? = none }
-
-// Compounds and peaks crowd and tie around three references, which are sometimes lacking. Each peak
-// has its own area, and a verdict can name any compound from the same crowd.
-fn invent_review(edit rng: random.Rng) -> Review {
-  var known = "name,time,reference,min_area\n"
-  crowds = [2000, 4000, 6000]
-  sizes = crowds.map(_ => 1 + rng.below(4))
-  for crowd, center in crowds {
-    known.add("C{crowd}_0,{thousandths(center)},yes,500\n")
-    for at in 1..sizes[crowd] {
-      columns = if rng.below(10) == 0 { "yes," } else { "no," }
-      known.add("C{crowd}_{at},{thousandths(center + 40 * (rng.below(9) - 4))},{columns}\n")
-    }
-  }
-
-  var peak_lists = List<Text>(), rows: Sheet = []
-  for run in 0..1 + rng.below(3) {
-    var text = "time,area\n"
-    for crowd, center in crowds {
-      for at in 0..1 + rng.below(4) {
-        if rng.below(8) == 0 { continue }
-        offset = if at == 0 { 0 } else { 20 * (rng.below(17) - 8) }
-        time = "{thousandths(center + 100 * run + offset)}"
-        area = "{(if at == 0 { 900 } else { 10 }) + 10 * crowd + at}"
-        text.add("{time},{area}\n")
-        name = "C{crowd}_{if at == 0 { 0 } else { rng.below(sizes[crowd]) }}"
-        words: List<Text> = ["reject", "mixed", name, name]
-        if words.get(rng.below(12)) is some(word) { rows.push(["{run}", time, area, word]) }
-      }
-    }
-
-    peak_lists.push(text)
-  }
-
-  Review { known, peak_lists, rows }
-}
-
-// Returns reviews that are accepted. Like an analyst, it drops each verdict that's refused. The
-// last few have a limit for noise, which falls among the small peaks or the large ones.
-fn accepted_reviews(seed: u64) -> List<Review> {
-  var rng = random.new(seed)
-  List.filled_by(16, at => {
-    var review = invent_review(edit rng)
-    if at >= 10 {
-      review.noise = F64(rng.below(30) + if at < 15 { 11 } else { 895 })
-    }
-
-    loop {
-      _ = review.results() catch e {
-        refused = review.rows.remove(e.line - 2)
-        expect refused[3].starts_with("C")
-        continue
-      }
-
-      return review
-    }
-  })
-}
-
-fn Review.results(self) -> Batch { reviewed(@known, @peak_lists, @rows, @noise) }
-
-fn time_in(cell: Str) -> Time {
-  quantities.parse_time(cell) else panic("the cell has a time")
-}
-
-test "every verdict is obeyed, and none loses a peak or reverses a run" (seed: u64) {
-  for review in accepted_reviews(seed) {
-    results = review.results()
-    expect_results_agree(results)
-    (rows, ledger) = sheets_of(results)
-    expect ledger.map(peak => peak[..4].join(","))
-      == both_sheets(review.known, review.peak_lists).1.map(peak => peak[..4].join(","))
-
-    for verdict in review.rows {
-      peak = ledger.first_where(each => each[0] == verdict[0] and each[3] == verdict[2])
-        else panic("no peak is lost")
-      row = rows.first_where(each => each[0] == verdict[0]) else panic("no run is lost")
-      columns = List.filled_by(row.size, at => at)[2..].filter(at => row[at] == verdict[2])
-      if verdict[3].starts_with("C") {
-        expect peak[5..].join(",") == "confirmed,{verdict[3]}," and peak[4] != ""
-        expect columns.map(at => rows[0][at]) == [verdict[3]]
-      } else {
-        expect columns.is_empty() and (peak[5] == "rejected") == (verdict[3] == "reject")
-      }
-    }
-
-    listed = Map.of(results.catalog.compounds, compound => (compound.name, compound.time))
-    for _, peaks in ledger.filter(peak => has_area(peak)).group_by(peak => peak[0]) {
-      expect peaks.all(early => peaks.all(late => {
-        time_in(early[2]) >= time_in(late[2]) or listed[early[6]] <= listed[late[6]]
-      }))
-    }
-  }
-}
-
-test "the rules still cover what the verdicts leave open" (seed: u64) {
-  for review in accepted_reviews(seed) {
-    results = review.results()
-    (rows, ledger) = sheets_of(results)
-    open = ledger[1..].filter(peak => peak[5] != "confirmed" and peak[5] != "rejected")
-    for run, row in rows[1..] {
-      for at, compound in results.catalog.compounds {
-        cell = row[2 + at]
-        is_lacking = results.runs[run].searches.any(search => {
-          search.reference == compound and not search.is_found()
-        })
-
-        if is_lacking { expect cell.to_float() is none and cell != "ND" }
-        for peak in open.filter(each => each[0] == row[0] and each[4] != "") {
-          if (time_in(peak[4]) - compound.time).abs() > 0.1 { continue }
-          expect cell != "ND"
-          if peak[5] == "measured" and peak[6] != compound.name {
-            expect cell.to_float() is not none or cell == "UNRESOLVED"
-          }
-        }
-      }
-    }
-
-    unassigned = open.filter(peak => peak[5] == "unassigned")
-    expect unassigned.all(a => unassigned.all(b => {
-      a[0] == b[0] or (time_in(a[4]) - time_in(b[4])).abs() > usual.tolerance
-    }))
-  }
-}
-
-test "a rerun with the same verdicts in any order, and their list, has the same results" (
-  seed: u64,
-) {
-  var rng = random.new(seed)
-  for review in accepted_reviews(seed) {
-    first = review.results()
-    var rows = copy review.rows
-    rng.shuffle(edit rows)
-    second = reviewed(tables.compound_list(first.catalog), review.peak_lists, rows, review.noise)
-    expect second.discovered.is_empty() and sheets_of(second) == sheets_of(first)
-  }
-}
-
-test "a rejected peak is like a zero, and a mixed one only loses its measurement" (seed: u64) {
-  for review in accepted_reviews(seed) {
-    var peak_lists = copy review.peak_lists
-    for row in review.rows.filter(each => each[3] == "reject") {
-      run = row[0].to_int() else panic("a sample is named for its position")
-      peak_lists[run] = peak_lists[run].replace("\n{row[1]},{row[2]}\n", "\n{row[1]},0\n")
-    }
-
-    confirming = review.rows.filter(row => row[3].starts_with("C"))
-    plain = sheets_of(reviewed(review.known, peak_lists, confirming, review.noise)).1
-    for at, peak in sheets_of(review.results()).1 {
-      word =
-        review.rows.first_where(row => row[0] == peak[0] and row[2] == peak[3]).map(row => row[3])
-      expect peak[4..].join(",")
-        == if word == "reject" {
-          "{plain[at][4]},rejected,,"
-        } else if word == "mixed" and plain[at][5] == "measured" {
-          "{plain[at][4]},unresolved,,{plain[at][6]}"
-        } else {
-          plain[at][4..].join(",")
-        }
-    }
-  }
-}
-
-test "noise is like a zero, except that a compound which it could be isn't ND" (seed: u64) {
-  for review in accepted_reviews(seed) {
-    limit = review.noise else continue
-    (rows, ledger) = sheets_of(review.results())
-
-    var peak_lists = copy review.peak_lists, kept = copy review.rows
-    for peak in ledger[1..] {
-      is_settled = kept.any(row => row[0] == peak[0] and row[2] == peak[3] and row[3] != "mixed")
-      is_small = peak[3].to_float() is some(area) and area < limit
-      expect (peak[5] == "noise") == (is_small and not is_settled)
-      if peak[5] != "noise" { continue }
-      run = peak[0].to_int() else panic("a sample is named for its position")
-      peak_lists[run] = peak_lists[run].replace("\n{peak[2]},{peak[3]}\n", "\n{peak[2]},0\n")
-      kept.retain(row => row[0] != peak[0] or row[2] != peak[3])
-    }
-
-    plain = reviewed(review.known, peak_lists, kept)
-    (plain_rows, plain_ledger) = sheets_of(plain)
-    expect rows[0] == plain_rows[0]
-    for at, peak in ledger {
-      expect if peak[5] == "noise" {
-        peak[4] == plain_ledger[at][4]
-      } else {
-        peak == plain_ledger[at]
-      }
-    }
-
-    for run, row in rows[1..] {
-      noise = ledger.filter(peak => peak[0] == row[0] and peak[5] == "noise")
-      for at, compound in plain.catalog.compounds {
-        (cell, plain_cell) = (row[2 + at], plain_rows[run + 1][2 + at])
-        near =
-          noise.filter(peak => peak[4] != "" and (time_in(peak[4]) - compound.time).abs() <= 0.1)
-        expect noise.filter(peak => peak[7].split_text(" | ").has(compound.name))
-          == if plain_cell == "ND" and cell != "UNCORRECTED" { near } else { [] }
-
-        if plain_cell != "ND" {
-          expect cell == plain_cell
-        } else if cell == "UNCORRECTED" {
-          expect noise.any(peak => peak[4] == "")
-        } else {
-          expect (cell == "ND") == near.is_empty()
-        }
-      }
-    }
   }
 }
