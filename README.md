@@ -128,11 +128,40 @@ Where two or more references are found, a run reaches beyond the first and last 
 - If that leaves a cell `UNCORRECTED` or a peak `uncorrected`, the report lists the run among those lacking references, and says how far they reach. Its `references_lacking` doesn't change.
 
 ## Limits that remain
-These can still give a false area or a false `ND`, with no finding.
-- **A lone reference.** If a run has just one found reference, nothing checks its drift. Its `min_area` is trusted, and its shift is applied at any distance.
-- **A large peak that isn't a named compound's.** If a reference is missing, and an unknown or a one-off peak within `--drift` reaches its `min_area`, that peak is taken for it. So is a second peak of a compound that you've confirmed, unless you reject it.
-- **Large neighbors that agree.** If two references are both missing, and each has a compound that reaches its `min_area` about as far to the same side, the run looks like one that has drifted.
-- **An unknown beside a reference or a confirmed compound.** A peak within the tolerance of one of those is no rival, even though that compound has its own peak. So a one-off peak can take the unknown's cell, and leave the true one unassigned.
+A peak is written `time,area` here, and IS1 and IS2 are references at 2 and 8.
+
+### These can give a false area or a false `ND`, with no finding
+**The wrong peak can be taken for a missing reference,** which shifts the whole run.
+- An unknown or a one-off peak is taken if it's within `--drift` and has the `min_area`. So is a second peak of a compound that you've confirmed, unless you reject it.
+- A large named compound can be taken if the run is slightly stretched, as one at 7.7 is for IS2 in a run that's 2% short.
+- Two references can both be mistaken if each has a large neighbor about as far to the same side.
+- If `--noise` sets a small reference aside, a larger peak nearby can be taken for it.
+
+**The drift can be misjudged.**
+- If a run has just one found reference, nothing checks it. Its `min_area` is trusted, and its shift is applied at any distance.
+- If the drift bends between two references, a compound can be `ND` while its peak is unassigned. The report only counts unassigned peaks.
+
+**A merged peak or an impurity can be measured.**
+- A stray peak beside a merged one lets order settle both. With A at 5 and B at 5.08, the peaks `5.04,500 5.12,3` give A 500 and B 3.
+- An unresolved peak can clear its neighbor. Add C at 5.16, and `5.04,300 5.10,200` give A 300, though that peak could cover B too.
+- If you reject an impurity in one run, it may no longer recur. It can then be measured as the compound beside it in another run.
+
+**An unknown isn't protected beside a reference or a confirmed compound,** since a peak within the tolerance of one of those is no rival.
+- A steady unknown can be split between two columns. The peaks `1.96,5 1.97,80` in one run and `1.97,81 1.98,6` in another give `unknown_1.96` 5 and 81, and `unknown_1.97` 80 and 6.
+- A one-off peak can take the unknown's cell, and leave the true peak unassigned.
+
+**A damaged peak list can be taken as whole.**
+- A file that's cut short after its last reference loses its later peaks, and perhaps the last digits of an area.
+- Two ditto marks (`"`) in an unused column make one cell of all that's between them. The peaks on those lines are lost, apart from the first.
+- A misspelling of `min_area` that doesn't contain "area" is ignored, so the references have none.
+
+### Other limits
+- A false unknown stays in compounds.csv after you reject its peaks, and keeps its neighbor `UNRESOLVED`. Delete its row, or review with the original list.
+- A peak that's just beyond a compound's tolerance in every run gets no column if that compound is nearly always absent. The compound is `DOUBTFUL` instead.
+- A measured peak can't be confirmed if its time, before correction, is more than `--drift` from its compound's.
+- Any file with `time` and `area` is accepted as a run, even the verdicts' file or a link to another run. A link makes that run's one-off peaks recur.
+- A file name that isn't UTF-8 gives a garbled sample name, with no warning.
+- An empty `--out` folder is replaced, and loses its group, so colleagues may be unable to read the results.
 
 ## Output
 `--out` has to be a new or empty folder. It gets:
@@ -146,7 +175,7 @@ The exit code is 0 if the results were saved, even with findings, 2 for a bad op
 ## What's proved
 These hold for every batch that isn't refused, from the peaks, compounds and verdicts that were read to the text of each cell. They don't rule out a panic, or a loop that never ends.
 
-**They all take the found references on trust.** It isn't proved that the right peak is taken for a reference, or that a clear one is found at all, unless you confirm it. A wrong one shifts the run's corrected times, and can give a false area or a false `ND` that meets every rule below. "Limits that remain" and REVIEWS.md have such cases.
+**They all take the found references on trust.** It isn't proved that the right peak is taken for a reference, or that a clear one is found at all, unless you confirm it. A wrong one shifts the run's corrected times, and can give a false area or a false `ND` that meets every rule below. "Limits that remain" has such cases.
 
 An *open* peak is one that isn't zero, noise, confirmed or rejected. A peak is *marked* with a compound if peaks.csv gives that as its compound or one of its candidates.
 
