@@ -101,10 +101,13 @@ fn add_unknowns(sources: [Run], listed: Catalog, settings: Settings) -> Columns 
   var catalog = listed, discovered = List<Compound>()
   loop {
     invariant is_permutation(catalog.compounds, listed.compounds + discovered)
+
+    // Each unknown so far came from an earlier survey.
     invariant every compound in discovered {
       any earlier: Catalog { is_found_by(compound, sources, earlier, settings) }
     }
 
+    // If the first survey finds nothing, there's no second.
     invariant if Survey(sources, listed, settings).recurring.is_empty() {
       identical(catalog, listed) and discovered.is_empty()
     }
@@ -114,7 +117,6 @@ fn add_unknowns(sources: [Run], listed: Catalog, settings: Settings) -> Columns 
       return Columns { catalog, discovered: discovered.sorted_by(each => each.time), survey }
     }
 
-    prove every compound in survey.recurring { is_found_by(compound, sources, catalog, settings) }
     catalog = Catalog(catalog.compounds + survey.recurring)
     discovered.extend(survey.recurring)
   }

@@ -256,6 +256,8 @@ pub fn settle(
   for i, peak in peaks {
     invariant shows_noise(row, matched, peaks, matches[..i], correction, catalog, tolerance)
     invariant differ_only_in_noise(outcomes, matches)
+
+    // The noise before this peak has its candidates.
     invariant has_noise_candidates(outcomes[..i], matched, peaks, correction, catalog, tolerance)
 
     if outcomes[i] is not :noise(_) { continue }
@@ -308,12 +310,6 @@ pub fn noise_by_compound(outcomes: [Outcome], catalog: Catalog) -> List<List<Int
 
   var lists = List.filled(catalog.compounds.size, List<Int>())
   for i, outcome in outcomes {
-    invariant every at, noise in lists {
-      every done: Int {
-        noise.has(done) == (0 <= done < i and is_noise_for(outcomes[done], at))
-      }
-    }
-
     if outcome is :noise(candidates) { add_to_each(edit lists, candidates, i) }
   }
 

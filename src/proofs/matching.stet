@@ -45,8 +45,6 @@ proof fn clear_matches_are_clear_pairs(
     }
 
     prove not confirmed.has(at)
-    prove spots[i] is some(spot) and pairing.stays_between(spot, catalog.compounds[at].time)
-    prove spots[i] is some(spot) and pairing.others_keep_away(expected, at, spot.time, tolerance)
     prove pairing.others_keep_away(spots, i, catalog.compounds[at].time, tolerance)
   }
 }
